@@ -1,0 +1,81 @@
+// What the player can really do, and what the tub reports back.
+import ./things { Condition, Place, State, Thing }
+
+pub type Spot = water | edge | floor | chin | head | on(Thing)
+pub type Handling = push | dunk | squeeze | flip | mend | fly | pat | shower
+
+pub type Act = put(Thing, Spot) | handle(Thing, Handling) | splash | wait
+
+// Why an act can't be done to a thing.
+pub type Obstacle =
+  | already_there
+  | melted
+  | wont_stick
+  | wont_fit(Thing)
+  | unsteady(Thing)
+  | no_cure
+
+pub type Effect =
+  // The thing has moved.
+  | launched
+  | surfaced
+  | sank
+  | landed
+  | fell
+  | boarded
+  | overboard
+  | bearded
+  | hatted
+  | slid
+  | vanished
+  | stranded
+  // Its condition has changed.
+  | soaked
+  | tipped
+  | drooped
+  | thinned
+  | mended
+  // It ends up as it began.
+  | glided
+  | dragged
+  | bobbed
+  | squeezed
+  | spun
+  | swooped
+  | patted
+  | showered
+  | rocked
+  | carried
+
+pub data Happening { thing: Thing, effect: Effect, before: State, after: State }
+
+pub type Report = did(Act) | refused(Thing, Obstacle) | happened(Happening)
+
+// A move that also changes a thing's condition is one effect, as when a cup fills and sinks.
+pub fn effect_between(before: State, after: State) -> Effect {
+  if before.place == after.place { return effect_of_becoming(after.condition) }
+  effect_of_moving(before.place, after.place)
+}
+
+table effect_of_moving(from: Place, to: Place) -> Effect {
+  :sunk          | :afloat    => :surfaced
+  :aboard(_)     | :afloat    => :overboard
+  :chin or :head | :afloat    => :slid
+  _              | :afloat    => :launched
+  _              | :sunk      => :sank
+  _              | :edge      => :landed
+  _              | :floor     => :fell
+  _              | :aboard(_) => :boarded
+  _              | :chin      => :bearded
+  _              | :head      => :hatted
+  _              | :gone      => :vanished
+  _              | :stranded  => :stranded
+}
+
+table effect_of_becoming(condition: Condition) -> Effect {
+  :sound    => :mended
+  :soggy    => :soaked
+  :tipped   => :tipped
+  :drooping => :drooped
+  :thin     => :thinned
+}
