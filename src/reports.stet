@@ -4,7 +4,12 @@ import ./things { Condition, Place, State, Thing }
 pub type Spot = water | edge | floor | chin | head | on(Thing)
 pub type Handling = push | dunk | squeeze | flip | mend | fly | pat | shower
 
-pub type Act = put(Thing, Spot) | handle(Thing, Handling) | splash | wait
+pub type Act = put(Thing, Spot) | handle(Thing, Handling) | splash | pull_plug | replace_plug | wait
+
+// Nell wriggles, and the player sneezes.
+pub type Accident = kick | sneeze | elbow(Thing) | knee(Thing) | sit(Thing)
+
+pub type Drain = already_open | already_shut | gurgling | empty
 
 // Why an act can't be done to a thing.
 pub type Obstacle =
@@ -49,7 +54,12 @@ pub type Effect =
 
 pub data Happening { thing: Thing, effect: Effect, before: State, after: State }
 
-pub type Report = did(Act) | refused(Thing, Obstacle) | happened(Happening)
+pub type Report =
+  | did(Act)
+  | refused(Thing, Obstacle)
+  | accident(Accident)
+  | drain(Drain)
+  | happened(Happening)
 
 // A move that also changes a thing's condition is one effect, as when a cup fills and sinks.
 pub fn effect_between(before: State, after: State) -> Effect {

@@ -1,15 +1,26 @@
 // The real bathtub. It imports nothing of the story, so no role can bend its physics.
-import ./reports { Act, Effect, Handling, Happening, Obstacle, Report, Spot, effect_between }
+import random
+import ./reports {
+  Accident, Act, Effect, Handling, Happening, Obstacle, Report, Spot, effect_between,
+}
 import ./things { Condition, Place, State, Thing, can_be }
+
+part mishaps
 
 const thing_count = Thing.all.size
 
-pub type Tub { states: [State; thing_count] }
+pub type Tub {
+  states: [State; thing_count],
+  ages: [Int; thing_count] = [0; thing_count],  // Turns since each thing last changed.
+  turn: Int = 0,
+  unplugged_turn: Int? = none,
+  seed: Int?,  // With none there are no accidents.
+}
   claim every thing: Thing { can_be(thing.build, @states[Int(thing)].place) }
 
 // The bath begins with the foam on the player's chin, and all else on the edge.
-pub fn Tub.new() -> Tub {
-  var tub = Tub { states: [State { place: :edge }; thing_count] }
+pub fn Tub.new(seed: Int? = none) -> Tub {
+  var tub = Tub { states: [State { place: :edge }; thing_count], seed }
   tub.move(:foam, :chin)
   tub
 }
@@ -17,13 +28,32 @@ pub fn Tub.new() -> Tub {
 pub fn Tub.state(self, thing: Thing) -> State { @states[Int(thing)] }
 pub fn Tub.place(self, thing: Thing) -> Place { @state(thing).place }
 pub fn Tub.condition(self, thing: Thing) -> Condition { @state(thing).condition }
+pub fn Tub.is_unplugged(self) -> Bool { @unplugged_turn is not none }
+
+pub fn Tub.is_empty(self) -> Bool {
+  @unplugged_turn is some(since) and @turn - since >= turns_to_drain
+}
 
 pub data Outcome { tub: Tub, reports: List<Report> }
 
-// Plays one turn.
+// Plays one turn: the player acts, there may be an accident, and time passes.
 pub fn Tub.after(self, act: Act) -> Outcome {
+  acted = @after_phase(:act(act))
+  jostled = acted.tub.after_phase(:accident)
+  aged = jostled.tub.after_phase(:time)
+  Outcome { tub: aged.tub, reports: acted.reports + jostled.reports + aged.reports }
+}
+
+type Phase = act(Act) | accident | time
+
+fn Tub.after_phase(self, phase: Phase) -> Outcome {
   var tub = copy self
-  causes = tub.perform(act)
+  causes = match phase {
+    :act(act) => tub.perform(act)
+    :accident => tub.risk_accident()
+    :time => tub.pass_time()
+  }
+
   tub.spill_riders()
   Outcome { tub, reports: causes + changes(self, tub) }
 }
@@ -56,6 +86,7 @@ fn Tub.gesture(self, thing: Thing, effect: Effect) -> Report {
 fn Tub.set(edit self, thing: Thing, state: State) {
   proved require can_be(thing.build, state.place)
 
+  if @state(thing) != state { @ages[Int(thing)] = 0 }
   @states[Int(thing)] = state
 }
 
@@ -111,6 +142,10 @@ fn Tub.perform(edit self, act: Act) -> List<Report> {
       if effect is :swooped | :bobbed { @drop_in(thing) }
     }
     :splash => reports.append(@make_wave())
+    :pull_plug if @is_unplugged() => return [:drain(:already_open)]
+    :pull_plug => @unplugged_turn = @turn
+    :replace_plug if @is_unplugged() => @unplugged_turn = none
+    :replace_plug => return [:drain(:already_shut)]
     :wait => {}
   }
 
