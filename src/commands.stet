@@ -1,0 +1,102 @@
+// Reads the lines that ask for something to be done with the hands.
+import ./reports { Act, Handling, Spot }
+import ./things { Thing }
+import ./words { articles, has_any, without }
+
+type Verb = put | lift | wear | pour | handle(Handling)
+
+table verb_of(word: Str) -> Verb? {
+  "put" or "place" or "set" or "move" or "drop" or "launch" or "float" or "bring" or "hide" => :put
+  "take" or "get" or "lift" or "grab" or "pick" or "fetch" or "remove" or "pull" => :lift
+  "rescue" or "save" or "raise" or "dock" or "catch" or "fish" => :lift
+  "wear"                                   => :wear
+  "pour" or "empty"                        => :pour
+  "push" or "sail" or "steer" or "row" or "swim" or "blow" or "drag" => :handle(:push)
+  "dunk" or "sink" or "dive" or "submerge" => :handle(:dunk)
+  "squeeze" or "wring" or "squash" or "squish" or "squeak" or "hug" => :handle(:squeeze)
+  "flip" or "turn" or "tip" or "spin" or "capsize" or "shake" => :handle(:flip)
+  "fix" or "mend" or "repair" or "bail"    => :handle(:mend)
+  "fly" or "throw" or "toss"               => :handle(:fly)
+  "pat" or "touch" or "poke" or "tickle" or "stroke" or "pet" or "tap" or "rub" => :handle(:pat)
+  "wash" or "rinse" or "shower" or "fill"  => :handle(:shower)
+  else                                     => none
+}
+
+// Real and pretend names for a spot work alike.
+pub table spot_of(word: Str) -> Spot? {
+  "water" or "bath" or "tub" or "bathtub" or "sea" or "ocean" or "deep" => :water
+  "edge" or "rim" or "side" or "harbor" or "harbour" or "shore" or "ashore" or "home" => :edge
+  "floor" or "mat" or "desert" => :floor
+  "chin" or "face"             => :chin
+  "head" or "hair"             => :head
+  else                         => none
+}
+
+const prepositions: [Str] = ["in", "into", "inside", "on", "onto", "aboard", "to", "over"]
+const particles: [Str] = ["up", "down", "back", "out", "off", "again", "around", "away", "please"]
+
+// Returns none if the words aren't a command. `find` says which thing a phrase names.
+pub fn read_act<E>(words: [Text], find: fn([Text]) -> Thing fails E) -> Act? {
+  line = without(without(words, articles), particles)
+  first = try line.first()
+  rest = line[1..]
+  if act_without_a_thing(first, rest) is some(act) { return act }
+
+  verb = try verb_of(first)
+  if verb is :lift
+      and words.find_last_where(word => word is "from" | "off" | "out") is some(at)
+      and at > 1 {
+    return :put(find(without(words[1..at], articles)), :edge)
+  }
+
+  Clause { object, preposition, target } = clause(rest)
+  if verb is :pour and not target.is_empty() { return :handle(find(target), :shower) }
+
+  // In "put on the beard", the thing comes after the preposition.
+  thing = find(if object.is_empty() { target } else { object })
+  has_destination = not object.is_empty() and not target.is_empty()
+  match verb {
+    :put | :lift | :wear | :handle(:push) if has_destination => :put(thing, read_spot(target, find))
+    :handle(:fly) if has_destination and first != "fly" => :put(thing, read_spot(target, find))
+    :put if preposition == "aboard" => :put(thing, :on(find(["ship"])))
+    :put if thing is :foam and first == "put" and preposition != "in" => :put(thing, :chin)
+    :put => :put(thing, :water)
+    :lift => :put(thing, :edge)
+    :wear => :put(thing, if thing is :foam { :chin } else { :head })
+    :pour => :handle(thing, :flip)
+    :handle(handling) => :handle(thing, handling)
+  }
+}
+
+fn act_without_a_thing(verb: Str, rest: [Text]) -> Act? {
+  match verb {
+    "splash" | "storm" => :splash
+    "make" | "summon" | "raise" if has_any(rest, ["storm", "wave", "waves", "splash"]) => :splash
+    "scoop" | "grow" | "make" | "fix" | "mend"
+      if rest.last() is some("beard" | "foam" | "bubbles") => :put(:foam, :chin)
+    "scoop" if rest.is_empty() => :put(:foam, :chin)
+    "wait" | "z" | "watch" => :wait
+    "unplug" | "drain" => :pull_plug
+    "pull" | "remove" | "take" if rest.has("plug") => :pull_plug
+    "plug" => :replace_plug
+    "put" | "replace" if rest.has("plug") => :replace_plug
+    else => none
+  }
+}
+
+data Clause { object: [Text], preposition: Str, target: [Text] }
+
+fn clause(words: [Text]) -> Clause {
+  if words.find_last_where(word => prepositions.has(word)) is some(at) {
+    return Clause { object: words[..at], preposition: words[at], target: words[at + 1..] }
+  }
+
+  end = if words.last() is some("home" | "ashore") { words.size - 1 } else { words.size }
+  Clause { object: words[..end], preposition: "", target: words[end..] }
+}
+
+fn read_spot<E>(phrase: [Text], find: fn([Text]) -> Thing fails E) -> Spot {
+  // The noun in "edge of the tub" is "edge".
+  noun = phrase[..phrase.find("of") else phrase.size].last() else ""
+  spot_of(noun) else :on(find(phrase))
+}
