@@ -1,0 +1,63 @@
+// How Nell gives whatever really happens a meaning in the story.
+import ./beats { Event, explains }
+import ./reports { Effect, Happening, Report }
+import ./roles { Kind, Role }
+import ./stage { Stage }
+import ./things { Build, Thing }
+import ./tub { Tub }
+
+// Adds the reports to the stage, and then what Nell makes of them.
+pub fn witness(edit stage: Stage, bath: Tub, seen: [Report]) {
+  for report in seen { stage.add(:real(report)) }
+  for report in seen {
+    match report {
+      :happened(happening) => explain(edit stage, bath, happening)
+      :refused(thing, obstacle) if stage.roles.get(thing) is some(role) =>
+        stage.add(:excuse(role, obstacle))
+      else => {}
+    }
+  }
+}
+
+fn explain(edit stage: Stage, bath: Tub, happening: Happening) {
+  role: Role = stage.roles.get(happening.thing) else return
+  twist = twist_for(role.kind, happening.effect, happening.thing.build)
+  if twist is some(name) and stage.player_of(name) is none {
+    stage.cast(happening.thing, Role(name), :forced_by(happening))
+  } else {
+    stage.add(:event(Event { happening, role, other: other_party(stage, bath, happening) }))
+  }
+
+  match (happening.before.place, happening.after.place) {
+    (:chin, :chin) => {}
+    (:chin, _) => stage.add(:dethroned)
+    (_, :chin) => stage.add(:crowned)
+    else => {}
+  }
+}
+
+// Some things can't happen to some roles, so Nell concludes that it was something else all along.
+table twist_for(kind: Kind, effect: Effect, build: Build) -> Str? {
+  :vessel                        | :sank               | :dense => "submarine"
+  :vessel or :submarine          | :hatted             | _      => "airship"
+  :submarine                     | :bobbed             | _      => "speed boat"
+  :flier                         | :sank               | _      => "sea serpent"
+  :land                          | :sank               | _      => "lost city"
+  :land                          | :glided or :dragged | _      => "giant turtle"
+  :treasure                      | :bobbed             | _      => "goldfish"
+  :treasure                      | :thinned            | _      => "last gold coin"
+  :person                        | :thinned            | _      => "baby"
+  :monster or :swimmer           | :thinned            | _      => "tadpole"
+  :treasure or :land or :mystery | :hatted             | _      => "crown"
+  _                              | _                   | _      => none
+}
+
+fn other_party(stage: Stage, bath: Tub, happening: Happening) -> Role? {
+  if happening.after.place is :aboard(carrier) { return stage.roles.get(carrier) }
+  for thing, role in stage.roles {
+    is_lurking = role.kind is :monster and bath.place(thing).is_in_water()
+    if is_lurking and thing != happening.thing { return role }
+  }
+
+  none
+}

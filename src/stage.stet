@@ -1,0 +1,77 @@
+// Who plays what, and the beats that are waiting to be told. They share a type so that a role
+// can't change without a beat that announces it.
+import ./beats { Beat, Casting, Reason }
+import ./roles { Role }
+import ./things { Thing }
+
+pub type Stage {
+  pub readonly roles: Map<Thing, Role> = Map(),
+  pub readonly pending: List<Beat> = [],
+  former_players: Map<Text, Thing> = Map(),  // Keyed by the noun of a role that was given up.
+  told_roles: ProofOnly<Map<Thing, Role>> = proof_only(Map()),  // As of the last `take_beats`.
+}
+  // No two things play the same role.
+  claim every a, first in @roles {
+    every b, second in @roles { a == b or first.name != second.name }
+  }
+
+  // A thing is whatever Nell last said it was.
+  claim every thing: Thing {
+    @roles.get(thing) == announced(@pending, thing, @told_roles.get(thing))
+  }
+
+// The role that a listener believes the thing to have after these beats.
+pub spec fn announced(heard: [Beat], thing: Thing, at_first: Role?) -> Role? {
+  last = heard.last() else return at_first
+  if last is :casting(casting) and casting.thing == thing { return casting.now }
+  announced(heard[..heard.size - 1], thing, at_first)
+}
+
+pub fn Stage.new() -> Stage { Stage {} }
+
+pub fn Stage.player_of(self, name: Str) -> Thing? {
+  claim if result is some(thing) { @roles.get(thing) is some(role) and role.name == name }
+  claim if result is none {
+    every _, role in @roles { role.name != name }
+  }
+
+  for thing, role in @roles {
+    if role.name == name { return thing }
+  }
+
+  none
+}
+
+pub fn Stage.former_player_of(self, noun: Str) -> Thing? { @former_players.get(noun) }
+
+// Gives the thing this role in place of any that it had. Whatever played the role gives it up.
+pub fn Stage.cast(edit self, thing: Thing, role: Role, reason: Reason) {
+  claim @roles.get(thing) == role
+
+  if @player_of(role.name) is some(rival) and rival != thing { @assign(rival, none, reason) }
+  @assign(thing, role, reason)
+}
+
+fn Stage.assign(edit self, thing: Thing, now: Role?, reason: Reason) {
+  proved require if now is some(role) {
+    every other, taken in @roles { other == thing or taken.name != role.name }
+  }
+
+  was: Role? = @roles.get(thing)
+  if was is some(role) { @former_players[role.noun()] = thing }
+  if now is some(role) { @roles[thing] = role } else { _ = @roles.swap_remove(thing) }
+  @pending.push(:casting(Casting { thing, was, now, reason }))
+}
+
+pub fn Stage.add(edit self, take beat: Beat) {
+  proved require beat is not :casting(_)
+
+  @pending.push(beat)
+}
+
+pub fn Stage.take_beats(edit self) -> List<Beat> {
+  claim result == old @pending
+
+  @told_roles = proof_only(@roles)
+  replace(edit @pending, [])
+}
