@@ -1,6 +1,9 @@
 import ./names
+import ./stage { Stage }
 
-fn act(line: Str) -> Act? { read_act(words.split(line), phrase => names.find(phrase)) }
+fn act(line: Str) -> Act? {
+  read_act(words.split(line), phrase => names.find(Stage(), none, phrase))
+}
 
 test "moving things" {
   expect act("Put the sponge in the water.") == :put(:sponge, :water)

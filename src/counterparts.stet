@@ -3,6 +3,10 @@
 import ./beats { Casting, Event }
 import ./reports { Effect, Obstacle, Report }
 import ./roles { Kind }
+import ./stage { Stage }
+import ./things { Condition, Place }
+import ./tub { Tub }
+import ./wording { capitalize_sentences }
 
 // The blanks are $it, and $other if the event has another party.
 pub fn for_event(event: Event) -> Str {
@@ -156,4 +160,36 @@ pub table for_weather(report: Report) -> Str? {
   :did(:replace_plug) => "You stopped the whirlpool! The sea is saved!"
   :drain(:gurgling)   => "Round and round, everybody! / It's drinking the whole sea!"
   else                => none
+}
+
+// The pretend world, with a line for each role.
+pub fn survey(stage: Stage, bath: Tub) -> List<Text> {
+  stage.roles.map((thing, role) => {
+    place = bath.place(thing)
+    carrier = if place is :aboard(other) { stage.roles.get(other) } else { none }
+    location = if carrier is some(other) { "aboard {other.title}" } else { "{realm(place)}" }
+    note = plight(bath.condition(thing), role.kind)
+    capitalize_sentences("{role.title} (the {thing}) is {location}{note}.")
+  })
+}
+
+table realm(place: Place) -> Str {
+  :edge      => "at the harbor"
+  :afloat    => "out at sea"
+  :sunk      => "down in the Deep"
+  :aboard(_) => "on a raft"
+  :floor     => "far away in the Desert"
+  :chin      => "on the Sea King"
+  :head      => "on top of Hairy Mountain"
+  :stranded  => "on the beach"
+  :gone      => "no more"
+}
+
+table plight(condition: Condition, kind: Kind) -> Str {
+  :sound or :drooping | _                     => ""
+  :soggy              | :vessel or :submarine => ", and leaking"
+  :soggy              | _                     => ", and full of sea"
+  :tipped             | :person               => ", and has fainted"
+  :tipped             | _                     => ", and stuck upside down"
+  :thin               | _                     => ", under a shrinking spell"
 }

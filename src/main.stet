@@ -1,14 +1,13 @@
 // Reads the player's lines and prints the game's. No other module uses a port.
 import cli
 import io
+import printf
 import unicode/wrapping
-import ./commands
-import ./names
-import ./narrator
-import ./tub { Tub }
-import ./words
+import ./game { Game }
+import ./moves { Move }
+import ./voice { Paragraph, Voice }
 
-const line_width = 78.0
+const line_width = 78
 
 // Make-believe at bath time. Type `help` once it has started.
 data Options {
@@ -17,27 +16,35 @@ data Options {
 
 Options is cli.Cli { seed as "--seed N" }
 
-fn print(paragraph: Str) {
-  for row in wrapping.at_spaces(paragraph, line_width, word => F64(word.char_count())) {
-    Console.print(row)
+fn print(paragraph: Paragraph) {
+  (label, text) = match paragraph.speaker {
+    :narrator => ("", paragraph.text)
+    :nell => ("  Nell: ", "\"{paragraph.text}\"")
+    :aside => ("  ", paragraph.text)
+  }
+
+  rows = wrapping.at_spaces(text, F64(line_width - label.size), word => F64(word.char_count()))
+  for at, row in rows {
+    Console.print(if at == 0 { label + row } else { " ".repeat(label.size) + row })
   }
 }
 
-fn play(seed: Int) {
-  var bath = Tub(seed), input = io.stdin()
-  print(narrator.opening)
-  while not bath.is_empty() {
-    line = input.read_line() else return
-    act = (commands.read_act(words.split(line.utf8_lossy()), phrase => names.find(phrase)) catch _ {
-      none
-    }) else {
-      print(narrator.survey(bath).join(" "))
-      continue
-    }
+// Lines that come from a file or a pipe are echoed, so that the output reads as a transcript.
+fn ask(edit input: io.Reader) -> Text? {
+  Console.print("")
+  is_typed = Terminal.is_terminal(:input)
+  if is_typed { io.write_stdout("> ") }
+  line = (try input.read_line()).utf8_lossy()
+  if not is_typed { Console.print("> {printf.replace_control_chars(line)}") }
+  line
+}
 
-    outcome = bath.after(act)
-    bath = outcome.tub
-    print(outcome.reports.filter_map(report => narrator.tell(report)).join(" "))
+fn play(seed: Int) {
+  var game = Game(seed), voice = Voice(), input = io.stdin()
+  for paragraph in voice.tell(game.begin()) { print(paragraph) }
+  while not game.is_over {
+    move = if ask(edit input) is some(line) { game.understand(line) } else { Move.quit }
+    for paragraph in voice.tell(game.play(move)) { print(paragraph) }
   }
 }
 

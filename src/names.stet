@@ -1,7 +1,10 @@
 // Works out which thing the player means.
+import ./stage { Stage }
 import ./things { Thing }
+import ./words { articles, without }
 
-pub type Muddle = no_name | unknown_name | ambiguous(Thing, Thing)
+// A name is outdated if it belongs to a role that the thing has given up.
+pub type Muddle = no_name | unknown_name | ambiguous(Thing, Thing) | outdated(Thing)
 
 pub table real_thing(word: Str) -> Thing? {
   "sponge"                            => :sponge
@@ -15,9 +18,39 @@ pub table real_thing(word: Str) -> Thing? {
   else                                => none
 }
 
-pub fn find(phrase: [Text]) -> Thing {
+// A role's whole name or a real name is best. Failing that, part of a role's name will do.
+pub fn find(stage: Stage, last_named: Thing?, phrase: [Text]) -> Thing {
   if phrase.is_empty() { fail Muddle.no_name }
-  only_one(phrase.filter_map(word => real_thing(word))) else fail Muddle.unknown_name
+  if phrase is [only] and pronouns.has(only) { return last_named else fail Muddle.no_name }
+
+  said = Set.of(phrase)
+  cast = stage.roles.map((thing, role) => Named { thing, key_words: key_words(role.name) })
+  whole = cast.filter(named => not named.key_words.is_empty() and said.has_all(named.key_words))
+
+  // "Baby whale" doesn't also name the whale, nor "duck king" the duck.
+  longest = whole.filter(named => not whole.any(other => other.includes(named)))
+  real = phrase
+    .filter(word => not whole.any(named => named.key_words.has(word)))
+    .filter_map(word => real_thing(word))
+  if only_one(longest.map(named => named.thing) + real) is some(thing) { return thing }
+
+  partial = cast.filter(named => said.has_any(named.key_words))
+  if only_one(partial.map(named => named.thing)) is some(thing) { return thing }
+
+  former = phrase.filter_map(word => stage.former_player_of(word))
+  fail Muddle.outdated(former.first() else fail Muddle.unknown_name)
+}
+
+const pronouns: [Str] = ["it", "that", "this", "he", "she", "him", "her"]
+
+data Named { thing: Thing, key_words: Set<Text> }
+
+fn Named.includes(self, other: Named) -> Bool {
+  @key_words.size > other.key_words.size and @key_words.has_all(other.key_words)
+}
+
+pub fn key_words(name: Str) -> Set<Text> {
+  Set.of(without(without(words.split(name), articles), ["of"]))
 }
 
 fn only_one(candidates: [Thing]) -> Thing? {

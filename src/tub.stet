@@ -28,6 +28,7 @@ pub fn Tub.new(seed: Int? = none) -> Tub {
 pub fn Tub.state(self, thing: Thing) -> State { @states[Int(thing)] }
 pub fn Tub.place(self, thing: Thing) -> Place { @state(thing).place }
 pub fn Tub.condition(self, thing: Thing) -> Condition { @state(thing).condition }
+pub fn Tub.has_beard(self) -> Bool { @place(:foam) is :chin }
 pub fn Tub.is_unplugged(self) -> Bool { @unplugged_turn is not none }
 
 pub fn Tub.is_empty(self) -> Bool {

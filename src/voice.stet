@@ -29,8 +29,11 @@ pub fn Voice.tell(edit self, told: [Beat]) -> List<Paragraph> {
   paragraphs
 }
 
+// Asides are lists, so each keeps a line of its own.
 fn append(edit paragraphs: List<Paragraph>, next: Paragraph) {
-  if edit paragraphs.last() is some(last) and last.speaker == next.speaker {
+  if edit paragraphs.last() is some(last)
+      and last.speaker == next.speaker
+      and next.speaker is not :aside {
     last.text += " {next.text}"
   } else {
     paragraphs.push(next)
