@@ -1,0 +1,138 @@
+// Reads the lines that the player says aloud.
+import ./names
+import ./roles { Role }
+import ./stage { Stage }
+import ./things { Thing }
+import ./wording
+import ./words { articles, has_any, without }
+
+pub type Person = player | nell
+
+pub type Form =
+  | statement(Thing, Role)                     // The duck is a shark.
+  | proposal(Thing, Role)                      // Pretend the duck is a shark.
+  | denial(Thing, Role)                        // The duck is not a shark.
+  | identity(Person, Role, is_affirmed: Bool)  // I am the Sea King.
+  | question(Thing)                            // Who is the duck?
+  | decree(Thing?)                             // I command the ship to rise.
+  | remark(Thing?)
+
+pub data Speech { words: List<Text>, form: Form }
+
+const speaking_verbs: [Str] = ["say", "shout", "whisper", "sing", "ask", "answer"]
+
+const proposing_words: [Str] = [
+  "pretend", "let's", "lets", "let", "now", "instead", "suppose", "if", "be", "becomes", "make",
+  "cast", "recast", "declare",
+]
+
+const fillers: [Str] = [
+  "just", "only", "really", "actually", "still", "now", "instead", "again", "not",
+]
+
+// Words that begin a description, as in "the soap is slippery", and not a role.
+const describing_words: [Str] = [
+  "in", "on", "at", "under", "so", "very", "too", "wet", "dry", "soggy", "slippery", "gone", "sunk",
+  "yellow", "nice", "real", "fake", "pretend", "here", "there",
+]
+
+// Whether the player marked the line as speech.
+pub fn is_marked(line: Str) -> Bool {
+  line.trim().starts_with("\"") or speaking_verbs.has(words.split(line).first() else "")
+}
+
+pub fn read(stage: Stage, last_named: Thing?, line: Str) -> Speech {
+  var said = words.split(line)
+  if speaking_verbs.has(said.first() else "") { _ = said.remove(0) }
+  listener = Listener { stage, last_named, line }
+  form = listener.form(said) else :remark(listener.thing(said))
+  Speech { words: said, form }
+}
+
+data Listener { stage: read Stage, last_named: Thing?, line: Str }
+
+fn Listener.thing(self, phrase: [Text]) -> Thing? {
+  some(names.find(@stage, @last_named, without(phrase, articles))) catch _ { none }
+}
+
+fn Listener.form(self, said: [Text]) -> Form? {
+  match said {
+    ["command" | "order", ..] | ["i", "command" | "order", ..] => return :decree(@thing(said))
+    ["who" | "what", "is" | "was", ..] if has_real_name(said) =>
+      return :question(try @thing(said[2..]))
+    else => {}
+  }
+
+  (subject, predicate) = try halves(said)
+  is_proposal = has_any(said, proposing_words) and not predicate.has("pretend")
+  is_denial = predicate.has("not")
+  noun_phrase = without(predicate, fillers)
+  if subject.last() is some("i" | "you") {
+    is_title = has_any(noun_phrase, ["shrimp", "admiral", "king"])
+    if not is_title and not @is_plainly_a_role(noun_phrase) { return none }
+    person: Person = if subject.has("i") { :player } else { :nell }
+    return :identity(person, try role_from(noun_phrase, @line), not is_denial)
+  }
+
+  // "The ship is the sponge" gives the role first.
+  topic = without(subject, proposing_words)
+  is_reversed = noun_phrase is ["the", _]
+    and has_real_name(noun_phrase)
+    and topic is ["the", ..]
+    and not has_real_name(topic)
+  thing = try @thing(if is_reversed { noun_phrase } else { topic })
+  role = try role_from(if is_reversed { topic } else { noun_phrase }, @line)
+  if is_denial { return :denial(thing, role) }
+
+  current = @stage.roles.get(thing)
+  if not @is_plainly_a_role(noun_phrase) {
+    is_description = describing_words.has(noun_phrase[0]) or noun_phrase[0].ends_with("ing")
+    if is_description or (current is not none and not is_proposal) { return none }
+  }
+
+  if is_proposal { return :proposal(thing, role) }
+
+  // "The captain is a hero" is talk inside the story, and doesn't say who plays what.
+  is_in_story = not is_reversed and not has_real_name(topic) and @stage.player_of(role.name) is none
+  if is_in_story
+      and current is some(played)
+      and (role.kind is :mystery or role.kind == played.kind) {
+    return none
+  }
+
+  :statement(thing, role)
+}
+
+fn has_real_name(phrase: [Text]) -> Bool { phrase.any(word => names.real_thing(word) is not none) }
+
+// Splits a sentence into its subject and what's said of it.
+fn halves(said: [Text]) -> ([Text], [Text])? {
+  if said.find_where(word => word is "is" | "am" | "are" | "be" | "becomes" | "as") is some(at) {
+    return (said[..at], said[at + 1..])
+  }
+
+  // "Make the duck a shark" has no verb between the two.
+  if said is not ["make" | "call" | "declare", _, ..] { return none }
+  at = 2 + (try said[2..].find_where(word => articles.has(word)))
+  (said[1..at], said[at..])
+}
+
+fn Listener.is_plainly_a_role(self, phrase: [Text]) -> Bool {
+  first = phrase.first() else return false
+  articles.has(first) or Role(first).kind is not :mystery or is_proper_name(phrase, @line)
+}
+
+pub fn role_from(phrase: [Text], line: Str) -> Role? {
+  name = phrase[(try phrase.find_where(word => not articles.has(word)))..]
+  role = Role(name.join(" "))
+  if is_proper_name(phrase, line) { Role { ..role, title: in_title_case(name) } } else { role }
+}
+
+fn is_proper_name(phrase: [Text], line: Str) -> Bool {
+  title = in_title_case(phrase)
+  not has_any(phrase, articles) and title != phrase.join(" ") and line.contains(title)
+}
+
+fn in_title_case(phrase: [Text]) -> Text {
+  phrase.map(word => wording.capitalize_sentences(word)).join(" ")
+}
