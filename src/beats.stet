@@ -1,4 +1,5 @@
 // Everything that the game has to tell the player, before it's put into words.
+import ./objections { Objection }
 import ./reports { Happening, Obstacle, Report }
 import ./roles { Role }
 import ./things { Thing }
@@ -16,6 +17,7 @@ pub type Beat =
   | event(Event)
   | casting(Casting)
   | excuse(Role, Obstacle)
+  | objection(Objection)
   | crowned
   | dethroned
   | nell(Text)

@@ -8,7 +8,7 @@ type Verb = put | lift | wear | pour | handle(Handling)
 table verb_of(word: Str) -> Verb? {
   "put" or "place" or "set" or "move" or "drop" or "launch" or "float" or "bring" or "hide" => :put
   "take" or "get" or "lift" or "grab" or "pick" or "fetch" or "remove" or "pull" => :lift
-  "rescue" or "save" or "raise" or "dock" or "catch" or "fish" => :lift
+  "rescue" or "save" or "raise" or "dock" or "catch" => :lift
   "wear"                                   => :wear
   "pour" or "empty"                        => :pour
   "push" or "sail" or "steer" or "row" or "swim" or "blow" or "drag" => :handle(:push)

@@ -1,33 +1,53 @@
 // Reads one line of the player's.
 import ./commands
 import ./names { Muddle }
+import ./objections
 import ./reports { Act }
+import ./speech { Speech }
 import ./stage { Stage }
 import ./things { Thing }
 import ./words
 
-pub type Move = act(Act) | muddled(Muddle) | look | story | help | quit
+pub type Move =
+  | act(Act)
+  | speak(Speech, is_marked: Bool)
+  | muddled(Muddle)
+  | look
+  | story
+  | help
+  | quit
 
 pub const help: [Str] = [
   "DO things, by their real or pretend names. Each takes a turn:",
   "- put the duck in the water (or on the edge, the ship, my head...)",
   "- take, push, dunk, squeeze, flip, fly, tickle or fix the duck",
   "- pour water on the duck, splash, scoop a beard, wait, pull the plug",
+  "SAY things. Words take no time, and move nothing:",
+  "- the comb is a shark (gives a spare thing a role)",
+  "- pretend the shark is a dentist (changes a role)",
+  "- say ahoy there, I command the ship to fly, sorry",
   "ALSO: look (the real tub), story (who is who), help, quit",
 ]
 
 pub fn read(stage: Stage, last_named: Thing?, line: Str) -> Move {
   typed = words.split(line)
+  spoken = Move.speak(speech.read(stage, last_named, line), speech.is_marked(line))
+  if speech.is_marked(line) { return spoken }
   match typed {
-    ["look" | "l" | "examine", ..] => return :look
-    ["story" | "who" | "cast", ..] => return :story
+    ["look" | "l" | "examine"] | ["look", "at" | "around", ..] | ["examine", ..] => return :look
+    ["story" | "who" | "cast"] | ["who", "is", "who"] | ["who", "am", "i"] | ["where", ..] =>
+      return :story
+    [] | ["help"] => return :help
     ["quit" | "exit" | "q"] => return :quit
     else => {}
   }
 
   act = commands.read_act(typed, phrase => names.find(stage, last_named, phrase)) catch muddle {
-    return :muddled(muddle)
+    // "Wash your hair" looks like a command, but it's addressed to Nell.
+    is_nagging =
+      muddle is :unknown_name and objections.is_grown_up_talk(typed) and not typed.has("put")
+    return if is_nagging { spoken } else { :muddled(muddle) }
   }
 
-  :act(act else return :help)
+  :act(act else return spoken)
 }

@@ -41,7 +41,7 @@ pub fn find(stage: Stage, last_named: Thing?, phrase: [Text]) -> Thing {
   fail Muddle.outdated(former.first() else fail Muddle.unknown_name)
 }
 
-const pronouns: [Str] = ["it", "that", "this", "he", "she", "him", "her"]
+pub const pronouns: [Str] = ["it", "that", "this", "he", "she", "him", "her"]
 
 data Named { thing: Thing, key_words: Set<Text> }
 

@@ -80,7 +80,14 @@ fn Listener.form(self, said: [Text]) -> Form? {
     and has_real_name(noun_phrase)
     and topic is ["the", ..]
     and not has_real_name(topic)
-  thing = try @thing(if is_reversed { noun_phrase } else { topic })
+
+  // "It's just a sponge" is about the sponge, whatever was touched last.
+  is_pointing = topic is [word]
+    and names.pronouns.has(word)
+    and noun_phrase.last() is some(noun)
+    and names.real_thing(noun) is not none
+    and not is_proposal
+  thing = try @thing(if is_reversed or is_pointing { noun_phrase } else { topic })
   role = try role_from(if is_reversed { topic } else { noun_phrase }, @line)
   if is_denial { return :denial(thing, role) }
 

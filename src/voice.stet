@@ -1,5 +1,6 @@
 // Puts beats into words, and gathers them into paragraphs.
 import ./beats { Beat }
+import ./conversation
 import ./counterparts
 import ./narrator
 import ./wording { Variety, capitalize_sentences, fill }
@@ -53,6 +54,7 @@ fn Voice.word(edit self, beat: Beat) -> Paragraph? {
       ("$now", casting.now?.title else ""),
     ])
     :excuse(role, obstacle) => @nell(counterparts.for_obstacle(obstacle), [("$it", role.title)])
+    :objection(objection) => @nell(conversation.rebuke(objection), [])
     :crowned => @nell(
       "You're the Sea King again! Everybody bow. / The Sea King is back! There was a shrimp here, you just missed it.",
       [],

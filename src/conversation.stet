@@ -1,0 +1,130 @@
+// How Nell answers what the player says, and how cross she is.
+import ./names { key_words, real_thing }
+import ./objections { Objection, is_itself }
+import ./roles { Role }
+import ./speech { Speech }
+import ./stage { Stage }
+import ./things { Thing }
+import ./words { has_any }
+
+const strikes_to_sulk = 3
+
+pub type Temper { strikes: Int = 0 }
+
+pub fn Temper.new() -> Temper { Temper {} }
+pub fn Temper.is_sulking(self) -> Bool { @strikes >= strikes_to_sulk }
+
+pub fn Temper.object(edit self, edit stage: Stage, objection: Objection) {
+  @strikes += 1
+  if @strikes == strikes_to_sulk - 1 { stage.add(:narration("Nell folds her arms.")) }
+  if @strikes == strikes_to_sulk { stage.add(:narration("Nell turns around to face the taps.")) }
+  stage.add(:objection(objection))
+  if @is_sulking() { stage.add(:nell(sulk)) }
+}
+
+pub const sulk = "There's no more story until you say sorry."
+
+// Returns true if the words were an apology that she was owed.
+pub fn Temper.accept_apology(edit self, edit stage: Stage, said: Speech) -> Bool {
+  is_apology =
+    has_any(said.words, ["sorry", "apologize", "apologise"]) and not said.words.has("not")
+  if @strikes == 0 or not is_apology { return false }
+  @strikes = 0
+  stage.add(:nell("That's all right. You're only learning. / I forgive you. But CONCENTRATE."))
+  true
+}
+
+pub table rebuke(objection: Objection) -> Text {
+  :real_name(thing, role)      => "NO. We don't say {thing}. That's {role.title}. / There isn't any {thing}. There's only {role.title}!"
+  :denied(_, role)             => "It IS. It's {role.title}, and it can HEAR you."
+  :only_pretend                => "It is NOT pretend. It's HAPPENING. / Don't SAY that. You'll spoil it."
+  :grown_up_talk               => "NO. We don't have that here. This is the SEA. / That's LAND talk. Stop it."
+  :wrong_role(thing, role)     => "NO. The {thing} is {role.title}. If you want to change it, you have to say PRETEND first."
+  :taken(thing, role)          => "NO. The {thing.name.upper_ascii()} is {role.title}. You KNOW that."
+  :outdated(thing, some(role)) => "That was BEFORE. The {thing} is {role.title} now. Keep UP."
+  :outdated(thing, none)       => "That was BEFORE. The {thing} is having a rest. Keep UP."
+  :forgotten(thing, role)      => "You FORGOT? The {thing} is {role.title}!"
+  :wrong_player(true)          => "NO. You're the SEA KING. Feel your chin."
+  :wrong_player(false)         => "NO. You're a SHRIMP. Kings have beards."
+  :wrong_nell                  => "NO. I am the ADMIRAL. / That's ADMIRAL to you."
+}
+
+// Answers words that she doesn't object to.
+pub fn reply(edit stage: Stage, said: Speech) {
+  match said.form {
+    :statement(thing, _) if stage.roles.get(thing) is some(role) => agree(edit stage, role)
+    :proposal(thing, role) if stage.player_of(role.name) == thing => agree(edit stage, role)
+    :statement(thing, role) | :proposal(thing, role) => {
+      if demur(thing, role) is some(reason) {
+        stage.add(:nell(reason))
+      } else {
+        stage.cast(thing, role, :players_idea)
+      }
+    }
+    :denial(_, _) => stage.add(:nell("Of course it isn't. That would be silly."))
+    :identity(:player, _, _) =>
+      stage.add(:nell("That's right. Now do the voice. / I know. I'm the one who made you it."))
+    :identity(:nell, _, _) => stage.add(:nell("Correct. You may salute."))
+    :decree(some(thing)) if copy stage.roles.get(thing) is some(role) => {
+      stage.add(:narration("The {thing} does nothing at all."))
+      stage.add(
+        :nell(
+          "{role.title} has got water in its ears, Your Majesty. Use your hands. / {role.title} says it will, in a minute."
+        )
+      )
+    }
+    :decree(_) => stage.add(:nell("Everybody heard, Your Majesty. They're thinking about it."))
+    :remark(some(thing)) if stage.roles.get(thing) is some(role) => stage.add(
+      :nell(
+        "{role.title} says {catchphrase(role)} / Shh, {role.title} is whispering. It says you smell of fish. / {role.title} thinks so too."
+      )
+    )
+    :question(thing) | :remark(some(thing)) => stage.add(:nell(not_cast_yet(thing)))
+    :remark(none) => stage.add(
+      :nell(
+        "I'll write that in the log. / Hmm. That's what a crab would say. / The fish all think so too. / Admirals are too busy for that."
+      )
+    )
+  }
+}
+
+fn agree(edit stage: Stage, role: Role) {
+  stage.add(
+    :nell(
+      "Yes, {role.title}. Good remembering. / That's right, {role.title}. You can have a sticker."
+    )
+  )
+}
+
+fn not_cast_yet(thing: Thing) -> Text { "The {thing} isn't anybody yet. You can say what it is." }
+
+// Why she turns down a role, though she doesn't hold the idea against the player.
+fn demur(thing: Thing, role: Role) -> Text? {
+  if thing is :foam or role.noun() == "beard" {
+    return "The foam is the royal beard, and nothing else is. That's the law."
+  }
+
+  if role.name is "sea king" | "shrimp" | "admiral" {
+    return "That one's for a PERSON. Think of another."
+  }
+
+  if is_itself(thing, role) { return not_cast_yet(thing) }
+  if key_words(role.name).all(word => real_thing(word) is not none) {
+    return "We've already got one of those. It would be too muddling."
+  }
+
+  none
+}
+
+fn catchphrase(role: Role) -> Str {
+  match role.kind {
+    :vessel => "toot."
+    :submarine => "ping."
+    :person => "how do you do."
+    :swimmer => "blub blub."
+    :monster => "RAAAR. That means yes."
+    :flier => "it can see our house from up there."
+    :treasure | :land | :beard => "nothing. It's shy."
+    :mystery => "boing."
+  }
+}

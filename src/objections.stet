@@ -1,0 +1,105 @@
+// When Nell objects to what the player says.
+import ./names { key_words, real_thing }
+import ./roles { Role }
+import ./speech { Speech }
+import ./stage { Stage }
+import ./things { Thing }
+import ./words { has_any }
+
+// Each role here is the one that the thing really has, so that Nell can set the player right.
+pub type Objection =
+  // The player broke the fiction.
+  | real_name(Thing, Role)
+  | denied(Thing, Role)
+  | only_pretend
+  | grown_up_talk
+  // The player forgot who is who.
+  | wrong_role(Thing, Role)
+  | taken(Thing, Role)
+  | outdated(Thing, Role?)
+  | forgotten(Thing, Role)
+  | wrong_player(has_beard: Bool)
+  | wrong_nell
+
+const spoilers: [Str] = [
+  "pretend", "pretending", "imaginary", "fake", "toy", "toys", "plastic", "game",
+]
+
+const grown_up_words: [Str] = [
+  "bath", "bathtub", "tub", "bathroom", "bed", "bedtime", "pajamas", "pyjamas", "toothbrush",
+  "hair", "homework",
+]
+
+pub fn objection_to(said: Speech, stage: Stage, has_beard: Bool) -> Objection? {
+  match said.form {
+    :statement(thing, role) => to_statement(stage, thing, role)
+    :proposal(thing, role) => to_real_name(stage, thing, role)
+    :denial(_, role) if key_words(role.name).has("real") => :only_pretend
+    :denial(thing, role) => {
+      played = try stage.roles.get(thing)
+      if means(role, played) { :denied(thing, played) } else { none }
+    }
+    :identity(:player, role, is_affirmed) => {
+      is_true = role.noun() == if has_beard { "king" } else { "shrimp" }
+      if is_true == is_affirmed { none } else { :wrong_player(has_beard) }
+    }
+    :identity(:nell, role, is_affirmed) => if (role.noun() == "admiral") == is_affirmed {
+      none
+    } else {
+      :wrong_nell
+    }
+    :question(thing) => :forgotten(thing, try stage.roles.get(thing))
+    :decree(_) if not has_beard => :wrong_player(has_beard)
+    :decree(_) | :remark(_) => to_words(stage, said.words)
+  }
+}
+
+fn to_statement(stage: Stage, thing: Thing, role: Role) -> Objection? {
+  if stage.player_of(role.name) is some(holder) {
+    return if holder == thing { none } else { :taken(holder, try stage.roles.get(holder)) }
+  }
+
+  played = try stage.roles.get(thing)
+  if means(role, played) { return none }
+  to_real_name(stage, thing, role) else :wrong_role(thing, played)
+}
+
+fn to_real_name(stage: Stage, thing: Thing, role: Role) -> Objection? {
+  if is_itself(thing, role) { :real_name(thing, try stage.roles.get(thing)) } else { none }
+}
+
+// "A rubber duck" is only the duck, but "Captain Duck" is somebody.
+pub fn is_itself(thing: Thing, role: Role) -> Bool {
+  role.kind is :mystery and (real_thing(role.noun()) == thing or spoilers.has(role.noun()))
+}
+
+// "A fine ship" means the ship, and "the captain" means Captain Quack.
+fn means(said: Role, played: Role) -> Bool {
+  said.noun() == played.noun() or key_words(played.name).has_all(key_words(said.name))
+}
+
+fn to_words(stage: Stage, said: [Text]) -> Objection? {
+  // A word that's part of somebody's role is always fair.
+  var fair = Set.of<Text>(["king", "shrimp", "admiral"])
+  for _, role in stage.roles { fair.add_all(key_words(role.name)) }
+  others = said.filter(word => not fair.has(word))
+
+  for word in others {
+    if real_thing(word.trim_suffix("'s")) is some(thing) and stage.roles.get(thing) is some(role) {
+      return :real_name(thing, role)
+    }
+
+    if stage.former_player_of(word) is some(thing) {
+      return :outdated(thing, stage.roles.get(thing))
+    }
+  }
+
+  if has_any(others, spoilers) or (others.has("not") and others.has("real")) {
+    return :only_pretend
+  }
+
+  if is_grown_up_talk(others) { return :grown_up_talk }
+  if others.has("nell") and not said.has("admiral") { :wrong_nell } else { none }
+}
+
+pub fn is_grown_up_talk(said: [Text]) -> Bool { has_any(said, grown_up_words) }

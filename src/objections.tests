@@ -1,0 +1,61 @@
+import ./playing { game_after }
+
+// What Nell objects to in the line. The sponge is the ship, and the comb is the shark.
+fn objection(line: Str, earlier: Str = "look") -> Objection? {
+  var game = game_after(["the comb is a shark", earlier])
+  before = copy game
+  move = game.understand(line)
+  for beat in game.play(move) {
+    :objection(found) = beat else continue
+    expect game.stage.roles == before.stage.roles and game.bath == before.bath
+    return found
+  }
+
+  none
+}
+
+test "breaking the fiction" {
+  line = each(
+    "it's just a sponge",
+    "the ship is only a wet sponge",
+    "say what a nice sponge",
+    "I command the sponge to float",
+  )
+  expect objection(line) == :real_name(:sponge, Role("ship"))
+  expect objection(line, earlier: "tickle the cup") == :real_name(:sponge, Role("ship"))
+  expect objection("the sponge is not a ship") == :denied(:sponge, Role("ship"))
+  expect objection("the shark isn't real") == :only_pretend
+  expect objection("time for bed") == :grown_up_talk
+  expect objection("wash your hair") == :grown_up_talk
+}
+
+test "forgetting who is who" {
+  expect objection("the sponge is a castle") == :wrong_role(:sponge, Role("ship"))
+  expect objection("the cup is the shark") == :taken(:comb, Role("shark"))
+  expect objection("who is the comb?") == :forgotten(:comb, Role("shark"))
+  expect objection("I am Dad") == :wrong_player(true)
+  expect objection("I am the Sea King", earlier: "squeeze the beard") == :wrong_player(false)
+  expect objection("hello Nell") == :wrong_nell
+  expect objection(each("push the shark", "ahoy, shark!"), earlier: "pretend the comb is an eel")
+    == :outdated(:comb, Role("eel"))
+}
+
+test "she never objects to getting it right" {
+  line = each(
+    "squeeze the sponge",
+    "the sponge is the ship",
+    "the ship is the sponge",
+    "the sponge is a fine ship",
+    "the comb is not the ship",
+    "the shark is a bully",
+    "I am the king of the sea",
+    "I am not a shrimp",
+    "you are the Admiral",
+    "aye aye, Admiral Nell",
+    "say the cup looks lonely",
+    "pretend the cup is the ship",
+    "the ship is sinking",
+    "say look out, a shark!",
+  )
+  expect objection(line) == none
+}
