@@ -21,6 +21,7 @@ pub type Beat =
   | crowned
   | dethroned
   | nell(Text)
+  | breath  // Nell starts a new paragraph.
   | narration(Text)
   | aside(Text)
 

@@ -19,7 +19,6 @@ pub fn Temper.object(edit self, edit stage: Stage, objection: Objection) {
   if @strikes == strikes_to_sulk - 1 { stage.add(:narration("Nell folds her arms.")) }
   if @strikes == strikes_to_sulk { stage.add(:narration("Nell turns around to face the taps.")) }
   stage.add(:objection(objection))
-  if @is_sulking() { stage.add(:nell(sulk)) }
 }
 
 pub const sulk = "There's no more story until you say sorry."
@@ -46,6 +45,7 @@ pub table rebuke(objection: Objection) -> Text {
   :forgotten(thing, role)      => "You FORGOT? The {thing} is {role.title}!"
   :wrong_player(true)          => "NO. You're the SEA KING. Feel your chin."
   :wrong_player(false)         => "NO. You're a SHRIMP. Kings have beards."
+  :wrong_password(password)    => "NO. It's {password.upper_ascii()}. Are you a SPY?"
   :wrong_nell                  => "NO. I am the ADMIRAL. / That's ADMIRAL to you."
 }
 

@@ -7,29 +7,34 @@ import ./moves { Move }
 import ./names { Muddle }
 import ./narrator
 import ./objections { objection_to }
+import ./plot { Plot }
 import ./reports { Act }
-import ./roles { Role }
+import ./roles
 import ./speech { Speech }
 import ./stage { Stage }
 import ./things { Thing }
-import ./tub { Tub }
+import ./tub { Outcome, Tub }
+
+const moves_between_reminders = 3
 
 pub type Game {
   pub readonly bath: Tub,
   pub readonly stage: Stage = Stage(),
+  plot: Plot,
   temper: Temper = Temper(),
   last_named: Thing? = none,  // What "it" means.
+  moves_since_asking: Int = 0,
   pub readonly is_over: Bool = false,
 }
 
-pub fn Game.new(seed: Int?) -> Game { Game { bath: Tub(seed) } }
+pub fn Game.new(seed: Int?) -> Game { Game { bath: Tub(seed), plot: Plot(seed) } }
 
 pub fn Game.begin(edit self) -> List<Beat> {
   @stage.add(:narration(narrator.opening))
   @stage.cast(:foam, roles.beard, :nells_idea)
   @stage.add(:nell("So you're the Sea King. I'm the Admiral, which is higher."))
-  @stage.cast(:sponge, Role("ship"), :nells_idea)
-  @stage.add(:aside("(Type help for what you can do.)"))
+  @carry_on()
+  @stage.add(:aside("(Type what you do or say. There's help, and there's always a hint.)"))
   @stage.take_beats()
 }
 
@@ -38,43 +43,91 @@ pub fn Game.understand(self, line: Str) -> Move { moves.read(@stage, @last_named
 pub fn Game.play(edit self, move: Move) -> List<Beat> {
   match move {
     :act(act) => return @act(act)
-    :speak(said, is_marked) => @hear(said, is_marked)
+    :speak(said, is_marked) => {
+      @hear(said, is_marked)
+      @carry_on()
+    }
     :muddled(muddle) => @query(muddle)
     :look => for line in narrator.survey(@bath) { @stage.add(:aside(line)) }
     :story => @show_story()
+    :hint => @stage.add(:aside("(Try: {@hint()})"))
     :help => for line in moves.help { @stage.add(:aside(line)) }
-    :quit => @is_over = true
+    :quit => @end()
   }
 
   @stage.take_beats()
 }
 
+// The scene pays off before the mishaps come, so that they interrupt the story and not a sentence.
 fn Game.act(edit self, act: Act) -> List<Beat> {
   if act is :put(thing, _) | :handle(thing, _) { @last_named = thing }
-  outcome = @bath.after(act)
+  deeds = @undergo(@bath.after_act(act))
+  if not @temper.is_sulking() { @plot.see(edit @stage, @bath, act) }
+  mishaps = @undergo(@bath.after_mishaps())
+  if @bath.is_empty() { @end() } else { @carry_on() }
+  deeds + mishaps + @stage.take_beats()
+}
+
+fn Game.undergo(edit self, outcome: Outcome) -> List<Beat> {
   @bath = outcome.tub
   imagination.witness(edit @stage, @bath, outcome.reports)
-  @is_over = @bath.is_empty()
   @stage.take_beats()
 }
 
-fn Game.hear(edit self, said: Speech, is_marked: Bool) {
-  if @temper.accept_apology(edit @stage, said) { return }
-  if objection_to(said, @stage, @bath.has_beard()) is some(objection) {
-    return @temper.object(edit @stage, objection)
+fn Game.carry_on(edit self) {
+  if @temper.is_sulking() { return @stage.add(:nell(conversation.sulk)) }
+  @moves_since_asking += 1
+  if not @plot.carry_on(edit @stage, @bath) {
+    if @moves_since_asking < moves_between_reminders { return }
+    @plot.remind(edit @stage, @bath)
   }
 
-  if said.form is :statement(thing, _) | :proposal(thing, _) { @last_named = thing }
-  conversation.reply(edit @stage, said)
-  if said.form is :remark(_) and not is_marked {
-    @stage.add(:aside("(You said that aloud. For what your hands can do, type help.)"))
+  @moves_since_asking = 0
+  @last_named = @plot.lead(@stage) else @last_named
+}
+
+fn Game.hear(edit self, take said: Speech, is_marked: Bool) {
+  if @temper.accept_apology(edit @stage, said) { return }
+  if objection_to(said, @stage, @bath.has_beard()) is none
+      and @plot.implied_casting(@stage, said) is some(form) {
+    said.form = form
   }
+
+  match @plot.judge(@stage, said, objection_to(said, @stage, @bath.has_beard())) {
+    :wrong(objection) => @temper.object(edit @stage, objection)
+    _ if @temper.is_sulking() => {}
+    :right => @plot.accept(edit @stage, @bath, said)
+    :unrelated => {
+      if said.form is :statement(thing, _) | :proposal(thing, _) { @last_named = thing }
+      conversation.reply(edit @stage, said)
+      @plot.keep_scene_cast(edit @stage)
+      if said.form is :remark(_) and not is_marked {
+        @stage.add(:aside("(You said that aloud. For what your hands can do, type help.)"))
+      }
+    }
+  }
+}
+
+fn Game.hint(self) -> Text {
+  if @temper.is_sulking() { "say sorry" } else { @plot.hint(@stage, @bath) }
+}
+
+fn Game.end(edit self) {
+  @is_over = true
+  @stage.add(:narration("You lift Nell out and wrap her in a towel. She is still talking."))
+  retelling = @plot.memories.keys().join(", and then ")
+  @stage.add(
+    :nell(if retelling.is_empty() { "But we hadn't even STARTED." } else { "First {retelling}." })
+  )
+  @stage.add(:nell("The end. Tomorrow I'M having the beard."))
 }
 
 fn Game.query(edit self, muddle: Muddle) {
   question: Text = match muddle {
-    :outdated(thing) =>
-      return @temper.object(edit @stage, :outdated(thing, @stage.roles.get(thing)))
+    :outdated(thing) => {
+      @temper.object(edit @stage, :outdated(thing, @stage.roles.get(thing)))
+      return @carry_on()
+    }
     :no_name => "(Say which thing, as in: squeeze the duck.)"
     :unknown_name => "(Nothing here goes by that name. Try look, or story.)"
     :ambiguous(first, second) => "(Do you mean the {first} or the {second}? One at a time.)"

@@ -14,6 +14,7 @@ pub type Move =
   | muddled(Muddle)
   | look
   | story
+  | hint
   | help
   | quit
 
@@ -26,7 +27,7 @@ pub const help: [Str] = [
   "- the comb is a shark (gives a spare thing a role)",
   "- pretend the shark is a dentist (changes a role)",
   "- say ahoy there, I command the ship to fly, sorry",
-  "ALSO: look (the real tub), story (who is who), help, quit",
+  "ALSO: look (the real tub), story (who is who), hint, help, quit",
 ]
 
 pub fn read(stage: Stage, last_named: Thing?, line: Str) -> Move {
@@ -37,7 +38,8 @@ pub fn read(stage: Stage, last_named: Thing?, line: Str) -> Move {
     ["look" | "l" | "examine"] | ["look", "at" | "around", ..] | ["examine", ..] => return :look
     ["story" | "who" | "cast"] | ["who", "is", "who"] | ["who", "am", "i"] | ["where", ..] =>
       return :story
-    [] | ["help"] => return :help
+    [] | ["hint"] => return :hint
+    ["help"] => return :help
     ["quit" | "exit" | "q"] => return :quit
     else => {}
   }

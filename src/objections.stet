@@ -20,6 +20,7 @@ pub type Objection =
   | forgotten(Thing, Role)
   | wrong_player(has_beard: Bool)
   | wrong_nell
+  | wrong_password(Text)
 
 const spoilers: [Str] = [
   "pretend", "pretending", "imaginary", "fake", "toy", "toys", "plastic", "game",

@@ -21,3 +21,14 @@ pub fn last_reply(lines: [Str]) -> Text {
   var game = game_after(lines[..lines.size - 1])
   enter(edit game, lines[lines.size - 1])
 }
+
+// Types each hint until a reply contains the text, and returns that reply.
+pub fn follow_hints(edit game: Game, until: Str) -> Text {
+  for _ in 0..150 {
+    hint = enter(edit game, "hint")
+    reply = enter(edit game, hint.trim_prefix("(Try: ").trim_suffix(")"))
+    if reply.contains(until) { return reply }
+  }
+
+  panic("the story is stuck")
+}

@@ -17,7 +17,8 @@ pub type Form =
   | decree(Thing?)                             // I command the ship to rise.
   | remark(Thing?)
 
-pub data Speech { words: List<Text>, form: Form }
+// `as_role` reads all of the words as a role, in case Nell has just asked for one.
+pub data Speech { words: List<Text>, form: Form, as_role: Role? }
 
 const speaking_verbs: [Str] = ["say", "shout", "whisper", "sing", "ask", "answer"]
 
@@ -46,7 +47,7 @@ pub fn read(stage: Stage, last_named: Thing?, line: Str) -> Speech {
   if speaking_verbs.has(said.first() else "") { _ = said.remove(0) }
   listener = Listener { stage, last_named, line }
   form = listener.form(said) else :remark(listener.thing(said))
-  Speech { words: said, form }
+  Speech { words: said, form, as_role: role_from(said, line) }
 }
 
 data Listener { stage: read Stage, last_named: Thing?, line: Str }
@@ -129,7 +130,7 @@ fn Listener.is_plainly_a_role(self, phrase: [Text]) -> Bool {
   articles.has(first) or Role(first).kind is not :mystery or is_proper_name(phrase, @line)
 }
 
-pub fn role_from(phrase: [Text], line: Str) -> Role? {
+fn role_from(phrase: [Text], line: Str) -> Role? {
   name = phrase[(try phrase.find_where(word => not articles.has(word)))..]
   role = Role(name.join(" "))
   if is_proper_name(phrase, line) { Role { ..role, title: in_title_case(name) } } else { role }

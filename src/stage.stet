@@ -42,6 +42,9 @@ pub fn Stage.player_of(self, name: Str) -> Thing? {
   none
 }
 
+// What Nell calls the thing.
+pub fn Stage.title(self, thing: Thing) -> Text { @roles.get(thing)?.title else "the {thing}" }
+
 pub fn Stage.former_player_of(self, noun: Str) -> Thing? { @former_players.get(noun) }
 
 // Gives the thing this role in place of any that it had. Whatever played the role gives it up.

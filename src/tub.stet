@@ -37,12 +37,19 @@ pub fn Tub.is_empty(self) -> Bool {
 
 pub data Outcome { tub: Tub, reports: List<Report> }
 
-// Plays one turn: the player acts, there may be an accident, and time passes.
+// One turn: the player acts, and then come the mishaps.
 pub fn Tub.after(self, act: Act) -> Outcome {
-  acted = @after_phase(:act(act))
-  jostled = acted.tub.after_phase(:accident)
+  acted = @after_act(act)
+  later = acted.tub.after_mishaps()
+  Outcome { tub: later.tub, reports: acted.reports + later.reports }
+}
+
+pub fn Tub.after_act(self, act: Act) -> Outcome { @after_phase(:act(act)) }
+
+pub fn Tub.after_mishaps(self) -> Outcome {
+  jostled = @after_phase(:accident)
   aged = jostled.tub.after_phase(:time)
-  Outcome { tub: aged.tub, reports: acted.reports + jostled.reports + aged.reports }
+  Outcome { tub: aged.tub, reports: jostled.reports + aged.reports }
 }
 
 type Phase = act(Act) | accident | time

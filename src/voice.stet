@@ -14,6 +14,15 @@ pub fn Voice.new() -> Voice { Voice {} }
 
 pub fn Voice.tell(edit self, told: [Beat]) -> List<Paragraph> {
   var paragraphs = List<Paragraph>()
+  for passage in told.split_where(beat => beat is :breath) {
+    paragraphs.append(@tell_passage(passage))
+  }
+
+  paragraphs
+}
+
+fn Voice.tell_passage(edit self, told: [Beat]) -> List<Paragraph> {
+  var paragraphs = List<Paragraph>()
   for run in told.chunks_by(beat => beat is :real(_)) {
     for beat in run {
       if @word(beat) is some(paragraph) { append(edit paragraphs, paragraph) }
@@ -64,6 +73,7 @@ fn Voice.word(edit self, beat: Beat) -> Paragraph? {
       [],
     )
     :nell(text) => @nell(text, [])
+    :breath => none
     :narration(text) => Paragraph { speaker: :narrator, text }
     :aside(text) => Paragraph { speaker: :aside, text }
   }

@@ -1,0 +1,217 @@
+// How far the story has got, and what Nell wants next.
+import random
+import ./company { Company }
+import ./names { key_words }
+import ./objections { Objection }
+import ./reports { Act }
+import ./roles { Role }
+import ./speech { Form, Speech }
+import ./stage { Stage }
+import ./tales { Part, Scene }
+import ./things { Thing }
+import ./tub { Tub }
+import ./wording
+import ./words { articles, has_any }
+
+pub type Plot {
+  tales_left: List<List<Scene>>,
+  scene_index: Int = 0,
+  has_asked: Bool = false,  // Whether Nell has set up the current scene.
+  company: Company = Company(),
+  password: Text = "",
+  pub readonly memories: Set<Text> = Set(),
+}
+
+pub fn Plot.new(seed: Int?) -> Plot {
+  var adventures = copy tales.adventures
+  if seed is some(number) {
+    var luck = random.new(number)
+    luck.shuffle(edit adventures)
+  }
+
+  Plot { tales_left: [tales.opening] + adventures + [tales.homecoming] }
+}
+
+fn Plot.scene(self) -> Scene? { (try @tales_left.first())[@scene_index] }
+
+fn Plot.open_scene(self) -> Scene? {
+  if @has_asked { @scene() } else { none }
+}
+
+// Sets up scenes until one needs the player. Returns whether Nell asked for something new.
+pub fn Plot.carry_on(edit self, edit stage: Stage, bath: Tub) -> Bool {
+  while @scene() is some(scene) {
+    is_new = not replace(edit @has_asked, true)
+    @keep_scene_cast(edit stage)
+    if is_new { stage.add(:nell(@words(scene.setup, scene, stage, bath))) }
+
+    if scene.goal is :board
+        and not @actor(scene.other, stage).can_carry(@actor(scene.lead, stage)) {
+      stage.add(
+        :nell(
+          @words(
+            "$lead won't fit on $other, so they're tied together with invisible rope.",
+            scene,
+            stage,
+            bath,
+          )
+        )
+      )
+    } else if not @is_already_so(scene, stage, bath) {
+      if is_new { @remind(edit stage, bath) }
+      return is_new
+    }
+
+    @finish(edit stage, scene, bath)
+  }
+
+  false
+}
+
+// Call this after the player has recast something, which may have left a part empty.
+pub fn Plot.keep_scene_cast(edit self, edit stage: Stage) {
+  @company.follow_roles(stage)
+  scene = @open_scene() else return
+  @company.fill(edit stage, scene.other, @tales_left[0])
+  if scene.goal is not :invent or @has_friend(stage) {
+    @company.fill(edit stage, scene.lead, @tales_left[0])
+  }
+}
+
+fn Plot.has_friend(self, stage: Stage) -> Bool {
+  @company.actor(:friend) is not none
+    or @company.already_suits(stage, @actor(:friend, stage), :friend)
+}
+
+// Until the player has invented the friend, its actor is the thing that Nell is holding up.
+fn Plot.actor(self, part: Part, stage: Stage) -> Thing {
+  @company.actor(part) else @company.audition(stage, part, @tales_left[0])
+}
+
+pub fn Plot.lead(self, stage: Stage) -> Thing? { @actor((try @open_scene()).lead, stage) }
+
+fn Plot.is_already_so(self, scene: Scene, stage: Stage, bath: Tub) -> Bool {
+  place = bath.place(@actor(scene.lead, stage))
+  match scene.goal {
+    :launch => place.is_in_water()
+    :board => place == :aboard(@actor(scene.other, stage))
+    :dock => place is :edge
+    :whirlpool => bath.is_unplugged()
+    :invent => @has_friend(stage)
+    :handle(_) | :storm | :roll_call | :coin_password | :give_password => false
+  }
+}
+
+pub fn Plot.remind(self, edit stage: Stage, bath: Tub) {
+  scene = @open_scene() else return
+  stage.add(:nell(@words(scene.request, scene, stage, bath)))
+}
+
+// Finishes the scene if the act is what it called for.
+pub fn Plot.see(edit self, edit stage: Stage, bath: Tub, act: Act) {
+  scene = @open_scene() else return
+  is_done = match scene.goal {
+    :handle(handling) => act == :handle(@actor(scene.lead, stage), handling)
+    :storm => act is :splash
+    else => @is_already_so(scene, stage, bath)
+  }
+
+  if is_done { @finish(edit stage, scene, bath) }
+}
+
+// When Nell has asked what a thing is, a bare "a robot" casts it, and "I don't know" leaves it to
+// her.
+pub fn Plot.implied_casting(self, stage: Stage, said: Speech) -> Form? {
+  scene = try @open_scene()
+  if scene.goal is not :invent or said.form is not :remark(_) { return none }
+  lead = @actor(scene.lead, stage)
+  role = try said.as_role
+  if has_any(said.words, ["no", "know", "dunno", "you"]) {
+    return :statement(lead, Role(scene.lead.role))
+  }
+
+  is_sentence = has_any(said.words[1..], articles) and not said.words.has("of")
+  if is_sentence { none } else { :statement(lead, role) }
+}
+
+// What some words amount to, given the question that Nell has asked.
+pub type Answer = right | wrong(Objection) | unrelated
+
+// `objection` is what she'd have against the words if she hadn't asked.
+pub fn Plot.judge(self, stage: Stage, said: Speech, objection: Objection?) -> Answer {
+  otherwise: Answer = if objection is some(found) { :wrong(found) } else { :unrelated }
+  scene = @open_scene() else return otherwise
+  lead = @actor(scene.lead, stage)
+  heard = said.words.join(" ")
+  is_remark = objection is none and said.form is :remark(_) and not heard.is_empty()
+  match scene.goal {
+    :coin_password if is_remark => :right
+    :give_password if heard == @password => :right
+    :give_password if objection is none and " {heard} ".contains(" {@password} ") => :right
+    :give_password if is_remark => :wrong(:wrong_password(@password))
+    :roll_call if stage.roles.get(lead) is some(role) => {
+      names_it = said.words.any(word => key_words(role.name).has(word))
+        and said.form is :remark(_) | :statement(_, _) | :identity(_, _, true)
+
+      // The player may be telling the thing itself: "You are the captain!"
+      is_addressed = said.form is :identity(:nell, _, true)
+      if heard == role.name or (names_it and (objection is none or is_addressed)) { return :right }
+      if is_remark { :wrong(:forgotten(lead, role)) } else { otherwise }
+    }
+    else => otherwise
+  }
+}
+
+// Finishes the scene, given an answer that was judged right.
+pub fn Plot.accept(edit self, edit stage: Stage, bath: Tub, said: Speech) {
+  scene = @open_scene() else panic("only an open scene has a right answer")
+  if scene.goal is :coin_password {
+    @password = said.words.join(" ").trim_prefix("the password is ")
+  }
+
+  @finish(edit stage, scene, bath)
+}
+
+fn Plot.finish(edit self, edit stage: Stage, scene: Scene, bath: Tub) {
+  stage.add(:nell(@words(scene.payoff, scene, stage, bath)))
+  stage.add(:breath)
+  if scene.memory is some(memory) { _ = @memories.add(@words(memory, scene, stage, bath)) }
+  @has_asked = false
+  @scene_index += 1
+  if @scene_index == @tales_left[0].size {
+    _ = @tales_left.remove(0)
+    @scene_index = 0
+  }
+}
+
+fn Plot.words(self, template: Str, scene: Scene, stage: Stage, bath: Tub) -> Text {
+  lead = @actor(scene.lead, stage)
+  wording.fill(template, [
+    ("$lead", stage.title(lead)),
+    ("$other", stage.title(@actor(scene.other, stage))),
+    ("$thing", lead.name),
+    ("$you", if bath.has_beard() { "Sea King" } else { "Shrimp" }),
+    ("$password", @password.upper_ascii()),
+  ])
+}
+
+// A line that the player could type to move the story on.
+pub fn Plot.hint(self, stage: Stage, bath: Tub) -> Text {
+  scene = @open_scene() else return if bath.is_unplugged() { "wait" } else { "pull the plug" }
+  lead = @actor(scene.lead, stage)
+  other = @actor(scene.other, stage)
+  match scene.goal {
+    :launch => "put the {lead} in the water"
+    :board if bath.place(other).is_steady() => "put the {lead} on the {other}"
+    :board => "put the {other} in the water"
+    :dock => "put the {lead} on the edge"
+    :handle(:shower) => "pour water on the {lead}"
+    :handle(handling) => "{handling} the {lead}"
+    :storm => "splash"
+    :whirlpool => "pull the plug"
+    :invent => "the {lead} is a penguin"
+    :roll_call => "say {stage.title(lead).trim_prefix("the ")}"
+    :coin_password => "say pickles"
+    :give_password => "say {@password}"
+  }
+}
