@@ -27,9 +27,7 @@ pub fn Company.fill(edit self, edit stage: Stage, part: Part, tale: [Scene]) {
   if @actor(part) is not none { return }
   thing = @audition(stage, part, tale)
   if not @already_suits(stage, thing, part) {
-    var name: Text = part.role
-    while stage.player_of(name) is not none { name = "other {name}" }
-    stage.cast(thing, Role(name), :nells_idea)
+    stage.cast(thing, stage.unused_role(part.role), :nells_idea)
   }
 
   @parts[thing] = part

@@ -13,6 +13,7 @@ import ./roles
 import ./speech { Speech }
 import ./stage { Stage }
 import ./things { Thing }
+import ./troubles { Troubles }
 import ./tub { Outcome, Tub }
 
 const moves_between_reminders = 3
@@ -21,6 +22,7 @@ pub type Game {
   pub readonly bath: Tub,
   pub readonly stage: Stage = Stage(),
   plot: Plot,
+  troubles: Troubles = Troubles(),
   temper: Temper = Temper(),
   last_named: Thing? = none,  // What "it" means.
   moves_since_asking: Int = 0,
@@ -76,6 +78,13 @@ fn Game.undergo(edit self, outcome: Outcome) -> List<Beat> {
 
 fn Game.carry_on(edit self) {
   if @temper.is_sulking() { return @stage.add(:nell(conversation.sulk)) }
+  @plot.remember(@troubles.review(edit @stage, @bath))
+  if @troubles.press(edit @stage) {
+    // The player will need reminding as soon as the trouble is over.
+    @moves_since_asking = moves_between_reminders
+    return
+  }
+
   @moves_since_asking += 1
   if not @plot.carry_on(edit @stage, @bath) {
     if @moves_since_asking < moves_between_reminders { return }
@@ -109,7 +118,8 @@ fn Game.hear(edit self, take said: Speech, is_marked: Bool) {
 }
 
 fn Game.hint(self) -> Text {
-  if @temper.is_sulking() { "say sorry" } else { @plot.hint(@stage, @bath) }
+  if @temper.is_sulking() { return "say sorry" }
+  @troubles.hint(@stage) else @plot.hint(@stage, @bath)
 }
 
 fn Game.end(edit self) {

@@ -195,6 +195,8 @@ fn Plot.words(self, template: Str, scene: Scene, stage: Stage, bath: Tub) -> Tex
   ])
 }
 
+pub fn Plot.remember(edit self, memories: [Text]) { @memories.extend(memories) }
+
 // A line that the player could type to move the story on.
 pub fn Plot.hint(self, stage: Stage, bath: Tub) -> Text {
   scene = @open_scene() else return if bath.is_unplugged() { "wait" } else { "pull the plug" }

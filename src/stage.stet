@@ -42,6 +42,13 @@ pub fn Stage.player_of(self, name: Str) -> Thing? {
   none
 }
 
+// If there's a dragon already, this is "the other dragon".
+pub fn Stage.unused_role(self, wanted: Str) -> Role {
+  var name: Text = wanted
+  while @player_of(name) is not none { name = "other {name}" }
+  Role(name)
+}
+
 // What Nell calls the thing.
 pub fn Stage.title(self, thing: Thing) -> Text { @roles.get(thing)?.title else "the {thing}" }
 

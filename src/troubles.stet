@@ -1,0 +1,141 @@
+// Mishaps that turn the plot. Nell calls for a rescue, and if none comes, she changes the story to
+// fit the facts.
+import ./roles { Kind, Role }
+import ./stage { Stage }
+import ./things { Condition, Place, State, Thing }
+import ./tub { Tub }
+import ./wording
+
+// Earlier ones are more urgent.
+type Peril = wrecked | adrift | upside_down | lost | beardless
+
+table peril_of(kind: Kind, place: Place, condition: Condition) -> Peril? {
+  :beard  | :chin            | _       => none
+  :beard  | _                | _       => :beardless
+  _       | :floor           | _       => :lost
+  :vessel | :sunk            | _       => :wrecked
+  :person | :afloat or :sunk | _       => :adrift
+  _       | _                | :tipped => :upside_down
+  _       | _                | _       => none
+}
+
+// The blanks are $it and $thing. If nobody helps, the thing becomes `new_role`.
+data Script { plea: Str, remedy: Str, thanks: Str, memory: Str, resignation: Str, new_role: Str? }
+
+table script(peril: Peril) -> Script {
+  :wrecked     => Script {
+    plea: "We can't go anywhere until you fix $it! / Fix $it! The fish are moving in!",
+    remedy: "fix the $thing",
+    thanks: "You saved $it! / You're getting good at shipwrecks.",
+    memory: "$it got wrecked and you saved it",
+    resignation: "Actually, $it LIKES it down there.",
+    new_role: "submarine",
+  }
+  :adrift      => Script {
+    plea: "Rescue $it, before the eels come! / $it can't swim! To the rescue!",
+    remedy: "rescue the $thing",
+    thanks: "Just in time. The eels are furious. / $it is going to have swimming lessons.",
+    memory: "the eels nearly got $it",
+    resignation: "$it has been in the sea so long that it's grown a tail.",
+    new_role: "mermaid",
+  }
+  :upside_down => Script {
+    plea: "Flip $it back over, quick! / All the thoughts are falling out of $it! Flip it!",
+    remedy: "flip the $thing",
+    thanks: "Phew.",
+    memory: "$it went upside down",
+    resignation: "I know why $it is upside down.",
+    new_role: "bat",
+  }
+  :lost        => Script {
+    plea: "I can't go, I'm too wet. YOU have to fetch $it. / Fetch $it, before a camel sits on it!",
+    remedy: "fetch the $thing",
+    thanks: "You crossed the whole Desert! / $it has sand in its pants.",
+    memory: "you fetched $it from the Desert",
+    resignation: "$it has decided to live in the Desert.",
+    new_role: "camel",
+  }
+  :beardless   => Script {
+    plea: "Scoop a new beard, Shrimp, before something eats you! / The sea needs a king! Scoop a beard!",
+    remedy: "scoop a beard",
+    thanks: "The curse is broken.",
+    memory: "you were a shrimp for a bit",
+    resignation: "Fine. A shrimp can be in charge. But only of small things.",
+    new_role: none,
+  }
+}
+
+// How many moves Nell waits for a rescue.
+const patience = 4
+
+// `state` is the thing's when the trouble began, and tells a real rescue from a recasting.
+data Trouble { peril: Peril, state: State, moves_waited: Int = 0 }
+
+// A trouble that she has given up on stays here while it lasts, so that she doesn't raise it again.
+pub type Troubles { by_thing: Map<Thing, Trouble> = Map() }
+
+pub fn Troubles.new() -> Troubles { Troubles {} }
+
+// Notes the troubles that have begun or ended. Returns a memory for each rescue.
+pub fn Troubles.review(edit self, edit stage: Stage, bath: Tub) -> List<Text> {
+  var memories = List<Text>()
+  for thing in Thing.all {
+    kind = stage.roles.get(thing)?.kind
+    peril = if kind is some(known) {
+      peril_of(known, bath.place(thing), bath.condition(thing))
+    } else {
+      none
+    }
+
+    if @by_thing.get(thing)?.peril == peril { continue }
+
+    ended = @by_thing.swap_remove(thing)
+    if peril is some(begun) {
+      @by_thing[thing] = Trouble { peril: begun, state: bath.state(thing) }
+    } else if ended is some(trouble)
+        and trouble.state != bath.state(thing)
+        and trouble.is_pressing() {
+      stage.add(:nell(words(script(trouble.peril).thanks, thing, stage)))
+      memories.push(words(script(trouble.peril).memory, thing, stage))
+    }
+  }
+
+  memories
+}
+
+fn Trouble.is_pressing(self) -> Bool { @moves_waited <= patience }
+
+fn Troubles.most_urgent(self) -> (Thing, Trouble)? {
+  pressing = @by_thing.filter_map((thing, trouble) => if trouble.is_pressing() {
+    some((thing, trouble))
+  } else {
+    none
+  })
+
+  pressing.min_by(((_, trouble)) => Int(trouble.peril))
+}
+
+// Pleads for the most urgent rescue, or gives up on it. Returns whether the tale has to wait.
+pub fn Troubles.press(edit self, edit stage: Stage) -> Bool {
+  (thing, trouble) = @most_urgent() else return false
+  @by_thing[thing] = Trouble { ..trouble, moves_waited: trouble.moves_waited + 1 }
+  lines = script(trouble.peril)
+  if trouble.moves_waited < patience {
+    if trouble.moves_waited % 2 == 0 { stage.add(:nell(words(lines.plea, thing, stage))) }
+    return true
+  }
+
+  stage.add(:nell(words(lines.resignation, thing, stage)))
+  if lines.new_role is some(name) { stage.cast(thing, stage.unused_role(name), :nells_idea) }
+  @press(edit stage)
+}
+
+// A line that the player could type to end the most urgent trouble.
+pub fn Troubles.hint(self, stage: Stage) -> Text? {
+  (thing, trouble) = try @most_urgent()
+  words(script(trouble.peril).remedy, thing, stage)
+}
+
+fn words(template: Str, thing: Thing, stage: Stage) -> Text {
+  wording.fill(template, [("$it", stage.title(thing)), ("$thing", thing.name)])
+}
