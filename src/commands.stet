@@ -1,4 +1,5 @@
 // Reads the lines that ask for something to be done with the hands.
+import ./names { Muddle }
 import ./reports { Act, Handling, Spot }
 import ./things { Thing }
 import ./words { articles, has_any, without }
@@ -33,14 +34,18 @@ pub table spot_of(word: Str) -> Spot? {
 }
 
 const prepositions: [Str] = ["in", "into", "inside", "on", "onto", "aboard", "to", "over"]
+const lead_ins: [Str] = ["i", "we", "let's", "lets", "now", "then", "ok", "gently", "quickly"]
 const particles: [Str] = ["up", "down", "back", "out", "off", "again", "around", "away", "please"]
 
 // Returns none if the words aren't a command. `find` says which thing a phrase names.
-pub fn read_act<E>(words: [Text], find: fn([Text]) -> Thing fails E) -> Act? {
+pub fn read_act(typed: [Text], find: fn([Text]) -> Thing fails Muddle) -> Act? {
+  words = typed[(try typed.find_where(word => not lead_ins.has(word)))..]
   line = without(without(words, articles), particles)
   first = try line.first()
   rest = line[1..]
   if act_without_a_thing(first, rest) is some(act) { return act }
+  if line is ["sail"] | ["set", "sail"] { return :handle(find(["boat"]), :push) }
+  if line is ["sail", "home"] { return :put(find(["boat"]), :edge) }
 
   verb = try verb_of(first)
   if verb is :lift
@@ -56,9 +61,11 @@ pub fn read_act<E>(words: [Text], find: fn([Text]) -> Thing fails E) -> Act? {
   thing = find(if object.is_empty() { target } else { object })
   has_destination = not object.is_empty() and not target.is_empty()
   match verb {
-    :put | :lift | :wear | :handle(:push) if has_destination => :put(thing, read_spot(target, find))
+    :put if target is ["board"] or (preposition == "aboard" and not has_destination) =>
+      :put(thing, :on(find(["boat"])))
+    :handle(:push) if spot_of(target.last() else "") == :edge => :put(thing, :edge)
+    :put | :lift | :wear if has_destination => :put(thing, read_spot(target, find))
     :handle(:fly) if has_destination and first != "fly" => :put(thing, read_spot(target, find))
-    :put if preposition == "aboard" => :put(thing, :on(find(["ship"])))
     :put if thing is :foam and first == "put" and preposition != "in" => :put(thing, :chin)
     :put => :put(thing, :water)
     :lift => :put(thing, :edge)
@@ -95,8 +102,9 @@ fn clause(words: [Text]) -> Clause {
   Clause { object: words[..end], preposition: "", target: words[end..] }
 }
 
-fn read_spot<E>(phrase: [Text], find: fn([Text]) -> Thing fails E) -> Spot {
+fn read_spot(phrase: [Text], find: fn([Text]) -> Thing fails Muddle) -> Spot {
   // The noun in "edge of the tub" is "edge".
   noun = phrase[..phrase.find("of") else phrase.size].last() else ""
+  if has_any(phrase, ["nell's", "her"]) { fail Muddle.unknown_name }
   spot_of(noun) else :on(find(phrase))
 }

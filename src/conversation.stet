@@ -74,18 +74,26 @@ pub fn reply(edit stage: Stage, said: Speech) {
       )
     }
     :decree(_) => stage.add(:nell("Everybody heard, Your Majesty. They're thinking about it."))
+    :supposition => stage.add(
+      :nell("All right. But only when nobody's looking. / Yes, but that happens tomorrow.")
+    )
     :remark(some(thing)) if stage.roles.get(thing) is some(role) => stage.add(
       :nell(
         "{role.title} says {catchphrase(role)} / Shh, {role.title} is whispering. It says you smell of fish. / {role.title} thinks so too."
       )
     )
     :question(thing) | :remark(some(thing)) => stage.add(:nell(not_cast_yet(thing)))
-    :remark(none) => stage.add(
-      :nell(
-        "I'll write that in the log. / Hmm. That's what a crab would say. / The fish all think so too. / Admirals are too busy for that."
-      )
-    )
+    :remark(none) => stage.add(:nell(small_talk(said.words.first() else "")))
   }
+}
+
+table small_talk(first_word: Str) -> Str {
+  "hello" or "hi"                  => "You have to say AHOY."
+  "ahoy" or "arr"                  => "Ahoy yourself!"
+  "yes" or "ok" or "okay" or "aye" => "Good. Carry on. / Go on, then."
+  "no" or "never"                  => "That's MUTINY. / I'm going to count to eleven."
+  "why" or "how"                   => "Because of the sea. / It's an Admiral secret."
+  else                             => "I'll write that in the log. / Hmm. That's what a crab would say. / I'll ask the fish. / Admirals are too busy for that."
 }
 
 fn agree(edit stage: Stage, role: Role) {

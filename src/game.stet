@@ -25,6 +25,7 @@ pub type Game {
   troubles: Troubles = Troubles(),
   temper: Temper = Temper(),
   last_named: Thing? = none,  // What "it" means.
+  knows_about_speech: Bool = false,
   moves_since_asking: Int = 0,
   pub readonly is_over: Bool = false,
 }
@@ -110,8 +111,8 @@ fn Game.hear(edit self, take said: Speech, is_marked: Bool) {
       if said.form is :statement(thing, _) | :proposal(thing, _) { @last_named = thing }
       conversation.reply(edit @stage, said)
       @plot.keep_scene_cast(edit @stage)
-      if said.form is :remark(_) and not is_marked {
-        @stage.add(:aside("(You said that aloud. For what your hands can do, type help.)"))
+      if said.form is :remark(_) and not is_marked and not replace(edit @knows_about_speech, true) {
+        @stage.add(:aside("(Whatever isn't a command, you say aloud. Type help for the commands.)"))
       }
     }
   }
@@ -139,6 +140,7 @@ fn Game.query(edit self, muddle: Muddle) {
       return @carry_on()
     }
     :no_name => "(Say which thing, as in: squeeze the duck.)"
+    :unknown_verb => "(Your hands can't do that. Type help for what they can.)"
     :unknown_name => "(Nothing here goes by that name. Try look, or story.)"
     :ambiguous(first, second) => "(Do you mean the {first} or the {second}? One at a time.)"
   }

@@ -32,7 +32,8 @@ pub const help: [Str] = [
 
 pub fn read(stage: Stage, last_named: Thing?, line: Str) -> Move {
   typed = words.split(line)
-  spoken = Move.speak(speech.read(stage, last_named, line), speech.is_marked(line))
+  said = speech.read(stage, last_named, line)
+  spoken = Move.speak(said, speech.is_marked(line))
   if speech.is_marked(line) { return spoken }
   match typed {
     ["look" | "l" | "examine"] | ["look", "at" | "around", ..] | ["examine", ..] => return :look
@@ -44,12 +45,29 @@ pub fn read(stage: Stage, last_named: Thing?, line: Str) -> Move {
     else => {}
   }
 
-  act = commands.read_act(typed, phrase => names.find(stage, last_named, phrase)) catch muddle {
-    // "Wash your hair" looks like a command, but it's addressed to Nell.
-    is_nagging =
-      muddle is :unknown_name and objections.is_grown_up_talk(typed) and not typed.has("put")
-    return if is_nagging { spoken } else { :muddled(muddle) }
+  if words.has_any(typed, ["is", "am", "are"]) { return spoken }
+
+  // A command may come with a comma, as in "aye aye, push the ship".
+  for clause in line.split(',') {
+    act = commands.read_act(
+      words.split(clause),
+      phrase => names.find(stage, last_named, phrase),
+    ) catch muddle {
+      // "Wash your hair" looks like a command, but it's addressed to Nell.
+      is_nagging =
+        muddle is :unknown_name and objections.is_grown_up_talk(typed) and not typed.has("put")
+      return if is_nagging { spoken } else { :muddled(muddle) }
+    }
+
+    if act is some(found) { return :act(found) }
   }
 
-  :act(act else return spoken)
+  // "Lick the soap" was meant as a command, so Nell mustn't hear "soap" in it.
+  if said.form is :remark(_)
+      and typed is [_, "the", name, ..]
+      and names.real_thing(name) is not none {
+    return :muddled(:unknown_verb)
+  }
+
+  spoken
 }

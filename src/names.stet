@@ -4,7 +4,7 @@ import ./things { Thing }
 import ./words { articles, without }
 
 // A name is outdated if it belongs to a role that the thing has given up.
-pub type Muddle = no_name | unknown_name | ambiguous(Thing, Thing) | outdated(Thing)
+pub type Muddle = no_name | unknown_name | unknown_verb | ambiguous(Thing, Thing) | outdated(Thing)
 
 pub table real_thing(word: Str) -> Thing? {
   "sponge"                            => :sponge
@@ -38,7 +38,11 @@ pub fn find(stage: Stage, last_named: Thing?, phrase: [Text]) -> Thing {
   if only_one(partial.map(named => named.thing)) is some(thing) { return thing }
 
   former = phrase.filter_map(word => stage.former_player_of(word))
-  fail Muddle.outdated(former.first() else fail Muddle.unknown_name)
+  if former.first() is some(thing) { fail Muddle.outdated(thing) }
+
+  // Any vessel answers to "boat".
+  boats = Thing.all.filter(thing => said.has("boat") and stage.roles.get(thing)?.kind == :vessel)
+  only_one(boats) else fail Muddle.unknown_name
 }
 
 pub const pronouns: [Str] = ["it", "that", "this", "he", "she", "him", "her"]

@@ -50,6 +50,7 @@ pub fn objection_to(said: Speech, stage: Stage, has_beard: Bool) -> Objection? {
       :wrong_nell
     }
     :question(thing) => :forgotten(thing, try stage.roles.get(thing))
+    :supposition => none
     :decree(_) if not has_beard => :wrong_player(has_beard)
     :decree(_) | :remark(_) => to_words(stage, said.words)
   }

@@ -27,8 +27,11 @@ fn before_of(name: Str) -> Str { name.cut_text(" of ").0 }
 
 // The last word that Nell knows decides, so a pirate ship is a ship.
 fn kind_of(name: Str) -> Kind {
-  kinds = before_of(name).words().filter_map(word => kind_of_noun(word))
-  kinds.last() else :mystery
+  last_known_kind(before_of(name)) else last_known_kind(name) else :mystery
+}
+
+fn last_known_kind(phrase: Str) -> Kind? {
+  phrase.words().filter_map(word => kind_of_noun(word)).last()
 }
 
 fn kind_of_noun(noun: Str) -> Kind? { Kind.all.first_where(kind => kind.nouns.words().has(noun)) }
@@ -38,3 +41,4 @@ expect Role("captain of the ship").kind == :person
 expect Role("captain quack").kind == :person
 expect Role("tax return").kind == :mystery
 expect Role("queen of hearts").noun() == "queen"
+expect Role("bar of gold").kind == :treasure

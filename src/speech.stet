@@ -15,6 +15,7 @@ pub type Form =
   | identity(Person, Role, is_affirmed: Bool)  // I am the Sea King.
   | question(Thing)                            // Who is the duck?
   | decree(Thing?)                             // I command the ship to rise.
+  | supposition                                // Pretend the ship can fly.
   | remark(Thing?)
 
 // `as_role` reads all of the words as a role, in case Nell has just asked for one.
@@ -46,7 +47,13 @@ pub fn read(stage: Stage, last_named: Thing?, line: Str) -> Speech {
   var said = words.split(line)
   if speaking_verbs.has(said.first() else "") { _ = said.remove(0) }
   listener = Listener { stage, last_named, line }
-  form = listener.form(said) else :remark(listener.thing(said))
+  form = listener.form(said)
+    else if said is ["pretend", _, ..] | ["let's" | "lets", "pretend", ..] {
+      :supposition
+    } else {
+      :remark(listener.thing(said))
+    }
+
   Speech { words: said, form, as_role: role_from(said, line) }
 }
 
@@ -61,6 +68,7 @@ fn Listener.form(self, said: [Text]) -> Form? {
     ["command" | "order", ..] | ["i", "command" | "order", ..] => return :decree(@thing(said))
     ["who" | "what", "is" | "was", ..] if has_real_name(said) =>
       return :question(try @thing(said[2..]))
+    ["who", "is" | "was", ..] => return :question(try @thing(said[2..]))
     else => {}
   }
 
