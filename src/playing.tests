@@ -1,5 +1,7 @@
 // Helpers for tests that play the game by typing.
+import random { Rng }
 import ./game { Game }
+import ./things { Thing }
 import ./voice { Voice }
 
 // Without a seed, there are no accidents.
@@ -25,10 +27,41 @@ pub fn last_reply(lines: [Str]) -> Text {
 // Types each hint until a reply contains the text, and returns that reply.
 pub fn follow_hints(edit game: Game, until: Str) -> Text {
   for _ in 0..150 {
-    hint = enter(edit game, "hint")
-    reply = enter(edit game, hint.trim_prefix("(Try: ").trim_suffix(")"))
+    reply = enter(edit game, hint(game))
     if reply.contains(until) { return reply }
   }
 
   panic("the story is stuck")
+}
+
+pub fn hint(take game: Game) -> Text {
+  reply = enter(edit game, "hint")
+  reply.trim_prefix("(Try: ").trim_suffix(")")
+}
+
+// Every role that Nell uses herself is here, so that the player's castings collide with hers.
+const role_words = "ship captain penguin treasure kraken princess tower witch dragon whale island submarine mermaid crown camel sorry pickles water"
+const other_words = "the a is am are not i you it's duck's duck sponge cup foam beard pretend now of on off put take make who say command king real Nell Bob ,"
+
+// A line from an unruly player, who does anything but pull the plug.
+pub fn random_line(edit luck: Rng, game: Game) -> Text {
+  thing = Thing.all[luck.below(Thing.all.size)]
+  match luck.below(10) {
+    0 | 1 => "put {thing} on {pick(edit luck, "water edge floor head chin sponge cup")}"
+    2 | 3 => "{pick(edit luck, "push dunk squeeze flip fix fly pat wash splash wait")} {thing}"
+    4 => "pretend the {thing} is a {pick(edit luck, role_words)}"
+    5 => "pretend the {thing} is a {word_salad(edit luck)}"
+    6 => word_salad(edit luck)
+    else => hint(game).replace("pull the plug", "wait")
+  }
+}
+
+fn word_salad(edit luck: Rng) -> Text {
+  var salad = ""
+  for _ in 0..=luck.below(5) { salad += pick(edit luck, "{role_words} {other_words}") + " " }
+  salad
+}
+
+fn pick(edit luck: Rng, words: Str) -> Text {
+  luck.choice(words.words().list()) else panic("there are no words to pick from")
 }

@@ -146,7 +146,7 @@ pub fn Plot.judge(self, stage: Stage, said: Speech, objection: Objection?) -> An
   is_remark = objection is none and said.form is :remark(_) and not heard.is_empty()
   match scene.goal {
     :coin_password if is_remark => :right
-    :give_password if heard == @password => :right
+    :give_password if said.words == words.split(@password) => :right
     :give_password if objection is none and " {heard} ".contains(" {@password} ") => :right
     :give_password if is_remark => :wrong(:wrong_password(@password))
     :roll_call if stage.roles.get(lead) is some(role) => {
@@ -155,7 +155,11 @@ pub fn Plot.judge(self, stage: Stage, said: Speech, objection: Objection?) -> An
 
       // The player may be telling the thing itself: "You are the captain!"
       is_addressed = said.form is :identity(:nell, _, true)
-      if heard == role.name or (names_it and (objection is none or is_addressed)) { return :right }
+      if said.words == words.split(role.name)
+          or (names_it and (objection is none or is_addressed)) {
+        return :right
+      }
+
       if is_remark { :wrong(:forgotten(lead, role)) } else { otherwise }
     }
     else => otherwise
@@ -211,9 +215,9 @@ pub fn Plot.hint(self, stage: Stage, bath: Tub) -> Text {
     :handle(handling) => "{handling} the {lead}"
     :storm => "splash"
     :whirlpool => "pull the plug"
-    :invent => "the {lead} is a penguin"
+    :invent => "the {lead} is {stage.unused_role("penguin").title}"
     :roll_call => "say {stage.title(lead).trim_prefix("the ")}"
-    :coin_password => "say pickles"
+    :coin_password => "say king shrimp"  // No casting can make Nell object to these words.
     :give_password => "say {@password}"
   }
 }

@@ -34,8 +34,8 @@ test "she checks that the player remembers" {
   expect enter(edit game, each("penguin", "it's the penguin", "you are a penguin"))
     .starts_with("Yes, the penguin!")
   _ = follow_hints(edit game, until: "What's the secret password?")
-  expect enter(edit game, "onions").contains("It's PICKLES")
-  expect enter(edit game, "is it pickles?").contains("You may come in.")
+  expect enter(edit game, "onions").contains("It's KING SHRIMP")
+  expect enter(edit game, "is it king shrimp?").contains("You may come in.")
 }
 
 test "at the end she retells what happened, and no more" {

@@ -7,13 +7,14 @@ import ./tub { Tub }
 import ./wording
 
 // Earlier ones are more urgent.
-type Peril = wrecked | adrift | upside_down | lost | beardless
+type Peril = wrecked | unseaworthy | adrift | upside_down | lost | beardless
 
 table peril_of(kind: Kind, place: Place, condition: Condition) -> Peril? {
   :beard  | :chin            | _       => none
   :beard  | _                | _       => :beardless
   _       | :floor           | _       => :lost
-  :vessel | :sunk            | _       => :wrecked
+  :vessel | :sunk            | :soggy  => :wrecked
+  :vessel | :sunk            | _       => :unseaworthy  // No repair will make soap float.
   :person | :afloat or :sunk | _       => :adrift
   _       | _                | :tipped => :upside_down
   _       | _                | _       => none
@@ -28,6 +29,14 @@ table script(peril: Peril) -> Script {
     remedy: "fix the $thing",
     thanks: "You saved $it! / You're getting good at shipwrecks.",
     memory: "$it got wrecked and you saved it",
+    resignation: "Actually, $it LIKES it down there.",
+    new_role: "submarine",
+  }
+  :unseaworthy => Script {
+    plea: "$it is too heavy for sailing. Rescue it!",
+    remedy: "rescue the $thing",
+    thanks: "$it can be a museum for a bit.",
+    memory: "$it was too heavy",
     resignation: "Actually, $it LIKES it down there.",
     new_role: "submarine",
   }

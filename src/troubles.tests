@@ -24,3 +24,9 @@ test "recasting ends a trouble, but isn't a rescue" {
   reply = last_reply(["sink the ship", "pretend the ship is a submarine"])
   expect not reply.contains("saved") and reply.contains("Put the captain on the submarine")
 }
+
+test "she doesn't ask for a ship of soap to be fixed" {
+  sunk: List<Str> = ["drop the soap", "the soap is a canoe"]
+  expect last_reply(sunk).ends_with("The canoe is too heavy for sailing. Rescue it!")
+  expect last_reply(sunk + ["rescue it"]).contains("The canoe can be a museum for a bit.")
+}
