@@ -2,7 +2,7 @@
 import ./objections { Objection }
 import ./reports { Happening, Obstacle, Report }
 import ./roles { Role }
-import ./things { Thing }
+import ./things { State, Thing }
 
 pub type Reason = nells_idea | players_idea | forced_by(Happening)
 
@@ -25,9 +25,18 @@ pub type Beat =
   | narration(Text)
   | aside(Text)
 
-// Whether this beat gives the happening a counterpart, or announces a recasting because of it.
-pub table explains(beat: Beat, happening: Happening) -> Bool {
-  :event(event)     | _ => event.happening == happening
-  :casting(casting) | _ => casting.thing == happening.thing and casting.reason == :forced_by(happening)
-  _                 | _ => false
+// The happening that this beat gives a counterpart, or answers with a new role for the same thing.
+pub fn explained_by(beat: Beat) -> Happening? {
+  match beat {
+    :event(event) => event.happening
+    :casting(Casting { thing, reason: :forced_by(cause), .. }) if cause.thing == thing => cause
+    else => none
+  }
+}
+
+// Whether Nell explains how the thing came to be in this state.
+pub spec fn is_explained(told: [Beat], thing: Thing, state: State) -> Bool {
+  any beat in told {
+    explained_by(beat) is some(each) and each.thing == thing and each.after == state
+  }
 }

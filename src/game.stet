@@ -1,5 +1,5 @@
 // One bath: the real tub and the pretend world, and how a move passes from one to the other.
-import ./beats { Beat }
+import ./beats { Beat, is_explained }
 import ./conversation { Temper }
 import ./counterparts
 import ./imagination
@@ -14,7 +14,7 @@ import ./speech { Speech }
 import ./stage { Stage }
 import ./things { Thing }
 import ./troubles { Troubles }
-import ./tub { Outcome, Tub }
+import ./tub { Outcome, Tub, reports_every_change }
 
 const moves_between_reminders = 3
 
@@ -44,6 +44,12 @@ pub fn Game.begin(edit self) -> List<Beat> {
 pub fn Game.understand(self, line: Str) -> Move { moves.read(@stage, @last_named, line) }
 
 pub fn Game.play(edit self, move: Move) -> List<Beat> {
+  // The tub goes as it would with no story at all, and words move nothing.
+  claim @bath == if move is :act(act) { (old @bath).after(act).tub } else { old @bath }
+
+  // No change to a cast thing goes unexplained.
+  claim explains_every_change(old self, @bath, result)
+
   match move {
     :act(act) => return @act(act)
     :speak(said, is_marked) => {
@@ -61,6 +67,14 @@ pub fn Game.play(edit self, move: Move) -> List<Beat> {
   @stage.take_beats()
 }
 
+spec fn explains_every_change(earlier: Game, later: Tub, told: [Beat]) -> Bool {
+  every thing: Thing {
+    if earlier.stage.roles.has(thing) and earlier.bath.state(thing) != later.state(thing) {
+      is_explained(told, thing, later.state(thing))
+    }
+  }
+}
+
 // The scene pays off before the mishaps come, so that they interrupt the story and not a sentence.
 fn Game.act(edit self, act: Act) -> List<Beat> {
   if act is :put(thing, _) | :handle(thing, _) { @last_named = thing }
@@ -72,6 +86,10 @@ fn Game.act(edit self, act: Act) -> List<Beat> {
 }
 
 fn Game.undergo(edit self, outcome: Outcome) -> List<Beat> {
+  proved require reports_every_change(@bath, outcome)
+  claim @bath == outcome.tub and explains_every_change(old self, @bath, result)
+  claim every thing: Thing { @stage.roles.has(thing) == (old @stage.roles).has(thing) }
+
   @bath = outcome.tub
   imagination.witness(edit @stage, @bath, outcome.reports)
   @stage.take_beats()

@@ -1,5 +1,5 @@
 // How Nell gives whatever really happens a meaning in the story.
-import ./beats { Event, explains }
+import ./beats { Event, explained_by, is_explained }
 import ./reports { Effect, Happening, Report }
 import ./roles { Kind, Role }
 import ./stage { Stage }
@@ -8,8 +8,28 @@ import ./tub { Tub }
 
 // Adds the reports to the stage, and then what Nell makes of them.
 pub fn witness(edit stage: Stage, bath: Tub, seen: [Report]) {
-  for report in seen { stage.add(:real(report)) }
+  claim every report in seen {
+    if report is :happened(each) and (old stage.roles).has(each.thing) {
+      is_explained(stage.pending, each.thing, each.after)
+    }
+  }
+
+  claim every thing: Thing { stage.roles.has(thing) == (old stage.roles).has(thing) }
+
   for report in seen {
+    invariant identical(stage.roles, old stage.roles)
+
+    stage.add(:real(report))
+  }
+
+  for at, report in seen {
+    invariant every thing: Thing { stage.roles.has(thing) == (old stage.roles).has(thing) }
+    invariant every done in seen[..at] {
+      if done is :happened(each) and (old stage.roles).has(each.thing) {
+        is_explained(stage.pending, each.thing, each.after)
+      }
+    }
+
     match report {
       :happened(happening) => explain(edit stage, bath, happening)
       :refused(thing, obstacle) if stage.roles.get(thing) is some(role) =>
@@ -20,6 +40,13 @@ pub fn witness(edit stage: Stage, bath: Tub, seen: [Report]) {
 }
 
 fn explain(edit stage: Stage, bath: Tub, happening: Happening) {
+  claim if (old stage.roles).has(happening.thing) {
+    is_explained(stage.pending, happening.thing, happening.after)
+  }
+
+  claim every beat in old stage.pending { stage.pending.has(beat) }
+  claim every thing: Thing { stage.roles.has(thing) == (old stage.roles).has(thing) }
+
   role: Role = stage.roles.get(happening.thing) else return
   twist = twist_for(role.kind, happening.effect, happening.thing.build)
   if twist is some(name) and stage.player_of(name) is none {
@@ -28,6 +55,7 @@ fn explain(edit stage: Stage, bath: Tub, happening: Happening) {
     stage.add(:event(Event { happening, role, other: other_party(stage, bath, happening) }))
   }
 
+  prove stage.pending.last() is some(beat) and explained_by(beat) == happening
   match (happening.before.place, happening.after.place) {
     (:chin, :chin) => {}
     (:chin, _) => stage.add(:dethroned)

@@ -32,6 +32,13 @@ const grown_up_words: [Str] = [
 ]
 
 pub fn objection_to(said: Speech, stage: Stage, has_beard: Bool) -> Objection? {
+  // Naming a role that's being played is fine for the thing that plays it, and for no other.
+  claim if said.form is :statement(thing, role) {
+    every holder, played in stage.roles {
+      if played.name == role.name { (result is none) == (holder == thing) }
+    }
+  }
+
   match said.form {
     :statement(thing, role) => to_statement(stage, thing, role)
     :proposal(thing, role) => to_real_name(stage, thing, role)

@@ -35,7 +35,26 @@ pub fn Tub.is_empty(self) -> Bool {
   @unplugged_turn is some(since) and @turn - since >= turns_to_drain
 }
 
+pub proof fn things_keep_their_nature(tub: Tub) {
+  claim tub.place(:duck) is not :sunk and tub.place(:bottle) is not :sunk
+  claim tub.place(:soap) is not :afloat and tub.place(:comb) is not :afloat
+}
+
 pub data Outcome { tub: Tub, reports: List<Report> }
+
+// Whether one of the reports leaves the thing in this state.
+pub spec fn is_reported(seen: [Report], thing: Thing, state: State) -> Bool {
+  any report in seen {
+    report is :happened(each) and each.thing == thing and each.after == state
+  }
+}
+
+pub spec fn reports_every_change(earlier: Tub, outcome: Outcome) -> Bool {
+  every thing: Thing {
+    outcome.tub.state(thing) == earlier.state(thing)
+      or is_reported(outcome.reports, thing, outcome.tub.state(thing))
+  }
+}
 
 // One turn: the player acts, and then come the mishaps.
 pub fn Tub.after(self, act: Act) -> Outcome {
@@ -44,9 +63,15 @@ pub fn Tub.after(self, act: Act) -> Outcome {
   Outcome { tub: later.tub, reports: acted.reports + later.reports }
 }
 
-pub fn Tub.after_act(self, act: Act) -> Outcome { @after_phase(:act(act)) }
+pub fn Tub.after_act(self, act: Act) -> Outcome {
+  claim reports_every_change(self, result)
+
+  @after_phase(:act(act))
+}
 
 pub fn Tub.after_mishaps(self) -> Outcome {
+  claim reports_every_change(self, result)
+
   jostled = @after_phase(:accident)
   aged = jostled.tub.after_phase(:time)
   Outcome { tub: aged.tub, reports: jostled.reports + aged.reports }
@@ -55,6 +80,8 @@ pub fn Tub.after_mishaps(self) -> Outcome {
 type Phase = act(Act) | accident | time
 
 fn Tub.after_phase(self, phase: Phase) -> Outcome {
+  claim reports_every_change(self, result)
+
   var tub = copy self
   causes = match phase {
     :act(act) => tub.perform(act)
@@ -68,6 +95,10 @@ fn Tub.after_phase(self, phase: Phase) -> Outcome {
 
 // Changes are found by comparing two tubs, so no rule of physics can forget to report one.
 fn changes(earlier: Tub, later: Tub) -> List<Report> {
+  claim every thing: Thing {
+    later.state(thing) == earlier.state(thing) or is_reported(result, thing, later.state(thing))
+  }
+
   var found = List<Report>()
   for thing in Thing.all {
     before = earlier.state(thing)
