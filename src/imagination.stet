@@ -16,11 +16,7 @@ pub fn witness(edit stage: Stage, bath: Tub, seen: [Report]) {
 
   claim every thing: Thing { stage.roles.has(thing) == (old stage.roles).has(thing) }
 
-  for report in seen {
-    invariant identical(stage.roles, old stage.roles)
-
-    stage.add(:real(report))
-  }
+  for report in seen { stage.add(:real(report)) }
 
   for at, report in seen {
     invariant every thing: Thing { stage.roles.has(thing) == (old stage.roles).has(thing) }
