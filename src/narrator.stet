@@ -53,7 +53,11 @@ table tell_drain(drain: Drain) -> Text {
 }
 
 fn tell_happening(happening: Happening) -> Text {
-  Happening { thing, effect, after, .. } = happening
+  Happening { thing, effect, before, after } = happening
+  if effect is :sank and before.place is :head | :aboard(_) {
+    return "The {thing} leaves its perch and drops to the bottom."
+  }
+
   if after.place is :afloat and after.condition is :soggy and effect is :launched | :surfaced {
     return "The {thing} floats, barely. It's still full of water."
   }
@@ -92,7 +96,7 @@ table predicate(thing: Thing, effect: Effect, place: Place) -> Text {
   :sponge or :washcloth | :squeezed  | _ => "scrunches up, and slowly unfolds"
   _                     | :squeezed  | _ => "doesn't give at all"
   _                     | :spun      | _ => "turns over once in your fingers"
-  _                     | :swooped   | _ => "sails through the air for as long as you hold it"
+  _                     | :swooped   | _ => "sails through the air for exactly as long as you hold it"
   _                     | :patted    | _ => "jiggles under your finger"
   _                     | :showered  | _ => "streams with water"
   _                     | :rocked    | _ => "rocks, and stays up"

@@ -42,6 +42,7 @@ fn Plot.open_scene(self) -> Scene? {
 pub fn Plot.carry_on(edit self, edit stage: Stage, bath: Tub) -> Bool {
   while @scene() is some(scene) {
     is_new = not replace(edit @has_asked, true)
+    if is_new { stage.add(:breath) }
     @keep_scene_cast(edit stage)
     if is_new { stage.add(:nell(@words(scene.setup, scene, stage, bath))) }
 
@@ -178,7 +179,6 @@ pub fn Plot.accept(edit self, edit stage: Stage, bath: Tub, said: Speech) {
 
 fn Plot.finish(edit self, edit stage: Stage, scene: Scene, bath: Tub) {
   stage.add(:nell(@words(scene.payoff, scene, stage, bath)))
-  stage.add(:breath)
   if scene.memory is some(memory) { _ = @memories.add(@words(memory, scene, stage, bath)) }
   @has_asked = false
   @scene_index += 1

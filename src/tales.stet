@@ -90,14 +90,14 @@ const sunken_treasure: List<Scene> = [
     other: :treasure,
     setup: "$lead can smell $other from a mile away.",
     request: "Put $lead in the sea. Do it sneakily.",
-    payoff: "It's after $other, and it does NOT share.",
+    payoff: "$lead is after $other, and does NOT share.",
   },
   Scene {
     goal: :storm,
     lead: :kraken,
     setup: "There's only one thing that $lead is scared of.",
     request: "Make a storm, $you! SPLASH!",
-    payoff: "It worked! $lead wants its mommy.",
+    payoff: "The storm worked! $lead wants its mommy.",
     memory: "you frightened $lead with a storm",
   },
   Scene {
@@ -132,7 +132,7 @@ const rescue: List<Scene> = [
     lead: :witch,
     setup: "The secret is that $lead MELTS.",
     request: "Pour water on $lead!",
-    payoff: "Hmm. Well, it melted on the INSIDE. So it's nice now.",
+    payoff: "Hmm. Well, $lead melted on the INSIDE. So it's nice now.",
     memory: "$lead melted on the inside",
   },
   Scene {
@@ -140,7 +140,7 @@ const rescue: List<Scene> = [
     lead: :princess,
     setup: "$lead has kicked the door down. Hi-YA!",
     request: "Put $lead on $other, to escape!",
-    payoff: "$lead says it's their turn to drive.",
+    payoff: "$lead wants a turn at driving.",
   },
   Scene {
     goal: :handle(:push),
@@ -159,7 +159,7 @@ const birthday: List<Scene> = [
     lead: :dragon,
     setup: "Listen. Flapping! $lead is coming, and it's crying.",
     request: "Fly $lead over here.",
-    payoff: "It says it's six hundred today, and NOBODY remembered.",
+    payoff: "$lead says it's six hundred today, and NOBODY remembered.",
   },
   Scene {
     goal: :board,
@@ -167,7 +167,7 @@ const birthday: List<Scene> = [
     other: :whale,
     setup: "We'll do a surprise party. $other does the deliveries.",
     request: "Put $lead on $other. No licking.",
-    payoff: "It's got six hundred candles on.",
+    payoff: "$lead has got six hundred candles on.",
   },
   Scene {
     goal: :handle(:push),

@@ -2,10 +2,25 @@
 # Plays the built program, $PROGRAM, in an empty folder.
 set -e
 
+# Lines are wrapped, so the text may run over more than one.
 expect_text() {
-  grep -qF -- "$1" out || { echo "expected '$1', but got: $(tail -n 40 out)"; exit 1; }
+  tr -s ' \n' '  ' < out > joined
+  grep -qF -- "$1" joined || { echo "expected '$1', but got: $(tail -n 40 out)"; exit 1; }
 }
 
-printf 'drop the soap\npull the plug\nwait\nwait\n' | "$PROGRAM" --seed 1 > out
+printf 'drop the soap\nsink the ship\npull the plug\nwait\nwait\n' | "$PROGRAM" --seed 1 > out
 expect_text 'The soap goes straight to the bottom.'
+expect_text 'SHIPWRECK!'
 expect_text 'The last of the water goes'
+expect_text 'The end.'
+
+# A very long bath, with a new role in every turn.
+awk 'BEGIN { for (i = 0; i < 20000; i++) print "pretend the cup is a whale " i "\ndunk the cup\nfix it" }' > in
+"$PROGRAM" --seed 1 < in > out
+expect_text 'the whale 19999'
+
+# A role of 100,000 words, and bytes that aren't text.
+awk 'BEGIN { printf "the cup is a"; for (i = 0; i < 100000; i++) printf " w" i; print " whale" }' > in
+printf '\377\376\000\ndunk the whale\n' >> in
+"$PROGRAM" --seed 1 < in > out
+expect_text 'The cup fills right up and sinks.'
