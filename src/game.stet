@@ -98,7 +98,8 @@ fn Game.undergo(edit self, outcome: Outcome) -> List<Beat> {
 fn Game.carry_on(edit self) {
   if @temper.is_sulking() { return @stage.add(:nell(conversation.sulk)) }
   @plot.remember(@troubles.review(edit @stage, @bath))
-  if @troubles.press(edit @stage) {
+  @last_named = @troubles.press(edit @stage) else @last_named
+  if @troubles.hold_up_the_tale() {
     // The player will need reminding as soon as the trouble is over.
     @moves_since_asking = moves_between_reminders
     return

@@ -124,14 +124,17 @@ fn Troubles.most_urgent(self) -> (Thing, Trouble)? {
   pressing.min_by(((_, trouble)) => Int(trouble.peril))
 }
 
-// Pleads for the most urgent rescue, or gives up on it. Returns whether the tale has to wait.
-pub fn Troubles.press(edit self, edit stage: Stage) -> Bool {
-  (thing, trouble) = @most_urgent() else return false
+pub fn Troubles.hold_up_the_tale(self) -> Bool { @most_urgent() is not none }
+
+// Pleads for the most urgent rescue, or gives up on it. Returns the thing that Nell pleaded for.
+pub fn Troubles.press(edit self, edit stage: Stage) -> Thing? {
+  (thing, trouble) = try @most_urgent()
   @by_thing[thing] = Trouble { ..trouble, moves_waited: trouble.moves_waited + 1 }
   lines = script(trouble.peril)
   if trouble.moves_waited < patience {
-    if trouble.moves_waited % 2 == 0 { stage.add(:nell(words(lines.plea, thing, stage))) }
-    return true
+    if trouble.moves_waited % 2 == 1 { return none }  // She doesn't nag at every move.
+    stage.add(:nell(words(lines.plea, thing, stage)))
+    return thing
   }
 
   stage.add(:nell(words(lines.resignation, thing, stage)))

@@ -30,3 +30,8 @@ test "she doesn't ask for a ship of soap to be fixed" {
   expect last_reply(sunk).ends_with("The canoe is too heavy for sailing. Rescue it!")
   expect last_reply(sunk + ["rescue it"]).contains("The canoe can be a museum for a bit.")
 }
+
+test "after a plea, \"it\" is whoever needs rescuing" {
+  reply = last_reply(["launch the ship", "put the captain aboard", "flip the ship", "rescue it"])
+  expect reply.contains("The captain is safe in the harbor")
+}
