@@ -15,3 +15,19 @@
 4. Nobody's role changes behind my back: a thing is whatever Nell last said it was.
 5. Nell objects when I break the fiction or forget who is who, and never when I get it right.
 6. The story never gets stuck: whatever Nell asks for, I can really do.
+
+## Other rules
+- Only doing something takes a turn, even if the tub refuses it. Nothing soaks or slides while you talk.
+- Only the sponge and the cup carry things. Nell skips a request to board that can't be done.
+- The foam is always the royal beard. You're the Sea King while it's on your chin, and otherwise a
+  shrimp. Nell is always the Admiral.
+- A role that you pass to another thing leaves its old player with none.
+- A command that uses a role's old name is objected to, and isn't carried out.
+- While she's asking who a thing is, or for the password, small talk counts as a wrong answer.
+- After three objections with no apology, the plot and your castings stop until you say sorry. She
+  still explains what happens meanwhile.
+- A wreck, a person in the sea, a role that's upside down or on the floor, or a lost beard holds up
+  the tale. After four moves with no rescue she recasts the thing, or puts up with a shrimp.
+- The tub drains in three turns, unless the plug goes back. That, `quit` or the end of input ends
+  the bath. Nothing is saved.
+- An empty line gives a hint. Lines that don't come from a terminal are echoed.
