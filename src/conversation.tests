@@ -33,3 +33,19 @@ test "a royal decree moves nothing" {
   expect last_reply(["sink the ship", "I command the ship to rise"])
     .starts_with("The sponge does nothing at all.")
 }
+
+test "talk about the captain and the ship leaves them their roles" {
+  var game = game_after(["put the ship in the sea"])
+  expect enter(edit game, "the captain is safe now").starts_with("The captain says how do you do.")
+  expect enter(edit game, "the ship will be fine") == "The ship says toot."
+  expect enter(edit game, "the captain is a hero now").starts_with("The captain says")
+  expect game.stage.title(:sponge) == "the ship" and game.stage.title(:duck) == "the captain"
+}
+
+test "asking changes a role only if it plainly names another" {
+  var game = game_after([])
+  expect enter(edit game, "pretend the ship is fast")
+    == "All right. But only when nobody's looking."
+  expect enter(edit game, "make the ship a submarine").contains("it's the submarine.")
+  expect enter(edit game, "the sponge is a whale now").contains("it's the whale.")
+}
