@@ -1,4 +1,5 @@
-import ./playing { enter, game_after, last_reply }
+import random
+import ./playing { enter, game_after, last_reply, one_of }
 
 test "the player casts a spare thing, and may recast one by asking" {
   game = game_after(["the comb is a shark", "pretend the sponge is an island"])
@@ -48,4 +49,49 @@ test "asking changes a role only if it plainly names another" {
     == "All right. But only when nobody's looking."
   expect enter(edit game, "make the ship a submarine").contains("it's the submarine.")
   expect enter(edit game, "the sponge is a whale now").contains("it's the whale.")
+}
+
+test "no talk inside the story takes a role away" (seed: Int) {
+  var luck = random.new(seed)
+  title = one_of(edit luck, ["the captain", "Sally", "Captain Duck", "the soap king"])
+  start = game_after(["launch the ship", "pretend the duck is {title}", "tickle the duck"])
+  for _ in 0..20 {
+    opening = one_of(edit luck, [
+      "", "", "now", "say", "what if", "let's say", "I suppose", "make sure", "cast off!",
+      "let me see if", "don't let",
+    ])
+    name = one_of(edit luck, [title, "the ship", "the boat", "it", "she", "that"])
+    verb = one_of(edit luck, ["is", "is now", "be", "will be", "can be", "sails as"])
+    news = one_of(edit luck, ["safe", "full of gold", "a hero", "a shark", "the ship", "Bob"])
+    ending =
+      one_of(edit luck, ["", " now", " if you ask me", ", let's go", ", let it be", ", make way"])
+    errand = one_of(edit luck, ["walk the plank", "go to the island"])
+    for line in ["{opening} {name} {verb} {news}{ending}", "make {name} {errand}{ending}"] {
+      var game = copy start
+      _ = enter(edit game, line)
+      expect (line, game.stage.roles) == (line, start.stage.roles)
+    }
+  }
+}
+
+test "every way of asking recasts a thing just when a role is plainly named" {
+  request = each(
+    "pretend the ship is $",
+    "let's pretend it is $",
+    "the sponge is $ now",
+    "the sponge can be $",
+    "let the old ship be $",
+    "suppose that the boat is $",
+    "the ship becomes $",
+    "the ship is $ instead",
+    "recast it as $",
+  )
+  (named, title) = each(
+    ("a hero", "the hero"),
+    ("Bob", "Bob"),
+    ("treasure", "the treasure"),
+    ("fast", "the ship"),
+    ("full of gold", "the ship"),
+  )
+  expect game_after([request.replace("$", named)]).stage.title(:sponge) == title
 }

@@ -62,6 +62,8 @@ fn word_salad(edit luck: Rng) -> Text {
   salad
 }
 
-fn pick(edit luck: Rng, words: Str) -> Text {
-  luck.choice(words.words().list()) else panic("there are no words to pick from")
+fn pick(edit luck: Rng, words: Str) -> Text { one_of(edit luck, words.words().list()) }
+
+pub fn one_of(edit luck: Rng, phrases: [Str]) -> Text {
+  luck.choice(phrases) else panic("there are no phrases to pick from")
 }
