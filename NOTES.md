@@ -1,11 +1,5 @@
 # Notes
 
-## Open questions
-- Does typing a real name break the fiction? The spec has the player act on real objects, so
-  `squeeze the sponge` is fine: it's done, not said. Only saying "sponge" aloud upsets the child.
-- May the player change a role that's already given? Here they may, if they ask (`pretend the duck
-  is a shark`). Flatly stating another role counts as forgetting who is who.
-
 ## Rules that must always hold
 1. Pretending never changes what a real thing can do. Words move nothing, and soap sinks even when
    it's a ship.
@@ -15,8 +9,11 @@
 4. Nobody's role changes behind my back: a thing is whatever Nell last said it was.
 5. Nell objects when I break the fiction or forget who is who, and never when I get it right.
 6. The story never gets stuck: whatever Nell asks for, I can really do.
+7. Talking inside the story never takes a thing's role away.
 
 ## Other rules
+- Real names are fine in commands. Only saying "sponge" aloud breaks the fiction.
+- Stating another role for a thing without asking counts as forgetting who is who.
 - Only doing something takes a turn, even if the tub refuses it. Nothing soaks or slides while you talk.
 - Only the sponge and the cup carry things. Nell skips a request to board that can't be done.
 - The foam is always the royal beard. You're the Sea King while it's on your chin, and otherwise a

@@ -47,6 +47,21 @@ pub fn find(stage: Stage, last_named: Thing?, phrase: [Text]) -> Thing {
 
 pub const pronouns: [Str] = ["it", "that", "this", "he", "she", "him", "her"]
 
+// Whether the word could be part of a name for the thing.
+pub fn may_mean(stage: Stage, thing: Thing, word: Str) -> Bool {
+  if pronouns.has(word) or real_thing(word) == thing { return true }
+  role = stage.roles.get(thing) else return false
+  key_words(role.name).has(word) or (word == "boat" and role.kind is :vessel)
+}
+
+// "Captain Duck" calls the duck by its role, though its real name is in there too.
+pub fn is_real_name(stage: Stage, thing: Thing, phrase: [Text]) -> Bool {
+  word = phrase.first_where(each => real_thing(each) == thing) else return false
+  role = stage.roles.get(thing) else return true
+  role_words = key_words(role.name)
+  not (role_words.has(word) and Set.of(phrase).has_all(role_words))
+}
+
 data Named { thing: Thing, key_words: Set<Text> }
 
 fn Named.includes(self, other: Named) -> Bool {

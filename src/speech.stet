@@ -23,10 +23,15 @@ pub data Speech { words: List<Text>, form: Form, as_role: Role? }
 
 const speaking_verbs: [Str] = ["say", "shout", "whisper", "sing", "ask", "answer"]
 
+const linking_verbs: [Str] = ["is", "am", "are", "be", "becomes", "as"]
+
 const proposing_words: [Str] = [
   "pretend", "let's", "lets", "let", "now", "instead", "suppose", "if", "be", "becomes", "make",
   "cast", "recast", "declare",
 ]
+
+const casting_verbs: [Str] = ["make", "let", "suppose", "cast", "recast", "declare"]
+const casting_helpers: [Str] = ["believe", "can", "become", "turn", "change", "into", "to", "now"]
 
 const fillers: [Str] = [
   "just", "only", "really", "actually", "still", "now", "instead", "again", "not",
@@ -73,7 +78,7 @@ fn Listener.form(self, said: [Text]) -> Form? {
   }
 
   (subject, predicate) = try halves(said)
-  is_proposal = has_any(said, proposing_words) and not predicate.has("pretend")
+  opening = said[..said.size - predicate.size]
   is_denial = predicate.has("not")
   noun_phrase = without(predicate, fillers)
   if subject.last() is some("i" | "you") {
@@ -89,24 +94,28 @@ fn Listener.form(self, said: [Text]) -> Form? {
     and has_real_name(noun_phrase)
     and topic is ["the", ..]
     and not has_real_name(topic)
+  name: [Text] = if is_reversed { noun_phrase } else { topic }
 
   // "It's just a sponge" is about the sponge, whatever was touched last.
   is_pointing = topic is [word]
     and names.pronouns.has(word)
     and noun_phrase.last() is some(noun)
     and names.real_thing(noun) is not none
-    and not is_proposal
-  thing = try @thing(if is_reversed or is_pointing { noun_phrase } else { topic })
+    and not @is_asking(opening, predicate, name)
+  thing = try @thing(if is_pointing { noun_phrase } else { name })
   role = try role_from(if is_reversed { topic } else { noun_phrase }, @line)
   if is_denial { return :denial(thing, role) }
 
   current = @stage.roles.get(thing)
   if not @is_plainly_a_role(noun_phrase) {
     is_description = describing_words.has(noun_phrase[0]) or noun_phrase[0].ends_with("ing")
-    if is_description or (current is not none and not is_proposal) { return none }
+    if is_description or current is not none { return none }
   }
 
-  if is_proposal { return :proposal(thing, role) }
+  if @is_asking(opening, predicate, name) { return :proposal(thing, role) }
+
+  // "Make the ship go to the island" doesn't say that it's an island.
+  if said is ["make", ..] { return none }
 
   // "The captain is a hero" is talk inside the story, and doesn't say who plays what.
   is_in_story = not is_reversed and not has_real_name(topic) and @stage.player_of(role.name) is none
@@ -119,11 +128,34 @@ fn Listener.form(self, said: [Text]) -> Form? {
   :statement(thing, role)
 }
 
+// Whether a sentence asks for a new role for the thing that it calls `name`. Words such as "now"
+// and "if" are common inside the story, so they only ask beside a real name.
+fn Listener.is_asking(self, opening: [Text], predicate: [Text], name: [Text]) -> Bool {
+  said = opening + predicate
+  if not has_any(said, proposing_words) or predicate.has("pretend") { return false }
+  thing = @thing(name) else return false
+  names.is_real_name(@stage, thing, name)
+    or has_any(opening, ["pretend", "becomes"])
+    or said.has("instead")
+    or @is_told_to_cast(thing, opening)
+}
+
+// The verb's object has to be the thing and no more, as it isn't in "make sure the ship is a
+// beauty" or "make the captain walk the plank".
+fn Listener.is_told_to_cast(self, thing: Thing, opening: [Text]) -> Bool {
+  at = opening.find_last_where(word => casting_verbs.has(word)) else return false
+  if opening[..=at] is [.., "i", "suppose"] | [.., "don't" | "not" | "never", _] { return false }
+  object = without(opening[at + 1..], linking_verbs + casting_helpers)
+  (some(first), some(last)) = (object.first(), object.last()) else return false
+  (articles.has(first) or names.may_mean(@stage, thing, first))
+    and names.may_mean(@stage, thing, last)
+}
+
 fn has_real_name(phrase: [Text]) -> Bool { phrase.any(word => names.real_thing(word) is not none) }
 
 // Splits a sentence into its subject and what's said of it.
 fn halves(said: [Text]) -> ([Text], [Text])? {
-  if said.find_where(word => word is "is" | "am" | "are" | "be" | "becomes" | "as") is some(at) {
+  if said.find_where(word => linking_verbs.has(word)) is some(at) {
     return (said[..at], said[at + 1..])
   }
 

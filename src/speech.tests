@@ -22,6 +22,7 @@ test "there are many ways to propose a role" {
     "now the duck's a shark",
     "the duck is a shark now",
     "make the duck a shark",
+    "make the captain turn into a shark",
     "cast duck as shark",
     "the duck can be the shark",
     "declare the duck a shark",
