@@ -95,3 +95,7 @@ test "every way of asking recasts a thing just when a role is plainly named" {
   )
   expect game_after([request.replace("$", named)]).stage.title(:sponge) == title
 }
+
+test "a new role may have a comma in it" {
+  expect game_after(["the comb is a big, bad wolf"]).stage.title(:comb) == "the big bad wolf"
+}

@@ -59,3 +59,14 @@ test "she never objects to getting it right" {
   )
   expect objection(line) == none
 }
+
+test "words after a right statement are judged by themselves" {
+  expect objection("I am the Sea King, hear me roar") == none
+  expect objection("the sponge is the ship, Admiral") == none
+  expect objection("the sponge is the ship and the duck is the captain", "launch the ship") == none
+}
+
+test "a right statement doesn't hide a wrong one" {
+  expect objection("the sponge is the ship and the duck is the ship", "launch the ship")
+    == :taken(:sponge, Role("ship"))
+}
