@@ -1,5 +1,5 @@
 import random
-import ./playing { enter, follow_hints, game_after, hint, last_reply, random_line }
+import ./playing { enter, follow_hints, game_after, hint, last_reply, one_of, random_line }
 import ./roles { Role }
 import ./voice { Voice }
 
@@ -63,4 +63,85 @@ test "whatever the player has done, Nell's requests can be met and lead to the e
   }
 
   expect game.is_over and game.plot.memories.any(memory => memory.ends_with("got a medal"))
+}
+
+const right_statements: [Str] = [
+  "the sponge is the ship",
+  "the captain is the duck",
+  "the sponge is a big, fine ship",
+  "the duck is the captain now",
+  "the soap is Sally",
+  "I am the Sea King",
+  "I am the great and mighty Sea King",
+  "I'm not a shrimp",
+  "you are the Admiral",
+  "the duck isn't the ship",
+]
+
+const new_roles: [Str] = ["the comb is a big, bad wolf", "the cup is a whale", "the bottle is Bob"]
+
+const harmless_words: [Str] = [
+  "Admiral",
+  "hear me roar",
+  "of course",
+  "not the captain",
+  "now let's go",
+  "the captain is safe",
+  "the ship is a beauty",
+  "I am ready",
+]
+
+const slips: [Str] = [
+  "the duck is the ship",
+  "the washcloth is the captain",
+  "the sponge is a castle",
+  "I am a shrimp",
+  "the duck is not the captain",
+  "who is the duck",
+  "it's only pretend",
+  "time for bed",
+  "what a nice sponge",
+  "hello Nell",
+]
+
+// Nell's answer, without any request that she goes on to make.
+fn answer(take game: Game, line: Str) -> List<Beat> {
+  :speak(said, _) = game.understand(line) else panic("expected speech")
+  game.hear(said, true)
+  game.stage.pending
+}
+
+test "after a right statement, each part gets the answer that it would alone" (seed: Int) {
+  var luck = random.new(seed)
+  game = game_after(["launch the ship", "the soap is Sally"])
+  for _ in 0..20 {
+    var line = one_of(edit luck, right_statements)
+    var answers = answer(game, line), first_slip: Text? = none
+    for new_role in new_roles[..=luck.below(new_roles.size)] {
+      part: Text = match luck.below(5) {
+        0 => one_of(edit luck, right_statements)
+        1 => new_role
+        2 => one_of(edit luck, slips)
+        else => one_of(edit luck, harmless_words)
+      }
+
+      line += one_of(edit luck, [", ", " and ", ", and ", " but ", ". ", "! ", "? ", "; "]) + part
+      if slips.has(part) and first_slip is none { first_slip = part }
+      if not harmless_words.has(part) { answers += answer(game, part) }
+    }
+
+    expected = if first_slip is some(slip) { answer(game, slip) } else { answers }
+    expect (line, answer(game, line)) == (line, expected)
+  }
+}
+
+test "harmless words after a right statement aren't an answer to any of Nell's questions" {
+  var game = game_after([])
+  while not game.is_over {
+    for words in harmless_words {
+      expect answer(game, "you are the Admiral, {words}") == answer(game, "you are the Admiral")
+    }
+
+    _ = enter(edit game, hint(game))
+  }
 }
