@@ -10,6 +10,8 @@
 5. Nell objects when I break the fiction or forget who is who, and never when I get it right.
 6. The story never gets stuck: whatever Nell asks for, I can really do.
 7. Talking inside the story never takes a thing's role away.
+8. Nell never objects to a right statement because harmless words follow it, and a right statement
+   never hides a wrong one.
 
 ## Other rules
 - Real names are fine in commands. Only saying "sponge" aloud breaks the fiction.
@@ -20,7 +22,11 @@
   shrimp. Nell is always the Admiral.
 - A role that you pass to another thing leaves its old player with none.
 - A command that uses a role's old name is objected to, and isn't carried out.
-- While she's asking who a thing is, or for the password, small talk counts as a wrong answer.
+- While she's asking who a thing is, or for the password, small talk counts as a wrong answer,
+  unless it follows a statement of who is who. There it passes, unless it is the very name or has
+  the password in it.
+- The parts of a line are judged by the roles as they were before it, and "it" means what the part
+  before was about. A part that clashes with a role from the same line is turned down, unscolded.
 - After three objections with no apology, the plot and your castings stop until you say sorry. She
   still explains what happens meanwhile.
 - A wreck, a person in the sea, a role that's upside down or on the floor, or a lost beard holds up

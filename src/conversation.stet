@@ -106,6 +106,8 @@ fn agree(edit stage: Stage, role: Role) {
 
 fn not_cast_yet(thing: Thing) -> Text { "The {thing} isn't anybody yet. You can say what it is." }
 
+pub const too_muddling = "We've already got one of those. It would be too muddling."
+
 // Why she turns down a role, though she doesn't hold the idea against the player.
 fn demur(thing: Thing, role: Role) -> Text? {
   if thing is :foam or role.noun() == "beard" {
@@ -117,9 +119,7 @@ fn demur(thing: Thing, role: Role) -> Text? {
   }
 
   if is_itself(thing, role) { return not_cast_yet(thing) }
-  if key_words(role.name).all(word => real_thing(word) is not none) {
-    return "We've already got one of those. It would be too muddling."
-  }
+  if key_words(role.name).all(word => real_thing(word) is not none) { return too_muddling }
 
   none
 }

@@ -7,7 +7,8 @@ import ./moves { Move }
 import ./names { Muddle }
 import ./narrator
 import ./objections { objection_to }
-import ./plot { Plot }
+import ./parts
+import ./plot { Answer, Plot }
 import ./reports { Act }
 import ./roles
 import ./speech { Speech }
@@ -117,24 +118,59 @@ fn Game.carry_on(edit self) {
 
 fn Game.hear(edit self, take said: Speech, is_marked: Bool) {
   if @temper.accept_apology(edit @stage, said) { return }
+  divided = parts.divide(said, @stage, @bath.has_beard(), @last_named)
+  if not @plot.is_exact_answer(@stage, said) {
+    [only] = divided else return @hear_parts(divided)
+    said.form = only.form
+  }
+
   if objection_to(said, @stage, @bath.has_beard()) is none
       and @plot.implied_casting(@stage, said) is some(form) {
     said.form = form
   }
 
-  match @plot.judge(@stage, said, objection_to(said, @stage, @bath.has_beard())) {
+  match @judge(said) {
     :wrong(objection) => @temper.object(edit @stage, objection)
     _ if @temper.is_sulking() => {}
     :right => @plot.accept(edit @stage, @bath, said)
     :unrelated => {
-      if said.form is :statement(thing, _) | :proposal(thing, _) { @last_named = thing }
-      conversation.reply(edit @stage, said)
-      @plot.keep_scene_cast(edit @stage)
+      @reply(said)
       if said.form is :remark(_) and not is_marked and not replace(edit @knows_about_speech, true) {
         @stage.add(:aside("(Whatever isn't a command, you say aloud. Type help for the commands.)"))
       }
     }
   }
+}
+
+// Every part is judged before any is answered, so that a line with a slip in it casts nothing.
+fn Game.hear_parts(edit self, heard: [Speech]) {
+  for said in heard {
+    // Harmless words don't count as a wrong answer to a question of Nell's.
+    if objection_to(said, @stage, @bath.has_beard()) is none { continue }
+    if @judge(said) is :wrong(objection) { return @temper.object(edit @stage, objection) }
+  }
+
+  if @temper.is_sulking() { return }
+  for said in heard {
+    is_statement = said.form.says_who_is_who()
+    may_answer = is_statement or @plot.is_exact_answer(@stage, said) or @plot.wants_the_password()
+    match @judge(said) {
+      :right => if may_answer { @plot.accept(edit @stage, @bath, said) }
+      :unrelated => if is_statement { @reply(said) }
+      // It clashes with a role that an earlier part has just given.
+      :wrong(_) => if is_statement { @stage.add(:nell(conversation.too_muddling)) }
+    }
+  }
+}
+
+fn Game.judge(self, said: Speech) -> Answer {
+  @plot.judge(@stage, said, objection_to(said, @stage, @bath.has_beard()))
+}
+
+fn Game.reply(edit self, said: Speech) {
+  if said.form is :statement(thing, _) | :proposal(thing, _) { @last_named = thing }
+  conversation.reply(edit @stage, said)
+  @plot.keep_scene_cast(edit @stage)
 }
 
 fn Game.hint(self) -> Text {

@@ -138,8 +138,20 @@ pub fn Plot.implied_casting(self, stage: Stage, said: Speech) -> Form? {
 // What some words amount to, given the question that Nell has asked.
 pub type Answer = right | wrong(Objection) | unrelated
 
+// The very words that Nell has asked for are right, however else they could be read.
+pub fn Plot.is_exact_answer(self, stage: Stage, said: Speech) -> Bool {
+  scene = @open_scene() else return false
+  match scene.goal {
+    :give_password => said.words == words.split(@password)
+    :roll_call if stage.roles.get(@actor(scene.lead, stage)) is some(role) =>
+      said.words == words.split(role.name)
+    else => false
+  }
+}
+
 // `objection` is what she'd have against the words if she hadn't asked.
 pub fn Plot.judge(self, stage: Stage, said: Speech, objection: Objection?) -> Answer {
+  if @is_exact_answer(stage, said) { return :right }
   otherwise: Answer = if objection is some(found) { :wrong(found) } else { :unrelated }
   scene = @open_scene() else return otherwise
   lead = @actor(scene.lead, stage)
@@ -147,7 +159,6 @@ pub fn Plot.judge(self, stage: Stage, said: Speech, objection: Objection?) -> An
   is_remark = objection is none and said.form is :remark(_) and not heard.is_empty()
   match scene.goal {
     :coin_password if is_remark => :right
-    :give_password if said.words == words.split(@password) => :right
     :give_password if objection is none and " {heard} ".contains(" {@password} ") => :right
     :give_password if is_remark => :wrong(:wrong_password(@password))
     :roll_call if stage.roles.get(lead) is some(role) => {
@@ -156,16 +167,14 @@ pub fn Plot.judge(self, stage: Stage, said: Speech, objection: Objection?) -> An
 
       // The player may be telling the thing itself: "You are the captain!"
       is_addressed = said.form is :identity(:nell, _, true)
-      if said.words == words.split(role.name)
-          or (names_it and (objection is none or is_addressed)) {
-        return :right
-      }
-
+      if names_it and (objection is none or is_addressed) { return :right }
       if is_remark { :wrong(:forgotten(lead, role)) } else { otherwise }
     }
     else => otherwise
   }
 }
+
+pub fn Plot.wants_the_password(self) -> Bool { @open_scene()?.goal == :give_password }
 
 // Finishes the scene, given an answer that was judged right.
 pub fn Plot.accept(edit self, edit stage: Stage, bath: Tub, said: Speech) {

@@ -18,8 +18,22 @@ pub type Form =
   | supposition                                // Pretend the ship can fly.
   | remark(Thing?)
 
+pub fn Form.says_who_is_who(self) -> Bool {
+  self is :statement(_, _) | :proposal(_, _) | :denial(_, _) | :identity(_, _, _)
+}
+
+pub fn Form.topic(self) -> Thing? {
+  match self {
+    :statement(thing, _) | :proposal(thing, _) | :denial(thing, _) | :question(thing) => thing
+    :decree(thing) | :remark(thing) => thing
+    :identity(_, _, _) | :supposition => none
+  }
+}
+
 // `as_role` reads all of the words as a role, in case Nell has just asked for one.
-pub data Speech { words: List<Text>, form: Form, as_role: Role? }
+pub data Speech { line: Text, words: List<Text>, form: Form, as_role: Role? }
+
+pub const titles: [Str] = ["shrimp", "admiral", "king"]
 
 const speaking_verbs: [Str] = ["say", "shout", "whisper", "sing", "ask", "answer"]
 
@@ -59,7 +73,7 @@ pub fn read(stage: Stage, last_named: Thing?, line: Str) -> Speech {
       :remark(listener.thing(said))
     }
 
-  Speech { words: said, form, as_role: role_from(said, line) }
+  Speech { line, words: said, form, as_role: role_from(said, line) }
 }
 
 data Listener { stage: read Stage, last_named: Thing?, line: Str }
@@ -82,7 +96,7 @@ fn Listener.form(self, said: [Text]) -> Form? {
   is_denial = predicate.has("not")
   noun_phrase = without(predicate, fillers)
   if subject.last() is some("i" | "you") {
-    is_title = has_any(noun_phrase, ["shrimp", "admiral", "king"])
+    is_title = has_any(noun_phrase, titles)
     if not is_title and not @is_plainly_a_role(noun_phrase) { return none }
     person: Person = if subject.has("i") { :player } else { :nell }
     return :identity(person, try role_from(noun_phrase, @line), not is_denial)
@@ -152,6 +166,14 @@ fn Listener.is_told_to_cast(self, thing: Thing, opening: [Text]) -> Bool {
 }
 
 fn has_real_name(phrase: [Text]) -> Bool { phrase.any(word => names.real_thing(word) is not none) }
+
+pub fn has_verb(said: [Text]) -> Bool { halves(said) is not none }
+
+// "The comb is a..." has its role still to come.
+pub fn can_end_a_statement(said: [Text]) -> Bool {
+  last = said.last() else return false
+  not linking_verbs.has(last) and not articles.has(last) and last != "not"
+}
 
 // Splits a sentence into its subject and what's said of it.
 fn halves(said: [Text]) -> ([Text], [Text])? {

@@ -2,21 +2,22 @@
 import unicode
 
 pub const articles: [Str] = ["the", "a", "an", "my", "our", "your", "some"]
+const conjunctions: [Str] = ["and", "then", "but"]
 
 pub fn split(line: Str) -> List<Text> {
   var spaced = ""
   for char in unicode.lower(line).replace("’", "'").chars {
-    if unicode.is_letter(char) or char.is_digit() or char == '\'' {
-      spaced.push_char(char)
-    } else {
-      spaced.push(' ')
-    }
+    if is_in_a_word(char) { spaced.push_char(char) } else { spaced.push(' ') }
   }
 
   typed = spaced.words().map(word => word.trim_chars("'")).filter(word => not word.is_empty())
   var words = List<Text>()
   for at, word in typed { words.append(spelled_out(word, typed.get(at + 1) else "")) }
   words
+}
+
+fn is_in_a_word(char: Char) -> Bool {
+  unicode.is_letter(char) or char.is_digit() or char is '\'' | '’'
 }
 
 // The next word tells "the duck's a shark" from "the duck's hat".
@@ -37,6 +38,41 @@ fn spelled_out(word: Str, next: Str) -> List<Text> {
   }
 }
 
+// The words between one punctuation mark or conjunction and the next, and where they are in the
+// line.
+pub data Piece { words: List<Text>, start: Int, end: Int }
+
+pub fn pieces(line: Str) -> List<Piece> {
+  var found = List<Piece>(), start = 0
+  for (end, next_start) in breaks(line) + [(line.size, line.size)] {
+    words = split(line[start..end])
+    if not words.is_empty() { found.push(Piece { words, start, end }) }
+    start = next_start
+  }
+
+  found
+}
+
+// Where each punctuation mark and conjunction starts and ends.
+fn breaks(line: Str) -> List<(Int, Int)> {
+  var found = List<(Int, Int)>(), word_start = 0
+  for (at, char) in unicode.char_indices(line + " ") {
+    if is_in_a_word(char) { continue }
+    word = line[word_start..at]
+    if conjunctions.any(each => word.equals_no_case_ascii(each)) { found.push((word_start, at)) }
+    word_start = at + char.utf8_size()
+    is_dash = char is '–' | '—' or (char == '-' and word.is_empty())
+    if is_dash or char is ',' | ';' | ':' | '.' | '!' | '?' | '…' | '(' | ')' | '/' | '&' {
+      found.push((at, word_start))
+    }
+  }
+
+  found
+}
+
+// All of the line from the first of these pieces to the last.
+pub fn text_of(run: [Piece], line: Str) -> Str { line[run[0].start..run[run.size - 1].end].trim() }
+
 pub fn has_any(words: [Text], wanted: [Str]) -> Bool { words.any(word => wanted.has(word)) }
 
 pub fn without(words: [Text], unwanted: [Str]) -> List<Text> {
@@ -46,3 +82,6 @@ pub fn without(words: [Text], unwanted: [Str]) -> List<Text> {
 expect split("  It's NOT a sponge!") == ["it", "is", "not", "a", "sponge"]
 expect split("the duck’s a king's 'pet'") == ["the", "duck", "is", "a", "king's", "pet"]
 expect split("Zoë\u{1b}$$ ''") == ["zoë"]
+
+expect pieces("Zoë, AND then sand-pie - oh…").map(piece => piece.words.join(" "))
+  == ["zoë", "sand pie", "oh"]

@@ -1,0 +1,91 @@
+// Divides a spoken line into the parts that Nell judges by themselves.
+import ./objections { Objection, objection_to }
+import ./roles { Role }
+import ./speech { Speech }
+import ./stage { Stage }
+import ./things { Thing }
+import ./words { Piece, articles, has_any }
+
+// A line that says nothing about who is who stays whole.
+pub fn divide(said: Speech, stage: Stage, has_beard: Bool, last_named: Thing?) -> List<Speech> {
+  pieces = words.pieces(said.line)
+  if pieces.size < 2 { return [said] }
+  verb_at = pieces.find_where(piece => speech.has_verb(piece.words)) else return [said]
+
+  var divider = Divider { line: said.line, pieces, stage, has_beard, last_named }
+  var parts = List<Speech>(), start = 0
+  while start < pieces.size {
+    end = divider.end_of_part(start, max(start, verb_at))
+    part = divider.read(start, end)
+    if start == 0 and not part.form.says_who_is_who() and not said.form.says_who_is_who() {
+      return [said]
+    }
+
+    divider.last_named = part.form.topic() else divider.last_named
+    parts.push(part)
+    start = end
+  }
+
+  if parts.any(part => part.form.says_who_is_who()) { return parts }
+  [Speech { ..said, form: parts[0].form }]
+}
+
+data Divider { line: Str, pieces: [Piece], stage: read Stage, has_beard: Bool, last_named: Thing? }
+
+fn Divider.read(self, start: Int, end: Int) -> Speech {
+  speech.read(@stage, @last_named, words.text_of(@pieces[start..end], @line))
+}
+
+fn Divider.objection(self, said: Speech) -> Objection? { objection_to(said, @stage, @has_beard) }
+
+// A new role isn't right or wrong yet.
+fn Divider.is_right(self, said: Speech) -> Bool {
+  @objection(said) is none and match said.form {
+    :statement(thing, _) => @stage.roles.has(thing)
+    :proposal(thing, role) => @stage.player_of(role.name) == thing
+    else => said.form.says_who_is_who()
+  }
+}
+
+// A part ends with the piece that has its verb, unless the role runs on, as in "a big, bad wolf".
+// Only a few endings are tried, so that a long line isn't read over and over.
+fn Divider.end_of_part(self, start: Int, verb_at: Int) -> Int {
+  if not speech.has_verb(@pieces[verb_at].words) { return verb_at + 1 }
+  latest = @find(verb_at + 1, @pieces.size, speech.has_verb) else @pieces.size
+  earliest = 1 + (@find(verb_at, latest, speech.can_end_a_statement) else verb_at)
+  shortest = @read(start, earliest)
+  if earliest == latest or @is_right(shortest) { return earliest }
+
+  after_noun = @find(earliest, latest, phrase => @can_finish_a_role(phrase)).map(at => at + 1)
+  if after_noun is some(end) and @is_right(@read(start, end)) { return end }
+  if start == 0 {
+    return if shortest.form.says_who_is_who() { latest } else { after_noun else earliest }
+  }
+
+  match shortest.form {
+    :statement(_, role) | :proposal(_, role) if role.kind is :mystery and role == Role(role.name) =>
+      after_noun else @end_of_harmless_words(earliest, latest)
+    else => earliest
+  }
+}
+
+fn Divider.find(self, start: Int, end: Int, is_wanted: fn([Text]) -> Bool) -> Int? {
+  start + (try @pieces[start..end].find_where(piece => is_wanted(piece.words)))
+}
+
+fn Divider.end_of_harmless_words(self, start: Int, end: Int) -> Int {
+  for at in start..end {
+    if @objection(@read(at, at + 1)) is not none { return at }
+  }
+
+  end
+}
+
+// "Bad wolf" can, but "Admiral" and "not the captain" stand by themselves.
+fn Divider.can_finish_a_role(self, phrase: [Text]) -> Bool {
+  [_, .., noun] = phrase else return false
+  is_known = Role(noun).kind is not :mystery
+    or speech.titles.has(noun)
+    or @stage.roles.any((_, role) => role.noun() == noun)
+  is_known and not has_any(phrase, articles)
+}

@@ -1,0 +1,64 @@
+import ./playing { enter, follow_hints, game_after, last_reply }
+
+// The line's parts, with a bar between them.
+fn divided(line: Str) -> Text {
+  stage = game_after(["launch the ship"]).stage
+  parts = divide(speech.read(stage, :duck, line), stage, true, :duck)
+  parts.map(part => part.line).join(" | ")
+}
+
+test "a role may run on over a comma or an \"and\"" {
+  line = each(
+    "the comb is a gold and silver crown",
+    "the comb is... a shark",
+    "the comb is Dr. Teeth",
+    "the captain is a big, bad wolf",
+    "yes, the sponge is a big, fine ship",
+  )
+  expect divided(line) == line
+  expect divided("{line} and the cup is a whale") == "{line} | the cup is a whale"
+}
+
+test "after a right statement, a new role doesn't swallow a slip" {
+  expect divided("I am the Sea King, the comb is a big, fat bully, time for bed")
+    == "I am the Sea King | the comb is a big, fat bully | time for bed"
+}
+
+test "talk stays whole, and isn't made wrong by the words after it" {
+  line =
+    each("ahoy, and avast", "I am ready, Admiral", "the captain is a hero and the ship is safe")
+  expect divided(line) == line
+  expect not last_reply(["launch the ship", line]).contains("NO.")
+}
+
+test "\"it\" means the thing that the part before was about" {
+  expect last_reply(["launch the ship", "the sponge is the ship and it is not the captain"])
+    == "Yes, the ship. Good remembering. Of course it isn't. That would be silly."
+}
+
+test "a part can't undo a role that the same line has just given" {
+  var game = game_after([])
+  clash = each("the cup is a shark", "the comb is a whale")
+  expect enter(edit game, "the comb is a shark and {clash}").contains("too muddling")
+  expect game.stage.title(:comb) == "the shark" and not game.stage.roles.has(:cup)
+}
+
+test "a part may answer Nell's question, unless another is wrong" {
+  var game = game_after([])
+  _ = follow_hints(edit game, until: "Say who it is!")
+  expect enter(edit game, "you are the Admiral and the duck is the penguin")
+    .starts_with("NO. The BOTTLE is the penguin.")
+  expect enter(edit game, "the bottle is the penguin, Admiral").starts_with("Yes, the penguin!")
+  _ = follow_hints(edit game, until: "What's the secret password?")
+  expect enter(edit game, "you are the Admiral and the password is king shrimp")
+    .contains("You may come in.")
+}
+
+test "a password still works once it has come to read as statements" {
+  var game = game_after([])
+  password = "the whale is a whale and the dragon is a whale"
+  _ = follow_hints(edit game, until: "Say a really good one.")
+  _ = enter(edit game, password)
+  _ = follow_hints(edit game, until: "What's the secret password?")
+  expect enter(edit game, password).contains("You may come in.")
+}
