@@ -70,3 +70,13 @@ test "a right statement doesn't hide a wrong one" {
   expect objection("the sponge is the ship and the duck is the ship", "launch the ship")
     == :taken(:sponge, Role("ship"))
 }
+
+test "there are other ways to say that it's only pretend" {
+  line = each(
+    "it's only make-believe",
+    "it's only make believe",
+    "it's just a story",
+    "it's all made up",
+  )
+  expect objection(line) == :only_pretend
+}
