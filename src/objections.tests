@@ -80,3 +80,34 @@ test "there are other ways to say that it's only pretend" {
   )
   expect objection(line) == :only_pretend
 }
+
+test "calling it made up is objected to like calling it pretend, whatever \"it\" is" {
+  earlier = each("tickle the ship", "tickle the cup")
+  opening = each("", "it's", "this is", "the ship is", "it was", "the sponge is the ship, but it's")
+  spoiler = each(
+    "only make-believe",
+    "just Make Believe",
+    "just a story",
+    "only a silly story",
+    "all made up",
+    "really made-up",
+  )
+  for ending in ["", " now", ", you know"] {
+    expect objection("{opening} only pretend{ending}", earlier) == :only_pretend
+    expect objection("{opening} {spoiler}{ending}", earlier) == :only_pretend
+  }
+}
+
+test "the same words are harmless when they don't deny the story" {
+  line = each(
+    "tell us all a story",
+    "this is a lovely story",
+    "the shark just made up a song",
+    "the ship is made up of planks",
+    "make believe the ship can fly",
+    "the cup is a make-believe whale",
+  )
+  expect objection(line) == none
+  expect objection("the cup is just a story", earlier: "the cup is a story") == none
+  expect game_after(["make believe the ship is a whale"]).stage.title(:sponge) == "the whale"
+}
