@@ -107,6 +107,7 @@ fn to_words(stage: Stage, said: [Text]) -> Objection? {
     return :only_pretend
   }
 
+  if speech.word_for_made_up(said) is some(word) and not fair.has(word) { return :only_pretend }
   if is_grown_up_talk(others) { return :grown_up_talk }
   if others.has("nell") and not said.has("admiral") { :wrong_nell } else { none }
 }

@@ -119,6 +119,7 @@ fn Listener.form(self, said: [Text]) -> Form? {
   thing = try @thing(if is_pointing { noun_phrase } else { name })
   role = try role_from(if is_reversed { topic } else { noun_phrase }, @line)
   if is_denial { return :denial(thing, role) }
+  if word_for_made_up(said) is not none and @stage.player_of(role.name) is none { return none }
 
   current = @stage.roles.get(thing)
   if not @is_plainly_a_role(noun_phrase) {
@@ -163,6 +164,32 @@ fn Listener.is_told_to_cast(self, thing: Thing, opening: [Text]) -> Bool {
   (some(first), some(last)) = (object.first(), object.last()) else return false
   (articles.has(first) or names.may_mean(@stage, thing, first))
     and names.may_mean(@stage, thing, last)
+}
+
+// If the words call something made up, returns the one that gives it away. They have to come first
+// or follow "is", since "tell us a story" and "he made up a song" are harmless.
+pub fn word_for_made_up(said: [Text]) -> Str? {
+  var is_after_verb = true, is_belittled = false
+  for at, word in said {
+    if is_after_verb {
+      match said[at..] {
+        ["make", "believe", _, ..] if at == 0 => {}  // This asks her to pretend.
+        ["made", "up", "of", ..] => {}
+        ["make", "believe", ..] => return "believe"
+        ["made", "up", ..] | ["makebelieve", ..] => return word
+        ["a", "story", ..] | ["a", _, "story", ..] if is_belittled => return "story"
+        else => {}
+      }
+    }
+
+    is_belittled = word is "just" | "only" | "all"
+    if not is_belittled and (not fillers.has(word) or word == "not") {
+      is_after_verb = word is "is" | "am" | "are" | "was" | "were" | "its" | "they're"
+        or (word.ends_with("'s") and word != "let's")
+    }
+  }
+
+  none
 }
 
 fn has_real_name(phrase: [Text]) -> Bool { phrase.any(word => names.real_thing(word) is not none) }
