@@ -19,3 +19,18 @@ test "speech isn't mistaken for a command" {
   expect move(each("say sink the ship", "\"splash!\"", "wait, the cup is a whale")) is :speak(_, _)
   expect move("pretend the ship can fly") is :speak(Speech { form: :supposition, .. }, _)
 }
+
+test "one extra word doesn't ruin a command" {
+  line = each(
+    "put the ship in the sea sneakily",
+    "put the ship in the sea now",
+    "carefully put the sponge in the water",
+  )
+  expect move(line) == :act(:put(:sponge, :water))
+}
+
+test "a verb or a name may end in -ly" {
+  game = game_after(["the comb is Sally"])
+  expect game.understand("slowly fly Sally") == :act(:handle(:comb, :fly))
+  expect game.understand("quietly rescue Sally") == :act(:put(:comb, :edge))
+}
