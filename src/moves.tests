@@ -1,4 +1,5 @@
-import ./playing { game_after }
+import random { Rng }
+import ./playing { game_after, one_of }
 
 fn move(line: Str) -> Move { game_after(["launch the ship"]).understand(line) }
 
@@ -33,4 +34,36 @@ test "a verb or a name may end in -ly" {
   game = game_after(["the comb is Sally"])
   expect game.understand("slowly fly Sally") == :act(:handle(:comb, :fly))
   expect game.understand("quietly rescue Sally") == :act(:put(:comb, :edge))
+}
+
+// Roles whose names could be taken for something else. Polly is an old name of the soap's.
+const awkward_cast: [Str] = [
+  "the comb is Sally",
+  "the duck is a friendly butterfly",
+  "the soap is Polly",
+  "pretend Polly is a whale",
+]
+
+fn random_command(edit luck: Rng) -> Text {
+  things: [Str] = [
+    "the ship", "sponge", "the cup", "the bottle", "it", "Sally", "the butterfly", "Polly",
+    "the piano",
+  ]
+  template = one_of(edit luck, [
+    "put $1 in the sea", "put $1 on $2", "put $1 in", "drop $1", "take $1 off $2", "pick $1 up",
+    "fly $1", "push $1", "sail $1 home", "turn $1 over", "pour water on $1", "lick the soap",
+    "put the beard on", "set sail", "splash", "wait", "pull the plug", "look", "story", "hint",
+  ])
+  template.replace("$1", one_of(edit luck, things)).replace("$2", one_of(edit luck, things))
+}
+
+test "\"now\" and words in -ly make no difference at either end of any command" (seed: Int) {
+  var luck = random.new(seed)
+  game = game_after(awkward_cast)
+  extras: [Str] = ["", "now", "sneakily", "CAREFULLY", "splendiferously", "now really slowly"]
+  for _ in 0..40 {
+    command = random_command(edit luck)
+    line = "{one_of(edit luck, extras)} {command} {one_of(edit luck, extras)}"
+    expect (line, game.understand(line)) == (line, game.understand(command))
+  }
 }
