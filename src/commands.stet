@@ -1,7 +1,9 @@
 // Reads the lines that ask for something to be done with the hands.
 import ./names { Muddle }
 import ./reports { Act, Handling, Spot }
+import ./stage { Stage }
 import ./things { Thing }
+import ./wording
 import ./words { articles, has_any, without }
 
 type Verb = put | lift | wear | pour | handle(Handling)
@@ -34,8 +36,40 @@ pub table spot_of(word: Str) -> Spot? {
 }
 
 const prepositions: [Str] = ["in", "into", "inside", "on", "onto", "aboard", "to", "over"]
-const lead_ins: [Str] = ["i", "we", "let's", "lets", "now", "then", "ok", "gently", "quickly"]
+const lead_ins: [Str] = ["i", "we", "let's", "lets", "now", "then", "ok", "please"]
 const particles: [Str] = ["up", "down", "back", "out", "off", "again", "around", "away", "please"]
+
+// The words of a command, without "now" and the adverbs at either end.
+pub fn plain_words(stage: Stage, text: Str) -> List<Text> {
+  typed = words.split(text)
+  var start = 0, end = typed.size
+  while start < end and (lead_ins.has(typed[start]) or is_adverb(stage, text, typed, start)) {
+    start += 1
+  }
+
+  while start < end and (particles.has(typed[end - 1]) or is_adverb(stage, text, typed, end - 1)) {
+    end -= 1
+  }
+
+  var plain = List<Text>()
+  for at, word in typed {
+    if start <= at < end or not is_adverb(stage, text, typed, at) { plain.push(word) }
+  }
+
+  plain
+}
+
+fn is_adverb(stage: Stage, text: Str, typed: [Text], at: Int) -> Bool {
+  word = typed[at]
+  if word == "now" { return true }
+  if not word.ends_with("ly") or verb_of(word) is not none { return false }
+
+  // If "on my belly" or "on Molly" lost its noun, the thing would go in the water instead.
+  before = typed.get(at - 1) else ""
+  is_noun = articles.has(before)
+    or (prepositions.has(before) and text.contains(wording.capitalize_sentences(word)))
+  not is_noun and not names.is_in_a_role(stage, word)
+}
 
 // Returns none if the words aren't a command. `find` says which thing a phrase names.
 pub fn read_act(typed: [Text], find: fn([Text]) -> Thing fails Muddle) -> Act? {

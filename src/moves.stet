@@ -35,11 +35,13 @@ pub fn read(stage: Stage, last_named: Thing?, line: Str) -> Move {
   said = speech.read(stage, last_named, line)
   spoken = Move.speak(said, speech.is_marked(line))
   if speech.is_marked(line) { return spoken }
-  match typed {
+  if typed.is_empty() { return :hint }
+  plain = commands.plain_words(stage, line)
+  match plain {
     ["look" | "l" | "examine"] | ["look", "at" | "around", ..] | ["examine", ..] => return :look
     ["story" | "who" | "cast"] | ["who", "is", "who"] | ["who", "am", "i"] | ["where", ..] =>
       return :story
-    [] | ["hint"] => return :hint
+    ["hint"] => return :hint
     ["help"] => return :help
     ["quit" | "exit" | "q"] => return :quit
     else => {}
@@ -50,7 +52,7 @@ pub fn read(stage: Stage, last_named: Thing?, line: Str) -> Move {
   // A command may come with a comma, as in "aye aye, push the ship".
   for clause in line.split(',') {
     act = commands.read_act(
-      words.split(clause),
+      commands.plain_words(stage, clause),
       phrase => names.find(stage, last_named, phrase),
     ) catch muddle {
       // "Wash your hair" looks like a command, but it's addressed to Nell.
@@ -62,12 +64,14 @@ pub fn read(stage: Stage, last_named: Thing?, line: Str) -> Move {
     if act is some(found) { return :act(found) }
   }
 
-  // "Lick the soap" was meant as a command, so Nell mustn't hear "soap" in it.
-  if said.form is :remark(_)
-      and typed is [_, "the", name, ..]
-      and names.real_thing(name) is not none {
+  if said.form is :remark(_) and (has_unknown_verb(typed) or has_unknown_verb(plain)) {
     return :muddled(:unknown_verb)
   }
 
   spoken
+}
+
+// "Lick the soap" was meant as a command, so Nell mustn't hear "soap" in it.
+fn has_unknown_verb(typed: [Text]) -> Bool {
+  typed is [_, "the", name, ..] and names.real_thing(name) is not none
 }

@@ -67,3 +67,13 @@ test "\"now\" and words in -ly make no difference at either end of any command" 
     expect (line, game.understand(line)) == (line, game.understand(command))
   }
 }
+
+test "a noun in -ly isn't dropped, which would send the thing somewhere else" {
+  expect move(each("put the duck on my belly", "put the duck on Molly now"))
+    == :muddled(:unknown_name)
+}
+
+test "adverbs mix with other spare words, and are speech by themselves" {
+  expect move("please carefully push the ship now please") == :act(:handle(:sponge, :push))
+  expect move(each("really?", "now")) is :speak(_, _)
+}

@@ -54,6 +54,12 @@ pub fn may_mean(stage: Stage, thing: Thing, word: Str) -> Bool {
   key_words(role.name).has(word) or (word == "boat" and role.kind is :vessel)
 }
 
+// Whether the word is part of a role's name, or names a role that has been given up.
+pub fn is_in_a_role(stage: Stage, word: Str) -> Bool {
+  stage.roles.any((_, role) => role.name.words().has(word))
+    or stage.former_player_of(word) is not none
+}
+
 // "Captain Duck" calls the duck by its role, though its real name is in there too.
 pub fn is_real_name(stage: Stage, thing: Thing, phrase: [Text]) -> Bool {
   word = phrase.first_where(each => real_thing(each) == thing) else return false
