@@ -145,3 +145,10 @@ test "harmless words after a right statement aren't an answer to any of Nell's q
     _ = enter(edit game, hint(game))
   }
 }
+
+test "two commands don't become a third" {
+  expect last_reply(["put the soap in the sea and push the ship"])
+    == "The soap goes straight to the bottom.\n(One thing at a time.)"
+  expect last_reply(["dunk the duck and the cup"])
+    == "(Do you mean the duck or the cup? One at a time.)"
+}
