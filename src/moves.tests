@@ -1,5 +1,5 @@
 import random { Rng }
-import ./playing { game_after, one_of }
+import ./playing { enter, game_after, one_of }
 
 fn move(line: Str) -> Move { game_after(["launch the ship"]).understand(line) }
 
@@ -42,11 +42,20 @@ const awkward_cast: [Str] = [
   "the duck is a friendly butterfly",
   "the soap is Polly",
   "pretend Polly is a whale",
+  "the cup is a search and rescue plane",
+  "the bottle is a big, bad wolf",
 ]
 
 fn random_command(edit luck: Rng) -> Text {
   things: [Str] = [
-    "the ship", "sponge", "the cup", "the bottle", "it", "Sally", "the butterfly", "Polly",
+    "the ship",
+    "sponge",
+    "the search and rescue plane",
+    "the big, bad wolf",
+    "it",
+    "Sally",
+    "the butterfly",
+    "Polly",
     "the piano",
   ]
   template = one_of(edit luck, [
@@ -76,4 +85,41 @@ test "a noun in -ly isn't dropped, which would send the thing somewhere else" {
 test "adverbs mix with other spare words, and are speech by themselves" {
   expect move("please carefully push the ship now please") == :act(:handle(:sponge, :push))
   expect move(each("really?", "now")) is :speak(_, _)
+}
+
+const joints: [Str] = [
+  " and ", " then ", " AND THEN ", ", ", ", and now ", ". ", "! ", "; ", " - ", " & ",
+]
+
+test "of any two commands, just the first is done, as if it were alone" (seed: Int) {
+  var luck = random.new(seed)
+  game = game_after(awkward_cast)
+  for _ in 0..20 {
+    first = random_command(edit luck)
+    line = first + one_of(edit luck, joints) + random_command(edit luck)
+    var alone = copy game, joined = copy game
+    reply = enter(edit alone, first)
+    expect (line, enter(edit joined, line)) == (line, "{reply}\n(One thing at a time.)")
+    expect joined.bath == alone.bath and joined.stage.roles == alone.stage.roles
+  }
+}
+
+test "whatever words follow a command, the hands do that or nothing" (seed: Int) {
+  var luck = random.new(seed)
+  game = game_after(awkward_cast)
+  for _ in 0..20 {
+    command = random_command(edit luck)
+    more = one_of(edit luck, [
+      "jump on the ship",
+      "the ship sails home",
+      "good old ship",
+      "give it to Sally",
+      "off to the desert",
+    ])
+    line = command + one_of(edit luck, joints) + more
+    var alone = copy game, joined = copy game
+    _ = enter(edit alone, command)
+    _ = enter(edit joined, line)
+    if joined.bath != game.bath { expect (line, joined.bath) == (line, alone.bath) }
+  }
 }
