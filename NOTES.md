@@ -12,6 +12,7 @@
 7. Talking inside the story never takes a thing's role away.
 8. Nell never objects to a right statement because harmless words follow it, and a right statement
    never hides a wrong one.
+9. My hands never do something that I didn't ask for.
 
 ## Other rules
 - Real names are fine in commands. Only saying "sponge" aloud breaks the fiction.
@@ -21,6 +22,8 @@
 - The foam is always the royal beard. You're the Sea King while it's on your chin, and otherwise a
   shrimp. Nell is always the Admiral.
 - A role that you pass to another thing leaves its old player with none.
+- `look`, `story`, `hint`, `help` and `quit` count among joined commands, and so does a later `say`.
+  If the first command can't be understood, none is done, and the aside still follows.
 - A command that uses a role's old name is objected to, and isn't carried out.
 - While she's asking who a thing is, or for the password, small talk counts as a wrong answer,
   unless it follows a statement of who is who. There it passes, unless it is the very name or has

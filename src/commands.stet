@@ -39,6 +39,11 @@ const prepositions: [Str] = ["in", "into", "inside", "on", "onto", "aboard", "to
 const lead_ins: [Str] = ["i", "we", "let's", "lets", "now", "then", "ok", "please"]
 const particles: [Str] = ["up", "down", "back", "out", "off", "again", "around", "away", "please"]
 
+const afterthoughts: [Str] = [
+  "near", "next", "beside", "by", "behind", "with", "so", "because", "while", "before", "after",
+  "or",
+]
+
 // The words of a command, without "now" and the adverbs at either end.
 pub fn plain_words(stage: Stage, text: Str) -> List<Text> {
   typed = words.split(text)
@@ -88,7 +93,7 @@ pub fn read_act(typed: [Text], find: fn([Text]) -> Thing fails Muddle) -> Act? {
     return :put(find(without(words[1..at], articles)), :edge)
   }
 
-  Clause { object, preposition, target } = clause(rest)
+  Clause { object, preposition, target } = clause(up_to_the_spot(rest))
   if verb is :pour and not target.is_empty() { return :handle(find(target), :shower) }
 
   // In "put on the beard", the thing comes after the preposition.
@@ -109,6 +114,28 @@ pub fn read_act(typed: [Text], find: fn([Text]) -> Thing fails Muddle) -> Act? {
   }
 }
 
+pub fn only_leads_in(typed: [Text]) -> Bool { typed.all(word => lead_ins.has(word)) }
+
+pub fn has_known_verb(typed: [Text]) -> Bool {
+  (read_act(typed, _ => :sponge) is not none) catch _ { true }
+}
+
+// In "and the rescue boat" or "but not the cup", the command before goes on.
+pub fn can_begin_a_command(word: Str) -> Bool {
+  not articles.has(word)
+    and not prepositions.has(word)
+    and word is not "not" | "also" | "for" | "off"
+}
+
+pub fn names_a_destination(typed: [Text]) -> Bool { not clause(typed).target.is_empty() }
+
+// As in "put the duck, gently, on the ship", or "put the duck in... the cup".
+pub fn is_destination_for(command: [Text], phrase: [Text]) -> Bool {
+  [first, _, ..] = phrase else return false
+  if not has_any(command.last_items(1), prepositions) { return prepositions.has(first) }
+  articles.has(first) and phrase.size == 2
+}
+
 fn act_without_a_thing(verb: Str, rest: [Text]) -> Act? {
   match verb {
     "splash" | "storm" => :splash
@@ -123,6 +150,19 @@ fn act_without_a_thing(verb: Str, rest: [Text]) -> Act? {
     "put" | "replace" if rest.has("plug") => :replace_plug
     else => none
   }
+}
+
+// "In the sea next to the ship" doesn't mean on the ship.
+fn up_to_the_spot(words: [Text]) -> [Text] {
+  for at in 2..words.size {
+    if prepositions.has(words[at - 2])
+        and spot_of(words[at - 1]) is not none
+        and afterthoughts.has(words[at]) {
+      return words[..at]
+    }
+  }
+
+  words
 }
 
 data Clause { object: [Text], preposition: Str, target: [Text] }

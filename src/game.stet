@@ -3,7 +3,7 @@ import ./beats { Beat, is_explained }
 import ./conversation { Temper }
 import ./counterparts
 import ./imagination
-import ./moves { Move }
+import ./moves { Reading }
 import ./names { Muddle }
 import ./narrator
 import ./objections { objection_to }
@@ -42,17 +42,23 @@ pub fn Game.begin(edit self) -> List<Beat> {
   @stage.take_beats()
 }
 
-pub fn Game.understand(self, line: Str) -> Move { moves.read(@stage, @last_named, line) }
+pub fn Game.understand(self, line: Str) -> Reading { moves.read(@stage, @last_named, line) }
 
-pub fn Game.play(edit self, move: Move) -> List<Beat> {
+pub fn Game.play(edit self, reading: Reading) -> List<Beat> {
   // The tub goes as it would with no story at all, and words move nothing.
-  claim @bath == if move is :act(act) { (old @bath).after(act).tub } else { old @bath }
+  claim @bath == if reading.move is :act(act) { (old @bath).after(act).tub } else { old @bath }
 
   // No change to a cast thing goes unexplained.
   claim explains_every_change(old self, @bath, result)
 
-  match move {
-    :act(act) => return @act(act)
+  closing: List<Beat> = if reading.has_more_commands {
+    [:aside("(One thing at a time.)")]
+  } else {
+    []
+  }
+
+  match reading.move {
+    :act(act) => return @act(act) + closing
     :speak(said, is_marked) => {
       @hear(said, is_marked)
       @carry_on()
@@ -65,7 +71,7 @@ pub fn Game.play(edit self, move: Move) -> List<Beat> {
     :quit => @end()
   }
 
-  @stage.take_beats()
+  @stage.take_beats() + closing
 }
 
 spec fn explains_every_change(earlier: Game, later: Tub, told: [Beat]) -> Bool {

@@ -23,10 +23,15 @@ test "without the beard, the player is a shrimp" {
 test "the tub goes the same way with the story as without it" (seed: Int) {
   var luck = random.new(seed), game = game_after([], seed), plain = Tub(seed)
   for _ in 0..80 {
-    move = game.understand(random_line(edit luck, game))
+    reading = game.understand(random_line(edit luck, game))
     told =
-      game.play(move).filter_map(beat => if beat is :real(report) { some(report) } else { none })
-    outcome = if move is :act(act) { plain.after(act) } else { Outcome { tub: plain, reports: [] } }
+      game.play(reading).filter_map(beat => if beat is :real(report) { some(report) } else { none })
+    outcome = if reading.move is :act(act) {
+      plain.after(act)
+    } else {
+      Outcome { tub: plain, reports: [] }
+    }
+
     plain = outcome.tub
     expect game.bath == plain and told == outcome.reports
   }
@@ -56,9 +61,9 @@ test "whatever the player has done, Nell's requests can be met and lead to the e
   var luck = random.new(seed), game = game_after([], seed)
   for _ in 0..luck.below(150) { _ = enter(edit game, random_line(edit luck, game)) }
   for _ in 0..150 {
-    move = game.understand(hint(game))
-    expect move is :act(_) | :speak(_, _)
-    expect not game.play(move).any(beat => beat is :objection(_) | :real(:refused(_, _)))
+    reading = game.understand(hint(game))
+    expect reading.move is :act(_) | :speak(_, _)
+    expect not game.play(reading).any(beat => beat is :objection(_) | :real(:refused(_, _)))
     if game.is_over { break }
   }
 
@@ -106,7 +111,7 @@ const slips: [Str] = [
 
 // Nell's answer, without any request that she goes on to make.
 fn answer(take game: Game, line: Str) -> List<Beat> {
-  :speak(said, _) = game.understand(line) else panic("expected speech")
+  :speak(said, _) = game.understand(line).move else panic("expected speech")
   game.hear(said, true)
   game.stage.pending
 }

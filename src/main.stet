@@ -4,7 +4,7 @@ import io
 import printf
 import unicode/wrapping
 import ./game { Game }
-import ./moves { Move }
+import ./moves { Reading }
 import ./voice { Paragraph, Voice }
 
 const line_width = 78
@@ -43,8 +43,13 @@ fn play(seed: Int) {
   var game = Game(seed), voice = Voice(), input = io.stdin()
   for paragraph in voice.tell(game.begin()) { print(paragraph) }
   while not game.is_over {
-    move = if ask(edit input) is some(line) { game.understand(line) } else { Move.quit }
-    for paragraph in voice.tell(game.play(move)) { print(paragraph) }
+    reading = if ask(edit input) is some(line) {
+      game.understand(line)
+    } else {
+      Reading { move: :quit }
+    }
+
+    for paragraph in voice.tell(game.play(reading)) { print(paragraph) }
   }
 }
 

@@ -2,6 +2,7 @@
 import ./commands
 import ./names { Muddle }
 import ./objections
+import ./phrases { Phrase }
 import ./reports { Act }
 import ./speech { Speech }
 import ./stage { Stage }
@@ -30,48 +31,136 @@ pub const help: [Str] = [
   "ALSO: look (the real tub), story (who is who), hint, help, quit",
 ]
 
-pub fn read(stage: Stage, last_named: Thing?, line: Str) -> Move {
+// Only a line's first command is carried out.
+pub data Reading { move: Move, has_more_commands: Bool = false }
+
+pub fn read(stage: Stage, last_named: Thing?, line: Str) -> Reading {
+  reader = Reader { stage, last_named, line }
+  if speech.is_marked(line) { return Reading { move: :speak(reader.speech(), true) } }
   typed = words.split(line)
-  said = speech.read(stage, last_named, line)
-  spoken = Move.speak(said, speech.is_marked(line))
-  if speech.is_marked(line) { return spoken }
-  if typed.is_empty() { return :hint }
+  if typed.is_empty() { return Reading { move: :hint } }
+  is_sentence = words.has_any(typed, ["is", "am", "are"])
+  if not is_sentence and reader.first_command() is some(reading) { return reading }
+
   plain = commands.plain_words(stage, line)
-  match plain {
-    ["look" | "l" | "examine"] | ["look", "at" | "around", ..] | ["examine", ..] => return :look
-    ["story" | "who" | "cast"] | ["who", "is", "who"] | ["who", "am", "i"] | ["where", ..] =>
-      return :story
-    ["hint"] => return :hint
-    ["help"] => return :help
-    ["quit" | "exit" | "q"] => return :quit
-    else => {}
+  if game_command(plain) is some(move) { return Reading { move } }
+  said = reader.speech()
+  is_failed_command = not is_sentence
+    and said.form is :remark(_)
+    and (has_unknown_verb(typed) or has_unknown_verb(plain))
+  Reading { move: if is_failed_command { :muddled(:unknown_verb) } else { :speak(said, false) } }
+}
+
+fn game_command(typed: [Text]) -> Move? {
+  match typed {
+    ["look" | "l" | "examine"] | ["look", "at" | "around", ..] | ["examine", ..] => :look
+    ["story" | "who" | "cast"] | ["who", "is", "who"] | ["who", "am", "i"] | ["where", ..] => :story
+    ["hint"] => :hint
+    ["help"] => :help
+    ["quit" | "exit" | "q"] => :quit
+    else => none
   }
-
-  if words.has_any(typed, ["is", "am", "are"]) { return spoken }
-
-  // A command may come with a comma, as in "aye aye, push the ship".
-  for clause in line.split(',') {
-    act = commands.read_act(
-      commands.plain_words(stage, clause),
-      phrase => names.find(stage, last_named, phrase),
-    ) catch muddle {
-      // "Wash your hair" looks like a command, but it's addressed to Nell.
-      is_nagging =
-        muddle is :unknown_name and objections.is_grown_up_talk(typed) and not typed.has("put")
-      return if is_nagging { spoken } else { :muddled(muddle) }
-    }
-
-    if act is some(found) { return :act(found) }
-  }
-
-  if said.form is :remark(_) and (has_unknown_verb(typed) or has_unknown_verb(plain)) {
-    return :muddled(:unknown_verb)
-  }
-
-  spoken
 }
 
 // "Lick the soap" was meant as a command, so Nell mustn't hear "soap" in it.
 fn has_unknown_verb(typed: [Text]) -> Bool {
   typed is [_, "the", name, ..] and names.real_thing(name) is not none
+}
+
+// Whether a phrase that follows a command is another, even one that the hands can't do.
+fn is_command(phrase: Phrase) -> Bool {
+  first = phrase.words.first() else return false
+  if not commands.can_begin_a_command(first) { return false }
+  commands.has_known_verb(phrase.words)
+    or game_command(phrase.words) is not none
+    or speech.is_marked(first)
+    or has_unknown_verb(phrase.words)
+    or (phrase.joint is :conjunction and phrase.words is [_, "the" | "it", ..])
+}
+
+data Reader { stage: read Stage, last_named: Thing?, line: Str }
+
+fn Reader.speech(self) -> Speech { speech.read(@stage, @last_named, @line) }
+
+// A command may follow a comma, as in "aye aye, push the ship", but "whales swim and splash" is
+// talk.
+fn Reader.first_command(self) -> Reading? {
+  all = phrases.cut(@stage, @line)
+  opening = try all.find_where(phrase => not commands.only_leads_in(phrase.words))
+  last_command = all.find_last_where(is_command)
+  var is_in_talk = false
+  for at, phrase in all {
+    if phrase.joint is :comma { is_in_talk = false }
+    if is_in_talk or commands.only_leads_in(phrase.words) { continue }
+    has_more_commands = last_command is some(last) and last > at
+    if @hand_command(phrase.words, all[at + 1..]) is some(move) {
+      // "Wash your hair" looks like a command, but it's addressed to Nell.
+      heard = if has_more_commands { phrase.words } else { words.split(@line) }
+      if move is :muddled(:unknown_name)
+          and objections.is_grown_up_talk(heard)
+          and not heard.has("put") {
+        return Reading { move: :speak(@speech(), false) }
+      }
+
+      return Reading { move, has_more_commands }
+    }
+
+    if at == opening and has_more_commands and @other_command(phrase.words) is some(move) {
+      return Reading { move, has_more_commands }
+    }
+
+    is_in_talk = true
+  }
+
+  none
+}
+
+fn Reader.other_command(self, typed: [Text]) -> Move? {
+  if @line.lower_ascii().contains("help!") { return none }  // That's a cry in the story.
+  if game_command(typed) is some(move) { return move }
+  if has_unknown_verb(typed) and @speech().form is :remark(_) {
+    :muddled(:unknown_verb)
+  } else {
+    none
+  }
+}
+
+// The phrases after a command may supply what it lacks, but never replace what it has.
+fn Reader.hand_command(self, own: [Text], later: [Phrase]) -> Move? {
+  attached = later[
+    ..later.find_where(phrase => phrase.joint is :comma or is_command(phrase)) else later.size
+  ]
+  var command: List<Text> = own, move = @act(own)
+  if attached.first() is some(next) {
+    // "Dunk the duck and the cup" names two things.
+    whole = @act(own + attached.flat_map(phrase => phrase.words))
+    if whole is some(:muddled(:ambiguous(_, _))) { return whole }
+
+    // In "dunk the big and fluffy sponge", the name is still to come.
+    ends_a_name = next.words is [adjective, _] and not words.articles.has(adjective)
+    if move is none | some(:muddled(:no_name))
+        or (move is some(:muddled(:unknown_name)) and ends_a_name) {
+      command += next.words
+      move = @act(command)
+    }
+  }
+
+  if move is not some(:act(_)) or commands.names_a_destination(command) { return move }
+  for phrase in later {
+    if is_command(phrase) { break }
+    if commands.is_destination_for(command, phrase.words) {
+      completed = @act(command + phrase.words)
+      return if completed is some(:act(_)) or phrase.joint is not :comma { completed } else { move }
+    }
+  }
+
+  move
+}
+
+fn Reader.act(self, typed: [Text]) -> Move? {
+  act = commands.read_act(typed, phrase => names.find(@stage, @last_named, phrase)) catch muddle {
+    return :muddled(muddle)
+  }
+
+  :act(try act)
 }

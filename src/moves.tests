@@ -1,7 +1,7 @@
 import random { Rng }
 import ./playing { enter, game_after, one_of }
 
-fn move(line: Str) -> Move { game_after(["launch the ship"]).understand(line) }
+fn move(line: Str) -> Move { game_after(["launch the ship"]).understand(line).move }
 
 test "commands may be worded as people talk" {
   expect move("Put the ship in the sea, Sea King.") == :act(:put(:sponge, :water))
@@ -18,6 +18,7 @@ test "a command that can't be done isn't mistaken for another, or for speech" {
 
 test "speech isn't mistaken for a command" {
   expect move(each("say sink the ship", "\"splash!\"", "wait, the cup is a whale")) is :speak(_, _)
+  expect move("now the duck is safe") is :speak(_, _)
   expect move("pretend the ship can fly") is :speak(Speech { form: :supposition, .. }, _)
 }
 
@@ -32,8 +33,8 @@ test "one extra word doesn't ruin a command" {
 
 test "a verb or a name may end in -ly" {
   game = game_after(["the comb is Sally"])
-  expect game.understand("slowly fly Sally") == :act(:handle(:comb, :fly))
-  expect game.understand("quietly rescue Sally") == :act(:put(:comb, :edge))
+  expect game.understand("slowly fly Sally").move == :act(:handle(:comb, :fly))
+  expect game.understand("quietly rescue Sally").move == :act(:put(:comb, :edge))
 }
 
 // Roles whose names could be taken for something else. Polly is an old name of the soap's.
@@ -122,4 +123,40 @@ test "whatever words follow a command, the hands do that or nothing" (seed: Int)
     _ = enter(edit joined, line)
     if joined.bath != game.bath { expect (line, joined.bath) == (line, alone.bath) }
   }
+}
+
+test "one command may have punctuation or an \"and\" inside it" {
+  line = each(
+    "slowly and carefully put the duck on the ship",
+    "put the duck slowly and carefully on the ship",
+    "put the duck, gently, on the ship",
+    "put the duck (the captain) on the ship",
+    "put... the duck on the ship",
+    "put the duck on... the ship",
+    "put the duck on the big and fluffy sponge",
+    "put the duck on the ship, not the cup",
+  )
+  expect game_after(["launch the ship"]).understand(line)
+    == Reading { move: :act(:put(:duck, :on(:sponge))) }
+}
+
+test "a role's name isn't cut in two" {
+  line = "put the big, bad wolf on the search and rescue plane"
+  expect game_after(awkward_cast).understand(line)
+    == Reading { move: :act(:put(:bottle, :on(:cup))) }
+}
+
+test "a verb in the middle of talk isn't a command" {
+  line = each(
+    "whales swim and splash",
+    "don't push the ship and sink it",
+    "Oh no! A storm!",
+    "Help! Help!",
+  )
+  expect move(line) is :speak(_, _)
+}
+
+test "an afterthought doesn't change where a thing goes" {
+  more = each("next to the ship", "with the captain", "before you push the ship")
+  expect move("put the soap in the sea {more}") == :act(:put(:soap, :water))
 }

@@ -4,8 +4,8 @@ import ./playing { game_after }
 fn objection(line: Str, earlier: Str = "look") -> Objection? {
   var game = game_after(["the comb is a shark", earlier])
   before = copy game
-  move = game.understand(line)
-  for beat in game.play(move) {
+  reading = game.understand(line)
+  for beat in game.play(reading) {
     :objection(found) = beat else continue
     expect game.stage.roles == before.stage.roles and game.bath == before.bath
     return found

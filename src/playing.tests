@@ -15,8 +15,8 @@ pub fn game_after(lines: [Str], seed: Int? = none) -> Game {
 // Returns all that's printed in reply.
 pub fn enter(edit game: Game, line: Str) -> Text {
   var voice = Voice()
-  move = game.understand(line)
-  voice.tell(game.play(move)).map(paragraph => paragraph.text).join("\n")
+  reading = game.understand(line)
+  voice.tell(game.play(reading)).map(paragraph => paragraph.text).join("\n")
 }
 
 pub fn last_reply(lines: [Str]) -> Text {

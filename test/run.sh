@@ -24,3 +24,17 @@ awk 'BEGIN { printf "the cup is a"; for (i = 0; i < 100000; i++) printf " w" i; 
 printf '\377\376\000\ndunk the whale\n' >> in
 "$PROGRAM" --seed 1 < in > out
 expect_text 'The cup fills right up and sinks.'
+
+# Lines of 20,000 parts: statements, commands, adverbs, and a role that runs on.
+repeat() { awk -v text="$1" 'BEGIN { for (i = 0; i < 20000; i++) printf "%s", text }'; }
+{
+  repeat 'the sponge is the ship, hooray and '; echo 'the cup is the ship'
+  repeat 'drop the soap and '; echo 'push the ship'
+  repeat 'slowly and '; echo 'sink the ship'
+  printf 'the comb is a '; repeat 'big, '; echo 'bad wolf'
+} > in
+"$PROGRAM" --seed 1 < in > out
+expect_text 'NO. The SPONGE is the ship.'
+expect_text 'The soap goes straight to the bottom. (One thing at a time.)'
+expect_text 'SHIPWRECK!'
+expect_text 'big big bad wolf.'
