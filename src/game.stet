@@ -157,8 +157,10 @@ fn Game.hear_parts(edit self, heard: [Speech]) {
   }
 
   if @temper.is_sulking() { return }
-  for said in heard {
-    is_statement = said.form.says_who_is_who()
+  for part in heard {
+    // After "the comb is a shark", "it is hungry" is talk, though it would have cast a spare comb.
+    said = speech.read(@stage, part.form.topic(), part.line)
+    is_statement = part.form.says_who_is_who() and said.form.says_who_is_who()
     may_answer = is_statement or @plot.is_exact_answer(@stage, said) or @plot.wants_the_password()
     match @judge(said) {
       :right => if may_answer { @plot.accept(edit @stage, @bath, said) }

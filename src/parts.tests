@@ -62,3 +62,8 @@ test "a password still works once it has come to read as statements" {
   _ = follow_hints(edit game, until: "What's the secret password?")
   expect enter(edit game, password).contains("You may come in.")
 }
+
+test "a role that the same line has just given can be talked about" {
+  talk = each("it is hungry", "it is a bully now", "the shark is hungry")
+  expect last_reply(["the comb is a shark and {talk}"]) == last_reply(["the comb is a shark"])
+}
