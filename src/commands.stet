@@ -35,7 +35,7 @@ pub table spot_of(word: Str) -> Spot? {
   else                         => none
 }
 
-const prepositions: [Str] = ["in", "into", "inside", "on", "onto", "aboard", "to", "over"]
+pub const prepositions: [Str] = ["in", "into", "inside", "on", "onto", "aboard", "to", "over"]
 const lead_ins: [Str] = ["i", "we", "let's", "lets", "now", "then", "ok", "please"]
 const particles: [Str] = ["up", "down", "back", "out", "off", "again", "around", "away", "please"]
 

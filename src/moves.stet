@@ -75,7 +75,7 @@ fn is_command(phrase: Phrase) -> Bool {
     or game_command(phrase.words) is not none
     or speech.is_marked(first)
     or has_unknown_verb(phrase.words)
-    or (phrase.joint is :conjunction and phrase.words is [_, "the" | "it", ..])
+    or (phrase.conjunction is not none and phrase.words is [_, "the" | "it", ..])
 }
 
 data Reader { stage: read Stage, last_named: Thing?, line: Str }
@@ -90,7 +90,7 @@ fn Reader.first_command(self) -> Reading? {
   last_command = all.find_last_where(is_command)
   var is_in_talk = false
   for at, phrase in all {
-    if phrase.joint is :comma { is_in_talk = false }
+    if phrase.is_after_comma and phrase.conjunction is none | some("then") { is_in_talk = false }
     if is_in_talk or commands.only_leads_in(phrase.words) { continue }
     has_more_commands = last_command is some(last) and last > at
     if @hand_command(phrase.words, all[at + 1..]) is some(move) {
@@ -127,19 +127,16 @@ fn Reader.other_command(self, typed: [Text]) -> Move? {
 
 // The phrases after a command may supply what it lacks, but never replace what it has.
 fn Reader.hand_command(self, own: [Text], later: [Phrase]) -> Move? {
-  attached = later[
-    ..later.find_where(phrase => phrase.joint is :comma or is_command(phrase)) else later.size
-  ]
+  end = later.find_where(phrase => phrase.is_after_comma or is_command(phrase)) else later.size
+  attached = later[..end]
   var command: List<Text> = own, move = @act(own)
   if attached.first() is some(next) {
     // "Dunk the duck and the cup" names two things.
     whole = @act(own + attached.flat_map(phrase => phrase.words))
     if whole is some(:muddled(:ambiguous(_, _))) { return whole }
 
-    // In "dunk the big and fluffy sponge", the name is still to come.
-    ends_a_name = next.words is [adjective, _] and not words.articles.has(adjective)
-    if move is none | some(:muddled(:no_name))
-        or (move is some(:muddled(:unknown_name)) and ends_a_name) {
+    may_go_on = move is some(:muddled(:unknown_name)) or not commands.names_a_destination(own)
+    if move is none | some(:muddled(:no_name)) or (may_go_on and @finishes_a_name(next.words)) {
       command += next.words
       move = @act(command)
     }
@@ -150,11 +147,19 @@ fn Reader.hand_command(self, own: [Text], later: [Phrase]) -> Move? {
     if is_command(phrase) { break }
     if commands.is_destination_for(command, phrase.words) {
       completed = @act(command + phrase.words)
-      return if completed is some(:act(_)) or phrase.joint is not :comma { completed } else { move }
+      return if completed is some(:act(_)) or not phrase.is_after_comma { completed } else { move }
     }
   }
 
   move
+}
+
+// As "fluffy sponge" does in "put the big and fluffy sponge on the floor".
+fn Reader.finishes_a_name(self, phrase: [Text]) -> Bool {
+  name = phrase[..phrase.find_where(word => commands.prepositions.has(word)) else phrase.size]
+  if name.size > 2 or words.has_any(name, words.articles) { return false }
+  _ = names.find(@stage, @last_named, name) catch _ { return false }
+  true
 }
 
 fn Reader.act(self, typed: [Text]) -> Move? {

@@ -131,6 +131,8 @@ test "one command may have punctuation or an \"and\" inside it" {
     "put the duck slowly and carefully on the ship",
     "put the duck, gently, on the ship",
     "put the duck (the captain) on the ship",
+    "put the big and yellow duck on the ship",
+    "put Mr. Duck on the ship",
     "put... the duck on the ship",
     "put the duck on... the ship",
     "put the duck on the big and fluffy sponge",
@@ -141,7 +143,7 @@ test "one command may have punctuation or an \"and\" inside it" {
 }
 
 test "a role's name isn't cut in two" {
-  line = "put the big, bad wolf on the search and rescue plane"
+  line = "put the big{each(",", " and")} bad wolf on the search and rescue plane"
   expect game_after(awkward_cast).understand(line)
     == Reading { move: :act(:put(:bottle, :on(:cup))) }
 }
@@ -149,6 +151,7 @@ test "a role's name isn't cut in two" {
 test "a verb in the middle of talk isn't a command" {
   line = each(
     "whales swim and splash",
+    "whales jump, and splash",
     "don't push the ship and sink it",
     "Oh no! A storm!",
     "Help! Help!",

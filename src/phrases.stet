@@ -3,11 +3,8 @@ import ./commands
 import ./stage { Stage }
 import ./words
 
-// What comes before a phrase. A comma outranks whatever else is there.
-pub type Joint = comma | conjunction | other
-
-// The words have no adverbs at their ends.
-pub data Phrase { joint: Joint, words: List<Text> }
+// The words have no adverbs at their ends. The other fields say what came before them.
+pub data Phrase { words: List<Text>, is_after_comma: Bool, conjunction: Text? }
 
 // A role's name isn't cut, even if it's "the search and rescue boat".
 pub fn cut(stage: Stage, line: Str) -> List<Phrase> {
@@ -24,16 +21,16 @@ pub fn cut(stage: Stage, line: Str) -> List<Phrase> {
 
     before = if first == 0 { "" } else { line[pieces[first - 1].end..pieces[first].start] }
     text = words.text_of(pieces[first..=at], line)
-    found.push(Phrase { joint: joint_of(before), words: commands.plain_words(stage, text) })
+    found.push(Phrase {
+      words: commands.plain_words(stage, text),
+      is_after_comma: before.has(','),
+      conjunction: words.split(before).first(),
+    })
+
     first = at + 1
   }
 
   found
-}
-
-fn joint_of(between: Str) -> Joint {
-  if between.has(',') { return :comma }
-  if words.split(between).is_empty() { :other } else { :conjunction }
 }
 
 fn neighbors_in_names(stage: Stage) -> Set<Text> {
