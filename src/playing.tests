@@ -41,7 +41,7 @@ pub fn hint(take game: Game) -> Text {
 
 // Every role that Nell uses herself is here, so that the player's castings collide with hers.
 const role_words = "ship captain penguin treasure kraken princess tower witch dragon whale island submarine mermaid crown camel sorry pickles water"
-const other_words = "the a is am are not i you it's duck's duck sponge cup foam beard pretend now of on off put take make who say command king real Nell Bob ,"
+const other_words = "the a is am are not i you it's duck's duck sponge cup foam beard pretend now of on off put take make who say command king real Nell Bob , . and then slowly"
 
 // A line from an unruly player, who does anything but pull the plug.
 pub fn random_line(edit luck: Rng, game: Game) -> Text {
