@@ -47,3 +47,18 @@ test "the whole story can be played" {
   var game = game_after([], seed: each(0..30))
   expect follow_hints(edit game, until: "The end.").contains("got a medal")
 }
+
+test "talk doesn't name the friend, and her question stays open" {
+  var game = game_after(under_way)
+  expect enter(edit game, "what?").starts_with("I'll write that in the log.")
+  expect enter(edit game, each("aye aye, Admiral", "okay")) == "Good. Carry on."
+  expect enter(edit game, each("the captain will be fine", "the captain is safe"))
+    == "The captain says how do you do. What's the bottle? You can pick this one."
+  (line, friend) = each(("sea turtle", "the sea turtle"), ("it's a whale", "the whale"))
+  expect enter(edit game, line).contains("So {friend} and the captain are best friends.")
+}
+
+test "the player may leave the friend to her" {
+  line = each("I'm not sure", "not sure", "I don't know", "you pick", "you are in charge")
+  expect last_reply(under_way + [line]).starts_with("YES. The bottle is the dentist.")
+}
