@@ -1,5 +1,7 @@
-import random
-import ./playing { enter, follow_hints, game_after, hint, last_reply, one_of, random_line }
+import random { Rng }
+import ./playing {
+  enter, follow_hints, game_after, hint, last_reply, one_of, random_line, under_way,
+}
 import ./roles { Role }
 import ./voice { Voice }
 
@@ -156,4 +158,56 @@ test "two commands don't become a third" {
     == "The soap goes straight to the bottom.\n(One thing at a time.)"
   expect last_reply(["dunk the duck and the cup"])
     == "(Do you mean the duck or the cup? One at a time.)"
+}
+
+const greetings: [Str] = ["aye", "hello", "Hi", "AHOY", "sorry", "what", "why"]
+
+fn random_small_talk(edit luck: Rng) -> Text {
+  others: [Str] = [
+    "um", "Hmm", "yes", "OK", "okay", "maybe", "perhaps", "how about", "what about", "I think",
+    "please", "Admiral",
+  ]
+  var line = ""
+  for _ in 0..=luck.below(4) {
+    line += one_of(edit luck, greetings + others) + one_of(edit luck, [" ", ", ", "? ", "... "])
+  }
+
+  line
+}
+
+fn random_sentence(edit luck: Rng) -> Text {
+  opening = one_of(edit luck, [
+    "the captain is", "the ship will be", "the sea isn't", "I'm", "whales are", "we're", "be",
+    "what is", "there is", "they're", "let the sea be",
+  ])
+  ending = one_of(edit luck, ["safe", "not sure why", "king of the sea", "Bob", "a whale", "soggy"])
+  one_of(edit luck, ["", "say "]) + opening + " " + ending
+}
+
+test "no small talk names the friend, or closes her question" (seed: Int) {
+  var luck = random.new(seed), game = game_after(under_way)
+  before = copy game.stage.roles
+  for _ in 0..20 {
+    line = one_of(edit luck, ["", "say "]) + random_small_talk(edit luck)
+    _ = enter(edit game, line)
+    expect (line, game.stage.roles) == (line, before)
+  }
+
+  expect enter(edit game, "giraffe").starts_with("YES. The bottle is the giraffe.")
+}
+
+test "while she asks for the friend, talk is answered as at any other time" (seed: Int) {
+  var luck = random.new(seed)
+  asking = game_after(under_way)
+  not_asking = game_after(["launch the ship", "tickle the bottle"])
+  for _ in 0..20 {
+    small_talk = [
+      one_of(edit luck, greetings),
+      random_small_talk(edit luck),
+      one_of(edit luck, greetings),
+    ]
+    for line in [small_talk.join(" "), random_sentence(edit luck)] {
+      expect (line, answer(asking, line)) == (line, answer(not_asking, line))
+    }
+  }
 }

@@ -4,6 +4,9 @@ import ./game { Game }
 import ./things { Thing }
 import ./voice { Voice }
 
+// After these, Nell asks what the friend is.
+pub const under_way: [Str] = ["launch the ship", "put the captain aboard"]
+
 // Without a seed, there are no accidents.
 pub fn game_after(lines: [Str], seed: Int? = none) -> Game {
   var game = Game(seed)

@@ -1,6 +1,4 @@
-import ./playing { enter, follow_hints, game_after, last_reply }
-
-const under_way: [Str] = ["launch the ship", "put the captain aboard"]
+import ./playing { enter, follow_hints, game_after, last_reply, under_way }
 
 test "doing what Nell asks brings the next scene" {
   expect last_reply(["launch the ship"]).ends_with("Put the captain on the ship, quick.")
