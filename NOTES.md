@@ -13,6 +13,7 @@
 8. Nell never objects to a right statement because harmless words follow it, and a right statement
    never hides a wrong one.
 9. My hands never do something that I didn't ask for.
+10. Small talk or a whole sentence never becomes the friend's name.
 
 ## Other rules
 - Real names are fine in commands. Only saying "sponge" aloud breaks the fiction.

@@ -1,6 +1,7 @@
 // How far the story has got, and what Nell wants next.
 import random
 import ./company { Company }
+import ./hedges
 import ./names { key_words }
 import ./objections { Objection }
 import ./reports { Act }
@@ -127,12 +128,20 @@ pub fn Plot.implied_casting(self, stage: Stage, said: Speech) -> Form? {
   if scene.goal is not :invent or said.form is not :remark(_) { return none }
   lead = @actor(scene.lead, stage)
   role = try said.as_role
-  if has_any(said.words, ["no", "know", "dunno", "you"]) {
-    return :statement(lead, Role(scene.lead.role))
-  }
+  if leaves_it_to_her(said.words) { return :statement(lead, Role(scene.lead.role)) }
+  if is_sentence(said.words) or hedges.is_small_talk(said.words) { return none }
+  :statement(lead, role)
+}
 
-  is_sentence = has_any(said.words[1..], articles) and not said.words.has("of")
-  if is_sentence { none } else { :statement(lead, role) }
+fn leaves_it_to_her(said: [Text]) -> Bool {
+  has_any(said, ["no", "know", "dunno", "you"])
+    or said is ["i", "am", "not", "sure"] | ["not", "sure"]
+}
+
+// An article inside gives away "we need a shark", but not "captain of the guard".
+fn is_sentence(said: [Text]) -> Bool {
+  has_any(said, ["is", "am", "are", "be", "we're", "they're"])
+    or (has_any(said[1..], articles) and not said.has("of"))
 }
 
 // What some words amount to, given the question that Nell has asked.
