@@ -14,10 +14,14 @@
    never hides a wrong one.
 9. My hands never do something that I didn't ask for.
 10. Small talk or a whole sentence never becomes the friend's name.
+11. When Nell asks for the friend or a new password, a hedged answer gets just the reply that the
+    plain answer would.
 
 ## Other rules
 - Real names are fine in commands. Only saying "sponge" aloud breaks the fiction.
 - Stating another role for a thing without asking counts as forgetting who is who.
+- Small talk loses its hedges too, so `okay, hello` gets the reply to `hello` while she's asking what
+  the friend is.
 - Only doing something takes a turn, even if the tub refuses it. Nothing soaks or slides while you talk.
 - Only the sponge and the cup carry things. Nell skips a request to board that can't be done.
 - The foam is always the royal beard. You're the Sea King while it's on your chin, and otherwise a

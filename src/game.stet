@@ -42,7 +42,10 @@ pub fn Game.begin(edit self) -> List<Beat> {
   @stage.take_beats()
 }
 
-pub fn Game.understand(self, line: Str) -> Reading { moves.read(@stage, @last_named, line) }
+pub fn Game.understand(self, line: Str) -> Reading {
+  if @plot.wants_an_idea() { return moves.read_answer(@stage, @last_named, line) }
+  moves.read(@stage, @last_named, line)
+}
 
 pub fn Game.play(edit self, reading: Reading) -> List<Beat> {
   // The tub goes as it would with no story at all, and words move nothing.

@@ -1,5 +1,6 @@
 // Reads one line of the player's.
 import ./commands
+import ./hedges
 import ./names { Muddle }
 import ./objections
 import ./phrases { Phrase }
@@ -49,6 +50,20 @@ pub fn read(stage: Stage, last_named: Thing?, line: Str) -> Reading {
     and said.form is :remark(_)
     and (has_unknown_verb(typed) or has_unknown_verb(plain))
   Reading { move: if is_failed_command { :muddled(:unknown_verb) } else { :speak(said, false) } }
+}
+
+// Reads a line while Nell is waiting for the player to make something up. It's speech if it would
+// be with its hedges, as "maybe splash" is, or without them, as "maybe the sponge" is.
+pub fn read_answer(stage: Stage, last_named: Thing?, line: Str) -> Reading {
+  whole = read(stage, last_named, line)
+  plain = hedges.dropped_from(line)
+  if plain == line { return whole }
+  if whole.move is not :speak(_, _) and read(stage, last_named, plain).move is not :speak(_, _) {
+    return whole
+  }
+
+  is_marked = speech.is_marked(line) or speech.is_marked(plain)
+  Reading { move: :speak(speech.read(stage, last_named, plain), is_marked) }
 }
 
 fn game_command(typed: [Text]) -> Move? {

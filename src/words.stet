@@ -38,6 +38,21 @@ fn spelled_out(word: Str, next: Str) -> List<Text> {
   }
 }
 
+// One word as it was typed, in lower case, and where it is in the line.
+pub data Span { word: Text, start: Int, end: Int }
+
+pub fn spans(line: Str) -> List<Span> {
+  var found = List<Span>(), start = 0
+  for (end, char) in unicode.char_indices(line + " ") {
+    if is_in_a_word(char) { continue }
+    word = split(line[start..end]).join(" ")
+    if not word.is_empty() { found.push(Span { word, start, end }) }
+    start = end + char.utf8_size()
+  }
+
+  found
+}
+
 // The words between one punctuation mark or conjunction and the next, and where they are in the
 // line.
 pub data Piece { words: List<Text>, start: Int, end: Int }

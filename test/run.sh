@@ -38,3 +38,14 @@ expect_text 'NO. The SPONGE is the ship.'
 expect_text 'The soap goes straight to the bottom. (One thing at a time.)'
 expect_text 'SHIPWRECK!'
 expect_text 'big big bad wolf.'
+
+# Small talk and answers with 20,000 hedges at each end.
+{
+  printf 'launch the ship\nput the captain aboard\n'
+  repeat 'aye, I think '; echo
+  repeat 'um, how about '; printf 'a whale'; repeat ' please, Admiral'; echo
+  repeat 'maybe '; printf 'bananas'; repeat ' please'; echo
+} > in
+"$PROGRAM" --seed 3 < in > out
+expect_text 'YES. The bottle is the whale.'
+expect_text '"BANANAS. Don'
