@@ -163,3 +163,9 @@ test "an afterthought doesn't change where a thing goes" {
   more = each("next to the ship", "with the captain", "before you push the ship")
   expect move("put the soap in the sea {more}") == :act(:put(:soap, :water))
 }
+
+test "a name isn't carried out as a command" {
+  expect move(each("a storm!", "a sail boat")) is :speak(_, _)
+  expect move("make a storm") == :act(:splash)
+  expect move("dive the boat") == :act(:handle(:sponge, :dunk))
+}

@@ -60,3 +60,12 @@ test "the player may leave the friend to her" {
   line = each("I'm not sure", "not sure", "I don't know", "you pick", "you are in charge")
   expect last_reply(under_way + [line]).starts_with("YES. The bottle is the dentist.")
 }
+
+test "a name with a verb in it names the friend, or is the password" {
+  var game = game_after(under_way)
+  before = copy game.bath
+  name = each("dive boat", "storm cloud", "pet dog")
+  expect enter(edit game, "a {name}").starts_with("YES. The bottle is the {name}.")
+  expect enter(edit game, "a storm cloud").starts_with("A STORM CLOUD. Don't FORGET it.")
+  expect game.bath == before
+}
