@@ -1,5 +1,5 @@
 import random { Rng }
-import ./playing { enter, game_after, one_of }
+import ./playing { enter, game_after, hint, one_of }
 
 fn move(line: Str) -> Move { game_after(["launch the ship"]).understand(line).move }
 
@@ -168,4 +168,57 @@ test "a name isn't carried out as a command" {
   expect move(each("a storm!", "a sail boat")) is :speak(_, _)
   expect move("make a storm") == :act(:splash)
   expect move("dive the boat") == :act(:handle(:sponge, :dunk))
+}
+
+// The first word of each of these is a verb in some command.
+const names_with_verbs: [Str] = [
+  "storm",
+  "splash zone",
+  "dive boat",
+  "sail",
+  "rescue boat",
+  "pet dog",
+  "empty bottle",
+  "fly",
+  "float",
+  "drop of soap",
+  "row boat",
+  "tap",
+  "drain",
+  "plug",
+  "watch",
+  "scoop",
+  "pull plug",
+  "back flip",
+  "dive and rescue boat",
+  "hug for the captain",
+  "look",
+  "story",
+  "hint",
+  "shout",
+]
+
+fn random_name(edit luck: Rng) -> Text {
+  article = one_of(edit luck, ["a", "A", "an", "the", "THE", "my", "our", "your", "some"])
+  "{article} {one_of(edit luck, names_with_verbs)}"
+}
+
+test "naming something is speech, at any time in the bath" (seed: Int) {
+  var luck = random.new(seed), game = game_after([], seed)
+  while not game.is_over {
+    opening = one_of(edit luck, ["", "", "ok ", "now ", "slowly ", "please ", "oh, ", "um, maybe "])
+    line = opening + random_name(edit luck) + one_of(edit luck, ["", "!", " please", ", Admiral"])
+    expect (line, game.understand(line).move) is (_, :speak(_, _))
+    _ = enter(edit game, hint(game))
+  }
+}
+
+test "a name beside a command is neither done nor counted as a second one" (seed: Int) {
+  var luck = random.new(seed)
+  game = game_after(["launch the ship"])
+  command = "put the soap in the sea"
+  name = one_of(edit luck, ["", "ok "]) + random_name(edit luck).replace(" and ", " ")
+  for line in ["{name}, {command}", "{command}, {name}"] {
+    expect (line, game.understand(line)) == (line, game.understand(command))
+  }
 }
