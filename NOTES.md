@@ -16,6 +16,7 @@
 10. Small talk or a whole sentence never becomes the friend's name.
 11. When Nell asks for the friend or a new password, a hedged answer gets just the reply that the
     plain answer would.
+12. Naming something, as in `a storm` or `a dive boat`, never moves anything in the tub.
 
 ## Other rules
 - Real names are fine in commands. Only saying "sponge" aloud breaks the fiction.

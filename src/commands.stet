@@ -79,8 +79,12 @@ fn is_adverb(stage: Stage, text: Str, typed: [Text], at: Int) -> Bool {
 // Returns none if the words aren't a command. `find` says which thing a phrase names.
 pub fn read_act(typed: [Text], find: fn([Text]) -> Thing fails Muddle) -> Act? {
   words = typed[(try typed.find_where(word => not lead_ins.has(word)))..]
+
+  // "A dive boat" only names something.
+  first = try words.first_where(word => not particles.has(word))
+  if articles.has(first) { return none }
+
   line = without(without(words, articles), particles)
-  first = try line.first()
   rest = line[1..]
   if act_without_a_thing(first, rest) is some(act) { return act }
   if line is ["sail"] | ["set", "sail"] { return :handle(find(["boat"]), :push) }
