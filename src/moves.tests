@@ -222,3 +222,8 @@ test "a name beside a command is neither done nor counted as a second one" (seed
     expect (line, game.understand(line)) == (line, game.understand(command))
   }
 }
+
+test "making a spare thing a storm cloud makes no wave" {
+  expect move("make the bottle a storm cloud") is :speak(_, _)
+  expect move(each("make a storm for the cup", "make it a big storm")) == :act(:splash)
+}
