@@ -227,3 +227,17 @@ test "making a spare thing a storm cloud makes no wave" {
   expect move("make the bottle a storm cloud") is :speak(_, _)
   expect move(each("make a storm for the cup", "make it a big storm")) == :act(:splash)
 }
+
+test "any way of giving a spare thing any name is speech" {
+  game = game_after(["launch the ship", "tickle the bottle"])
+  request = each(
+    "make it $",
+    "make the comb $",
+    "call it $",
+    "it's $",
+    "pretend the cup is $",
+    "let it be $",
+  )
+  name = each(names_with_verbs + ["wave", "big splash", "beard", "sea foam"])
+  expect game.understand(request.replace("$", "a {name}")).move is :speak(_, _)
+}
