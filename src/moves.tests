@@ -232,6 +232,7 @@ test "any way of giving a spare thing any name is speech" {
   game = game_after(["launch the ship", "tickle the bottle"])
   request = each(
     "make it $",
+    "let's make it $",
     "make the comb $",
     "call it $",
     "it's $",
