@@ -1,5 +1,11 @@
 # Notes
 
+## Open questions
+- Should `make the ship a storm cloud` recast the ship? It makes a wave, which falls short of rule 12.
+  But it has the shape of `make it a big storm`, which has to splash, and mustn't break rule 7.
+- Should `it's okay` name the friend "the okay"? It does, since a sentence gets its usual reply, and
+  that casts a spare thing. It comes close to breaking rule 10.
+
 ## Rules that must always hold
 1. Pretending never changes what a real thing can do. Words move nothing, and soap sinks even when
    it's a ship.
