@@ -1,6 +1,6 @@
 import random { Rng }
 import ./playing {
-  enter, follow_hints, game_after, hint, last_reply, one_of, random_line, under_way,
+  enter, follow_hints, game_after, hint, last_reply, one_of, random_game, random_line, under_way,
 }
 import ./roles { Role }
 import ./voice { Voice }
@@ -70,6 +70,30 @@ test "whatever the player has done, Nell's requests can be met and lead to the e
   }
 
   expect game.is_over and game.plot.memories.any(memory => memory.ends_with("got a medal"))
+}
+
+// What Nell would ask for, if nothing were holding up the tale.
+fn request(take game: Game) -> Text? {
+  game.plot.remind(edit game.stage, game.bath)
+  [:nell(text)] = game.stage.pending else return none
+  text
+}
+
+// If they didn't, the tests that start from a drawn bath would pass without trying much.
+test "drawn baths reach every question and the last scene, in a rescue, a sulk, both and neither" {
+  var luck = random.new(1), reached = Set<(Text, Bool, Bool)>()
+  requests: [Str] = [
+    "You can pick", "a really good one", "Say who it is", "secret password?", "Pull the plug",
+  ]
+  for _ in 0..1000 {
+    game = random_game(edit luck)
+    asked = request(game) else continue
+    known = requests.first_where(each => asked.contains(each)) else continue
+    _ = reached.add((known, game.troubles.hold_up_the_tale(), game.temper.is_sulking()))
+    if reached.size == requests.size * 4 { break }
+  }
+
+  expect reached.size == requests.size * 4
 }
 
 const right_statements: [Str] = [

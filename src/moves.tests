@@ -1,5 +1,5 @@
 import random { Rng }
-import ./playing { enter, game_after, hint, one_of }
+import ./playing { enter, game_after, hint, one_of, random_game }
 
 fn move(line: Str) -> Move { game_after(["launch the ship"]).understand(line).move }
 
@@ -69,7 +69,7 @@ fn random_command(edit luck: Rng) -> Text {
 
 test "\"now\" and words in -ly make no difference at either end of any command" (seed: Int) {
   var luck = random.new(seed)
-  game = game_after(awkward_cast)
+  game = each(game_after(awkward_cast), random_game(edit luck, awkward_cast))
   extras: [Str] = ["", "now", "sneakily", "CAREFULLY", "splendiferously", "now really slowly"]
   for _ in 0..40 {
     command = random_command(edit luck)
@@ -94,7 +94,7 @@ const joints: [Str] = [
 
 test "of any two commands, just the first is done, as if it were alone" (seed: Int) {
   var luck = random.new(seed)
-  game = game_after(awkward_cast)
+  game = each(game_after(awkward_cast), random_game(edit luck, awkward_cast))
   for _ in 0..20 {
     first = random_command(edit luck)
     line = first + one_of(edit luck, joints) + random_command(edit luck)
@@ -107,7 +107,7 @@ test "of any two commands, just the first is done, as if it were alone" (seed: I
 
 test "whatever words follow a command, the hands do that or nothing" (seed: Int) {
   var luck = random.new(seed)
-  game = game_after(awkward_cast)
+  game = each(game_after(awkward_cast), random_game(edit luck, awkward_cast))
   for _ in 0..20 {
     command = random_command(edit luck)
     more = one_of(edit luck, [
@@ -146,6 +146,13 @@ test "a role's name isn't cut in two" {
   line = "put the big{each(",", " and")} bad wolf on the search and rescue plane"
   expect game_after(awkward_cast).understand(line)
     == Reading { move: :act(:put(:bottle, :on(:cup))) }
+}
+
+test "nor is an old name, which Nell has to object to" {
+  game = game_after(awkward_cast + ["pretend the cup is an eel", "pretend the bottle is a crab"])
+  (name, thing) =
+    each(("the search and rescue plane", Thing.cup), ("the big, bad wolf", Thing.bottle))
+  expect game.understand("push {name}") == Reading { move: :muddled(:outdated(thing)) }
 }
 
 test "a verb in the middle of talk isn't a command" {
@@ -215,7 +222,7 @@ test "naming something is speech, at any time in the bath" (seed: Int) {
 
 test "a name beside a command is neither done nor counted as a second one" (seed: Int) {
   var luck = random.new(seed)
-  game = game_after(["launch the ship"])
+  game = each(game_after(["launch the ship"]), random_game(edit luck))
   command = "put the soap in the sea"
   name = one_of(edit luck, ["", "ok "]) + random_name(edit luck).replace(" and ", " ")
   for line in ["{name}, {command}", "{command}, {name}"] {

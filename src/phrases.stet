@@ -9,7 +9,7 @@ pub data Phrase { words: List<Text>, is_after_comma: Bool, conjunction: Text? }
 // A role's name isn't cut, even if it's "the search and rescue boat".
 pub fn cut(stage: Stage, line: Str) -> List<Phrase> {
   pieces = words.pieces(line)
-  in_names = if pieces.size > 1 { neighbors_in_names(stage) } else { Set<Text>() }
+  in_names = if pieces.size > 1 { neighbors_in_names(stage, line) } else { Set<Text>() }
   var found = List<Phrase>(), first = 0
   for at, piece in pieces {
     if pieces.get(at + 1) is some(next) {
@@ -33,9 +33,14 @@ pub fn cut(stage: Stage, line: Str) -> List<Phrase> {
   found
 }
 
-fn neighbors_in_names(stage: Stage) -> Set<Text> {
+// Old names count too, so that Nell can object to them.
+fn neighbors_in_names(stage: Stage, line: Str) -> Set<Text> {
   var pairs = Set<Text>()
   for _, role in stage.roles { pairs.extend(neighbors(words.split(role.name))) }
+  for word in Set.of(words.split(line)) {
+    if stage.former_name_with(word) is some(name) { pairs.extend(neighbors(words.split(name))) }
+  }
+
   pairs
 }
 

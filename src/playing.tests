@@ -46,17 +46,55 @@ pub fn hint(take game: Game) -> Text {
 const role_words = "ship captain penguin treasure kraken princess tower witch dragon whale island submarine mermaid crown camel sorry pickles water"
 const other_words = "the a is am are not i you it's duck's duck sponge cup foam beard pretend now of on off put take make who say command king real Nell Bob , . and then slowly"
 
+fn random_thing(edit luck: Rng) -> Thing { Thing.all[luck.below(Thing.all.size)] }
+
+fn random_act(edit luck: Rng) -> Text {
+  thing = random_thing(edit luck)
+  if luck.below(2) == 0 {
+    "put {thing} on {pick(edit luck, "water edge floor head chin sponge cup")}"
+  } else {
+    "{pick(edit luck, "push dunk squeeze flip fix fly pat wash splash wait")} {thing}"
+  }
+}
+
 // A line from an unruly player, who does anything but pull the plug.
 pub fn random_line(edit luck: Rng, game: Game) -> Text {
-  thing = Thing.all[luck.below(Thing.all.size)]
+  thing = random_thing(edit luck)
   match luck.below(10) {
-    0 | 1 => "put {thing} on {pick(edit luck, "water edge floor head chin sponge cup")}"
-    2 | 3 => "{pick(edit luck, "push dunk squeeze flip fix fly pat wash splash wait")} {thing}"
+    0..=3 => random_act(edit luck)
     4 => "pretend the {thing} is a {pick(edit luck, role_words)}"
     5 => "pretend the {thing} is a {word_salad(edit luck)}"
     6 => word_salad(edit luck)
     else => hint(game).replace("pull the plug", "wait")
   }
+}
+
+// A bath that began with these lines, at any point of the story. Nell may be calling for a rescue,
+// or sulking, or both.
+pub fn random_game(edit luck: Rng, opening: [Str] = []) -> Game {
+  var game = game_after(opening, luck.below(1000))
+  for _ in 0..luck.below(45) {
+    line = if luck.below(5) == 0 { random_act(edit luck) } else { hint(game) }
+
+    // Her questions last only a move each, so they need more than their share of the stops.
+    is_answer = line.starts_with("say ") or line.contains(" is ")
+    if line == "pull the plug" or (is_answer and luck.below(8) == 0) { break }
+    _ = enter(edit game, line)
+  }
+
+  maybe_interrupt(edit luck, edit game)
+  game
+}
+
+// May begin a rescue and let some of her patience run out, and may make her cross.
+pub fn maybe_interrupt(edit luck: Rng, edit game: Game) {
+  if luck.below(2) == 0 {
+    mishaps: [Str] = ["dunk the sponge", "flip the duck", "put the duck on the floor", "take foam"]
+    _ = enter(edit game, one_of(edit luck, mishaps))
+    for _ in 0..luck.below(4) { _ = enter(edit game, "wait") }
+  }
+
+  for _ in 0..luck.below(4) { _ = enter(edit game, "bedtime") }
 }
 
 fn word_salad(edit luck: Rng) -> Text {

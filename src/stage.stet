@@ -4,10 +4,12 @@ import ./beats { Beat, Casting, Reason }
 import ./roles { Role }
 import ./things { Thing }
 
+data FormerRole { name: Text, player: Thing }
+
 pub type Stage {
   pub readonly roles: Map<Thing, Role> = Map(),
   pub readonly pending: List<Beat> = [],
-  former_players: Map<Text, Thing> = Map(),  // Keyed by the noun of a role that was given up.
+  former_roles: Map<Text, FormerRole> = Map(),  // The latest to be given up, for each noun.
   told_roles: ProofOnly<Map<Thing, Role>> = proof_only(Map()),  // As of the last `take_beats`.
 }
   // No two things play the same role.
@@ -52,7 +54,8 @@ pub fn Stage.unused_role(self, wanted: Str) -> Role {
 // What Nell calls the thing.
 pub fn Stage.title(self, thing: Thing) -> Text { @roles.get(thing)?.title else "the {thing}" }
 
-pub fn Stage.former_player_of(self, noun: Str) -> Thing? { @former_players.get(noun) }
+pub fn Stage.former_player_of(self, noun: Str) -> Thing? { @former_roles.get(noun)?.player }
+pub fn Stage.former_name_with(self, noun: Str) -> Text? { @former_roles.get(noun)?.name }
 
 // Gives the thing this role in place of any that it had. Whatever played the role gives it up.
 pub fn Stage.cast(edit self, thing: Thing, role: Role, reason: Reason) {
@@ -68,7 +71,10 @@ fn Stage.assign(edit self, thing: Thing, now: Role?, reason: Reason) {
   }
 
   was: Role? = @roles.get(thing)
-  if was is some(role) { @former_players[role.noun()] = thing }
+  if was is some(role) {
+    @former_roles[role.noun()] = FormerRole { name: role.name, player: thing }
+  }
+
   if now is some(role) { @roles[thing] = role } else { _ = @roles.swap_remove(thing) }
   @pending.push(:casting(Casting { thing, was, now, reason }))
 }
