@@ -3,8 +3,10 @@
 ## Open questions
 - Should `make the ship a storm cloud` recast the ship? It makes a wave, which falls short of rule 12.
   But it has the shape of `make it a big storm`, which has to splash, and mustn't break rule 7.
-- Should `it's okay` name the friend "the okay"? It does, since a sentence gets its usual reply, and
-  that casts a spare thing. It comes close to breaking rule 10.
+- Should `that's a good question` and `the bottle is empty` name the friend? They do, which falls short
+  of rule 10. But they have the shapes of `it's a whale` and `the soap is cheese`, which have to cast.
+- Should talk alone make Nell give up on a rescue? It used to, and she recast the thing, which broke
+  rule 7. Now she waits for a deed, so a player who only talks holds up the tale.
 
 ## Rules that must always hold
 1. Pretending never changes what a real thing can do. Words move nothing, and soap sinks even when
@@ -45,7 +47,8 @@
 - After three objections with no apology, the plot and your castings stop until you say sorry. She
   still explains what happens meanwhile.
 - A wreck, a person in the sea, a role that's upside down or on the floor, or a lost beard holds up
-  the tale. After four moves with no rescue she recasts the thing, or puts up with a shrimp.
+  the tale. After four moves with no rescue she recasts the thing, or puts up with a shrimp. Talk
+  counts toward the four, but she gives up only after you next do something.
 - The tub drains in three turns, unless the plug goes back. That, `quit` or the end of input ends
   the bath. Nothing is saved.
 - An empty line gives a hint. Lines that don't come from a terminal are echoed.

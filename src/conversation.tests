@@ -1,5 +1,6 @@
-import random
-import ./playing { enter, game_after, last_reply, one_of }
+import random { Rng }
+import ./beats { Casting }
+import ./playing { enter, game_after, hint, is_spoken, last_reply, one_of, random_game }
 
 test "the player casts a spare thing, and may recast one by asking" {
   game = game_after(["the comb is a shark", "pretend the sponge is an island"])
@@ -51,27 +52,67 @@ test "asking changes a role only if it plainly names another" {
   expect enter(edit game, "the sponge is a whale now").contains("it's the whale.")
 }
 
+// A remark and an order, about something that goes by one of the titles or by a pronoun.
+fn random_talk(edit luck: Rng, titles: [Str]) -> List<Text> {
+  opening = one_of(edit luck, [
+    "", "", "now", "say", "what if", "let's say", "I suppose", "make sure", "cast off!",
+    "let me see if", "don't let",
+  ])
+  name = one_of(edit luck, titles + ["the boat", "it", "she", "that"])
+  verb = one_of(edit luck, ["is", "is now", "be", "will be", "can be", "sails as"])
+  news = one_of(edit luck, ["safe", "full of gold", "a hero", "a shark", "the ship", "Bob"])
+  ending =
+    one_of(edit luck, ["", " now", " if you ask me", ", let's go", ", let it be", ", make way"])
+  errand = one_of(edit luck, ["walk the plank", "go to the island"])
+  ["{opening} {name} {verb} {news}{ending}", "make {name} {errand}{ending}"]
+}
+
 test "no talk inside the story takes a role away" (seed: Int) {
   var luck = random.new(seed)
   title = one_of(edit luck, ["the captain", "Sally", "Captain Duck", "the soap king"])
   start = game_after(["launch the ship", "pretend the duck is {title}", "tickle the duck"])
   for _ in 0..20 {
-    opening = one_of(edit luck, [
-      "", "", "now", "say", "what if", "let's say", "I suppose", "make sure", "cast off!",
-      "let me see if", "don't let",
-    ])
-    name = one_of(edit luck, [title, "the ship", "the boat", "it", "she", "that"])
-    verb = one_of(edit luck, ["is", "is now", "be", "will be", "can be", "sails as"])
-    news = one_of(edit luck, ["safe", "full of gold", "a hero", "a shark", "the ship", "Bob"])
-    ending =
-      one_of(edit luck, ["", " now", " if you ask me", ", let's go", ", let it be", ", make way"])
-    errand = one_of(edit luck, ["walk the plank", "go to the island"])
-    for line in ["{opening} {name} {verb} {news}{ending}", "make {name} {errand}{ending}"] {
+    for line in random_talk(edit luck, [title, "the ship"]) {
       var game = copy start
       _ = enter(edit game, line)
       expect (line, game.stage.roles) == (line, start.stage.roles)
     }
   }
+}
+
+test "no run of talk takes a role away, at any point in the bath" (seed: Int) {
+  var luck = random.new(seed), game = random_game(edit luck)
+  for _ in 0..10 {
+    titles = game.stage.roles.map((_, role) => role.title)
+    for line in random_talk(edit luck, titles.map(title => title[..])) {
+      is_asking = is_spoken(hint(game))
+      reading = game.understand(line)
+      told = game.play(reading)
+
+      // Talk may answer a question, and so begin a scene, for which Nell casts as she likes.
+      reply = if is_asking and told.find(:breath) is some(at) { told[..at] } else { told[..] }
+      lost = reply.filter(beat => beat is :casting(Casting { was: some(_), .. }))
+      expect (line, lost) is (_, [])
+    }
+
+    if hint(game) == "say sorry" and luck.below(2) == 0 { _ = enter(edit game, "sorry") }
+  }
+}
+
+test "a word in a thing's own name doesn't ask for a new role" {
+  name = each("make-believe whale", "pretend shark", "cast iron pan", "go kart", "show-off")
+  var game = game_after(["the cup is a {name}"])
+  before = copy game.stage.roles
+  talk = each(
+    "the $ is a hero",
+    "the $ is the cup",
+    "make the $ go to the island",
+    "cast off! the $ is a hero",
+  )
+  _ = enter(edit game, talk.replace("$", name))
+  expect game.stage.roles == before
+  _ = enter(edit game, each("pretend the {name} is a hero", "make the {name} a hero"))
+  expect game.stage.title(:cup) == "the hero"
 }
 
 test "every way of asking recasts a thing just when a role is plainly named" {

@@ -91,7 +91,7 @@ fn Game.act(edit self, act: Act) -> List<Beat> {
   deeds = @undergo(@bath.after_act(act))
   if not @temper.is_sulking() { @plot.see(edit @stage, @bath, act) }
   mishaps = @undergo(@bath.after_mishaps())
-  if @bath.is_empty() { @end() } else { @carry_on() }
+  if @bath.is_empty() { @end() } else { @carry_on(has_acted: true) }
   deeds + mishaps + @stage.take_beats()
 }
 
@@ -105,10 +105,12 @@ fn Game.undergo(edit self, outcome: Outcome) -> List<Beat> {
   @stage.take_beats()
 }
 
-fn Game.carry_on(edit self) {
+fn Game.carry_on(edit self, has_acted: Bool = false) {
   if @temper.is_sulking() { return @stage.add(:nell(conversation.sulk)) }
   @plot.remember(@troubles.review(edit @stage, @bath))
-  @last_named = @troubles.press(edit @stage) else @last_named
+
+  // Giving up on a rescue takes a role away, which talk must never do.
+  @last_named = @troubles.press(edit @stage, may_give_up: has_acted) else @last_named
   if @troubles.hold_up_the_tale() {
     // The player will need reminding as soon as the trouble is over.
     @moves_since_asking = moves_between_reminders

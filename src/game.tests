@@ -1,6 +1,7 @@
 import random { Rng }
 import ./playing {
-  enter, follow_hints, game_after, hint, last_reply, one_of, random_game, random_line, under_way,
+  enter, follow_hints, game_after, hint, last_reply, maybe_interrupt, one_of, random_game,
+  random_line, under_way,
 }
 import ./roles { Role }
 import ./voice { Voice }
@@ -202,7 +203,7 @@ fn random_small_talk(edit luck: Rng) -> Text {
 fn random_sentence(edit luck: Rng) -> Text {
   opening = one_of(edit luck, [
     "the captain is", "the ship will be", "the sea isn't", "I'm", "whales are", "we're", "be",
-    "what is", "there is", "they're", "let the sea be",
+    "what is", "there is", "they're", "let the sea be", "it is", "this is", "that's",
   ])
   ending = one_of(edit luck, ["safe", "not sure why", "king of the sea", "Bob", "a whale", "soggy"])
   one_of(edit luck, ["", "say "]) + opening + " " + ending
@@ -218,6 +219,28 @@ test "no small talk names the friend, or closes her question" (seed: Int) {
   }
 
   expect enter(edit game, "giraffe").starts_with("YES. The bottle is the giraffe.")
+}
+
+// It says something of "it", but names no role.
+fn random_comment(edit luck: Rng) -> Text {
+  opening = one_of(edit luck, ["", "", "say ", "um, ", "I think ", "now ", "oh, ", "I suppose "])
+  subject = one_of(edit luck, ["it", "It", "this", "This", "that", "this one", "all this"])
+  verb = one_of(edit luck, [" is", " is", " is really", " isn't", " will be", " was", " sounds"])
+  comment = one_of(edit luck, ["fun", "okay", "hard", "lots of fun", "silly", "up to me", "GREAT"])
+  ending = one_of(edit luck, ["", "!", " now", ", Admiral", ", isn't it?", " and it is easy"])
+  line = opening + subject + verb + " " + comment + ending
+  if luck.below(2) == 0 { line } else { line.replace("t is ", "t's ") }
+}
+
+test "no comment on \"it\", \"this\" or \"that\" names the friend" (seed: Int) {
+  var luck = random.new(seed), start = game_after(under_way)
+  if each(false, true) { maybe_interrupt(edit luck, edit start) }
+  for _ in 0..20 {
+    var game = copy start
+    line = random_comment(edit luck)
+    _ = enter(edit game, line)
+    expect (line, game.stage.roles, request(game)) == (line, start.stage.roles, request(start))
+  }
 }
 
 test "while she asks for the friend, talk is answered as at any other time" (seed: Int) {

@@ -42,6 +42,9 @@ pub fn hint(take game: Game) -> Text {
   reply.trim_prefix("(Try: ").trim_suffix(")")
 }
 
+// Whether a hint is something to say, and not something to do.
+pub fn is_spoken(hinted: Str) -> Bool { hinted.starts_with("say ") or hinted.contains(" is ") }
+
 // Every role that Nell uses herself is here, so that the player's castings collide with hers.
 const role_words = "ship captain penguin treasure kraken princess tower witch dragon whale island submarine mermaid crown camel sorry pickles water"
 const other_words = "the a is am are not i you it's duck's duck sponge cup foam beard pretend now of on off put take make who say command king real Nell Bob , . and then slowly"
@@ -77,8 +80,7 @@ pub fn random_game(edit luck: Rng, opening: [Str] = []) -> Game {
     line = if luck.below(5) == 0 { random_act(edit luck) } else { hint(game) }
 
     // Her questions last only a move each, so they need more than their share of the stops.
-    is_answer = line.starts_with("say ") or line.contains(" is ")
-    if line == "pull the plug" or (is_answer and luck.below(8) == 0) { break }
+    if line == "pull the plug" or (is_spoken(line) and luck.below(8) == 0) { break }
     _ = enter(edit game, line)
   }
 

@@ -141,6 +141,7 @@ fn leaves_it_to_her(said: [Text]) -> Bool {
 // An article inside gives away "we need a shark", but not "captain of the guard".
 fn is_sentence(said: [Text]) -> Bool {
   has_any(said, ["is", "am", "are", "be", "we're", "they're"])
+    or has_any(said, ["it", "its", "this", "that"])
     or (has_any(said[1..], articles) and not said.has("of"))
 }
 

@@ -56,8 +56,20 @@ test "talk doesn't name the friend, and her question stays open" {
   expect enter(edit game, line).contains("So {friend} and the captain are best friends.")
 }
 
+test "a comment that points at the bottle doesn't name it" {
+  expect last_reply(under_way + [each("this is fun", "it's okay")])
+    .starts_with("I'll write that in the log.")
+}
+
 test "the player may leave the friend to her" {
-  line = each("I'm not sure", "not sure", "I don't know", "you pick", "you are in charge")
+  line = each(
+    "I'm not sure",
+    "not sure",
+    "I don't know",
+    "you pick",
+    "you are in charge",
+    "it is up to you",
+  )
   expect last_reply(under_way + [line]).starts_with("YES. The bottle is the dentist.")
 }
 

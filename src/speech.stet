@@ -124,7 +124,10 @@ fn Listener.form(self, said: [Text]) -> Form? {
   current = @stage.roles.get(thing)
   if not @is_plainly_a_role(noun_phrase) {
     is_description = describing_words.has(noun_phrase[0]) or noun_phrase[0].ends_with("ing")
-    if is_description or current is not none { return none }
+
+    // "The soap is cheese" gives a role, but "this is fun" doesn't.
+    is_comment = not has_real_name(name) and not @is_asking(opening, predicate, name)
+    if is_description or is_comment or current is not none { return none }
   }
 
   if @is_asking(opening, predicate, name) { return :proposal(thing, role) }
@@ -146,13 +149,17 @@ fn Listener.form(self, said: [Text]) -> Form? {
 // Whether a sentence asks for a new role for the thing that it calls `name`. Words such as "now"
 // and "if" are common inside the story, so they only ask beside a real name.
 fn Listener.is_asking(self, opening: [Text], predicate: [Text], name: [Text]) -> Bool {
-  said = opening + predicate
-  if not has_any(said, proposing_words) or predicate.has("pretend") { return false }
+  if not has_any(opening + predicate, proposing_words) or predicate.has("pretend") { return false }
   thing = @thing(name) else return false
+
+  // Nothing is asked by the "make" in "the make-believe whale".
+  request = words.replaced(opening, @stage.roles.get(thing)?.name else "it", "it")
+  said = request + predicate
+  if not has_any(said, proposing_words) { return false }
   names.is_real_name(@stage, thing, name)
-    or has_any(opening, ["pretend", "becomes"])
+    or has_any(request, ["pretend", "becomes"])
     or said.has("instead")
-    or @is_told_to_cast(thing, opening)
+    or @is_told_to_cast(thing, request)
 }
 
 // The verb's object has to be the thing and no more, as it isn't in "make sure the ship is a
@@ -160,10 +167,15 @@ fn Listener.is_asking(self, opening: [Text], predicate: [Text], name: [Text]) ->
 fn Listener.is_told_to_cast(self, thing: Thing, opening: [Text]) -> Bool {
   at = opening.find_last_where(word => casting_verbs.has(word)) else return false
   if opening[..=at] is [.., "i", "suppose"] | [.., "don't" | "not" | "never", _] { return false }
+  if opening is [.., verb, "to"] and verb is not "turn" | "change" { return false }
   object = without(opening[at + 1..], linking_verbs + casting_helpers)
   (some(first), some(last)) = (object.first(), object.last()) else return false
-  (articles.has(first) or names.may_mean(@stage, thing, first))
-    and names.may_mean(@stage, thing, last)
+
+  // In "cast off! the show-off is a hero", the name doesn't begin until the article.
+  openers = articles + names.pronouns
+  begins_a_name =
+    openers.has(first) or (names.may_mean(@stage, thing, first) and not has_any(object, openers))
+  begins_a_name and names.may_mean(@stage, thing, last)
 }
 
 // If the words call something made up, returns the one that gives it away. They have to come first

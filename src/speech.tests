@@ -8,6 +8,7 @@ fn form(line: Str) -> Form {
 test "statements of who is who" {
   expect form("The comb is a sea dragon!") == :statement(:comb, Role("sea dragon"))
   expect form("it's a whale") == :statement(:cup, Role("whale"))
+  expect form("pretend it is cheese") == :proposal(:cup, Role("cheese"))
   expect form("soap is cheese") == :statement(:soap, Role("cheese"))
   expect form("the ship is the sponge") == :statement(:sponge, Role("ship"))
   expect form("the captain is the ship") == :statement(:duck, Role("ship"))

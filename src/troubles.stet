@@ -127,8 +127,9 @@ fn Troubles.most_urgent(self) -> (Thing, Trouble)? {
 pub fn Troubles.hold_up_the_tale(self) -> Bool { @most_urgent() is not none }
 
 // Pleads for the most urgent rescue, or gives up on it. Returns the thing that Nell pleaded for.
-pub fn Troubles.press(edit self, edit stage: Stage) -> Thing? {
+pub fn Troubles.press(edit self, edit stage: Stage, may_give_up: Bool) -> Thing? {
   (thing, trouble) = try @most_urgent()
+  if trouble.moves_waited >= patience and not may_give_up { return none }
   @by_thing[thing] = Trouble { ..trouble, moves_waited: trouble.moves_waited + 1 }
   lines = script(trouble.peril)
   if trouble.moves_waited < patience {
@@ -139,7 +140,7 @@ pub fn Troubles.press(edit self, edit stage: Stage) -> Thing? {
 
   stage.add(:nell(words(lines.resignation, thing, stage)))
   if lines.new_role is some(name) { stage.cast(thing, stage.unused_role(name), :nells_idea) }
-  @press(edit stage)
+  @press(edit stage, may_give_up)
 }
 
 // A line that the player could type to end the most urgent trouble.

@@ -1,4 +1,4 @@
-import ./playing { game_after, last_reply }
+import ./playing { enter, game_after, last_reply }
 
 test "a wreck interrupts the tale, which goes on after the rescue" {
   wreck: List<Str> = ["launch the ship", "sink the ship"]
@@ -34,4 +34,13 @@ test "she doesn't ask for a ship of soap to be fixed" {
 test "after a plea, \"it\" is whoever needs rescuing" {
   reply = last_reply(["launch the ship", "put the captain aboard", "flip the ship", "rescue it"])
   expect reply.contains("The captain is safe in the harbor")
+}
+
+test "she gives up on a rescue after something is done, and never after mere words" {
+  var game = game_after(["the cup is a crab", "pretend it is an eel", "sink the ship"])
+  before = copy game.stage.roles
+  for _ in 0..8 { _ = enter(edit game, "the ship will be fine") }
+  for line in ["push the crab", "bedtime", "sorry"] { _ = enter(edit game, line) }
+  expect game.stage.roles == before
+  expect enter(edit game, "wait").contains("Now it's the submarine.")
 }

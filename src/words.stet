@@ -94,6 +94,11 @@ pub fn without(words: [Text], unwanted: [Str]) -> List<Text> {
   words.filter(word => not unwanted.has(word))
 }
 
+// The words, with `stand_in` wherever a run of them spells the phrase.
+pub fn replaced(words: [Text], phrase: Str, stand_in: Str) -> List<Text> {
+  " {words.join(" ")} ".replace(" {phrase} ", " {stand_in} ").words().map(word => "{word}")
+}
+
 expect split("  It's NOT a sponge!") == ["it", "is", "not", "a", "sponge"]
 expect split("the duck’s a king's 'pet'") == ["the", "duck", "is", "a", "king's", "pet"]
 expect split("Zoë\u{1b}$$ ''") == ["zoë"]
