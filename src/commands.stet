@@ -76,6 +76,49 @@ fn is_adverb(stage: Stage, text: Str, typed: [Text], at: Int) -> Bool {
   not is_noun and not names.is_in_a_role(stage, word)
 }
 
+// Puts a thing's real name wherever a command has its whole title, so that no word in "the cat in
+// the hat" or "the spark plug" is read as part of the command.
+pub fn with_real_names(stage: Stage, typed: [Text]) -> List<Text> {
+  verb_at = typed.find_where(word => not lead_ins.has(word)) else return typed
+  if verb_of(typed[verb_at]) is none { return typed }
+
+  titles = stage.roles.map((thing, role) => Title { thing, words: words.split(role.title) })
+  longest_first = titles.sorted_by(title => -title.words.size)
+  var plain: List<Text> = typed[..=verb_at], at = verb_at + 1
+  while at < typed.size {
+    if longest_first.first_where(title => title.is_at(typed, at)) is some(title) {
+      plain += ["the", title.thing.name]
+      at += title.words.size
+    } else {
+      plain.push(typed[at])
+      at += 1
+    }
+  }
+
+  plain
+}
+
+data Title { thing: Thing, words: List<Text> }
+
+// Whether the command has this title here, as all of its object or all of its destination.
+fn Title.is_at(self, command: [Text], at: Int) -> Bool {
+  if command[at..].first_items(@words.size) != @words { return false }
+  before = command[at - 1]
+  after = command.get(at + @words.size)
+
+  // No role may take over the words that reach the plug or a spot.
+  if @words is ["the", "plug"] { return false }
+  if prepositions.has(before) and @words is [noun] | ["the", noun] and spot_of(noun) is not none {
+    return false
+  }
+
+  (verb_of(before) is not none or borders_a_name(before)) and (after.map(borders_a_name) else true)
+}
+
+fn borders_a_name(word: Str) -> Bool {
+  prepositions.has(word) or particles.has(word) or word is "from" | "home" | "ashore"
+}
+
 // Returns none if the words aren't a command. `find` says which thing a phrase names.
 pub fn read_act(typed: [Text], find: fn([Text]) -> Thing fails Muddle) -> Act? {
   words = typed[(try typed.find_where(word => not lead_ins.has(word)))..]

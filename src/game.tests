@@ -1,7 +1,7 @@
 import random { Rng }
 import ./playing {
-  enter, follow_hints, game_after, hint, last_reply, maybe_interrupt, one_of, random_game,
-  random_line, under_way,
+  enter, follow_hints, game_after, hint, is_spoken, last_reply, maybe_interrupt, one_of,
+  random_game, random_line, tricky_game, under_way,
 }
 import ./roles { Role }
 import ./voice { Voice }
@@ -78,6 +78,33 @@ fn request(take game: Game) -> Text? {
   game.plot.remind(edit game.stage, game.bath)
   [:nell(text)] = game.stage.pending else return none
   text
+}
+
+// The first sentence of her request, if it's for something that can be done at once.
+fn order(game: Game) -> Text? {
+  if is_spoken(hint(game)) or game.troubles.hold_up_the_tale() { return none }
+  asked = try request(game)
+  line = asked.cut_text(". ").0
+  if game.understand(line).move is :act(:put(_, :on(carrier)))
+      and not game.bath.place(carrier).is_steady() {
+    return none
+  }
+
+  line
+}
+
+// Hints use real names, but a player is likelier to use hers.
+test "a player who types her orders back, word for word, gets to the end" (seed: Int) {
+  var luck = random.new(seed), game = tricky_game(edit luck)
+  for _ in 0..150 {
+    line = order(game) else hint(game)
+    reading = game.understand(line)
+    expect (line, reading.move) is (_, :act(_) | :speak(_, _))
+    expect not game.play(reading).any(beat => beat is :objection(_) | :real(:refused(_, _)))
+    if game.is_over { break }
+  }
+
+  expect game.is_over and game.plot.memories.any(memory => memory.ends_with("got a medal"))
 }
 
 // If they didn't, the tests that start from a drawn bath would pass without trying much.

@@ -141,7 +141,12 @@ fn Reader.other_command(self, typed: [Text]) -> Move? {
 }
 
 // The phrases after a command may supply what it lacks, but never replace what it has.
-fn Reader.hand_command(self, own: [Text], later: [Phrase]) -> Move? {
+fn Reader.hand_command(self, typed: [Text], later: [Phrase]) -> Move? {
+  var own = commands.with_real_names(@stage, typed)
+
+  // "Put the princess in the tower" needs its destination, even if that's all one role's name.
+  if own is [.., "put", "the", _] and late_destination(own, later) is none { own = typed }
+
   end = later.find_where(phrase => phrase.is_after_comma or is_command(phrase)) else later.size
   attached = later[..end]
   var command: List<Text> = own, move = @act(own)
@@ -158,15 +163,14 @@ fn Reader.hand_command(self, own: [Text], later: [Phrase]) -> Move? {
   }
 
   if move is not some(:act(_)) or commands.names_a_destination(command) { return move }
-  for phrase in later {
-    if is_command(phrase) { break }
-    if commands.is_destination_for(command, phrase.words) {
-      completed = @act(command + phrase.words)
-      return if completed is some(:act(_)) or not phrase.is_after_comma { completed } else { move }
-    }
-  }
+  phrase = late_destination(command, later) else return move
+  completed = @act(command + phrase.words)
+  if completed is some(:act(_)) or not phrase.is_after_comma { completed } else { move }
+}
 
-  move
+fn late_destination(command: [Text], later: [Phrase]) -> read Phrase? {
+  end = later.find_where(is_command) else later.size
+  later[..end].first_where(phrase => commands.is_destination_for(command, phrase.words))
 }
 
 // As "fluffy sponge" does in "put the big and fluffy sponge on the floor".

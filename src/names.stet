@@ -23,6 +23,8 @@ pub fn find(stage: Stage, last_named: Thing?, phrase: [Text]) -> Thing {
   if phrase.is_empty() { fail Muddle.no_name }
   if phrase is [only] and pronouns.has(only) { return last_named else fail Muddle.no_name }
 
+  if exact_player(stage, phrase) is some(thing) { return thing }
+
   said = Set.of(phrase)
   cast = stage.roles.map((thing, role) => Named { thing, key_words: key_words(role.name) })
   whole = cast.filter(named => not named.key_words.is_empty() and said.has_all(named.key_words))
@@ -43,6 +45,12 @@ pub fn find(stage: Stage, last_named: Thing?, phrase: [Text]) -> Thing {
   // Any vessel answers to "boat".
   boats = Thing.all.filter(thing => said.has("boat") and stage.roles.get(thing)?.kind == :vessel)
   only_one(boats) else fail Muddle.unknown_name
+}
+
+// Key words alone can't tell "other mermaid" from "other other mermaid".
+pub fn exact_player(stage: Stage, phrase: [Text]) -> Thing? {
+  start = try phrase.find_where(word => not articles.has(word))
+  stage.player_of(phrase[start..].join(" "))
 }
 
 pub const pronouns: [Str] = ["it", "that", "this", "he", "she", "him", "her"]

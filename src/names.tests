@@ -1,3 +1,6 @@
+import random
+import ./game { Game }
+import ./playing { game_after, tricky_game }
 import ./roles { Role }
 
 fn meant(line: Str) -> Thing {
@@ -24,4 +27,71 @@ test "names that don't settle it" {
   expect meant("king") fails Muddle.ambiguous(:comb, :soap)
   expect meant("ship") fails Muddle.outdated(:sponge)
   expect meant("the piano") fails Muddle.unknown_name
+}
+
+const commands: [Str] = [
+  "push $",
+  "quickly fix $",
+  "rescue $",
+  "take $",
+  "raise $",
+  "pick $ up",
+  "turn $ over",
+  "drop $",
+  "wear $",
+  "take $ off the cup",
+  "sail $ home",
+  "put $ in the sea",
+  "put $ on the sponge",
+  "put $, gently, on the cup",
+  "put the comb on $",
+  "pour water on $",
+  "flip $ and splash",
+]
+
+fn expect_things_to_answer_to_their_titles(game: Game) {
+  for thing, role in game.stage.roles {
+    for command in commands {
+      line = command.replace("$", role.title)
+      by_real_name = game.understand(command.replace("$", "the {thing}"))
+      expect (line, game.understand(line)) == (line, by_real_name) and by_real_name.move is :act(_)
+    }
+
+    request = "pretend {role.title} is a zebra"
+    :speak(said, _) = game.understand(request).move else panic("expected speech")
+    expect (request, said.form) == (request, :proposal(thing, Role("zebra")))
+  }
+}
+
+test "each thing answers to the very name that Nell calls it, as it does to its real one" (
+  seed: Int,
+) {
+  var luck = random.new(seed)
+  expect_things_to_answer_to_their_titles(tricky_game(edit luck))
+}
+
+test "so do three sailors whom she has turned into mermaids" {
+  sailors: List<Str> = [
+    "drop the duck",
+    "drop the comb",
+    "drop the bottle",
+    "the duck is a sailor and the comb is a pirate and the bottle is a cook",
+  ]
+  game = game_after(sailors + List.filled<Str>(12, "wait"))
+  expect game.stage.player_of("other other mermaid") is not none
+  expect_things_to_answer_to_their_titles(game)
+}
+
+test "a role's name never takes over a command that Nell may ask for" {
+  (name, command) = each(
+    ("plug", "pull the plug"),
+    ("water", "put the duck in the water"),
+    ("edge", "put the duck on the edge"),
+    ("duck on the sponge", "put the duck on the sponge"),
+    ("ship in the sea", "put the ship in the sea"),
+    ("splash", "splash"),
+  )
+  game = game_after(["the comb is a {name}"])
+  expect game.stage.player_of(name) == :comb
+  expect game.understand(command) == game_after([]).understand(command)
 }

@@ -72,6 +72,47 @@ pub fn random_line(edit luck: Rng, game: Game) -> Text {
   }
 }
 
+// Some have the same words as others, and some have words that mean something in a command.
+const tricky_roles: [Str] = [
+  "a mermaid",
+  "an other mermaid",
+  "an other other mermaid",
+  "a pirate ship",
+  "a ship pirate",
+  "a king of the crabs",
+  "a king crabs",
+  "a whale",
+  "a baby whale",
+  "Bob",
+  "Captain Bob",
+  "Captain Duck",
+  "a soap monster",
+  "the cat in the hat",
+  "a hat",
+  "a fish out of water",
+  "a man from Mars",
+  "a duck on the sponge",
+  "a pick-up truck",
+  "a truck",
+  "a spark plug",
+  "a storm cloud",
+  "some sea foam",
+  "a motor home",
+  "a hammer head",
+  "a dragonfly",
+  "a search and rescue boat",
+  "a make-believe whale",
+]
+
+// A bath at any point of the story, in which the player began by handing out tricky roles.
+pub fn tricky_game(edit luck: Rng) -> Game {
+  castings = List.filled_by(
+    luck.below(12),
+    _ => "pretend the {random_thing(edit luck)} is {one_of(edit luck, tricky_roles)}",
+  )
+  random_game(edit luck, castings.map(line => line[..]))
+}
+
 // A bath that began with these lines, at any point of the story. Nell may be calling for a rescue,
 // or sulking, or both.
 pub fn random_game(edit luck: Rng, opening: [Str] = []) -> Game {

@@ -79,6 +79,7 @@ pub fn read(stage: Stage, last_named: Thing?, line: Str) -> Speech {
 data Listener { stage: read Stage, last_named: Thing?, line: Str }
 
 fn Listener.thing(self, phrase: [Text]) -> Thing? {
+  if phrase.size > 1 and names.exact_player(@stage, phrase) is some(thing) { return thing }
   some(names.find(@stage, @last_named, without(phrase, articles))) catch _ { none }
 }
 
@@ -103,7 +104,7 @@ fn Listener.form(self, said: [Text]) -> Form? {
   }
 
   // "The ship is the sponge" gives the role first.
-  topic = without(subject, proposing_words)
+  topic = @without_asking_words(subject)
   is_reversed = noun_phrase is ["the", _]
     and has_real_name(noun_phrase)
     and topic is ["the", ..]
@@ -144,6 +145,13 @@ fn Listener.form(self, said: [Text]) -> Form? {
   }
 
   :statement(thing, role)
+}
+
+// Those in a role's name are kept, since "the pretend shark" needn't be the shark.
+fn Listener.without_asking_words(self, subject: [Text]) -> List<Text> {
+  start = subject.find_where(word => not proposing_words.has(word)) else subject.size
+  is_a_name = names.exact_player(@stage, subject[start..]) is not none
+  if is_a_name { subject[start..] } else { without(subject, proposing_words) }
 }
 
 // Whether a sentence asks for a new role for the thing that it calls `name`. Words such as "now"
