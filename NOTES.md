@@ -7,6 +7,9 @@
   of rule 10. But they have the shapes of `it's a whale` and `the soap is cheese`, which have to cast.
 - Should talk alone make Nell give up on a rescue? It used to, and she recast the thing, which broke
   rule 7. Now she waits for a deed, so a player who only talks holds up the tale.
+- Should she object to a slip inside an apology, as in `sorry, but it's just a sponge`? If she's owed
+  one, she hears nothing else in the line. That falls short of rule 5, but lets `sorry I said sponge`
+  end a sulk.
 
 ## Rules that must always hold
 1. Pretending never changes what a real thing can do. Words move nothing, and soap sinks even when

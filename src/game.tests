@@ -5,6 +5,7 @@ import ./playing {
 }
 import ./roles { Role }
 import ./voice { Voice }
+import ./wording
 
 test "when the sponge sinks, the ship is wrecked" {
   reply = last_reply(["sink the ship"])
@@ -191,6 +192,77 @@ test "after a right statement, each part gets the answer that it would alone" (s
 
     expected = if first_slip is some(slip) { answer(game, slip) } else { answers }
     expect (line, answer(game, line)) == (line, expected)
+  }
+}
+
+// Fills in $thing and $role for something that's cast, $other with another's role, and $me and
+// $not_me with what the player is and isn't.
+fn about_the_cast(edit luck: Rng, game: Game, templates: [Str]) -> Text {
+  var cast = game.stage.roles.keys()
+  luck.shuffle(edit cast)
+  wording.fill(one_of(edit luck, templates), [
+    ("$thing", cast[0].name),
+    ("$role", game.stage.title(cast[0])),
+    ("$other", game.stage.title(cast[1])),
+    ("$me", if game.bath.has_beard() { "the Sea King" } else { "a shrimp" }),
+    ("$not_me", if game.bath.has_beard() { "a shrimp" } else { "the Sea King" }),
+  ])
+}
+
+const always_right: [Str] = [
+  "the $thing is $role",
+  "$role is the $thing",
+  "the $thing is $role now",
+  "the $thing isn't $other",
+  "I am $me",
+  "I'm not $not_me",
+  "you are the Admiral",
+]
+
+const always_harmless: [Str] = [
+  "Admiral", "hear me roar", "of course", "now let's go", "$role is safe", "$role is a beauty",
+  "I am ready",
+]
+
+const always_wrong: [Str] = [
+  "the $thing is $other",
+  "the $thing is a zebra",
+  "the $thing is not $role",
+  "who is the $thing",
+  "I am $not_me",
+  "it's only pretend",
+  "time for bed",
+  "hello Nell",
+]
+
+fn objections_in(told: [Beat]) -> List<Beat> { told.filter(beat => beat is :objection(_)) }
+
+test "at any point in the bath, she objects to a slip and not to a right statement" (seed: Int) {
+  var luck = random.new(seed)
+  game = tricky_game(edit luck)
+  for _ in 0..20 {
+    right = about_the_cast(edit luck, game, always_right)
+    slip = about_the_cast(edit luck, game, always_wrong)
+    expect (right, objections_in(answer(game, right))) is (_, [])
+    expect (slip, objections_in(answer(game, slip))) is (_, [_])
+  }
+}
+
+test "at any point in the bath, a right statement neither hides a slip nor makes one" (seed: Int) {
+  var luck = random.new(seed)
+  game = tricky_game(edit luck)
+  for _ in 0..20 {
+    var line = about_the_cast(edit luck, game, always_right), expected = List<Beat>()
+    for _ in 0..=luck.below(3) {
+      kind = luck.below(3)
+      part = about_the_cast(edit luck, game, [always_wrong, always_right, always_harmless][kind])
+      line += one_of(edit luck, [", ", " and ", ", and ", " but ", ". ", "! ", "? ", "; "]) + part
+      if kind == 0 and expected.is_empty() { expected = objections_in(answer(game, part)) }
+    }
+
+    told = answer(game, line)
+    expect (line, objections_in(told)) == (line, expected)
+    expect (line, told.filter(beat => beat is :casting(_))) is (_, [])
   }
 }
 

@@ -49,6 +49,7 @@ pub fn find(stage: Stage, last_named: Thing?, phrase: [Text]) -> Thing {
 
 // Key words alone can't tell "other mermaid" from "other other mermaid".
 pub fn exact_player(stage: Stage, phrase: [Text]) -> Thing? {
+  if phrase is [only] and pronouns.has(only) { return none }
   start = try phrase.find_where(word => not articles.has(word))
   stage.player_of(phrase[start..].join(" "))
 }

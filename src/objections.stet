@@ -39,14 +39,17 @@ pub fn objection_to(said: Speech, stage: Stage, has_beard: Bool) -> Objection? {
     }
   }
 
+  // Denying it is fine for every other thing, and not for that one.
+  claim if said.form is :denial(thing, role) {
+    every holder, played in stage.roles {
+      if played.name == role.name { (result is none) == (holder != thing) }
+    }
+  }
+
   match said.form {
     :statement(thing, role) => to_statement(stage, thing, role)
     :proposal(thing, role) => to_real_name(stage, thing, role)
-    :denial(_, role) if key_words(role.name).has("real") => :only_pretend
-    :denial(thing, role) => {
-      played = try stage.roles.get(thing)
-      if means(role, played) { :denied(thing, played) } else { none }
-    }
+    :denial(thing, role) => to_denial(stage, thing, role)
     :identity(:player, role, is_affirmed) => {
       is_true = role.noun() == if has_beard { "king" } else { "shrimp" }
       if is_true == is_affirmed { none } else { :wrong_player(has_beard) }
@@ -71,6 +74,16 @@ fn to_statement(stage: Stage, thing: Thing, role: Role) -> Objection? {
   played = try stage.roles.get(thing)
   if means(role, played) { return none }
   to_real_name(stage, thing, role) else :wrong_role(thing, played)
+}
+
+fn to_denial(stage: Stage, thing: Thing, role: Role) -> Objection? {
+  if stage.player_of(role.name) is some(holder) {
+    return if holder == thing { :denied(thing, try stage.roles.get(thing)) } else { none }
+  }
+
+  if key_words(role.name).has("real") { return :only_pretend }
+  played = try stage.roles.get(thing)
+  if means(role, played) { :denied(thing, played) } else { none }
 }
 
 fn to_real_name(stage: Stage, thing: Thing, role: Role) -> Objection? {

@@ -60,6 +60,21 @@ test "she never objects to getting it right" {
   expect objection(line) == none
 }
 
+test "nor to a right statement about an unusual name" {
+  (line, earlier) = each(
+    ("Bob is the cup", "the cup is Bob"),
+    ("the soap monster is the cup", "the cup is a soap monster"),
+    ("the soap monster is a beauty", "the cup is a soap monster"),
+    ("the cup isn't the ship", "the cup is a pirate ship"),
+  )
+  expect objection(line, earlier) == none
+}
+
+test "a name with an asking word in it can't be taken without asking" {
+  expect objection("the duck is the make-believe whale", earlier: "the cup is a make-believe whale")
+    == :taken(:cup, Role("make believe whale"))
+}
+
 test "words after a right statement are judged by themselves" {
   expect objection("I am the Sea King, hear me roar") == none
   expect objection("the sponge is the ship, Admiral") == none

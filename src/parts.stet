@@ -8,7 +8,8 @@ import ./words { Piece, articles, has_any }
 
 // A line that says nothing about who is who stays whole.
 pub fn divide(said: Speech, stage: Stage, has_beard: Bool, last_named: Thing?) -> List<Speech> {
-  pieces = words.pieces(said.line)
+  var pieces = words.pieces(said.line)
+  for _, role in stage.roles { pieces = with_name_joined(pieces, said.line, role.name) }
   if pieces.size < 2 { return [said] }
   verb_at = pieces.find_where(piece => speech.has_verb(piece.words)) else return [said]
 
@@ -28,6 +29,32 @@ pub fn divide(said: Speech, stage: Stage, has_beard: Bool, last_named: Thing?) -
 
   if parts.any(part => part.form.says_who_is_who()) { return parts }
   [Speech { ..said, form: parts[0].form }]
+}
+
+// No part ends at the "and" in "the search and rescue boat".
+fn with_name_joined(take pieces: List<Piece>, line: Str, name: Str) -> List<Piece> {
+  if pieces.size < 2 { return pieces }
+  wanted = words.pieces(name)
+  if wanted.size < 2 { return pieces }
+
+  var joined = List<Piece>(), at = 0
+  while at < pieces.size {
+    size = if spells(pieces[at..].first_items(wanted.size), wanted) { wanted.size } else { 1 }
+    (start, end) = (pieces[at].start, pieces[at + size - 1].end)
+    joined.push(Piece { words: words.split(line[start..end]), start, end })
+    at += size
+  }
+
+  joined
+}
+
+// The run may have more words at either end.
+fn spells(run: [Piece], name: [Piece]) -> Bool {
+  last = name.size - 1
+  run.size == name.size
+    and run[0].words.last_items(name[0].words.size) == name[0].words
+    and run[last].words.first_items(name[last].words.size) == name[last].words
+    and every at in 1..last { run[at].words == name[at].words }
 }
 
 data Divider { line: Str, pieces: [Piece], stage: read Stage, has_beard: Bool, last_named: Thing? }
@@ -61,6 +88,9 @@ fn Divider.end_of_part(self, start: Int, verb_at: Int) -> Int {
   if start == 0 {
     return if shortest.form.says_who_is_who() { latest } else { after_noun else earliest }
   }
+
+  // Running on over ", now let's go" would turn a slip into a request.
+  if after_noun is none and @objection(shortest) is not none { return earliest }
 
   match shortest.form {
     :statement(_, role) | :proposal(_, role) if role.kind is :mystery and role == Role(role.name) =>

@@ -24,6 +24,16 @@ test "after a right statement, a new role doesn't swallow a slip" {
     == "I am the Sea King | the comb is a big, fat bully | time for bed"
 }
 
+test "a part doesn't end inside a role's name" {
+  line = "you are the Admiral, the fish and chips is the cup"
+  expect last_reply(["the cup is some fish and chips", line]).contains("Yes, the fish and chips.")
+}
+
+test "harmless words don't turn a slip into a request" {
+  expect last_reply(["you are the Admiral, the sponge is a zebra, now let's go"])
+    .starts_with("NO. The sponge is the ship.")
+}
+
 test "talk stays whole, and isn't made wrong by the words after it" {
   line =
     each("ahoy, and avast", "I am ready, Admiral", "the captain is a hero and the ship is safe")

@@ -79,8 +79,12 @@ pub fn read(stage: Stage, last_named: Thing?, line: Str) -> Speech {
 data Listener { stage: read Stage, last_named: Thing?, line: Str }
 
 fn Listener.thing(self, phrase: [Text]) -> Thing? {
-  if phrase.size > 1 and names.exact_player(@stage, phrase) is some(thing) { return thing }
+  if names.exact_player(@stage, phrase) is some(thing) { return thing }
   some(names.find(@stage, @last_named, without(phrase, articles))) catch _ { none }
+}
+
+fn Listener.is_a_title(self, phrase: [Text]) -> Bool {
+  names.exact_player(@stage, phrase) is not none
 }
 
 fn Listener.form(self, said: [Text]) -> Form? {
@@ -107,8 +111,7 @@ fn Listener.form(self, said: [Text]) -> Form? {
   topic = @without_asking_words(subject)
   is_reversed = noun_phrase is ["the", _]
     and has_real_name(noun_phrase)
-    and topic is ["the", ..]
-    and not has_real_name(topic)
+    and (@is_a_title(topic) or (topic is ["the", ..] and not has_real_name(topic)))
   name: [Text] = if is_reversed { noun_phrase } else { topic }
 
   // "It's just a sponge" is about the sponge, whatever was touched last.
@@ -137,7 +140,9 @@ fn Listener.form(self, said: [Text]) -> Form? {
   if said is ["make", ..] { return none }
 
   // "The captain is a hero" is talk inside the story, and doesn't say who plays what.
-  is_in_story = not is_reversed and not has_real_name(topic) and @stage.player_of(role.name) is none
+  is_in_story = not is_reversed
+    and not names.is_real_name(@stage, thing, topic)
+    and @stage.player_of(role.name) is none
   if is_in_story
       and current is some(played)
       and (role.kind is :mystery or role.kind == played.kind) {
@@ -150,8 +155,7 @@ fn Listener.form(self, said: [Text]) -> Form? {
 // Those in a role's name are kept, since "the pretend shark" needn't be the shark.
 fn Listener.without_asking_words(self, subject: [Text]) -> List<Text> {
   start = subject.find_where(word => not proposing_words.has(word)) else subject.size
-  is_a_name = names.exact_player(@stage, subject[start..]) is not none
-  if is_a_name { subject[start..] } else { without(subject, proposing_words) }
+  if @is_a_title(subject[start..]) { subject[start..] } else { without(subject, proposing_words) }
 }
 
 // Whether a sentence asks for a new role for the thing that it calls `name`. Words such as "now"
@@ -162,7 +166,7 @@ fn Listener.is_asking(self, opening: [Text], predicate: [Text], name: [Text]) ->
 
   // Nothing is asked by the "make" in "the make-believe whale".
   request = words.replaced(opening, @stage.roles.get(thing)?.name else "it", "it")
-  said = request + predicate
+  said = request + if @is_a_title(predicate) { [] } else { predicate }
   if not has_any(said, proposing_words) { return false }
   names.is_real_name(@stage, thing, name)
     or has_any(request, ["pretend", "becomes"])
