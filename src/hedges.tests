@@ -1,5 +1,7 @@
 import random { Rng }
-import ./playing { enter, follow_hints, game_after, hint, last_reply, one_of, under_way }
+import ./playing {
+  enter, follow_hints, game_after, hint, last_reply, maybe_interrupt, one_of, under_way,
+}
 
 test "the friend is named without the hedges" {
   (line, friend) = each(
@@ -85,7 +87,8 @@ const answers: [Str] = [
 
 test "a hedged answer does just what the plain answer would" (seed: Int) {
   var luck = random.new(seed)
-  start = game_after(before_a_question(edit luck))
+  var start = game_after(before_a_question(edit luck))
+  if each(false, true) { maybe_interrupt(edit luck, edit start) }
   for _ in 0..20 {
     answer = one_of(edit luck, answers)
     line = hedged(edit luck, answer)

@@ -1,5 +1,6 @@
 // These tests run the real main on a simulated machine.
 import server/scenarios { run_command }
+import ./playing { hint }
 
 fn with_game(scene: fn()) { scenarios.run(main, autostart: false, scene) }
 
@@ -8,6 +9,25 @@ test "it plays the lines that it reads" with scenarios {
     run = run_command("--seed 1", input: "squeeze the duck\n")
     expect run.exit_code == 0 and run.stderr == ""
     expect run.stdout.contains("You squeeze the duck. The duck squeaks.\n")
+  })
+}
+
+test "every word of every reply is printed, from the start of a bath to its end" with scenarios {
+  seed = each(1..=3)
+  var game = Game(seed), voice = Voice(), input = ""
+  var expected = voice.tell(game.begin()).map(paragraph => paragraph.text)
+  while not game.is_over {
+    line = hint(game)
+    reading = game.understand(line)
+    input += "{line}\n"
+    expected.push("> {line}")
+    expected += voice.tell(game.play(reading)).map(paragraph => paragraph.text)
+  }
+
+  with_game(() => {
+    printed = run_command("--seed {seed}", input: input).stdout
+    expect printed.replace("Nell: ", "").replace("\"", "").words().list().join(" ")
+      == expected.join(" ")
   })
 }
 

@@ -1,4 +1,6 @@
+import random
 import ./beats { Casting, Event, Reason }
+import ./playing { game_after, random_line }
 import ./reports { Effect, Happening }
 import ./roles { Kind, Role }
 import ./things { State }
@@ -24,6 +26,47 @@ test "Nell has words for every effect on every kind of role, and they name the r
   other = if each(true, false) { some(Role("shark")) } else { none }
   for text in wordings(:event(Event { happening: happening(each(Effect.all)), role, other })) {
     expect text.contains("Bob") and not text.contains("$") and not text.contains("  ")
+  }
+}
+
+test "her words tell each effect from every other" {
+  role = Role { name: "bob", title: "Bob", kind: each(Kind.all) }
+  other = each(none, some(Role("shark")))
+  var effects = Map<Text, Effect>()
+  for effect in Effect.all {
+    for text in wordings(:event(Event { happening: happening(effect), role, other })) {
+      expect effects.get_or_insert(text, effect) == effect
+    }
+  }
+}
+
+// A reminder may name the role too, so this looks for the beat's own sentences.
+test "each event, casting and objection gets its own words in her reply, in order" (seed: Int) {
+  var luck = random.new(seed), game = game_after([], seed), voice = Voice()
+  for _ in 0..80 {
+    reading = game.understand(random_line(edit luck, game))
+    told = game.play(reading)
+    var rest =
+      voice.tell(told).filter(each => each.speaker is :nell).map(each => each.text).join(" ")
+    for beat in told.filter(each => each is :event(_) | :casting(_) | :objection(_)) {
+      ends = wordings(beat).filter_map(text => rest.find_bytes(text).map(at => at + text.size))
+      expect (beat, ends) is (_, [_, ..])
+      rest = copy rest[(ends.min() else 0)..]
+    }
+  }
+}
+
+test "a casting ends on the new role, or on a rest" {
+  reason = each(Reason.nells_idea, :players_idea, :forced_by(happening(each(Effect.all))))
+  (was, now, last_word) = each<(Role?, Role?, Str)>(
+    (none, Role("eel"), "the eel"),
+    (Role("tower"), Role("eel"), "the eel"),
+    (Role("tower"), none, "a rest"),
+  )
+  for text in wordings(:casting(Casting { thing: :cup, was, now, reason })) {
+    expect text.cut_text(last_word) is (before, some(after))
+      and before.contains("cup")
+      and not after.contains("tower")
   }
 }
 
