@@ -1,4 +1,5 @@
 // One bath: the real tub and the pretend world, and how a move passes from one to the other.
+import ./audience { announced, names_roles_rightly }
 import ./beats { Beat, is_explained }
 import ./conversation { Temper }
 import ./counterparts
@@ -34,6 +35,8 @@ pub type Game {
 pub fn Game.new(seed: Int?) -> Game { Game { bath: Tub(seed), plot: Plot(seed) } }
 
 pub fn Game.begin(edit self) -> List<Beat> {
+  claim tells_all(old @stage, @stage, result)
+
   @stage.add(:narration(narrator.opening))
   @stage.cast(:foam, roles.beard, :nells_idea)
   @stage.add(:nell("So you're the Sea King. I'm the Admiral, which is higher."))
@@ -54,14 +57,11 @@ pub fn Game.play(edit self, reading: Reading) -> List<Beat> {
   // No change to a cast thing goes unexplained.
   claim explains_every_change(old self, @bath, result)
 
-  closing: List<Beat> = if reading.has_more_commands {
-    [:aside("(One thing at a time.)")]
-  } else {
-    []
-  }
+  claim tells_all(old @stage, @stage, result)
 
+  var deeds = List<Beat>()
   match reading.move {
-    :act(act) => return @act(act) + closing
+    :act(act) => deeds = @act(act)
     :speak(said, is_marked) => {
       @hear(said, is_marked)
       @carry_on()
@@ -74,7 +74,17 @@ pub fn Game.play(edit self, reading: Reading) -> List<Beat> {
     :quit => @end()
   }
 
-  @stage.take_beats() + closing
+  if reading.has_more_commands { @stage.add(:aside("(One thing at a time.)")) }
+  deeds + @stage.take_beats()
+}
+
+// The reply is just the beats that hadn't been told, so the player knows who is who.
+spec fn tells_all(earlier: Stage, later: Stage, reply: [Beat]) -> Bool {
+  heard = earlier.taken + reply
+  later.taken == heard
+    and later.history == heard
+    and names_roles_rightly(heard)
+    and every thing: Thing { later.roles.get(thing) == announced(heard, thing) }
 }
 
 spec fn explains_every_change(earlier: Game, later: Tub, told: [Beat]) -> Bool {
@@ -87,6 +97,10 @@ spec fn explains_every_change(earlier: Game, later: Tub, told: [Beat]) -> Bool {
 
 // The scene pays off before the mishaps come, so that they interrupt the story and not a sentence.
 fn Game.act(edit self, act: Act) -> List<Beat> {
+  claim @bath == (old @bath).after(act).tub
+  claim explains_every_change(old self, @bath, result)
+  claim @stage.taken == old @stage.taken + result
+
   if act is :put(thing, _) | :handle(thing, _) { @last_named = thing }
   deeds = @undergo(@bath.after_act(act))
   if not @temper.is_sulking() { @plot.see(edit @stage, @bath, act) }
@@ -99,6 +113,7 @@ fn Game.undergo(edit self, outcome: Outcome) -> List<Beat> {
   proved require reports_every_change(@bath, outcome)
   claim @bath == outcome.tub and explains_every_change(old self, @bath, result)
   claim every thing: Thing { @stage.roles.has(thing) == (old @stage.roles).has(thing) }
+  claim @stage.taken == old @stage.taken + result
 
   @bath = outcome.tub
   imagination.witness(edit @stage, @bath, outcome.reports)
@@ -106,6 +121,8 @@ fn Game.undergo(edit self, outcome: Outcome) -> List<Beat> {
 }
 
 fn Game.carry_on(edit self, has_acted: Bool = false) {
+  claim @stage.only_talked_since(old @stage)
+
   if @temper.is_sulking() { return @stage.add(:nell(conversation.sulk)) }
   @plot.remember(@troubles.review(edit @stage, @bath))
 
@@ -128,6 +145,8 @@ fn Game.carry_on(edit self, has_acted: Bool = false) {
 }
 
 fn Game.hear(edit self, take said: Speech, is_marked: Bool) {
+  claim @stage.only_talked_since(old @stage)
+
   if @temper.accept_apology(edit @stage, said) { return }
   divided = parts.divide(said, @stage, @bath.has_beard(), @last_named)
   if not @plot.is_exact_answer(@stage, said) {
@@ -155,6 +174,8 @@ fn Game.hear(edit self, take said: Speech, is_marked: Bool) {
 
 // Every part is judged before any is answered, so that a line with a slip in it casts nothing.
 fn Game.hear_parts(edit self, heard: [Speech]) {
+  claim @stage.only_talked_since(old @stage)
+
   for said in heard {
     // Harmless words don't count as a wrong answer to a question of Nell's.
     if objection_to(said, @stage, @bath.has_beard()) is none { continue }

@@ -41,6 +41,8 @@ fn Plot.open_scene(self) -> Scene? {
 
 // Sets up scenes until one needs the player. Returns whether Nell asked for something new.
 pub fn Plot.carry_on(edit self, edit stage: Stage, bath: Tub) -> Bool {
+  claim stage.only_talked_since(old stage)
+
   while @scene() is some(scene) {
     is_new = not replace(edit @has_asked, true)
     if is_new { stage.add(:breath) }

@@ -1,5 +1,6 @@
 // Who plays what, and the beats that are waiting to be told. They share a type so that a role
 // can't change without a beat that announces it.
+import ./audience { announced, names_roles_rightly }
 import ./beats { Beat, Casting, Reason }
 import ./roles { Role }
 import ./things { Thing }
@@ -10,7 +11,9 @@ pub type Stage {
   pub readonly roles: Map<Thing, Role> = Map(),
   pub readonly pending: List<Beat> = [],
   former_roles: Map<Text, FormerRole> = Map(),  // The latest to be given up, for each noun.
-  told_roles: ProofOnly<Map<Thing, Role>> = proof_only(Map()),  // As of the last `take_beats`.
+  pub readonly history: ProofOnly<List<Beat>> = proof_only([]),  // Every beat so far.
+  // All that `take_beats` has returned.
+  pub readonly taken: ProofOnly<List<Beat>> = proof_only([]),
 }
   // No two things play the same role.
   claim every a, first in @roles {
@@ -18,16 +21,14 @@ pub type Stage {
   }
 
   // A thing is whatever Nell last said it was.
-  claim every thing: Thing {
-    @roles.get(thing) == announced(@pending, thing, @told_roles.get(thing))
-  }
+  claim every thing: Thing { @roles.get(thing) == announced(@history, thing) }
+  claim names_roles_rightly(@history)
 
-// The role that a listener believes the thing to have after these beats.
-pub spec fn announced(heard: [Beat], thing: Thing, at_first: Role?) -> Role? {
-  last = heard.last() else return at_first
-  if last is :casting(casting) and casting.thing == thing { return casting.now }
-  announced(heard[..heard.size - 1], thing, at_first)
-}
+  // No beat is lost.
+  claim @history == @taken + @pending
+
+// Nell may have spoken or cast something since then, but no beat has been taken.
+pub spec fn Stage.only_talked_since(self, earlier: Stage) -> Bool { @taken == earlier.taken }
 
 pub fn Stage.new() -> Stage { Stage {} }
 
@@ -76,18 +77,22 @@ fn Stage.assign(edit self, thing: Thing, now: Role?, reason: Reason) {
   }
 
   if now is some(role) { @roles[thing] = role } else { _ = @roles.swap_remove(thing) }
-  @pending.push(:casting(Casting { thing, was, now, reason }))
+  beat: Beat = :casting(Casting { thing, was, now, reason })
+  @history = proof_only(@history + [beat])
+  @pending.push(beat)
 }
 
 pub fn Stage.add(edit self, take beat: Beat) {
   proved require beat is not :casting(_)
+  proved require if beat is :event(event) { @roles.get(event.happening.thing) == event.role }
 
+  @history = proof_only(@history + [beat])
   @pending.push(beat)
 }
 
 pub fn Stage.take_beats(edit self) -> List<Beat> {
   claim result == old @pending
 
-  @told_roles = proof_only(@roles)
+  @taken = proof_only(@taken + @pending)
   replace(edit @pending, [])
 }

@@ -87,6 +87,8 @@ pub fn Troubles.new() -> Troubles { Troubles {} }
 
 // Notes the troubles that have begun or ended. Returns a memory for each rescue.
 pub fn Troubles.review(edit self, edit stage: Stage, bath: Tub) -> List<Text> {
+  claim stage.only_talked_since(old stage)
+
   var memories = List<Text>()
   for thing in Thing.all {
     kind = stage.roles.get(thing)?.kind
@@ -128,6 +130,8 @@ pub fn Troubles.hold_up_the_tale(self) -> Bool { @most_urgent() is not none }
 
 // Pleads for the most urgent rescue, or gives up on it. Returns the thing that Nell pleaded for.
 pub fn Troubles.press(edit self, edit stage: Stage, may_give_up: Bool) -> Thing? {
+  claim stage.only_talked_since(old stage)
+
   (thing, trouble) = try @most_urgent()
   if trouble.moves_waited >= patience and not may_give_up { return none }
   @by_thing[thing] = Trouble { ..trouble, moves_waited: trouble.moves_waited + 1 }

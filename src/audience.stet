@@ -1,0 +1,23 @@
+// What somebody would know who had heard every beat of a bath, and seen nothing else. Claims use
+// these terms to tie the game to what the player is told.
+import ./beats { Beat }
+import ./roles { Role }
+import ./things { Thing }
+
+// The role that the thing was last said to have.
+pub spec fn announced(heard: [Beat], thing: Thing) -> Role? {
+  last = try heard.last()
+  if last is :casting(casting) and casting.thing == thing { return casting.now }
+  announced(heard[..heard.size - 1], thing)
+}
+
+// Whether each event, and each casting's old role, was the one that the thing had at that moment.
+pub spec fn names_roles_rightly(heard: [Beat]) -> Bool {
+  last = heard.last() else return true
+  earlier = heard[..heard.size - 1]
+  names_roles_rightly(earlier) and match last {
+    :event(event) => announced(earlier, event.happening.thing) == event.role
+    :casting(casting) => announced(earlier, casting.thing) == casting.was
+    else => true
+  }
+}
