@@ -1,6 +1,7 @@
 // What somebody would know who had heard every beat of a bath, and seen nothing else. Claims use
 // these terms to tie the game to what the player is told.
-import ./beats { Beat }
+import ./beats { Beat, explained_by }
+import ./reports { Happening, Report }
 import ./roles { Role }
 import ./things { Thing }
 
@@ -20,4 +21,24 @@ pub spec fn names_roles_rightly(heard: [Beat]) -> Bool {
     :casting(casting) => announced(earlier, casting.thing) == casting.was
     else => true
   }
+}
+
+// All that was told of the real tub.
+pub spec fn narrated(heard: [Beat]) -> [Report] {
+  last = heard.last() else return []
+  earlier = narrated(heard[..heard.size - 1])
+  if last is :real(report) { earlier + [report] } else { earlier }
+}
+
+// What has happened to things that had a role at the time, and has no meaning in the story yet.
+// Each needs an event or a recasting of its own, in order.
+pub spec fn unexplained(heard: [Beat]) -> [Happening] {
+  last = heard.last() else return []
+  earlier = heard[..heard.size - 1]
+  owed = unexplained(earlier)
+  if last is :real(:happened(happening)) and announced(earlier, happening.thing) is not none {
+    return owed + [happening]
+  }
+
+  if owed.size > 0 and explained_by(last) == owed[0] { owed[1..] } else { owed }
 }

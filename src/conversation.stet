@@ -51,6 +51,8 @@ pub table rebuke(objection: Objection) -> Text {
 
 // Answers words that she doesn't object to.
 pub fn reply(edit stage: Stage, said: Speech) {
+  claim stage.only_talked_since(old stage)
+
   match said.form {
     :statement(thing, _) if stage.roles.get(thing) is some(role) => agree(edit stage, role)
     :proposal(thing, role) if stage.player_of(role.name) == thing => agree(edit stage, role)

@@ -1,5 +1,5 @@
 // One bath: the real tub and the pretend world, and how a move passes from one to the other.
-import ./audience { announced, names_roles_rightly }
+import ./audience { announced, names_roles_rightly, narrated, unexplained }
 import ./beats { Beat, is_explained }
 import ./conversation { Temper }
 import ./counterparts
@@ -31,6 +31,8 @@ pub type Game {
   moves_since_asking: Int = 0,
   pub readonly is_over: Bool = false,
 }
+  // Everything that has happened to a cast thing has had its own event or recasting.
+  claim unexplained(@stage.history).is_empty()
 
 pub fn Game.new(seed: Int?) -> Game { Game { bath: Tub(seed), plot: Plot(seed) } }
 
@@ -54,6 +56,11 @@ pub fn Game.play(edit self, reading: Reading) -> List<Beat> {
   // The tub goes as it would with no story at all, and words move nothing.
   claim @bath == if reading.move is :act(act) { (old @bath).after(act).tub } else { old @bath }
 
+  // The player is told all that the tub reports, and nothing else is passed off as real.
+  claim narrated(@stage.history)
+    == narrated(old @stage.history)
+      + if reading.move is :act(act) { (old @bath).after(act).reports } else { [] }
+
   // No change to a cast thing goes unexplained.
   claim explains_every_change(old self, @bath, result)
 
@@ -67,10 +74,10 @@ pub fn Game.play(edit self, reading: Reading) -> List<Beat> {
       @carry_on()
     }
     :muddled(muddle) => @query(muddle)
-    :look => for line in narrator.survey(@bath) { @stage.add(:aside(line)) }
+    :look => @show(narrator.survey(@bath))
     :story => @show_story()
     :hint => @stage.add(:aside("(Try: {@hint()})"))
-    :help => for line in moves.help { @stage.add(:aside(line)) }
+    :help => @show(moves.help)
     :quit => @end()
   }
 
@@ -98,6 +105,7 @@ spec fn explains_every_change(earlier: Game, later: Tub, told: [Beat]) -> Bool {
 // The scene pays off before the mishaps come, so that they interrupt the story and not a sentence.
 fn Game.act(edit self, act: Act) -> List<Beat> {
   claim @bath == (old @bath).after(act).tub
+  claim narrated(@stage.history) == narrated(old @stage.history) + (old @bath).after(act).reports
   claim explains_every_change(old self, @bath, result)
   claim @stage.taken == old @stage.taken + result
 
@@ -113,6 +121,7 @@ fn Game.undergo(edit self, outcome: Outcome) -> List<Beat> {
   proved require reports_every_change(@bath, outcome)
   claim @bath == outcome.tub and explains_every_change(old self, @bath, result)
   claim every thing: Thing { @stage.roles.has(thing) == (old @stage.roles).has(thing) }
+  claim narrated(@stage.history) == narrated(old @stage.history) + outcome.reports
   claim @stage.taken == old @stage.taken + result
 
   @bath = outcome.tub
@@ -213,6 +222,8 @@ fn Game.hint(self) -> Text {
 }
 
 fn Game.end(edit self) {
+  claim @stage.only_talked_since(old @stage)
+
   @is_over = true
   @stage.add(:narration("You lift Nell out and wrap her in a towel. She is still talking."))
   retelling = @plot.memories.keys().join(", and then ")
@@ -223,6 +234,8 @@ fn Game.end(edit self) {
 }
 
 fn Game.query(edit self, muddle: Muddle) {
+  claim @stage.only_talked_since(old @stage)
+
   question: Text = match muddle {
     :outdated(thing) => {
       @temper.object(edit @stage, :outdated(thing, @stage.roles.get(thing)))
@@ -240,5 +253,11 @@ fn Game.query(edit self, muddle: Muddle) {
 fn Game.show_story(edit self) {
   player = if @bath.has_beard() { "the Sea King" } else { "a shrimp, until you scoop a beard" }
   @stage.add(:aside("You are {player}. Nell is the Admiral."))
-  for line in counterparts.survey(@stage, @bath) { @stage.add(:aside(line)) }
+  @show(counterparts.survey(@stage, @bath))
+}
+
+fn Game.show(edit self, lines: [Text]) {
+  claim @stage.only_talked_since(old @stage)
+
+  for line in lines { @stage.add(:aside(line)) }
 }

@@ -1,4 +1,5 @@
 // How Nell gives whatever really happens a meaning in the story.
+import ./audience { narrated, unexplained }
 import ./beats { Event, explained_by, is_explained }
 import ./reports { Effect, Happening, Report }
 import ./roles { Kind, Role }
@@ -8,6 +9,9 @@ import ./tub { Tub }
 
 // Adds the reports to the stage, and then what Nell makes of them.
 pub fn witness(edit stage: Stage, bath: Tub, seen: [Report]) {
+  proved require unexplained(stage.history).is_empty()
+  claim unexplained(stage.history).is_empty()
+  claim narrated(stage.history) == narrated(old stage.history) + seen
   claim every report in seen {
     if report is :happened(each) and (old stage.roles).has(each.thing) {
       is_explained(stage.pending, each.thing, each.after)
@@ -16,9 +20,17 @@ pub fn witness(edit stage: Stage, bath: Tub, seen: [Report]) {
 
   claim every thing: Thing { stage.roles.has(thing) == (old stage.roles).has(thing) }
 
-  for report in seen { stage.add(:real(report)) }
+  for at, report in seen {
+    invariant narrated(stage.history) == narrated(old stage.history) + seen[..at]
+    invariant unexplained(stage.history) + to_explain(seen[at..], old stage)
+      == to_explain(seen, old stage)
+
+    stage.add(:real(report))
+  }
 
   for at, report in seen {
+    invariant narrated(stage.history) == narrated(old stage.history) + seen
+    invariant unexplained(stage.history) == to_explain(seen[at..], old stage)
     invariant every thing: Thing { stage.roles.has(thing) == (old stage.roles).has(thing) }
     invariant every done in seen[..at] {
       if done is :happened(each) and (old stage.roles).has(each.thing) {
@@ -35,7 +47,26 @@ pub fn witness(edit stage: Stage, bath: Tub, seen: [Report]) {
   }
 }
 
+// What the reports say happened to things that have a role.
+spec fn to_explain(seen: [Report], stage: Stage) -> [Happening] {
+  first = seen.first() else return []
+  rest = to_explain(seen[1..], stage)
+  if first is :happened(each) and stage.roles.has(each.thing) { [each] + rest } else { rest }
+}
+
 fn explain(edit stage: Stage, bath: Tub, happening: Happening) {
+  proved require if stage.roles.has(happening.thing) {
+    unexplained(stage.history).first() == happening
+  }
+
+  claim stage.only_talked_since(old stage)
+  claim unexplained(stage.history)
+    == if (old stage.roles).has(happening.thing) {
+      unexplained(old stage.history)[1..]
+    } else {
+      unexplained(old stage.history)
+    }
+
   claim if (old stage.roles).has(happening.thing) {
     is_explained(stage.pending, happening.thing, happening.after)
   }

@@ -20,7 +20,7 @@ pub type Move =
   | help
   | quit
 
-pub const help: [Str] = [
+pub const help: List<Text> = [
   "DO things, by their real or pretend names. Each takes a turn:",
   "- put the duck in the water (or on the edge, the ship, my head...)",
   "- take, push, dunk, squeeze, flip, fly, tickle or fix the duck",

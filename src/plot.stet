@@ -74,6 +74,8 @@ pub fn Plot.carry_on(edit self, edit stage: Stage, bath: Tub) -> Bool {
 
 // Call this after the player has recast something, which may have left a part empty.
 pub fn Plot.keep_scene_cast(edit self, edit stage: Stage) {
+  claim stage.only_talked_since(old stage)
+
   @company.follow_roles(stage)
   scene = @open_scene() else return
   @company.fill(edit stage, scene.other, @tales_left[0])
@@ -113,6 +115,8 @@ pub fn Plot.remind(self, edit stage: Stage, bath: Tub) {
 
 // Finishes the scene if the act is what it called for.
 pub fn Plot.see(edit self, edit stage: Stage, bath: Tub, act: Act) {
+  claim stage.only_talked_since(old stage)
+
   scene = @open_scene() else return
   is_done = match scene.goal {
     :handle(handling) => act == :handle(@actor(scene.lead, stage), handling)

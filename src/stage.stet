@@ -1,6 +1,6 @@
 // Who plays what, and the beats that are waiting to be told. They share a type so that a role
 // can't change without a beat that announces it.
-import ./audience { announced, names_roles_rightly }
+import ./audience { announced, names_roles_rightly, narrated, unexplained }
 import ./beats { Beat, Casting, Reason }
 import ./roles { Role }
 import ./things { Thing }
@@ -27,8 +27,12 @@ pub type Stage {
   // No beat is lost.
   claim @history == @taken + @pending
 
-// Nell may have spoken or cast something since then, but no beat has been taken.
-pub spec fn Stage.only_talked_since(self, earlier: Stage) -> Bool { @taken == earlier.taken }
+// Nell may have spoken or cast something since then, but nothing has happened or been taken.
+pub spec fn Stage.only_talked_since(self, earlier: Stage) -> Bool {
+  @taken == earlier.taken
+    and narrated(@history) == narrated(earlier.history)
+    and unexplained(@history).size <= unexplained(earlier.history).size
+}
 
 pub fn Stage.new() -> Stage { Stage {} }
 
@@ -61,6 +65,7 @@ pub fn Stage.former_name_with(self, noun: Str) -> Text? { @former_roles.get(noun
 // Gives the thing this role in place of any that it had. Whatever played the role gives it up.
 pub fn Stage.cast(edit self, thing: Thing, role: Role, reason: Reason) {
   claim @roles.get(thing) == role
+  claim @only_talked_since(old self)
 
   if @player_of(role.name) is some(rival) and rival != thing { @assign(rival, none, reason) }
   @assign(thing, role, reason)
@@ -85,6 +90,7 @@ fn Stage.assign(edit self, thing: Thing, now: Role?, reason: Reason) {
 pub fn Stage.add(edit self, take beat: Beat) {
   proved require beat is not :casting(_)
   proved require if beat is :event(event) { @roles.get(event.happening.thing) == event.role }
+  claim if beat is not :real(_) { @only_talked_since(old self) }
 
   @history = proof_only(@history + [beat])
   @pending.push(beat)

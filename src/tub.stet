@@ -56,6 +56,30 @@ pub spec fn reports_every_change(earlier: Tub, outcome: Outcome) -> Bool {
   }
 }
 
+// Whether each difference between the tubs is among the reports, with both of its states.
+spec fn reports_the_step(seen: [Report], earlier: Tub, later: Tub) -> Bool {
+  every thing: Thing {
+    before = earlier.state(thing)
+    after = later.state(thing)
+    before == after or seen.has(:happened(Happening {
+      thing,
+      effect: effect_between(before, after),
+      before,
+      after,
+    }))
+  }
+}
+
+// A change is reported even if another overtakes it in the same turn.
+pub proof fn each_step_is_reported(tub: Tub, act: Act, acted: Tub, jostled: Tub, turn: Outcome) {
+  require acted == tub.after_phase(:act(act)).tub
+  require jostled == acted.after_phase(:accident).tub
+  require turn == tub.after(act)
+  claim reports_the_step(turn.reports, tub, acted)
+  claim reports_the_step(turn.reports, acted, jostled)
+  claim reports_the_step(turn.reports, jostled, turn.tub)
+}
+
 // One turn: the player acts, and then come the mishaps.
 pub fn Tub.after(self, act: Act) -> Outcome {
   acted = @after_act(act)
@@ -81,6 +105,7 @@ type Phase = act(Act) | accident | time
 
 fn Tub.after_phase(self, phase: Phase) -> Outcome {
   claim reports_every_change(self, result)
+  claim reports_the_step(result.reports, self, result.tub)
 
   var tub = copy self
   causes = match phase {
@@ -95,6 +120,7 @@ fn Tub.after_phase(self, phase: Phase) -> Outcome {
 
 // Changes are found by comparing two tubs, so no rule of physics can forget to report one.
 fn changes(earlier: Tub, later: Tub) -> List<Report> {
+  claim reports_the_step(result, earlier, later)
   claim every thing: Thing {
     later.state(thing) == earlier.state(thing) or is_reported(result, thing, later.state(thing))
   }
