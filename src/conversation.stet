@@ -53,6 +53,12 @@ pub table rebuke(objection: Objection) -> Text {
 pub fn reply(edit stage: Stage, said: Speech) {
   claim stage.only_talked_since(old stage)
 
+  // No words cost a thing its role but a request, or a slip that she'd have objected to instead.
+  claim said.form is :proposal(_, _)
+    or (said.form is :statement(named, stated)
+      and any holder, role in old stage.roles { holder != named and role.name == stated.name })
+    or every thing, role in old stage.roles { stage.roles.get(thing) == role }
+
   match said.form {
     :statement(thing, _) if stage.roles.get(thing) is some(role) => agree(edit stage, role)
     :proposal(thing, role) if stage.player_of(role.name) == thing => agree(edit stage, role)

@@ -131,6 +131,7 @@ pub fn Troubles.hold_up_the_tale(self) -> Bool { @most_urgent() is not none }
 // Pleads for the most urgent rescue, or gives up on it. Returns the thing that Nell pleaded for.
 pub fn Troubles.press(edit self, edit stage: Stage, may_give_up: Bool) -> Thing? {
   claim stage.only_talked_since(old stage)
+  claim may_give_up or stage.roles == old stage.roles
 
   (thing, trouble) = try @most_urgent()
   if trouble.moves_waited >= patience and not may_give_up { return none }
