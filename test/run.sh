@@ -49,3 +49,10 @@ expect_text 'big big bad wolf.'
 "$PROGRAM" --seed 3 < in > out
 expect_text 'YES. The bottle is the whale.'
 expect_text '"BANANAS. Don'
+
+# A command and a statement with the whole of a name that has 20,000 parts.
+name="the $(repeat 'cat and ')dog in the hat"
+printf '%s\n' "the cup is $name" "dunk $name" "you are the Admiral, $name is the cup" > in
+"$PROGRAM" --seed 3 < in > out
+expect_text 'The cup fills right up and sinks.'
+expect_text 'dog in the hat. Good remembering.'
