@@ -66,6 +66,7 @@ pub fn Stage.former_name_with(self, noun: Str) -> Text? { @former_roles.get(noun
 pub fn Stage.cast(edit self, thing: Thing, role: Role, reason: Reason) {
   claim @roles.get(thing) == role
   claim @only_talked_since(old self)
+  claim @pending.last() is some(:casting(told)) and told.thing == thing and told.reason == reason
 
   if @player_of(role.name) is some(rival) and rival != thing { @assign(rival, none, reason) }
   @assign(thing, role, reason)
