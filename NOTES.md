@@ -38,6 +38,7 @@
 - Only the sponge and the cup carry things. Nell skips a request to board that can't be done.
 - The foam is always the royal beard. You're the Sea King while it's on your chin, and otherwise a
   shrimp. Nell is always the Admiral.
+- Answering her question, or saying sorry, may begin a scene for which she recasts something.
 - A role that you pass to another thing leaves its old player with none.
 - `look`, `story`, `hint`, `help` and `quit` count among joined commands, and so does a later `say`.
   If the first command can't be understood, none is done, and the aside still follows.
