@@ -249,3 +249,13 @@ test "any way of giving a spare thing any name is speech" {
   name = each(names_with_verbs + ["wave", "big splash", "beard", "sea foam"])
   expect game.understand(request.replace("$", "a {name}")).move is :speak(_, _)
 }
+
+test "a command about a thing leaves the plug in, and makes no wave" {
+  expect move("drain the ship") == :act(:handle(:sponge, :mend))
+  expect move("take the duck away from the plug") == :act(:put(:duck, :edge))
+  expect move("raise the ship from the waves") == :act(:put(:sponge, :edge))
+  expect game_after(["the cup is a spark plug"]).understand("take the old spark plug").move
+    == :act(:put(:cup, :edge))
+  expect move(each("make the captain wave", "storm ahead!", "watch out!")) is :speak(_, _)
+  expect game_after(["make the ship a storm cloud"]).stage.title(:sponge) == "the storm cloud"
+}
