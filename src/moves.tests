@@ -1,5 +1,5 @@
 import random { Rng }
-import ./playing { enter, game_after, hint, one_of, random_game }
+import ./playing { enter, game_after, hint, one_of, random_game, tricky_game }
 
 fn move(line: Str) -> Move { game_after(["launch the ship"]).understand(line).move }
 
@@ -258,4 +258,34 @@ test "a command about a thing leaves the plug in, and makes no wave" {
     == :act(:put(:cup, :edge))
   expect move(each("make the captain wave", "storm ahead!", "watch out!")) is :speak(_, _)
   expect game_after(["make the ship a storm cloud"]).stage.title(:sponge) == "the storm cloud"
+}
+
+test "no line whose object is a thing moves the plug or makes a wave, whatever follows" (
+  seed: Int,
+) {
+  var luck = random.new(seed)
+  game = tricky_game(edit luck)
+  for thing in Thing.all {
+    verb = one_of(edit luck, ["drain", "make", "summon", "raise", "pull", "remove", "take", "put"])
+    name = one_of(edit luck, [game.stage.title(thing), "the {thing}"])
+      .replace("the ", one_of(edit luck, ["the ", "the old "]))
+    more = one_of(edit luck, [
+      "", "wave", "a storm cloud", "from the waves", "out of the storm", "off the plug",
+      "in the bath",
+    ])
+    line = "{verb} {name} {more}"
+    expect (line, game.understand(line).move) is not (_, :act(:splash | :pull_plug | :replace_plug))
+  }
+}
+
+test "the plug and the water answer to their commands, whoever is in the story" (seed: Int) {
+  var luck = random.new(seed)
+  game = tricky_game(edit luck)
+  for line in ["pull out the old plug", "take the plug out of the bath", "drain the tub", "drain"] {
+    expect (line, game.understand(line).move) is (_, :act(:pull_plug))
+  }
+
+  for line in ["storm!", "make a big sea storm", "make waves for the duck", "raise up a storm"] {
+    expect (line, game.understand(line).move) is (_, :act(:splash))
+  }
 }
