@@ -18,7 +18,7 @@ table verb_of(word: Str) -> Verb? {
   "dunk" or "sink" or "dive" or "submerge" => :handle(:dunk)
   "squeeze" or "wring" or "squash" or "squish" or "squeak" or "hug" => :handle(:squeeze)
   "flip" or "turn" or "tip" or "spin" or "capsize" or "shake" => :handle(:flip)
-  "fix" or "mend" or "repair" or "bail"    => :handle(:mend)
+  "fix" or "mend" or "repair" or "bail" or "drain" => :handle(:mend)
   "fly" or "throw" or "toss"               => :handle(:fly)
   "pat" or "touch" or "poke" or "tickle" or "stroke" or "pet" or "tap" or "rub" => :handle(:pat)
   "wash" or "rinse" or "shower" or "fill"  => :handle(:shower)
@@ -120,16 +120,18 @@ fn borders_a_name(word: Str) -> Bool {
 }
 
 // Returns none if the words aren't a command. `find` says which thing a phrase names.
-pub fn read_act(typed: [Text], find: fn([Text]) -> Thing fails Muddle) -> Act? {
+pub fn read_act(stage: Stage, typed: [Text], find: fn([Text]) -> Thing fails Muddle) -> Act? {
   words = typed[(try typed.find_where(word => not lead_ins.has(word)))..]
 
   // "A dive boat" only names something.
-  first = try words.first_where(word => not particles.has(word))
+  verb_at = try words.find_where(word => not particles.has(word))
+  first = words[verb_at]
   if articles.has(first) { return none }
 
   line = without(without(words, articles), particles)
   rest = line[1..]
-  if act_without_a_thing(first, rest) is some(act) { return act }
+  following = without(words[verb_at + 1..], articles)
+  if act_without_a_thing(stage, first, following) is some(act) { return act }
   if line is ["sail"] | ["set", "sail"] { return :handle(find(["boat"]), :push) }
   if line is ["sail", "home"] { return :put(find(["boat"]), :edge) }
 
@@ -164,7 +166,7 @@ pub fn read_act(typed: [Text], find: fn([Text]) -> Thing fails Muddle) -> Act? {
 pub fn only_leads_in(typed: [Text]) -> Bool { typed.all(word => lead_ins.has(word)) }
 
 pub fn has_known_verb(typed: [Text]) -> Bool {
-  (read_act(typed, _ => :sponge) is not none) catch _ { true }
+  (read_act(Stage(), typed, _ => :sponge) is not none) catch _ { true }
 }
 
 // In "and the rescue boat" or "but not the cup", the command before goes on.
@@ -183,20 +185,39 @@ pub fn is_destination_for(command: [Text], phrase: [Text]) -> Bool {
   articles.has(first) and phrase.size == 2
 }
 
-fn act_without_a_thing(verb: Str, rest: [Text]) -> Act? {
+// `following` is all that comes after the verb.
+fn act_without_a_thing(stage: Stage, verb: Str, following: [Text]) -> Act? {
+  last = without(following, particles).last()
   match verb {
-    "splash" | "storm" => :splash
-    "make" | "summon" | "raise" if has_any(rest, ["storm", "wave", "waves", "splash"]) => :splash
+    "splash" => :splash
+    "storm" if last is none => :splash
+    "make" | "summon" | "raise"
+      if is_the_object(stage, following, ["storm", "wave", "waves", "splash"]) => :splash
     "scoop" | "grow" | "make" | "fix" | "mend"
-      if rest.last() is some("beard" | "foam" | "bubbles") => :put(:foam, :chin)
-    "scoop" if rest.is_empty() => :put(:foam, :chin)
+      if last is some("beard" | "foam" | "bubbles")
+        and is_the_object(stage, following, ["beard", "foam", "bubbles"]) => :put(:foam, :chin)
+    "scoop" if last is none => :put(:foam, :chin)
+    "watch" if following is ["out", ..] => none
     "wait" | "z" | "watch" => :wait
-    "unplug" | "drain" => :pull_plug
-    "pull" | "remove" | "take" if rest.has("plug") => :pull_plug
+    "unplug" => :pull_plug
+    "drain"
+      if without(following, particles).all(
+        word => spot_of(word) == :water or word is "bathwater" | "all" | "whole" | "of" | "from"
+      ) => :pull_plug
+    "pull" | "remove" | "take" if is_the_object(stage, following, ["plug"]) => :pull_plug
     "plug" => :replace_plug
-    "put" | "replace" if rest.has("plug") => :replace_plug
+    "put" | "replace" if is_the_object(stage, following, ["plug"]) => :replace_plug
     else => none
   }
+}
+
+// Whether the verb acts on one of the nouns. It doesn't in "make the captain wave", "take it off
+// the plug" or "take the old spark plug".
+fn is_the_object(stage: Stage, following: [Text], nouns: [Str]) -> Bool {
+  at = following.find_where(word => nouns.has(word)) else return false
+  start = following[..at].find_where(word => not borders_a_name(word)) else at
+  not following[start..at].any(word => borders_a_name(word) or names.is_a_things_noun(stage, word))
+    and not names.has_a_long_name(stage, following[start..], following[at])
 }
 
 // "In the sea next to the ship" doesn't mean on the ship.

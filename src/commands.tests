@@ -2,7 +2,7 @@ import ./names
 import ./stage { Stage }
 
 fn act(line: Str) -> Act? {
-  read_act(words.split(line), phrase => names.find(Stage(), none, phrase))
+  read_act(Stage(), words.split(line), phrase => names.find(Stage(), none, phrase))
 }
 
 test "moving things" {

@@ -181,7 +181,8 @@ fn Reader.finishes_a_name(self, phrase: [Text]) -> Bool {
   true
 }
 
-// "Make the bottle a storm cloud" does, but "make it a big storm" mustn't cost the kraken its role.
+// "Make it a storm cloud" may cast the bottle, but "make it a big storm" mustn't cost the kraken
+// its role.
 fn Reader.casts_a_spare_thing(self, typed: [Text]) -> Bool {
   at = typed.find("make") else return false
   commands.only_leads_in(typed[..at])
@@ -191,7 +192,11 @@ fn Reader.casts_a_spare_thing(self, typed: [Text]) -> Bool {
 
 fn Reader.act(self, typed: [Text]) -> Move? {
   if @casts_a_spare_thing(typed) { return none }
-  act = commands.read_act(typed, phrase => names.find(@stage, @last_named, phrase)) catch muddle {
+  act = commands.read_act(
+    @stage,
+    typed,
+    phrase => names.find(@stage, @last_named, phrase),
+  ) catch muddle {
     return :muddled(muddle)
   }
 

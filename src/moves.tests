@@ -288,4 +288,6 @@ test "the plug and the water answer to their commands, whoever is in the story" 
   for line in ["storm!", "make a big sea storm", "make waves for the duck", "raise up a storm"] {
     expect (line, game.understand(line).move) is (_, :act(:splash))
   }
+
+  expect game.understand("scoop a royal beard").move == :act(:put(:foam, :chin))
 }

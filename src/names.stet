@@ -69,6 +69,20 @@ pub fn is_in_a_role(stage: Stage, word: Str) -> Bool {
     or stage.former_player_of(word) is not none
 }
 
+// Whether the word is a thing's real name, or the noun in a role's.
+pub fn is_a_things_noun(stage: Stage, word: Str) -> Bool {
+  real_thing(word) is not none or stage.roles.any((_, role) => role.noun() == word)
+}
+
+// Whether the phrase has the whole of a role's name, of which the word is only a part. The royal
+// beard doesn't count, since it's the only beard there is.
+pub fn has_a_long_name(stage: Stage, phrase: [Text], word: Str) -> Bool {
+  stage.roles.any((_, role) => {
+    name = key_words(role.name)
+    role.kind is not :beard and name.size > 1 and name.has(word) and Set.of(phrase).has_all(name)
+  })
+}
+
 // "Captain Duck" calls the duck by its role, though its real name is in there too.
 pub fn is_real_name(stage: Stage, thing: Thing, phrase: [Text]) -> Bool {
   word = phrase.first_where(each => real_thing(each) == thing) else return false
