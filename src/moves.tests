@@ -291,3 +291,7 @@ test "the plug and the water answer to their commands, whoever is in the story" 
 
   expect game.understand("scoop a royal beard").move == :act(:put(:foam, :chin))
 }
+
+test "\"dive off the ship\" doesn't sink it" {
+  expect move(each("dive off the ship", "get on the ship, captain!")) == :muddled(:no_name)
+}
