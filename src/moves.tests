@@ -295,3 +295,31 @@ test "the plug and the water answer to their commands, whoever is in the story" 
 test "\"dive off the ship\" doesn't sink it" {
   expect move(each("dive off the ship", "get on the ship, captain!")) == :muddled(:no_name)
 }
+
+test "being told to go to a thing, or from it, never moves the thing" {
+  verb = each("get", "swim", "dive", "fly", "hide", "sail", "steer", "row", "float", "move")
+  way = each(
+    "on",
+    "back on",
+    "into",
+    "aboard",
+    "to",
+    "over to",
+    "off",
+    "out of",
+    "away from",
+    "under",
+    "behind",
+    "next to",
+    "around",
+    "past",
+    "toward",
+  )
+  line = "{verb} {way} {each("the ship", "it")}"
+  expect (line, move(line)) is (_, :muddled(_))
+}
+
+test "a thing may still follow a word that belongs to the verb" {
+  line = each("get out the cup", "get back the cup", "take off the cup", "pull in the cup")
+  expect move(line) == :act(:put(:cup, :edge))
+}
