@@ -39,10 +39,8 @@ pub const prepositions: [Str] = ["in", "into", "inside", "on", "onto", "aboard",
 const lead_ins: [Str] = ["i", "we", "let's", "lets", "now", "then", "ok", "please"]
 const particles: [Str] = ["up", "down", "back", "out", "off", "again", "around", "away", "please"]
 
-const afterthoughts: [Str] = [
-  "near", "next", "beside", "by", "behind", "with", "so", "because", "while", "before", "after",
-  "or",
-]
+const nearby_words: [Str] = ["near", "next", "close", "beside", "by", "behind"]
+const afterthoughts: [Str] = ["with", "so", "because", "while", "before", "after", "or"]
 
 // The words of a command, without "now" and the adverbs at either end.
 pub fn plain_words(stage: Stage, text: Str) -> List<Text> {
@@ -136,6 +134,12 @@ pub fn read_act(stage: Stage, typed: [Text], find: fn([Text]) -> Thing fails Mud
   if line is ["sail", "home"] { return :put(find(["boat"]), :edge) }
 
   verb = try verb_of(first)
+  if is_going_somewhere(first, following) {
+    // "Get out of the bath" fails here, as any unknown name does, and so is heard as talk.
+    _ = find(rest)
+    fail Muddle.no_name
+  }
+
   if verb is :lift
       and words.find_last_where(word => word is "from" | "off" | "out") is some(at)
       and at > 1 {
@@ -161,6 +165,16 @@ pub fn read_act(stage: Stage, typed: [Text], find: fn([Text]) -> Thing fails Mud
     :pour => :handle(thing, :flip)
     :handle(handling) => :handle(thing, handling)
   }
+}
+
+// In "dive off the ship" and "get on it", the ship is a place, and nothing is to be moved.
+fn is_going_somewhere(verb: Str, following: [Text]) -> Bool {
+  way = following.first_where(word => word is not "up" | "down" | "back" | "out" | "away")
+    else return false
+  verb is "get" | "swim" | "dive" | "fly" | "hide" | "sail" | "steer" | "row" | "float" | "move"
+    and (prepositions.has(way)
+      or nearby_words.has(way)
+      or way is "off" | "of" | "from" | "under" | "around" | "past" | "toward" | "towards")
 }
 
 pub fn only_leads_in(typed: [Text]) -> Bool { typed.all(word => lead_ins.has(word)) }
@@ -225,7 +239,7 @@ fn up_to_the_spot(words: [Text]) -> [Text] {
   for at in 2..words.size {
     if prepositions.has(words[at - 2])
         and spot_of(words[at - 1]) is not none
-        and afterthoughts.has(words[at]) {
+        and (nearby_words.has(words[at]) or afterthoughts.has(words[at])) {
       return words[..at]
     }
   }
