@@ -323,3 +323,12 @@ test "a thing may still follow a word that belongs to the verb" {
   line = each("get out the cup", "get back the cup", "take off the cup", "pull in the cup")
   expect move(line) == :act(:put(:cup, :edge))
 }
+
+test "a thing isn't put somewhere other than where I said" {
+  line = each("put the duck next to the ship", "put the duck near the edge", "put the duck away")
+  expect move(line) is :muddled(_)
+  expect move("put the soap on the captain's head") == :act(:put(:soap, :on(:duck)))
+  expect move("put the soap in the sea push the ship") == :act(:put(:soap, :water))
+  expect game_after(["the bottle is a sea turtle"]).understand("empty the cup into the sea").move
+    == :act(:handle(:cup, :flip))
+}
