@@ -1,5 +1,6 @@
 import random { Rng }
 import ./playing { enter, game_after, hint, one_of, random_game, tricky_game }
+import ./reports { Spot }
 
 fn move(line: Str) -> Move { game_after(["launch the ship"]).understand(line).move }
 
@@ -331,4 +332,27 @@ test "a thing isn't put somewhere other than where I said" {
   expect move("put the soap in the sea push the ship") == :act(:put(:soap, :water))
   expect game_after(["the bottle is a sea turtle"]).understand("empty the cup into the sea").move
     == :act(:handle(:cup, :flip))
+}
+
+test "a thing goes to the place that's named, or else stays where it is" {
+  game = game_after(["launch the ship"])
+  command = each("put the soap", "move it", "drop the captain", "throw the comb")
+  (place, spot) = each<(Str, Spot)>(
+    ("the ship", :on(:sponge)),
+    ("the cup", :on(:cup)),
+    ("the harbor", :edge),
+    ("the floor", :floor),
+  )
+  expect game.understand("{command} on {place}").move is :act(:put(_, found)) and found == spot
+  for way in ["next to", "close to", "near", "beside", "by", "behind", "at"] {
+    line = "{command} {way} {place}"
+    expect (line, game.understand(line).move) is (_, :muddled(_))
+  }
+}
+
+test "a part of a thing is on that thing, and not on me or the tub" {
+  (owner, thing) = each(("the captain", Thing.duck), ("the ship", Thing.sponge))
+  part = each("head", "chin", "face", "side", "edge")
+  place = each("{owner}'s {part}", "the {part} of {owner}")
+  expect move("put the beard on {place}") == :act(:put(:foam, :on(thing)))
 }
