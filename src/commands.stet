@@ -147,12 +147,19 @@ pub fn read_act(stage: Stage, typed: [Text], find: fn([Text]) -> Thing fails Mud
   }
 
   Clause { object, preposition, target } = clause(up_to_the_spot(rest))
-  if verb is :pour and not target.is_empty() { return :handle(find(target), :shower) }
+  if verb is :pour and target.last() is some(noun) and spot_of(noun) != :water {
+    return :handle(find(target), :shower)
+  }
 
   // In "put on the beard", the thing comes after the preposition.
   thing = find(if object.is_empty() { target } else { object })
   has_destination = not object.is_empty() and not target.is_empty()
   match verb {
+    :put | :handle(:fly) if first != "fly" and says_only_nearby(object) => fail Muddle.unknown_place
+    :put
+      if not has_destination
+        and first is "put" | "move" | "bring"
+        and has_any(words, ["out", "away"]) => fail Muddle.unknown_place
     :put if target is ["board"] or (preposition == "aboard" and not has_destination) =>
       :put(thing, :on(find(["boat"])))
     :handle(:push) if spot_of(target.last() else "") == :edge => :put(thing, :edge)
@@ -175,6 +182,11 @@ fn is_going_somewhere(verb: Str, following: [Text]) -> Bool {
     and (prepositions.has(way)
       or nearby_words.has(way)
       or way is "off" | "of" | "from" | "under" | "around" | "past" | "toward" | "towards")
+}
+
+// The tub has no such place as "near the edge" or "next to the ship".
+fn says_only_nearby(object: [Text]) -> Bool {
+  has_any(object, nearby_words) or (object.has("at") and object is not [.., "at", "once" | "last"])
 }
 
 pub fn only_leads_in(typed: [Text]) -> Bool { typed.all(word => lead_ins.has(word)) }
@@ -234,12 +246,14 @@ fn is_the_object(stage: Stage, following: [Text], nouns: [Str]) -> Bool {
     and not names.has_a_long_name(stage, following[start..], following[at])
 }
 
-// "In the sea next to the ship" doesn't mean on the ship.
+// Neither "in the sea next to the ship" nor "in the sea push the ship" means on the ship.
 fn up_to_the_spot(words: [Text]) -> [Text] {
   for at in 2..words.size {
     if prepositions.has(words[at - 2])
         and spot_of(words[at - 1]) is not none
-        and (nearby_words.has(words[at]) or afterthoughts.has(words[at])) {
+        and (nearby_words.has(words[at])
+          or afterthoughts.has(words[at])
+          or (verb_of(words[at]) is not none and at + 1 < words.size)) {
       return words[..at]
     }
   }
@@ -262,5 +276,14 @@ fn read_spot(phrase: [Text], find: fn([Text]) -> Thing fails Muddle) -> Spot {
   // The noun in "edge of the tub" is "edge".
   noun = phrase[..phrase.find("of") else phrase.size].last() else ""
   if has_any(phrase, ["nell's", "her"]) { fail Muddle.unknown_name }
-  spot_of(noun) else :on(find(phrase))
+  spot = spot_of(noun) else return :on(find(phrase))
+
+  // The Sea King's head is the player's, and the captain's isn't.
+  owner = owner_in(phrase) else return spot
+  if owner == "king" or spot_of(owner) is not none { spot } else { :on(find([owner])) }
+}
+
+fn owner_in(phrase: [Text]) -> Text? {
+  if phrase.has("of") { return phrase.last() }
+  phrase.last_where(word => word.ends_with("'s")).map(word => "{word.trim_suffix("'s")}")
 }

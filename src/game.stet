@@ -243,6 +243,7 @@ fn Game.query(edit self, muddle: Muddle) {
     }
     :no_name => "(Say which thing, as in: squeeze the duck.)"
     :unknown_verb => "(Your hands can't do that. Type help for what they can.)"
+    :unknown_place => "(Say where, as in: in the sea, on the edge, or on the sponge.)"
     :unknown_name => "(Nothing here goes by that name. Try look, or story.)"
     :ambiguous(first, second) => "(Do you mean the {first} or the {second}? One at a time.)"
   }

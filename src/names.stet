@@ -4,7 +4,13 @@ import ./things { Thing }
 import ./words { articles, without }
 
 // A name is outdated if it belongs to a role that the thing has given up.
-pub type Muddle = no_name | unknown_name | unknown_verb | ambiguous(Thing, Thing) | outdated(Thing)
+pub type Muddle =
+  | no_name
+  | unknown_name
+  | unknown_verb
+  | unknown_place
+  | ambiguous(Thing, Thing)
+  | outdated(Thing)
 
 pub table real_thing(word: Str) -> Thing? {
   "sponge"                            => :sponge
