@@ -1,5 +1,5 @@
 import random { Rng }
-import ./playing { enter, game_after, hint, one_of, random_game, tricky_game }
+import ./playing { enter, game_after, hint, one_of, random_game, tricky_game, under_way }
 import ./reports { Spot }
 
 fn move(line: Str) -> Move { game_after(["launch the ship"]).understand(line).move }
@@ -355,4 +355,11 @@ test "a part of a thing is on that thing, and not on me or the tub" {
   part = each("head", "chin", "face", "side", "edge")
   place = each("{owner}'s {part}", "the {part} of {owner}")
   expect move("put the beard on {place}") == :act(:put(:foam, :on(thing)))
+}
+
+test "turning the ship into a submarine doesn't tip the captain into the sea" {
+  var game = game_after(under_way)
+  before = copy game.bath
+  _ = enter(edit game, "turn the ship into a submarine")
+  expect game.stage.title(:sponge) == "the submarine" and game.bath == before
 }
