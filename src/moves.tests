@@ -1,6 +1,8 @@
 import random { Rng }
+import ./game { Game }
 import ./playing { enter, game_after, hint, one_of, random_game, tricky_game, under_way }
 import ./reports { Spot }
+import ./speech { Form }
 
 fn move(line: Str) -> Move { game_after(["launch the ship"]).understand(line).move }
 
@@ -362,4 +364,24 @@ test "turning the ship into a submarine doesn't tip the captain into the sea" {
   before = copy game.bath
   _ = enter(edit game, "turn the ship into a submarine")
   expect game.stage.title(:sponge) == "the submarine" and game.bath == before
+}
+
+fn form_of(game: Game, line: Str) -> Form? {
+  if game.understand(line).move is :speak(said, _) { said.form } else { none }
+}
+
+test "turning anything into anything is pretending, and never a deed" (seed: Int) {
+  var luck = random.new(seed)
+  game = random_game(edit luck)
+  for thing in Thing.all {
+    opening = one_of(edit luck, ["turn", "Turn", "let's turn", "now turn", "please turn", "I turn"])
+    name = one_of(edit luck, [game.stage.title(thing), "the {thing}"])
+    role = one_of(edit luck, ["a zebra", "an ice floe", "Bob", "a dive boat"])
+    line = "{opening} {name} into {role}"
+    expect (line, form_of(game, line)) == (line, form_of(game, "pretend the {thing} is {role}"))
+
+    steering = "{opening} {name} into the wind"
+    expect (steering, game.understand(steering).move)
+      is (_, :muddled(:unknown_verb) | :speak(Speech { form: :remark(_), .. }, _))
+  }
 }
