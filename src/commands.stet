@@ -147,6 +147,7 @@ pub fn read_act(stage: Stage, typed: [Text], find: fn([Text]) -> Thing fails Mud
   }
 
   Clause { object, preposition, target } = clause(up_to_the_spot(rest))
+  if first == "turn" and preposition == "into" { return none }  // That's done with words.
   if verb is :pour and target.last() is some(noun) and spot_of(noun) != :water {
     return :handle(find(target), :shower)
   }

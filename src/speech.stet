@@ -96,6 +96,18 @@ fn Listener.form(self, said: [Text]) -> Form? {
     else => {}
   }
 
+  // "Turn it into a whale" asks as "make it be a whale" does, but "into the wind" is steering.
+  if said.first_items(2).find("turn") is some(verb_at)
+      and said.find("into") is some(at)
+      and at > verb_at + 1
+      and said.get(at + 1) != "the" {
+    return @sentence(said[..verb_at] + ["make"] + said[verb_at + 1..at] + ["be"] + said[at + 1..])
+  }
+
+  @sentence(said)
+}
+
+fn Listener.sentence(self, said: [Text]) -> Form? {
   (subject, predicate) = try halves(said)
   opening = said[..said.size - predicate.size]
   is_denial = predicate.has("not")
