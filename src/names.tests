@@ -95,3 +95,13 @@ test "a role's name never takes over a command that Nell may ask for" {
   expect game.stage.player_of(name) == :comb
   expect game.understand(command) == game_after([]).understand(command)
 }
+
+test "an old name doesn't sink somebody else" {
+  game = game_after(["the cup is a baby whale", "pretend it is a crab", "the comb is a baby"])
+  expect game.understand("sink the baby whale").move == :muddled(:outdated(:cup))
+}
+
+test "she doesn't object to an old name that I never said" {
+  game = game_after(["the cup is a speed boat", "pretend it is a crab"])
+  expect game.understand("set sail").move == :act(:handle(:sponge, :push))
+}
