@@ -105,3 +105,21 @@ test "she doesn't object to an old name that I never said" {
   game = game_after(["the cup is a speed boat", "pretend it is a crab"])
   expect game.understand("set sail").move == :act(:handle(:sponge, :push))
 }
+
+test "a command is objected to just when it has an old name, whatever shares its words" {
+  name = each("baby whale", "soap monster", "ship cat", "other mermaid", "speed boat", "boat")
+  game = game_after([
+    "launch the ship",
+    "the cup is a {name}",
+    "pretend the cup is a zebra",
+    "the comb is a {each("baby", "mermaid", "blue giraffe", "baby giraffe")}",
+  ])
+  for command in commands {
+    line = command.replace("$", "the {name}")
+    expect (line, game.understand(line).move) == (line, :muddled(:outdated(:cup)))
+  }
+
+  for line in ["set sail", "sail home", "put the captain aboard", "put the captain on board"] {
+    expect (line, game.understand(line)) == (line, game_after(["launch the ship"]).understand(line))
+  }
+}
