@@ -42,7 +42,9 @@
 - A role that you pass to another thing leaves its old player with none.
 - `look`, `story`, `hint`, `help` and `quit` count among joined commands, and so does a later `say`.
   If the first command can't be understood, none is done, and the aside still follows.
-- A command that uses a role's old name is objected to, and isn't carried out.
+- A command that uses a role's old name is objected to, and isn't carried out. Nell remembers the
+  latest old name for each noun.
+- `set sail`, `sail home` and `aboard` mean the only vessel, and ask which if there are two.
 - While she's asking who a thing is, or for the password, small talk counts as a wrong answer,
   unless it follows a statement of who is who. There it passes, unless it is the very name or has
   the password in it.

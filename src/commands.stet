@@ -130,8 +130,8 @@ pub fn read_act(stage: Stage, typed: [Text], find: fn([Text]) -> Thing fails Mud
   rest = line[1..]
   following = without(words[verb_at + 1..], articles)
   if act_without_a_thing(stage, first, following) is some(act) { return act }
-  if line is ["sail"] | ["set", "sail"] { return :handle(find(["boat"]), :push) }
-  if line is ["sail", "home"] { return :put(find(["boat"]), :edge) }
+  if line is ["sail"] | ["set", "sail"] { return :handle(find(["vessel"]), :push) }
+  if line is ["sail", "home"] { return :put(find(["vessel"]), :edge) }
 
   verb = try verb_of(first)
   if is_going_somewhere(first, following) {
@@ -162,7 +162,7 @@ pub fn read_act(stage: Stage, typed: [Text], find: fn([Text]) -> Thing fails Mud
         and first is "put" | "move" | "bring"
         and has_any(words, ["out", "away"]) => fail Muddle.unknown_place
     :put if target is ["board"] or (preposition == "aboard" and not has_destination) =>
-      :put(thing, :on(find(["boat"])))
+      :put(thing, :on(find(["vessel"])))
     :handle(:push) if spot_of(target.last() else "") == :edge => :put(thing, :edge)
     :put | :lift | :wear if has_destination => :put(thing, read_spot(target, find))
     :handle(:fly) if has_destination and first != "fly" => :put(thing, read_spot(target, find))

@@ -32,6 +32,8 @@ pub fn find(stage: Stage, last_named: Thing?, phrase: [Text]) -> Thing {
   if exact_player(stage, phrase) is some(thing) { return thing }
 
   said = Set.of(phrase)
+  if called_by_a_long_old_name(stage, said) is some(thing) { fail Muddle.outdated(thing) }
+
   cast = stage.roles.map((thing, role) => Named { thing, key_words: key_words(role.name) })
   whole = cast.filter(named => not named.key_words.is_empty() and said.has_all(named.key_words))
 
@@ -48,9 +50,25 @@ pub fn find(stage: Stage, last_named: Thing?, phrase: [Text]) -> Thing {
   former = phrase.filter_map(word => stage.former_player_of(word))
   if former.first() is some(thing) { fail Muddle.outdated(thing) }
 
-  // Any vessel answers to "boat".
-  boats = Thing.all.filter(thing => said.has("boat") and stage.roles.get(thing)?.kind == :vessel)
+  // Any vessel answers to these.
+  is_any_vessel = said.has("boat") or said.has("vessel")
+  boats = Thing.all.filter(thing => is_any_vessel and stage.roles.get(thing)?.kind == :vessel)
   only_one(boats) else fail Muddle.unknown_name
+}
+
+// Once the baby whale is no more, its name doesn't pass to the baby.
+fn called_by_a_long_old_name(stage: Stage, said: Set<Text>) -> Thing? {
+  for noun in said {
+    old_name = stage.former_name_with(noun) else continue
+    name = key_words(old_name)
+    if name.size < 2 or not said.has_all(name) { continue }
+    thing = stage.former_player_of(noun) else panic("an old name has a player")
+    still_fits = said.any(word => may_mean(stage, thing, word))
+      or stage.roles.any((_, role) => key_words(role.name).has_all(name))
+    if not still_fits { return thing }
+  }
+
+  none
 }
 
 // Key words alone can't tell "other mermaid" from "other other mermaid".
