@@ -140,3 +140,8 @@ test "every way of asking recasts a thing just when a role is plainly named" {
 test "a new role may have a comma in it" {
   expect game_after(["the comb is a big, bad wolf"]).stage.title(:comb) == "the big bad wolf"
 }
+
+test "the ship may become SpongeBob, or Dr. Teeth" {
+  expect game_after(["pretend the ship is SpongeBob"]).stage.title(:sponge) == "SpongeBob"
+  expect game_after(["pretend the ship is Dr. Teeth"]).stage.title(:sponge) == "Dr Teeth"
+}
