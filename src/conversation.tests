@@ -145,3 +145,16 @@ test "the ship may become SpongeBob, or Dr. Teeth" {
   expect game_after(["pretend the ship is SpongeBob"]).stage.title(:sponge) == "SpongeBob"
   expect game_after(["pretend the ship is Dr. Teeth"]).stage.title(:sponge) == "Dr Teeth"
 }
+
+test "any capitalized name is a role, and Nell spells it as I did" (seed: Int) {
+  var luck = random.new(seed)
+  given: [Str] = ["Bob", "Émile", "McDuff", "O'Brien", "R2D2", "Zoë", "Жора", "X"]
+  name = one_of(edit luck, ["", "", "Dr. ", "Mrs. ", "Mary-", "Big  ", "Winnie the "])
+    + one_of(edit luck, given)
+  title = name.replace(".", "").replace("-", " ").replace("  ", " ")
+  for (request, thing) in [("pretend the ship is", Thing.sponge), ("the comb is", Thing.comb)] {
+    game = game_after(["{one_of(edit luck, ["", "I am the Sea King and "])}{request} {name}"])
+    expect game.stage.title(thing) == title
+    expect game.understand("push {name}").move == :act(:handle(thing, :push))
+  }
+}
