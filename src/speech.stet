@@ -1,9 +1,9 @@
 // Reads the lines that the player says aloud.
+import unicode
 import ./names
 import ./roles { Role }
 import ./stage { Stage }
 import ./things { Thing }
-import ./wording
 import ./words { articles, has_any, without }
 
 pub type Person = player | nell
@@ -252,20 +252,38 @@ fn halves(said: [Text]) -> ([Text], [Text])? {
 
 fn Listener.is_plainly_a_role(self, phrase: [Text]) -> Bool {
   first = phrase.first() else return false
-  articles.has(first) or Role(first).kind is not :mystery or is_proper_name(phrase, @line)
+  articles.has(first)
+    or Role(first).kind is not :mystery
+    or as_proper_name(phrase, @line) is not none
 }
 
 fn role_from(phrase: [Text], line: Str) -> Role? {
   name = phrase[(try phrase.find_where(word => not articles.has(word)))..]
   role = Role(name.join(" "))
-  if is_proper_name(phrase, line) { Role { ..role, title: in_title_case(name) } } else { role }
+  if as_proper_name(phrase, line) is some(title) { Role { ..role, title } } else { role }
 }
 
-fn is_proper_name(phrase: [Text], line: Str) -> Bool {
-  title = in_title_case(phrase)
-  not has_any(phrase, articles) and title != phrase.join(" ") and line.contains(title)
+// The phrase as the line spells it, if its words are capitalized there.
+fn as_proper_name(phrase: [Text], line: Str) -> Text? {
+  if articles.has(try phrase.first()) { return none }
+  var capitalized = Map<Text, Text>()
+  for span in words.spans(line) {
+    typed = line[span.start..span.end].replace("’", "'")
+    if is_capitalized(typed.trim_chars("'")) { capitalized[span.word] = typed.trim_chars("'") }
+  }
+
+  var spelled = List<Text>()
+  for at, word in phrase {
+    is_link = 0 < at < phrase.size - 1 and word is "the" | "of"
+    spelled.push(if is_link { word } else { try capitalized.get(word) })
+  }
+
+  spelled.join(" ")
 }
 
-fn in_title_case(phrase: [Text]) -> Text {
-  phrase.map(word => wording.capitalize_sentences(word)).join(" ")
+// "GREAT" is only shouted.
+fn is_capitalized(word: Str) -> Bool {
+  chars = word.char_list()
+  unicode.is_upper(chars[0])
+    and (chars.size == 1 or chars.any(char => unicode.is_lower(char) or char.is_digit()))
 }

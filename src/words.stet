@@ -3,6 +3,7 @@ import unicode
 
 pub const articles: [Str] = ["the", "a", "an", "my", "our", "your", "some"]
 const conjunctions: [Str] = ["and", "then", "but"]
+const abbreviations: [Str] = ["mr", "mrs", "ms", "dr", "st"]
 
 pub fn split(line: Str) -> List<Text> {
   var spaced = ""
@@ -76,6 +77,7 @@ fn breaks(line: Str) -> List<(Int, Int)> {
     word = line[word_start..at]
     if conjunctions.any(each => word.equals_no_case_ascii(each)) { found.push((word_start, at)) }
     word_start = at + char.utf8_size()
+    if char == '.' and abbreviations.any(each => word.equals_no_case_ascii(each)) { continue }
     is_dash = char is '–' | '—' or (char == '-' and word.is_empty())
     if is_dash or char is ',' | ';' | ':' | '.' | '!' | '?' | '…' | '(' | ')' | '/' | '&' {
       found.push((at, word_start))
