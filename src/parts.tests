@@ -77,3 +77,15 @@ test "a role that the same line has just given can be talked about" {
   talk = each("it is hungry", "it is a bully now", "the shark is hungry")
   expect last_reply(["the comb is a shark and {talk}"]) == last_reply(["the comb is a shark"])
 }
+
+test "the words after a line's first statement don't change what it says" {
+  slip = each(
+    "the duck is the ship, let's go!",
+    "the duck is the ship, not the kraken",
+    "the duck is the ship and the captain",
+    "the comb is the ship, Admiral",
+  )
+  expect last_reply(["launch the ship", slip]).starts_with("NO. The SPONGE is the ship.")
+  expect game_after(["the comb is a shark, not a whale"]).stage.title(:comb) == "the shark"
+  expect game_after(["pretend the ship is a whale, okay?"]).stage.title(:sponge) == "the whale"
+}
