@@ -357,3 +357,34 @@ test "while she asks for the friend, talk is answered as at any other time" (see
     }
   }
 }
+
+test "a slip or a new role gets the same answer whatever harmless words follow it" {
+  game = game_after(["launch the ship"])
+  statement = each(
+    new_roles + [
+      "the duck is the ship",
+      "the washcloth is the captain",
+      "the sponge is a zebra",
+      "I am a shrimp",
+      "the duck is not the captain",
+      "pretend the ship is a giraffe",
+      "pretend the cup is the ship",
+      "the comb is a gold and silver crown",
+      "the cup is some fish and chips",
+    ]
+  )
+  alone = answer(game, statement)
+  for words in harmless_words + ["okay?", "please", "if you like", "aye aye Admiral"] {
+    for joint in [", ", " and ", ", and ", " but ", ". "] {
+      line = statement + joint + words
+      expect (line, answer(game, line)) == (line, alone)
+    }
+  }
+
+  for words in ["right?", "hooray", "captain"] {
+    expect (words, answer(game, "{statement}, {words}")) == (words, alone)
+  }
+
+  right = "you are the Admiral"
+  expect answer(game, "{right}, {statement}").last_items(alone.size) == alone
+}
