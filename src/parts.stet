@@ -1,4 +1,6 @@
 // Divides a spoken line into the parts that Nell judges by themselves.
+import ./hedges
+import ./names
 import ./objections { Objection, objection_to }
 import ./roles { Role }
 import ./speech { Speech }
@@ -81,34 +83,53 @@ fn Divider.end_of_part(self, start: Int, verb_at: Int) -> Int {
   latest = @find(verb_at + 1, @pieces.size, speech.has_verb) else @pieces.size
   earliest = 1 + (@find(verb_at, latest, speech.can_end_a_statement) else verb_at)
   shortest = @read(start, earliest)
-  if earliest == latest or @is_right(shortest) { return earliest }
+  objection = @objection(shortest)
+  if earliest == latest or @is_right(shortest) or objection is some(:taken(_, _) | :denied(_, _)) {
+    return earliest
+  }
 
   after_noun = @find(earliest, latest, phrase => @can_finish_a_role(phrase)).map(at => at + 1)
   if after_noun is some(end) and @is_right(@read(start, end)) { return end }
-  if start == 0 {
-    return if shortest.form.says_who_is_who() { latest } else { after_noun else earliest }
-  }
-
-  // Running on over ", now let's go" would turn a slip into a request.
-  if after_noun is none and @objection(shortest) is not none { return earliest }
-
   match shortest.form {
-    :statement(_, role) | :proposal(_, role) if role.kind is :mystery and role == Role(role.name) =>
-      after_noun else @end_of_harmless_words(earliest, latest)
+    :statement(_, role) | :proposal(_, role) if objection is none or after_noun is not none =>
+      @end_of_role(role, earliest, latest)
+    _ if start == 0 and not shortest.form.says_who_is_who() => after_noun else earliest
     else => earliest
   }
 }
 
-fn Divider.find(self, start: Int, end: Int, is_wanted: fn([Text]) -> Bool) -> Int? {
-  start + (try @pieces[start..end].find_where(piece => is_wanted(piece.words)))
-}
+// A new role runs on over "and", and over punctuation until it has its noun.
+fn Divider.end_of_role(self, so_far: Role, earliest: Int, latest: Int) -> Int {
+  var end = earliest, has_noun = so_far.kind is not :mystery or so_far != Role(so_far.name)
+  for at in earliest..latest {
+    joint = @line[@pieces[at - 1].end..@pieces[at].start]
+    is_after_and = joint.equals_no_case_ascii("and") or joint == "&"
+    if (has_noun and not is_after_and) or @stands_alone(at) { break }
 
-fn Divider.end_of_harmless_words(self, start: Int, end: Int) -> Int {
-  for at in start..end {
-    if @objection(@read(at, at + 1)) is not none { return at }
+    // One odd word, as in "a giraffe, hooray", counts only if more of the name follows it.
+    phrase = @pieces[at].words
+    has_noun = Role(phrase.join(" ")).kind is not :mystery
+    if is_after_and or has_noun or phrase.size > 1 { end = at + 1 }
   }
 
   end
+}
+
+const talking_words: [Str] = [
+  "i", "me", "you", "we", "us", "it", "not", "let's", "lets", "if", "course",
+]
+
+// Whether the piece is something said, and no part of a name.
+fn Divider.stands_alone(self, at: Int) -> Bool {
+  phrase = @pieces[at].words
+  hedges.is_small_talk(phrase)
+    or has_any(phrase, talking_words)
+    or names.exact_player(@stage, phrase) is not none
+    or (not @can_finish_a_role(phrase) and @objection(@read(at, at + 1)) is not none)
+}
+
+fn Divider.find(self, start: Int, end: Int, is_wanted: fn([Text]) -> Bool) -> Int? {
+  start + (try @pieces[start..end].find_where(piece => is_wanted(piece.words)))
 }
 
 // "Bad wolf" can, but "Admiral" and "not the captain" stand by themselves.
