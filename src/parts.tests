@@ -89,3 +89,14 @@ test "the words after a line's first statement don't change what it says" {
   expect game_after(["the comb is a shark, not a whale"]).stage.title(:comb) == "the shark"
   expect game_after(["pretend the ship is a whale, okay?"]).stage.title(:sponge) == "the whale"
 }
+
+test "talk before a statement neither hides a slip nor makes one" {
+  (line, reply) = each(
+    ("the captain is safe and the sponge is the ship", "Yes, the ship."),
+    ("ahoy captain, the sponge is the ship", "Yes, the ship."),
+    ("the ship is fast and I am a shrimp", "NO. You're the SEA KING."),
+    ("time for bed, the sponge is the ship", "NO. We don't have that here."),
+    ("let me see, the duck is the ship", "NO. The SPONGE is the ship."),
+  )
+  expect last_reply(["launch the ship", line]).starts_with(reply)
+}
