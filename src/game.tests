@@ -388,3 +388,26 @@ test "a slip or a new role gets the same answer whatever harmless words follow i
   right = "you are the Admiral"
   expect answer(game, "{right}, {statement}").last_items(alone.size) == alone
 }
+
+test "at any point in the bath, talk before a statement is judged apart from it" (seed: Int) {
+  var luck = random.new(seed)
+  game = tricky_game(edit luck)
+  for _ in 0..20 {
+    is_harmless = luck.below(3) > 0
+    talk = about_the_cast(
+      edit luck,
+      game,
+      if is_harmless {
+        always_harmless + ["let me see", "if you ask me"]
+      } else {
+        ["it's only pretend", "time for bed", "hello Nell"]
+      },
+    )
+    statement = about_the_cast(edit luck, game, always_right + always_wrong[..5])
+    line = talk + one_of(edit luck, [", ", " and ", ", and ", " but ", ". ", "! "]) + statement
+    told = answer(game, line)
+    expected = objections_in(answer(game, if is_harmless { statement } else { talk }))
+    expect (line, objections_in(told)) == (line, expected)
+    expect (line, told.filter(beat => beat is :casting(_))) is (_, [])
+  }
+}

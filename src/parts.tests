@@ -100,3 +100,17 @@ test "talk before a statement neither hides a slip nor makes one" {
   )
   expect last_reply(["launch the ship", line]).starts_with(reply)
 }
+
+test "a statement keeps the words that lead up to it" {
+  line = each(
+    "now, the duck is a shark",
+    "ok, let's pretend: the ship is a whale",
+    "pretend, just for today, the ship is a whale",
+    "let the big, old ship be a whale",
+    "the comb, it's a shark",
+    "the duck and the comb are the crew",
+    "oh no, that's a shame",
+    "the sea is rough, that's a shame",
+  )
+  expect divided(line) == line
+}
