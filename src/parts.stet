@@ -16,21 +16,31 @@ pub fn divide(said: Speech, stage: Stage, has_beard: Bool, last_named: Thing?) -
   verb_at = pieces.find_where(piece => speech.has_verb(piece.words)) else return [said]
 
   var divider = Divider { line: said.line, pieces, stage, has_beard, last_named }
-  var parts = List<Speech>(), start = 0
+  opening = divider.start_of_sentence(verb_at)
+  var parts = List.filled_by(opening, at => divider.read(at, at + 1))
+  var start = opening, has_statement = false
   while start < pieces.size {
     end = divider.end_of_part(start, max(start, verb_at))
     part = divider.read(start, end)
-    if start == 0 and not part.form.says_who_is_who() and not said.form.says_who_is_who() {
-      return [said]
+    has_statement = has_statement or is_about_who_is_who(part)
+
+    // After mere talk, "that's a shame" points at nothing.
+    divider.last_named = if has_statement {
+      part.form.topic() else divider.last_named
+    } else {
+      none
     }
 
-    divider.last_named = part.form.topic() else divider.last_named
     parts.push(part)
     start = end
   }
 
-  if parts.any(part => part.form.says_who_is_who()) { return parts }
-  [Speech { ..said, form: parts[0].form }]
+  if has_statement { return parts }
+  [if said.form.says_who_is_who() { Speech { ..said, form: parts[0].form } } else { said }]
+}
+
+fn is_about_who_is_who(part: Speech) -> Bool {
+  part.form.says_who_is_who() or part.form is :question(_)
 }
 
 // No part ends at the "and" in "the search and rescue boat".
@@ -76,6 +86,34 @@ fn Divider.is_right(self, said: Speech) -> Bool {
   }
 }
 
+// Where the sentence with the line's first verb begins. What comes before it is talk, as in "ahoy
+// captain, the sponge is the ship".
+fn Divider.start_of_sentence(self, verb_at: Int) -> Int {
+  if verb_at == 0 or not @has_its_whole_subject(verb_at) { return 0 }
+  if @pieces[..verb_at].any(piece => has_any(piece.words, ["pretend", "suppose"])) { return 0 }
+  if @pieces[verb_at - 1].words is [.., "now" | "instead"] { verb_at - 1 } else { verb_at }
+}
+
+// It hasn't in "the big, old ship is", "the comb, it is" or "the duck and the comb are".
+fn Divider.has_its_whole_subject(self, verb_at: Int) -> Bool {
+  first = @pieces[verb_at].words[0]
+  if names.pronouns.has(first) or not is_about_who_is_who(@read(verb_at, verb_at + 1)) {
+    return false
+  }
+
+  before = @read(verb_at - 1, verb_at)
+  if before.form.topic() is none and not has_any(before.words, articles) { return true }
+  not @is_after_and(verb_at)
+    and (articles.has(first)
+      or first is "i" | "you" | "pretend"
+      or names.is_in_a_role(@stage, first))
+}
+
+fn Divider.is_after_and(self, at: Int) -> Bool {
+  joint = @line[@pieces[at - 1].end..@pieces[at].start]
+  joint.equals_no_case_ascii("and") or joint == "&"
+}
+
 // A part ends with the piece that has its verb, unless the role runs on, as in "a big, bad wolf".
 // Only a few endings are tried, so that a long line isn't read over and over.
 fn Divider.end_of_part(self, start: Int, verb_at: Int) -> Int {
@@ -102,8 +140,7 @@ fn Divider.end_of_part(self, start: Int, verb_at: Int) -> Int {
 fn Divider.end_of_role(self, so_far: Role, earliest: Int, latest: Int) -> Int {
   var end = earliest, has_noun = so_far.kind is not :mystery or so_far != Role(so_far.name)
   for at in earliest..latest {
-    joint = @line[@pieces[at - 1].end..@pieces[at].start]
-    is_after_and = joint.equals_no_case_ascii("and") or joint == "&"
+    is_after_and = @is_after_and(at)
     if (has_noun and not is_after_and) or @stands_alone(at) { break }
 
     // One odd word, as in "a giraffe, hooray", counts only if more of the name follows it.

@@ -15,8 +15,9 @@ test "a role may run on over a comma or an \"and\"" {
     "the captain is a big, bad wolf",
     "yes, the sponge is a big, fine ship",
   )
-  expect divided(line) == line
-  expect divided("{line} and the cup is a whale") == "{line} | the cup is a whale"
+  expected = line.replace("yes, ", "yes | ")
+  expect divided(line) == expected
+  expect divided("{line} and the cup is a whale") == "{expected} | the cup is a whale"
 }
 
 test "after a right statement, a new role doesn't swallow a slip" {
@@ -94,6 +95,8 @@ test "talk before a statement neither hides a slip nor makes one" {
   (line, reply) = each(
     ("the captain is safe and the sponge is the ship", "Yes, the ship."),
     ("ahoy captain, the sponge is the ship", "Yes, the ship."),
+    ("Admiral. the ship is the sponge", "Yes, the ship."),
+    ("Admiral, who is the sponge?", "You FORGOT?"),
     ("the ship is fast and I am a shrimp", "NO. You're the SEA KING."),
     ("time for bed, the sponge is the ship", "NO. We don't have that here."),
     ("let me see, the duck is the ship", "NO. The SPONGE is the ship."),
