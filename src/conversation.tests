@@ -158,3 +158,9 @@ test "any capitalized name is a role, and Nell spells it as I did" (seed: Int) {
     expect game.understand("push {name}").move == :act(:handle(thing, :push))
   }
 }
+
+test "saying that a thing can't be something doesn't make it so" {
+  start = game_after(["launch the ship"])
+  line = each("the duck can't be the ship", "don't pretend the ship is a whale")
+  expect game_after(["launch the ship", line]).stage.roles == start.stage.roles
+}
