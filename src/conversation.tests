@@ -164,3 +164,41 @@ test "saying that a thing can't be something doesn't make it so" {
   line = each("the duck can't be the ship", "don't pretend the ship is a whale")
   expect game_after(["launch the ship", line]).stage.roles == start.stage.roles
 }
+
+test "no way of refusing a role casts anything, and each is heard as a denial" {
+  start = game_after(["launch the ship"])
+  name = each("the duck", "the captain", "the comb")
+  role = each("a shark", "Bob", "the ship", "the captain")
+  refusals: [Str] = [
+    "$1 can't be $2",
+    "$1 cannot be $2",
+    "$1 will not be $2",
+    "$1 will never be $2",
+    "$1 mustn't be $2",
+    "$1 never becomes $2",
+    "$1 doesn't want to be $2",
+    "I don't want $1 to be $2",
+    "don't pretend $1 is $2",
+    "dont let $1 be $2",
+    "let's not pretend $1 is $2",
+    "do not cast $1 as $2",
+    "I don't think $1 is $2",
+  ]
+  var denied = copy start
+  expected = enter(edit denied, "{name} is not {role}")
+  for refusal in refusals {
+    var game = copy start
+    line = refusal.replace("$1", name).replace("$2", role)
+    expect (line, enter(edit game, line)) == (line, expected)
+    expect game.stage.roles == start.stage.roles
+  }
+}
+
+test "a \"not\" that refuses nothing leaves a request or a statement as it is" {
+  request =
+    each("why not pretend", "why don't we pretend", "can't we pretend", "I don't know, pretend")
+  expect game_after(["{request} the ship is a whale"]).stage.title(:sponge) == "the whale"
+  expect game_after(["the cup is a never bird", "let the never bird be a whale"]).stage.title(:cup)
+    == "the whale"
+  expect last_reply(["don't forget the sponge is the ship"]).starts_with("Yes, the ship.")
+}
