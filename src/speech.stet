@@ -146,6 +146,7 @@ fn Listener.sentence(self, said: [Text]) -> Form? {
     if is_description or is_comment or current is not none { return none }
   }
 
+  if @is_refusing(thing, opening) { return :denial(thing, role) }
   if @is_asking(opening, predicate, name) { return :proposal(thing, role) }
 
   // "Make the ship go to the island" doesn't say that it's an island.
@@ -170,14 +171,27 @@ fn Listener.without_asking_words(self, subject: [Text]) -> List<Text> {
   if @is_a_title(subject[start..]) { subject[start..] } else { without(subject, proposing_words) }
 }
 
+// "The duck can't be" and "don't pretend" refuse a role. "Why not pretend" and "don't forget"
+// don't.
+fn Listener.is_refusing(self, thing: Thing, opening: [Text]) -> Bool {
+  said = @without_its_name(thing, opening)
+  at = said.find_last_where(word => words.is_negative(word)) else return false
+  rest = said[at + 1..]
+  is_a_suggestion = said.has("why") or rest is ["we" | "you", ..]
+  not is_a_suggestion and has_any(rest, proposing_words + ["think"])
+}
+
+// Nothing is asked by the "make" in "the make-believe whale".
+fn Listener.without_its_name(self, thing: Thing, said: [Text]) -> List<Text> {
+  words.replaced(said, @stage.roles.get(thing)?.name else "it", "it")
+}
+
 // Whether a sentence asks for a new role for the thing that it calls `name`. Words such as "now"
 // and "if" are common inside the story, so they only ask beside a real name.
 fn Listener.is_asking(self, opening: [Text], predicate: [Text], name: [Text]) -> Bool {
   if not has_any(opening + predicate, proposing_words) or predicate.has("pretend") { return false }
   thing = @thing(name) else return false
-
-  // Nothing is asked by the "make" in "the make-believe whale".
-  request = words.replaced(opening, @stage.roles.get(thing)?.name else "it", "it")
+  request = @without_its_name(thing, opening)
   said = request + if @is_a_title(predicate) { [] } else { predicate }
   if not has_any(said, proposing_words) { return false }
   names.is_real_name(@stage, thing, name)

@@ -23,7 +23,7 @@ fn is_in_a_word(char: Char) -> Bool {
 
 // The next word tells "the duck's a shark" from "the duck's hat".
 fn spelled_out(word: Str, next: Str) -> List<Text> {
-  if word.strip_suffix("'s") is some(stem) {
+  if word.strip_suffix("'s") is some(stem) and stem != "let" {
     is_verb = stem is "it" | "that" | "he" | "she" | "who" | "what" | "where"
       or articles.has(next)
       or next is "not" | "just" | "only"
@@ -92,6 +92,10 @@ pub fn text_of(run: [Piece], line: Str) -> Str { line[run[0].start..run[run.size
 
 pub fn has_any(words: [Text], wanted: [Str]) -> Bool { words.any(word => wanted.has(word)) }
 
+pub fn is_negative(word: Str) -> Bool {
+  word is "not" | "never" | "cannot" | "cant" | "dont" | "wont" or word.ends_with("n't")
+}
+
 pub fn without(words: [Text], unwanted: [Str]) -> List<Text> {
   words.filter(word => not unwanted.has(word))
 }
@@ -103,6 +107,7 @@ pub fn replaced(words: [Text], phrase: Str, stand_in: Str) -> List<Text> {
 
 expect split("  It's NOT a sponge!") == ["it", "is", "not", "a", "sponge"]
 expect split("the duck’s a king's 'pet'") == ["the", "duck", "is", "a", "king's", "pet"]
+expect split("let's just pretend") == ["let's", "just", "pretend"]
 expect split("Zoë\u{1b}$$ ''") == ["zoë"]
 
 expect pieces("Zoë, AND then sand-pie - oh…").map(piece => piece.words.join(" "))
