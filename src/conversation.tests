@@ -202,3 +202,8 @@ test "a \"not\" that refuses nothing leaves a request or a statement as it is" {
     == "the whale"
   expect last_reply(["don't forget the sponge is the ship"]).starts_with("Yes, the ship.")
 }
+
+test "describing a thing gives it no role" {
+  line = each("the bottle is empty", "the cup is next to the ship", "make the ship a bit faster")
+  expect game_after([line]).stage.roles == game_after([]).stage.roles
+}
