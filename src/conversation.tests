@@ -207,3 +207,20 @@ test "describing a thing gives it no role" {
   line = each("the bottle is empty", "the cup is next to the ship", "make the ship a bit faster")
   expect game_after([line]).stage.roles == game_after([]).stage.roles
 }
+
+test "saying where or how a thing is, in the narrator's own words, casts nothing" (seed: Int) {
+  var luck = random.new(seed), played = random_game(edit luck)
+  start = game_after([])
+  for sentence in enter(edit played, "look").lines() {
+    (subject, some(news)) = sentence.cut_text(" is ") else panic("expected a description")
+    for description in news.split_text(", ") {
+      for line in [
+        "{subject} is {description}",
+        "{subject} is a bit {description}",
+        "pretend {subject} is a lot more {description}",
+      ] {
+        expect (line, game_after([line]).stage.roles) == (line, start.stage.roles)
+      }
+    }
+  }
+}
