@@ -3,7 +3,7 @@
 ## Open questions
 - Should `make it a storm cloud` recast a thing that has a role? It makes a wave, which falls short of
   rule 12. But it has the shape of `make it a big storm`, which has to splash, and mustn't break rule 7.
-- Should `that's a good question` and `the bottle is empty` name the friend? They do, which falls short
+- Should `that's a good question` and `the bottle is fine` name the friend? They do, which falls short
   of rule 10. But they have the shapes of `it's a whale` and `the soap is cheese`, which have to cast.
 - Should talk alone make Nell give up on a rescue? It used to, and she recast the thing, which broke
   rule 7. Now she waits for a deed, so a player who only talks holds up the tale.

@@ -54,7 +54,8 @@ const fillers: [Str] = [
 // Words that begin a description, as in "the soap is slippery", and not a role.
 const describing_words: [Str] = [
   "in", "on", "at", "under", "so", "very", "too", "wet", "dry", "soggy", "slippery", "gone", "sunk",
-  "yellow", "nice", "real", "fake", "pretend", "here", "there",
+  "yellow", "nice", "real", "fake", "pretend", "here", "there", "empty", "full", "half", "heavy",
+  "upside", "worn", "melted", "next", "near", "beside", "behind", "no", "never",
 ]
 
 // Whether the player marked the line as speech.
@@ -139,7 +140,9 @@ fn Listener.sentence(self, said: [Text]) -> Form? {
 
   current = @stage.roles.get(thing)
   if not @is_plainly_a_role(noun_phrase) {
-    is_description = describing_words.has(noun_phrase[0]) or noun_phrase[0].ends_with("ing")
+    is_description = describing_words.has(noun_phrase[0])
+      or noun_phrase[0].ends_with("ing")
+      or says_how_much(noun_phrase)
 
     // "The soap is cheese" gives a role, but "this is fun" doesn't.
     is_comment = not has_real_name(name) and not @is_asking(opening, predicate, name)
@@ -266,9 +269,14 @@ fn halves(said: [Text]) -> ([Text], [Text])? {
 
 fn Listener.is_plainly_a_role(self, phrase: [Text]) -> Bool {
   first = phrase.first() else return false
-  articles.has(first)
+  (articles.has(first) and not says_how_much(phrase))
     or Role(first).kind is not :mystery
     or as_proper_name(phrase, @line) is not none
+}
+
+// "A bit wet" does, but "a bit of cheese" is something.
+fn says_how_much(phrase: [Text]) -> Bool {
+  phrase is ["a", "bit" | "lot", next, ..] and next != "of"
 }
 
 fn role_from(phrase: [Text], line: Str) -> Role? {
