@@ -126,3 +126,13 @@ test "the same words are harmless when they don't deny the story" {
   expect objection("the cup is just a story", earlier: "the cup is a story") == none
   expect game_after(["make believe the ship is a whale"]).stage.title(:sponge) == "the whale"
 }
+
+test "playing along isn't forgetting who is who" {
+  line = each(
+    "who is steering the ship?",
+    "I'm ready Admiral",
+    "the shark is not a bad shark",
+    "I'm not pretending",
+  )
+  expect objection(line) == none
+}
