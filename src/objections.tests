@@ -1,4 +1,6 @@
-import ./playing { game_after }
+import random
+import ./game { Game }
+import ./playing { game_after, one_of, random_game }
 
 // What Nell objects to in the line. The sponge is the ship, and the comb is the shark.
 fn objection(line: Str, earlier: Str = "look") -> Objection? {
@@ -135,4 +137,40 @@ test "playing along isn't forgetting who is who" {
     "I'm not pretending",
   )
   expect objection(line) == none
+}
+
+fn objects_to(take game: Game, line: Str) -> Bool {
+  reading = game.understand(line)
+  game.play(reading).any(beat => beat is :objection(_))
+}
+
+test "she lets talk about the cast pass, whenever she'd let an \"ahoy\" pass" (seed: Int) {
+  var luck = random.new(seed)
+  start = random_game(edit luck)
+  if objects_to(start, "ahoy") { return }
+  for _, role in start.stage.roles {
+    subject = one_of(edit luck, [
+      "who is",
+      "who's",
+      "who was",
+      "I am",
+      "I'm not",
+      "you are",
+      "{role.title} is not",
+    ])
+    link =
+      one_of(edit luck, ["on", "behind", "chasing", "talking to", "going to save", "afraid of"])
+    other = one_of(edit luck, [role.title, "the Sea King", "the Admiral", "a shrimp"])
+    mood = one_of(edit luck, ["ready", "coming", "on it", "not scared"])
+    fault = one_of(edit luck, ["bad", "slow", "smelly"])
+    believer = one_of(edit luck, ["I'm", "we're", "this is"])
+    spoiler = one_of(edit luck, ["pretending", "fake", "just imaginary"])
+    lines = [
+      "{subject} {link} {other}",
+      "I'm {mood} Admiral",
+      "{role.title} is not a {fault} {role.name}",
+      "{believer} not {spoiler}",
+    ]
+    for line in lines { expect (line, objects_to(start, line)) == (line, false) }
+  }
 }
