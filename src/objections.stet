@@ -81,9 +81,11 @@ fn to_denial(stage: Stage, thing: Thing, role: Role) -> Objection? {
     return if holder == thing { :denied(thing, try stage.roles.get(thing)) } else { none }
   }
 
-  if key_words(role.name).has("real") { return :only_pretend }
+  if role.name.words().any(word => word is "real" | "actual" | "proper") { return :only_pretend }
+
+  // "Not a bad captain" leaves him a captain.
   played = try stage.roles.get(thing)
-  if means(role, played) { :denied(thing, played) } else { none }
+  if is_part_of(role, played) { :denied(thing, played) } else { none }
 }
 
 fn to_real_name(stage: Stage, thing: Thing, role: Role) -> Objection? {
@@ -97,7 +99,11 @@ pub fn is_itself(thing: Thing, role: Role) -> Bool {
 
 // "A fine ship" means the ship, and "the captain" means Captain Quack.
 fn means(said: Role, played: Role) -> Bool {
-  said.noun() == played.noun() or key_words(played.name).has_all(key_words(said.name))
+  said.noun() == played.noun() or is_part_of(said, played)
+}
+
+fn is_part_of(said: Role, played: Role) -> Bool {
+  key_words(played.name).has_all(key_words(said.name))
 }
 
 fn to_words(stage: Stage, said: [Text]) -> Objection? {
@@ -116,13 +122,17 @@ fn to_words(stage: Stage, said: [Text]) -> Objection? {
     }
   }
 
-  if has_any(others, spoilers) or (others.has("not") and others.has("real")) {
-    return :only_pretend
-  }
+  if has_a_spoiler(others) or (others.has("not") and others.has("real")) { return :only_pretend }
 
   if speech.word_for_made_up(said) is some(word) and not fair.has(word) { return :only_pretend }
   if is_grown_up_talk(others) { return :grown_up_talk }
   if others.has("nell") and not said.has("admiral") { :wrong_nell } else { none }
+}
+
+// "It's not just a game" is on her side.
+fn has_a_spoiler(said: [Text]) -> Bool {
+  bare = words.without(said, words.articles + ["just", "only"])
+  any at in 0..bare.size { spoilers.has(bare[at]) and bare.get(at - 1) != "not" }
 }
 
 pub fn is_grown_up_talk(said: [Text]) -> Bool { has_any(said, grown_up_words) }

@@ -91,9 +91,8 @@ fn Listener.is_a_title(self, phrase: [Text]) -> Bool {
 fn Listener.form(self, said: [Text]) -> Form? {
   match said {
     ["command" | "order", ..] | ["i", "command" | "order", ..] => return :decree(@thing(said))
-    ["who" | "what", "is" | "was", ..] if has_real_name(said) =>
-      return :question(try @thing(said[2..]))
-    ["who", "is" | "was", ..] => return :question(try @thing(said[2..]))
+    ["who" | "what", "is" | "was", ..] if has_real_name(said) => return @question(said[2..])
+    ["who", "is" | "was", ..] => return @question(said[2..])
     else => {}
   }
 
@@ -108,13 +107,23 @@ fn Listener.form(self, said: [Text]) -> Form? {
   @sentence(said)
 }
 
+// The name has to come first, since "who is steering the ship" doesn't ask who the ship is.
+fn Listener.question(self, asked: [Text]) -> Form? {
+  thing = try @thing(asked)
+  if articles.has(asked[0]) or names.may_mean(@stage, thing, asked[0]) {
+    :question(thing)
+  } else {
+    none
+  }
+}
+
 fn Listener.sentence(self, said: [Text]) -> Form? {
   (subject, predicate) = try halves(said)
   opening = said[..said.size - predicate.size]
   is_denial = predicate.has("not")
   noun_phrase = without(predicate, fillers)
   if subject.last() is some("i" | "you") {
-    is_title = has_any(noun_phrase, titles)
+    is_title = has_any(without(noun_phrase, ["sea"]).first_items(1), titles)
     if not is_title and not @is_plainly_a_role(noun_phrase) { return none }
     person: Person = if subject.has("i") { :player } else { :nell }
     return :identity(person, try role_from(noun_phrase, @line), not is_denial)
