@@ -174,3 +174,16 @@ test "she lets talk about the cast pass, whenever she'd let an \"ahoy\" pass" (s
     for line in lines { expect (line, objects_to(start, line)) == (line, false) }
   }
 }
+
+test "a statement is judged by what it says, and not by its last word" {
+  right = each(
+    "the sponge is the ship because you said so",
+    "you are Admiral Nell",
+    "I am the Sea King today",
+  )
+  expect objection(right) == none
+  expect objection("the sponge isn't the ship any more") == :denied(:sponge, Role("ship"))
+  expect objection("the sponge is only a pretend ship") == :only_pretend
+  expect game_after(["pretend the ship is a whale instead of a ship"]).stage.title(:sponge)
+    == "the whale"
+}
