@@ -411,3 +411,51 @@ test "at any point in the bath, talk before a statement is judged apart from it"
     expect (line, told.filter(beat => beat is :casting(_))) is (_, [])
   }
 }
+
+test "at any point in the bath, a few more words don't change who a statement says is who" (
+  seed: Int,
+) {
+  var luck = random.new(seed)
+  game = tricky_game(edit luck)
+  for _ in 0..20 {
+    statement = about_the_cast(edit luck, game, [
+      "the $thing is $role",
+      "the $thing is not $role",
+      "the $thing is a zebra",
+      "I am $me",
+      "I'm not $me",
+      "I am $not_me",
+      "I'm not $not_me",
+      "you are the Admiral",
+      "you aren't the Admiral",
+    ])
+    line = statement + " " + one_of(edit luck, [
+      "because you said so",
+      "because I am ready",
+      "today",
+      "too",
+      "at all",
+      "any more",
+      "Admiral",
+      "for ever",
+      "so there",
+    ])
+    expect (line, objections_in(answer(game, line)))
+      == (line, objections_in(answer(game, statement)))
+  }
+}
+
+test "at any point in the bath, a right role doesn't excuse calling it pretend" (seed: Int) {
+  var luck = random.new(seed)
+  game = random_game(edit luck)
+  for _ in 0..10 {
+    statement = about_the_cast(edit luck, game, [
+      "the $thing is only $role",
+      "I am only $me",
+      "you are only the Admiral",
+    ])
+    spoiler = "only a " + one_of(edit luck, ["pretend", "toy", "fake", "plastic"])
+    line = statement.replace("only a", spoiler).replace("only the", spoiler)
+    expect (line, objections_in(answer(game, line))) is (_, [:objection(:only_pretend)])
+  }
+}
