@@ -31,6 +31,12 @@ const grown_up_words: [Str] = [
   "hair", "homework",
 ]
 
+// Words that may follow a role's name, as in "the ship today" or "the captain who steers".
+const afterwords: [Str] = [
+  "who", "which", "that", "so", "when", "while", "since", "for", "in", "on", "at", "with", "too",
+  "today", "any", "anymore", "admiral", "nell",
+]
+
 pub fn objection_to(said: Speech, stage: Stage, has_beard: Bool) -> Objection? {
   // Naming a role that's being played is fine for the thing that plays it, and for no other.
   claim if said.form is :statement(thing, role) {
@@ -51,14 +57,11 @@ pub fn objection_to(said: Speech, stage: Stage, has_beard: Bool) -> Objection? {
     :proposal(thing, role) => to_real_name(stage, thing, role)
     :denial(thing, role) => to_denial(stage, thing, role)
     :identity(:player, role, is_affirmed) => {
-      is_true = role.noun() == if has_beard { "king" } else { "shrimp" }
-      if is_true == is_affirmed { none } else { :wrong_player(has_beard) }
+      played = Role(if has_beard { "sea king" } else { "shrimp" })
+      to_comparison(stage, role, played, is_affirmed, if_wrong: :wrong_player(has_beard))
     }
-    :identity(:nell, role, is_affirmed) => if (role.noun() == "admiral") == is_affirmed {
-      none
-    } else {
-      :wrong_nell
-    }
+    :identity(:nell, role, is_affirmed) =>
+      to_comparison(stage, role, Role("admiral"), is_affirmed, if_wrong: :wrong_nell)
     :question(thing) => :forgotten(thing, try stage.roles.get(thing))
     :supposition => none
     :decree(_) if not has_beard => :wrong_player(has_beard)
@@ -72,8 +75,8 @@ fn to_statement(stage: Stage, thing: Thing, role: Role) -> Objection? {
   }
 
   played = try stage.roles.get(thing)
-  if means(role, played) { return none }
-  to_real_name(stage, thing, role) else :wrong_role(thing, played)
+  if_wrong = to_real_name(stage, thing, role) else :wrong_role(thing, played)
+  to_comparison(stage, role, played, true, if_wrong)
 }
 
 fn to_denial(stage: Stage, thing: Thing, role: Role) -> Objection? {
@@ -83,9 +86,31 @@ fn to_denial(stage: Stage, thing: Thing, role: Role) -> Objection? {
 
   if role.name.words().any(word => word is "real" | "actual" | "proper") { return :only_pretend }
 
-  // "Not a bad captain" leaves him a captain.
   played = try stage.roles.get(thing)
-  if is_part_of(role, played) { :denied(thing, played) } else { none }
+  to_comparison(stage, role, played, false, if_wrong: :denied(thing, played))
+}
+
+// Judges a role that somebody is said to have, or not to have, by the one that they play.
+fn to_comparison(
+  stage: Stage,
+  said: Role,
+  played: Role,
+  is_affirmed: Bool,
+  if_wrong: Objection,
+) -> Objection? {
+  spoken = words.split(said.name)
+  end = 1 + (spoken[1..].find_where(word => afterwords.has(word)) else (spoken.size - 1))
+  named = Role(spoken[..end].join(" "))
+
+  // "Not a bad captain" leaves him a captain.
+  if not is_affirmed {
+    return if is_part_of(named, played) { if_wrong } else { none }
+  }
+
+  if not means(said, played) and not means(named, played) { return if_wrong }
+  own_words = key_words(played.name)
+  if has_a_spoiler(spoken.filter(word => not own_words.has(word))) { return :only_pretend }
+  if end < spoken.size { to_words(stage, spoken[end - 1..]) } else { none }
 }
 
 fn to_real_name(stage: Stage, thing: Thing, role: Role) -> Objection? {

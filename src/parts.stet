@@ -10,7 +10,7 @@ import ./words { Piece, articles, has_any }
 
 // A line that says nothing about who is who stays whole.
 pub fn divide(said: Speech, stage: Stage, has_beard: Bool, last_named: Thing?) -> List<Speech> {
-  var pieces = words.pieces(said.line)
+  var pieces = spoken_pieces(said.line)
   for _, role in stage.roles { pieces = with_name_joined(pieces, said.line, role.name) }
   if pieces.size < 2 { return [said] }
   verb_at = pieces.find_where(piece => speech.has_verb(piece.words)) else return [said]
@@ -39,6 +39,8 @@ pub fn divide(said: Speech, stage: Stage, has_beard: Bool, last_named: Thing?) -
   [if said.form.says_who_is_who() { Speech { ..said, form: parts[0].form } } else { said }]
 }
 
+fn spoken_pieces(text: Str) -> List<Piece> { words.pieces(text, ["because"]) }
+
 fn is_about_who_is_who(part: Speech) -> Bool {
   part.form.says_who_is_who() or part.form is :question(_)
 }
@@ -46,7 +48,7 @@ fn is_about_who_is_who(part: Speech) -> Bool {
 // No part ends at the "and" in "the search and rescue boat".
 fn with_name_joined(take pieces: List<Piece>, line: Str, name: Str) -> List<Piece> {
   if pieces.size < 2 { return pieces }
-  wanted = words.pieces(name)
+  wanted = spoken_pieces(name)
   if wanted.size < 2 { return pieces }
 
   var joined = List<Piece>(), at = 0

@@ -48,7 +48,7 @@ const casting_verbs: [Str] = ["make", "let", "suppose", "cast", "recast", "decla
 const casting_helpers: [Str] = ["believe", "can", "become", "turn", "change", "into", "to", "now"]
 
 const fillers: [Str] = [
-  "just", "only", "really", "actually", "still", "now", "instead", "again", "not",
+  "just", "only", "really", "actually", "still", "now", "instead", "again", "not", "please",
 ]
 
 // Words that begin a description, as in "the soap is slippery", and not a role.
@@ -121,7 +121,7 @@ fn Listener.sentence(self, said: [Text]) -> Form? {
   (subject, predicate) = try halves(said)
   opening = said[..said.size - predicate.size]
   is_denial = predicate.has("not")
-  noun_phrase = without(predicate, fillers)
+  noun_phrase = without(before_instead_of(predicate), fillers)
   if subject.last() is some("i" | "you") {
     is_title = has_any(without(noun_phrase, ["sea"]).first_items(1), titles)
     if not is_title and not @is_plainly_a_role(noun_phrase) { return none }
@@ -281,6 +281,14 @@ fn Listener.is_plainly_a_role(self, phrase: [Text]) -> Bool {
   (articles.has(first) and not says_how_much(phrase))
     or Role(first).kind is not :mystery
     or as_proper_name(phrase, @line) is not none
+}
+
+fn before_instead_of(phrase: [Text]) -> [Text] {
+  if phrase.find("instead") is some(at) and phrase.get(at + 1) == "of" {
+    phrase[..at]
+  } else {
+    phrase
+  }
 }
 
 // "A bit wet" does, but "a bit of cheese" is something.

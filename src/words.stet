@@ -58,9 +58,9 @@ pub fn spans(line: Str) -> List<Span> {
 // line.
 pub data Piece { words: List<Text>, start: Int, end: Int }
 
-pub fn pieces(line: Str) -> List<Piece> {
+pub fn pieces(line: Str, other_joints: [Str] = []) -> List<Piece> {
   var found = List<Piece>(), start = 0
-  for (end, next_start) in breaks(line) + [(line.size, line.size)] {
+  for (end, next_start) in breaks(line, conjunctions + other_joints) + [(line.size, line.size)] {
     words = split(line[start..end])
     if not words.is_empty() { found.push(Piece { words, start, end }) }
     start = next_start
@@ -70,12 +70,12 @@ pub fn pieces(line: Str) -> List<Piece> {
 }
 
 // Where each punctuation mark and conjunction starts and ends.
-fn breaks(line: Str) -> List<(Int, Int)> {
+fn breaks(line: Str, joints: [Str]) -> List<(Int, Int)> {
   var found = List<(Int, Int)>(), word_start = 0
   for (at, char) in unicode.char_indices(line + " ") {
     if is_in_a_word(char) { continue }
     word = line[word_start..at]
-    if conjunctions.any(each => word.equals_no_case_ascii(each)) { found.push((word_start, at)) }
+    if joints.any(each => word.equals_no_case_ascii(each)) { found.push((word_start, at)) }
     word_start = at + char.utf8_size()
     if char == '.' and abbreviations.any(each => word.equals_no_case_ascii(each)) { continue }
     is_dash = char is '–' | '—' or (char == '-' and word.is_empty())
