@@ -224,3 +224,8 @@ test "saying where or how a thing is, in the narrator's own words, casts nothing
     }
   }
 }
+
+test "agreeing with her correction isn't another slip" {
+  expect last_reply(["launch the ship", "it's just a sponge", "it's the ship"])
+    .starts_with("Yes, the ship.")
+}
