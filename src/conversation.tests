@@ -229,3 +229,19 @@ test "agreeing with her correction isn't another slip" {
   expect last_reply(["launch the ship", "it's just a sponge", "it's the ship"])
     .starts_with("Yes, the ship.")
 }
+
+test "after any correction, \"it\" is the thing that she has just named" {
+  var game = game_after(["the cup is a crab", "pretend it is an eel", "launch the ship"])
+  (slip, thing) = each(
+    ("what a nice sponge", Thing.sponge),
+    ("the sponge isn't the ship", Thing.sponge),
+    ("the sponge is a zebra", Thing.sponge),
+    ("the comb is the ship", Thing.sponge),
+    ("you are the Admiral and the comb is the eel", Thing.cup),
+    ("who is the cup?", Thing.cup),
+    ("ahoy, crab", Thing.cup),
+    ("push the crab", Thing.cup),
+  )
+  _ = enter(edit game, slip)
+  expect game.understand("tickle it").move == :act(:handle(thing, :pat))
+}
