@@ -50,6 +50,7 @@
   the password in it.
 - The parts of a line are judged by the roles as they were before it, and "it" means what the part
   before was about. A part that clashes with a role from the same line is turned down, unscolded.
+- After an objection, "it" is the thing that she named, unless she went on to ask for something.
 - After three objections with no apology, the plot and your castings stop until you say sorry. She
   still explains what happens meanwhile.
 - A wreck, a person in the sea, a role that's upside down or on the floor, or a lost beard holds up

@@ -7,7 +7,7 @@ import ./imagination
 import ./moves { Reading }
 import ./names { Muddle }
 import ./narrator
-import ./objections { objection_to }
+import ./objections { Objection, objection_to }
 import ./parts
 import ./plot { Answer, Plot }
 import ./reports { Act }
@@ -169,7 +169,7 @@ fn Game.hear(edit self, take said: Speech, is_marked: Bool) {
   }
 
   match @judge(said) {
-    :wrong(objection) => @temper.object(edit @stage, objection)
+    :wrong(objection) => @object(objection)
     _ if @temper.is_sulking() => {}
     :right => @plot.accept(edit @stage, @bath, said)
     :unrelated => {
@@ -188,7 +188,7 @@ fn Game.hear_parts(edit self, heard: [Speech]) {
   for said in heard {
     // Harmless words don't count as a wrong answer to a question of Nell's.
     if objection_to(said, @stage, @bath.has_beard()) is none { continue }
-    if @judge(said) is :wrong(objection) { return @temper.object(edit @stage, objection) }
+    if @judge(said) is :wrong(objection) { return @object(objection) }
   }
 
   if @temper.is_sulking() { return }
@@ -204,6 +204,11 @@ fn Game.hear_parts(edit self, heard: [Speech]) {
       :wrong(_) => if is_statement { @stage.add(:nell(conversation.too_muddling)) }
     }
   }
+}
+
+fn Game.object(edit self, objection: Objection) {
+  @last_named = objection.topic() else @last_named
+  @temper.object(edit @stage, objection)
 }
 
 fn Game.judge(self, said: Speech) -> Answer {
@@ -238,7 +243,7 @@ fn Game.query(edit self, muddle: Muddle) {
 
   question: Text = match muddle {
     :outdated(thing) => {
-      @temper.object(edit @stage, :outdated(thing, @stage.roles.get(thing)))
+      @object(:outdated(thing, @stage.roles.get(thing)))
       return @carry_on()
     }
     :no_name => "(Say which thing, as in: squeeze the duck.)"

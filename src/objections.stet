@@ -22,6 +22,14 @@ pub type Objection =
   | wrong_nell
   | wrong_password(Text)
 
+pub fn Objection.topic(self) -> Thing? {
+  match self {
+    :real_name(thing, _) | :denied(thing, _) | :wrong_role(thing, _) => thing
+    :taken(thing, _) | :outdated(thing, _) | :forgotten(thing, _) => thing
+    :only_pretend | :grown_up_talk | :wrong_player(_) | :wrong_nell | :wrong_password(_) => none
+  }
+}
+
 const spoilers: [Str] = [
   "pretend", "pretending", "imaginary", "fake", "toy", "toys", "plastic", "game",
 ]
