@@ -245,3 +245,12 @@ test "after any correction, \"it\" is the thing that she has just named" {
   _ = enter(edit game, slip)
   expect game.understand("tickle it").move == :act(:handle(thing, :pat))
 }
+
+const into_a_sulk: [Str] = ["launch the ship", "bedtime", "bedtime", "bedtime"]
+
+test "she hears what an apology says" {
+  expect last_reply(into_a_sulk + ["sorry, I did not mean it"]).starts_with("That's all right.")
+  expect last_reply(into_a_sulk + ["I won't say sorry"]) == sulk
+  expect last_reply(into_a_sulk + ["sorry, but it's just a sponge"])
+    .contains("We don't say sponge.")
+}
