@@ -254,3 +254,31 @@ test "she hears what an apology says" {
   expect last_reply(into_a_sulk + ["sorry, but it's just a sponge"])
     .contains("We don't say sponge.")
 }
+
+test "an apology ends a sulk whatever comes with it, and hides no slip" {
+  apology = each("sorry", "I'm so sorry", "I apologize", "sorry I said sponge", "sorry Nell")
+  (more, is_a_slip) = each(
+    ("I will not do it again", false),
+    ("it isn't pretend", false),
+    ("it's a ship, not a sponge", false),
+    ("I shouldn't have said it's a sponge", false),
+    ("it's the ship", false),
+    ("the sponge is the ship", false),
+    ("it's just a sponge", true),
+    ("it's only pretend", true),
+    ("the duck is the ship", true),
+    ("the duck is not the captain", true),
+    ("I am a shrimp", true),
+  )
+  for line in ["{apology}, {more}", "{apology} but {more}", "{more}. {apology}"] {
+    var game = game_after(into_a_sulk)
+    reading = game.understand(line)
+    objected = game.play(reading).any(beat => beat is :objection(_))
+    expect (line, objected, hint(game)) == (line, is_a_slip, "put the duck on the sponge")
+  }
+}
+
+test "no refusal to apologize ends a sulk" {
+  refusal = each("I'm not", "I won't say", "I'll never be", "I am not going to say", "sorry, not")
+  expect last_reply(into_a_sulk + ["{refusal} sorry"]) == sulk
+}
