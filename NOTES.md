@@ -7,9 +7,6 @@
   of rule 10. But they have the shapes of `it's a whale` and `the soap is cheese`, which have to cast.
 - Should talk alone make Nell give up on a rescue? It used to, and she recast the thing, which broke
   rule 7. Now she waits for a deed, so a player who only talks holds up the tale.
-- Should she object to a slip inside an apology, as in `sorry, but it's just a sponge`? If she's owed
-  one, she hears nothing else in the line. That falls short of rule 5, but lets `sorry I said sponge`
-  end a sulk.
 
 ## Rules that must always hold
 1. Pretending never changes what a real thing can do. Words move nothing, and soap sinks even when
@@ -53,6 +50,9 @@
 - After an objection, "it" is the thing that she named, unless she went on to ask for something.
 - After three objections with no apology, the plot and your castings stop until you say sorry. She
   still explains what happens meanwhile.
+- An apology that she's owed wipes out the old objections. She then objects to a wrong statement beside
+  it, as in `sorry, but it's just a sponge`, and ignores the rest of the line. `I'm not sorry` is no
+  apology.
 - A wreck, a person in the sea, a role that's upside down or on the floor, or a lost beard holds up
   the tale. After four moves with no rescue she recasts the thing, or puts up with a shrimp. Talk
   counts toward the four, but she gives up only after you next do something.

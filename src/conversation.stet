@@ -23,14 +23,41 @@ pub fn Temper.object(edit self, edit stage: Stage, objection: Objection) {
 
 pub const sulk = "There's no more story until you say sorry."
 
+const apologies: [Str] = ["sorry", "apologize", "apologise"]
+
 // Returns true if the words were an apology that she was owed.
 pub fn Temper.accept_apology(edit self, edit stage: Stage, said: Speech) -> Bool {
-  is_apology =
-    has_any(said.words, ["sorry", "apologize", "apologise"]) and not said.words.has("not")
+  is_apology = has_any(said.words, apologies)
+    and not words.pieces(said.line).any(piece => refuses_to_apologize(piece.words))
   if @strikes == 0 or not is_apology { return false }
   @strikes = 0
   stage.add(:nell("That's all right. You're only learning. / I forgive you. But CONCENTRATE."))
   true
+}
+
+fn refuses_to_apologize(phrase: [Text]) -> Bool {
+  at = phrase.find_last_where(word => apologies.has(word)) else return false
+  has_any(phrase[..at], ["not", "never", "won't", "wont"])
+}
+
+// What's left of "sorry I said sponge, but it is one", once the apology has been cut out.
+pub fn without_apologies(line: Str) -> Text {
+  var rest = "", start = 0
+  for piece in words.pieces(line) {
+    if not has_any(piece.words, apologies) { continue }
+    rest += line[start..piece.start]
+    start = piece.end
+  }
+
+  rest += line[start..]
+  left = words.pieces(rest)
+  if left.is_empty() { "" } else { words.text_of(left, rest) }
+}
+
+// Beside an apology, only a statement can be a slip. "I said it's a sponge" is just owning up.
+pub fn is_asserted(said: Speech) -> Bool {
+  said.form.says_who_is_who()
+    or (said.words is ["it" | "this" | "that", "is", ..] and not said.words.has("not"))
 }
 
 pub table rebuke(objection: Objection) -> Text {

@@ -156,7 +156,7 @@ fn Game.carry_on(edit self, has_acted: Bool = false) {
 fn Game.hear(edit self, take said: Speech, is_marked: Bool) {
   claim @stage.only_talked_since(old @stage)
 
-  if @temper.accept_apology(edit @stage, said) { return }
+  if @temper.accept_apology(edit @stage, said) { return @hear_beside_an_apology(said.line) }
   divided = parts.divide(said, @stage, @bath.has_beard(), @last_named)
   if not @plot.is_exact_answer(@stage, said) {
     [only] = divided else return @hear_parts(divided)
@@ -181,16 +181,18 @@ fn Game.hear(edit self, take said: Speech, is_marked: Bool) {
   }
 }
 
+// She has forgiven the old slips, but not a new one. "It" may be anything that she objected to.
+fn Game.hear_beside_an_apology(edit self, line: Str) {
+  rest = speech.read(@stage, none, conversation.without_apologies(line))
+  asserted = parts.divide(rest, @stage, @bath.has_beard(), none).filter(conversation.is_asserted)
+  if @first_slip(asserted) is some(objection) { @object(objection) }
+}
+
 // Every part is judged before any is answered, so that a line with a slip in it casts nothing.
 fn Game.hear_parts(edit self, heard: [Speech]) {
   claim @stage.only_talked_since(old @stage)
 
-  for said in heard {
-    // Harmless words don't count as a wrong answer to a question of Nell's.
-    if objection_to(said, @stage, @bath.has_beard()) is none { continue }
-    if @judge(said) is :wrong(objection) { return @object(objection) }
-  }
-
+  if @first_slip(heard) is some(objection) { return @object(objection) }
   if @temper.is_sulking() { return }
   for part in heard {
     // After "the comb is a shark", "it is hungry" is talk, though it would have cast a spare comb.
@@ -204,6 +206,16 @@ fn Game.hear_parts(edit self, heard: [Speech]) {
       :wrong(_) => if is_statement { @stage.add(:nell(conversation.too_muddling)) }
     }
   }
+}
+
+fn Game.first_slip(self, heard: [Speech]) -> Objection? {
+  for said in heard {
+    // Harmless words don't count as a wrong answer to a question of Nell's.
+    if objection_to(said, @stage, @bath.has_beard()) is none { continue }
+    if @judge(said) is :wrong(objection) { return objection }
+  }
+
+  none
 }
 
 fn Game.object(edit self, objection: Objection) {
