@@ -47,7 +47,8 @@
   the password in it.
 - The parts of a line are judged by the roles as they were before it, and "it" means what the part
   before was about. A part that clashes with a role from the same line is turned down, unscolded.
-- After an objection, "it" is the thing that she named, unless she went on to ask for something.
+- After an objection, "it" is the thing that she named, unless she went on to ask for something, or
+  is still waiting to hear who another thing is.
 - After three objections with no apology, the plot and your castings stop until you say sorry. She
   still explains what happens meanwhile.
 - An apology that she's owed wipes out the old objections. She then objects to a wrong statement beside

@@ -219,7 +219,7 @@ fn Game.first_slip(self, heard: [Speech]) -> Objection? {
 }
 
 fn Game.object(edit self, objection: Objection) {
-  @last_named = objection.topic() else @last_named
+  if not @plot.is_asking_about_a_thing() { @last_named = objection.topic() else @last_named }
   @temper.object(edit @stage, objection)
 }
 

@@ -192,6 +192,10 @@ pub fn Plot.judge(self, stage: Stage, said: Speech, objection: Objection?) -> An
 
 pub fn Plot.wants_an_idea(self) -> Bool { @open_scene()?.goal is some(:invent | :coin_password) }
 
+pub fn Plot.is_asking_about_a_thing(self) -> Bool {
+  @open_scene()?.goal is some(:invent | :roll_call)
+}
+
 pub fn Plot.wants_the_password(self) -> Bool { @open_scene()?.goal == :give_password }
 
 // Finishes the scene, given an answer that was judged right.

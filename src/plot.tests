@@ -81,3 +81,12 @@ test "a name with a verb in it names the friend, or is the password" {
   expect enter(edit game, "a storm cloud").starts_with("A STORM CLOUD. Don't FORGET it.")
   expect game.bath == before
 }
+
+test "while she's asking about a thing, it stays \"it\" after an objection" {
+  expect last_reply(under_way + ["perhaps a sponge", "I think it's a crab, Admiral"])
+    .starts_with("YES. The bottle is the crab.")
+  var game = game_after([])
+  _ = follow_hints(edit game, until: "Say who it is!")
+  _ = enter(edit game, "a sponge")
+  expect enter(edit game, "it's the penguin").starts_with("Yes, the penguin!")
+}
