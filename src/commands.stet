@@ -136,7 +136,7 @@ pub fn read_act(stage: Stage, typed: [Text], find: fn([Text]) -> Thing fails Mud
   verb = try verb_of(first)
   if is_going_somewhere(first, following) {
     // "Get out of the bath" fails here, as any unknown name does, and so is heard as talk.
-    _ = find(rest)
+    _ = find(without(rest, prepositions))
     fail Muddle.no_name
   }
 
@@ -148,24 +148,27 @@ pub fn read_act(stage: Stage, typed: [Text], find: fn([Text]) -> Thing fails Mud
 
   Clause { object, preposition, target } = clause(up_to_the_spot(rest))
   if first == "turn" and preposition == "into" { return none }  // That's done with words.
-  if verb is :pour and target.last() is some(noun) and spot_of(noun) != :water {
+  is_emptied = ends_in_the_water(target) and not has_any(object, prepositions)
+  if verb is :pour and not target.is_empty() and not is_emptied {
     return :handle(find(target), :shower)
   }
 
   // In "put on the beard", the thing comes after the preposition.
   thing = find(if object.is_empty() { target } else { object })
   has_destination = not object.is_empty() and not target.is_empty()
+  is_thrown = verb is :handle(:fly) and first != "fly"
+  is_put_away =
+    first is "put" | "move" | "bring" and has_any(words, ["out", "away"]) and not has_destination
+  if is_put_away or ((verb is :put or is_thrown) and says_only_nearby(object, rest)) {
+    fail Muddle.unknown_place
+  }
+
   match verb {
-    :put | :handle(:fly) if first != "fly" and says_only_nearby(object) => fail Muddle.unknown_place
-    :put
-      if not has_destination
-        and first is "put" | "move" | "bring"
-        and has_any(words, ["out", "away"]) => fail Muddle.unknown_place
     :put if target is ["board"] or (preposition == "aboard" and not has_destination) =>
       :put(thing, :on(find(["vessel"])))
     :handle(:push) if spot_of(target.last() else "") == :edge => :put(thing, :edge)
     :put | :lift | :wear if has_destination => :put(thing, read_spot(target, find))
-    :handle(:fly) if has_destination and first != "fly" => :put(thing, read_spot(target, find))
+    :handle(:fly) if has_destination and is_thrown => :put(thing, read_spot(target, find))
     :put if thing is :foam and first == "put" and preposition != "in" => :put(thing, :chin)
     :put => :put(thing, :water)
     :lift => :put(thing, :edge)
@@ -185,8 +188,11 @@ fn is_going_somewhere(verb: Str, following: [Text]) -> Bool {
       or way is "off" | "of" | "from" | "under" | "around" | "past" | "toward" | "towards")
 }
 
+fn ends_in_the_water(phrase: [Text]) -> Bool { spot_of(phrase.last() else "") == :water }
+
 // The tub has no such place as "near the edge" or "next to the ship".
-fn says_only_nearby(object: [Text]) -> Bool {
+fn says_only_nearby(object: [Text], whole: [Text]) -> Bool {
+  if whole is [.., "next"] or ends_in_the_water(whole) { return false }
   has_any(object, nearby_words) or (object.has("at") and object is not [.., "at", "once" | "last"])
 }
 
@@ -227,10 +233,7 @@ fn act_without_a_thing(stage: Stage, verb: Str, following: [Text]) -> Act? {
     "watch" if following is ["out", ..] => none
     "wait" | "z" | "watch" => :wait
     "unplug" => :pull_plug
-    "drain"
-      if without(following, particles).all(
-        word => spot_of(word) == :water or word is "bathwater" | "all" | "whole" | "of" | "from"
-      ) => :pull_plug
+    "drain" if last is none or is_the_bath(stage, following) => :pull_plug
     "pull" | "remove" | "take" if is_the_object(stage, following, ["plug"]) => :pull_plug
     "plug" => :replace_plug
     "put" | "replace" if is_the_object(stage, following, ["plug"]) => :replace_plug
@@ -245,6 +248,14 @@ fn is_the_object(stage: Stage, following: [Text], nouns: [Str]) -> Bool {
   start = following[..at].find_where(word => not borders_a_name(word)) else at
   not following[start..at].any(word => borders_a_name(word) or names.is_a_things_noun(stage, word))
     and not names.has_a_long_name(stage, following[start..], following[at])
+}
+
+// "The water out of the tub" is, but "the ship in the tub" isn't.
+fn is_the_bath(stage: Stage, phrase: [Text]) -> Bool {
+  noun = phrase.last_where(word => not particles.has(word)) else return false
+  (spot_of(noun) == :water or noun is "plug" | "bathwater")
+    and not phrase.any(word => word != noun and names.is_a_things_noun(stage, word))
+    and not names.has_a_long_name(stage, phrase, noun)
 }
 
 // Neither "in the sea next to the ship" nor "in the sea push the ship" means on the ship.
@@ -281,7 +292,8 @@ fn read_spot(phrase: [Text], find: fn([Text]) -> Thing fails Muddle) -> Spot {
 
   // The Sea King's head is the player's, and the captain's isn't.
   owner = owner_in(phrase) else return spot
-  if owner == "king" or spot_of(owner) is not none { spot } else { :on(find([owner])) }
+  if owner == "king" or spot_of(owner) is not none { return spot }
+  :on(find([owner]) catch _ { return spot })
 }
 
 fn owner_in(phrase: [Text]) -> Text? {

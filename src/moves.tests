@@ -385,3 +385,15 @@ test "turning anything into anything is pretending, and never a deed" (seed: Int
       is (_, :muddled(:unknown_verb) | :speak(Speech { form: :remark(_), .. }, _))
   }
 }
+
+test "plain commands survive the words that make others doubtful" {
+  expect move(each("drain the plug", "drain the big tub", "drain the water out of the bath"))
+    == :act(:pull_plug)
+  expect move(each("drop the soap next", "put the soap at the bottom of the sea"))
+    == :act(:put(:soap, :water))
+  expect move("put the soap on the floor of the bathroom") == :act(:put(:soap, :floor))
+  expect move("put the beard on the {each("shrimp", "Sea King")}'s chin")
+    == :act(:put(:foam, :chin))
+  expect move("pour water over the duck in the sea") is :muddled(_)
+  expect move("dive in") == :muddled(:no_name)
+}
