@@ -282,3 +282,12 @@ test "no refusal to apologize ends a sulk" {
   refusal = each("I'm not", "I won't say", "I'll never be", "I am not going to say", "sorry, not")
   expect last_reply(into_a_sulk + ["{refusal} sorry"]) == sulk
 }
+
+test "a request may ramble" {
+  line = each(
+    "don't worry the sponge can be a giraffe",
+    "let's say, the sponge is a giraffe",
+    "pretend the ship is a big, big, giraffe",
+  )
+  expect game_after([line]).stage.title(:sponge).ends_with("giraffe")
+}

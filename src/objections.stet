@@ -92,7 +92,7 @@ fn to_denial(stage: Stage, thing: Thing, role: Role) -> Objection? {
     return if holder == thing { :denied(thing, try stage.roles.get(thing)) } else { none }
   }
 
-  if role.name.words().any(word => word is "real" | "actual" | "proper") { return :only_pretend }
+  if key_words(role.name).has("real") { return :only_pretend }
 
   played = try stage.roles.get(thing)
   to_comparison(stage, role, played, false, if_wrong: :denied(thing, played))
@@ -107,8 +107,10 @@ fn to_comparison(
   if_wrong: Objection,
 ) -> Objection? {
   spoken = words.split(said.name)
-  end = 1 + (spoken[1..].find_where(word => afterwords.has(word)) else (spoken.size - 1))
-  named = Role(spoken[..end].join(" "))
+  start = if spoken is ["real" | "actual" | "proper", _, ..] { 1 } else { 0 }
+  end = spoken[start + 1..].find_where(word => afterwords.has(word)).map(at => start + 1 + at)
+    else spoken.size
+  named = Role(spoken[start..end].join(" "))
 
   // "Not a bad captain" leaves him a captain.
   if not is_affirmed {

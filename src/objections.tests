@@ -187,3 +187,12 @@ test "a statement is judged by what it says, and not by its last word" {
   expect game_after(["pretend the ship is a whale instead of a ship"]).stage.title(:sponge)
     == "the whale"
 }
+
+test "a denial is still one with \"real\" or \"definitely\" in it" {
+  denial = each("not a real", "not an actual", "not a proper", "not even a", "definitely not the")
+  expect objection(
+    each("the sponge is {denial} ship", "I am {denial} king", "you are {denial} admiral")
+  ) is not none
+  expect objection(each("the shark isn't a proper gentleman", "the sponge is definitely the ship"))
+    == none
+}

@@ -93,7 +93,7 @@ fn Divider.is_right(self, said: Speech) -> Bool {
 fn Divider.start_of_sentence(self, verb_at: Int) -> Int {
   if verb_at == 0 or not @has_its_whole_subject(verb_at) { return 0 }
   if @pieces[..verb_at].any(piece => has_any(piece.words, ["pretend", "suppose"])) { return 0 }
-  if @pieces[verb_at - 1].words is [.., "now" | "instead"] { verb_at - 1 } else { verb_at }
+  if @pieces[verb_at - 1].words is [.., "now" | "instead" | "say"] { verb_at - 1 } else { verb_at }
 }
 
 // It hasn't in "the big, old ship is", "the comb, it is" or "the duck and the comb are".
@@ -145,10 +145,10 @@ fn Divider.end_of_role(self, so_far: Role, earliest: Int, latest: Int) -> Int {
     is_after_and = @is_after_and(at)
     if (has_noun and not is_after_and) or @stands_alone(at) { break }
 
-    // One odd word, as in "a giraffe, hooray", counts only if more of the name follows it.
+    // One odd word by itself, as in "a giraffe, hooray", isn't part of the name.
     phrase = @pieces[at].words
     has_noun = Role(phrase.join(" ")).kind is not :mystery
-    if is_after_and or has_noun or phrase.size > 1 { end = at + 1 }
+    if is_after_and or has_noun or phrase.size > 1 or at > end { end = at + 1 }
   }
 
   end

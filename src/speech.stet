@@ -48,7 +48,8 @@ const casting_verbs: [Str] = ["make", "let", "suppose", "cast", "recast", "decla
 const casting_helpers: [Str] = ["believe", "can", "become", "turn", "change", "into", "to", "now"]
 
 const fillers: [Str] = [
-  "just", "only", "really", "actually", "still", "now", "instead", "again", "not", "please",
+  "just", "only", "really", "actually", "still", "now", "instead", "again", "not", "please", "even",
+  "definitely", "certainly", "obviously", "clearly",
 ]
 
 // Words that begin a description, as in "the soap is slippery", and not a role.
@@ -190,7 +191,8 @@ fn Listener.is_refusing(self, thing: Thing, opening: [Text]) -> Bool {
   at = said.find_last_where(word => words.is_negative(word)) else return false
   rest = said[at + 1..]
   is_a_suggestion = said.has("why") or rest is ["we" | "you", ..]
-  not is_a_suggestion and has_any(rest, proposing_words + ["think"])
+  is_reassuring = rest is ["forget" | "worry" | "mind" | "care" | "wait", ..]
+  not is_a_suggestion and not is_reassuring and has_any(rest, proposing_words + ["think"])
 }
 
 // Nothing is asked by the "make" in "the make-believe whale".
