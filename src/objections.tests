@@ -196,3 +196,8 @@ test "a denial is still one with \"real\" or \"definitely\" in it" {
   expect objection(each("the shark isn't a proper gentleman", "the sponge is definitely the ship"))
     == none
 }
+
+test "she notices \"sponges can't sail\" and \"you made it all up\"" {
+  expect objection("sponges can't sail") == :real_name(:sponge, Role("ship"))
+  expect objection(each("you made it all up", "the ship doesn't exist")) == :only_pretend
+}
