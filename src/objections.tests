@@ -201,3 +201,25 @@ test "she notices \"sponges can't sail\" and \"you made it all up\"" {
   expect objection("sponges can't sail") == :real_name(:sponge, Role("ship"))
   expect objection(each("you made it all up", "the ship doesn't exist")) == :only_pretend
 }
+
+test "every form of a cast thing's real name breaks the fiction" {
+  thing = each(Thing.all)
+  line = "say silly {thing}{each("", "s", "'s", "s'")}"
+  expect objection(line, earlier: "pretend the {thing} is a zebra") is some(:real_name(named, _))
+    and named == thing
+}
+
+test "saying that anything was made up, or doesn't exist, breaks the fiction" {
+  what = each("it", "that", "this", "it all", "all this", "everything")
+  for maker in ["you made", "we just made", "you're making"] {
+    expect objection("{maker} {what} up") == :only_pretend
+  }
+
+  for denial in ["doesn't", "does not", "doesn't really"] {
+    expect objection("{what} {denial} exist") == :only_pretend
+  }
+
+  for line in ["we made {what} up the river", "{what} does exist"] {
+    expect objection(line) == none
+  }
+}
