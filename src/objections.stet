@@ -148,7 +148,8 @@ fn to_words(stage: Stage, said: [Text]) -> Objection? {
   others = said.filter(word => not fair.has(word))
 
   for word in others {
-    if real_thing(word.trim_suffix("'s")) is some(thing) and stage.roles.get(thing) is some(role) {
+    named = real_thing(word) else real_thing(word.trim_suffix("s").trim_suffix("'"))
+    if named is some(thing) and stage.roles.get(thing) is some(role) {
       return :real_name(thing, role)
     }
 
@@ -157,7 +158,9 @@ fn to_words(stage: Stage, said: [Text]) -> Objection? {
     }
   }
 
-  if has_a_spoiler(others) or (others.has("not") and others.has("real")) { return :only_pretend }
+  is_called_unreal = (others.has("not") and others.has("real"))
+    or (others.has("exist") and others.any(word => words.is_negative(word)))
+  if has_a_spoiler(others) or is_called_unreal or says_who_made_it_up(said) { return :only_pretend }
 
   if speech.word_for_made_up(said) is some(word) and not fair.has(word) { return :only_pretend }
   if is_grown_up_talk(others) { return :grown_up_talk }
@@ -168,6 +171,12 @@ fn to_words(stage: Stage, said: [Text]) -> Objection? {
 fn has_a_spoiler(said: [Text]) -> Bool {
   bare = words.without(said, words.articles + ["just", "only"])
   any at in 0..bare.size { spoilers.has(bare[at]) and bare.get(at - 1) != "not" }
+}
+
+// The words have to come last, since "we made it up the river" is harmless.
+fn says_who_made_it_up(said: [Text]) -> Bool {
+  words.without(said, ["all"])
+    is [.., "made" | "making", "it" | "that" | "this" | "everything", "up"]
 }
 
 pub fn is_grown_up_talk(said: [Text]) -> Bool { has_any(said, grown_up_words) }
