@@ -65,6 +65,8 @@ test "she never objects to getting it right" {
 test "nor to a right statement about an unusual name" {
   (line, earlier) = each(
     ("Bob is the cup", "the cup is Bob"),
+    ("the cup is Bob today", "the cup is Bob"),
+    ("the cup is bob", "the cup is Bob"),
     ("the soap monster is the cup", "the cup is a soap monster"),
     ("the soap monster is a beauty", "the cup is a soap monster"),
     ("the cup isn't the ship", "the cup is a pirate ship"),

@@ -150,6 +150,15 @@ fn Listener.sentence(self, said: [Text]) -> Form? {
 
   current = @stage.roles.get(thing)
   if not @is_plainly_a_role(noun_phrase) {
+    // A name that the thing has already needs no capital, and may have words after it.
+    if has_real_name(name) and words.split(@stage.title(thing))[0] == noun_phrase[0] {
+      return if @is_refusing(thing, opening) {
+        :denial(thing, role)
+      } else {
+        :statement(thing, role)
+      }
+    }
+
     is_description = describing_words.has(noun_phrase[0])
       or noun_phrase[0].ends_with("ing")
       or says_how_much(noun_phrase)
