@@ -183,6 +183,8 @@ fn Game.hear(edit self, take said: Speech, is_marked: Bool) {
 
 // She has forgiven the old slips, but not a new one. "It" may be anything that she objected to.
 fn Game.hear_beside_an_apology(edit self, line: Str) {
+  claim @stage.only_talked_since(old @stage)
+
   rest = speech.read(@stage, none, conversation.without_apologies(line))
   asserted = parts.divide(rest, @stage, @bath.has_beard(), none).filter(conversation.is_asserted)
   if @first_slip(asserted) is some(objection) { @object(objection) }
@@ -219,6 +221,11 @@ fn Game.first_slip(self, heard: [Speech]) -> Objection? {
 }
 
 fn Game.object(edit self, objection: Objection) {
+  claim @stage.only_talked_since(old @stage)
+
+  // An objection costs nobody a role.
+  claim @stage.roles == old @stage.roles
+
   if not @plot.is_asking_about_a_thing() { @last_named = objection.topic() else @last_named }
   @temper.object(edit @stage, objection)
 }
