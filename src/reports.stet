@@ -63,8 +63,31 @@ pub type Report =
 
 // A move that also changes a thing's condition is one effect, as when a cup fills and sinks.
 pub fn effect_between(before: State, after: State) -> Effect {
+  claim is_true_of(result, after)
+
   if before.place == after.place { return effect_of_becoming(after.condition) }
   effect_of_moving(before.place, after.place)
+}
+
+// Whether a thing is as somebody would suppose who had been told of this change.
+spec fn is_true_of(effect: Effect, state: State) -> Bool {
+  match effect {
+    :launched | :surfaced | :overboard | :slid => state.place is :afloat
+    :sank => state.place is :sunk
+    :landed => state.place is :edge
+    :fell => state.place is :floor
+    :boarded => state.place is :aboard(_)
+    :bearded => state.place is :chin
+    :hatted => state.place is :head
+    :vanished => state.place is :gone
+    :stranded => state.place is :stranded
+    :soaked => state.condition is :soggy
+    :tipped => state.condition is :tipped
+    :drooped => state.condition is :drooping
+    :thinned => state.condition is :thin
+    :mended => state.condition is :sound
+    else => false  // A gesture would hide that anything had changed.
+  }
 }
 
 table effect_of_moving(from: Place, to: Place) -> Effect {

@@ -44,6 +44,12 @@ pub fn Thing.can_carry(self, rider: Thing) -> Bool {
   }
 }
 
+claim every carrier: Thing {
+  every rider: Thing {
+    every third: Thing { not (carrier.can_carry(rider) and rider.can_carry(third)) }
+  }
+}
+
 pub fn Place.is_in_water(self) -> Bool { self is :afloat | :sunk }
 
 // Whether a carrier that's here keeps its riders.
