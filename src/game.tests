@@ -459,3 +459,16 @@ test "at any point in the bath, a right role doesn't excuse calling it pretend" 
     expect (line, objections_in(answer(game, line))) is (_, [:objection(:only_pretend)])
   }
 }
+
+test "I'm the Sea King just when Nell last said so" (seed: Int) {
+  var luck = random.new(seed), game = game_after([], seed), is_king = true
+  for _ in 0..80 {
+    reading = game.understand(random_line(edit luck, game))
+    for beat in game.play(reading).filter(each => each is :crowned | :dethroned) {
+      expect is_king == (beat is :dethroned)
+      is_king = not is_king
+    }
+
+    expect is_king == game.bath.has_beard()
+  }
+}
