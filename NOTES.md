@@ -7,6 +7,20 @@
   of rule 10. But they have the shapes of `it's a whale` and `the soap is cheese`, which have to cast.
 - Should talk alone make Nell give up on a rescue? It used to, and she recast the thing, which broke
   rule 7. Now she waits for a deed, so a player who only talks holds up the tale.
+- Should `thanks`, `let me think` and `well, Bob` become the friend's name? They do, since the small talk
+  and the hedges are just those that you listed. The lists could grow. And `a whale, thank you` leaves
+  the choice to her, because it has `you` in it.
+- Should `make the captain a sandwich` and `the captain is a hero instead of a coward` recast him? They
+  do, which falls short of rule 7. The alternative is that only `pretend` asks, for a thing called by
+  its role.
+- Should `I am a hero`, `you are a genius` and `the ship is a treasure` count as forgetting who is who?
+  They do. If they passed, so would `I am your father` and `the ship is a whale`.
+- Should `the sponge is a rocket ship` be a slip when it's a pirate ship? It passes, as `a fine ship`
+  has to. Should `the sponge is not wet` break the fiction? It passes, as `the sponge is not the captain`
+  has to.
+- Should `I get it`, and `sink the big piano` when there's a big bad wolf, move anything? They do, as does
+  the `pull the plug` in `don't sink the ship, pull the plug, or splash`. That falls short of rule 9. A
+  stricter reading would refuse `I push it`, `push the big one` and `don't worry, push the ship`.
 
 ## Rules that must always hold
 1. Pretending never changes what a real thing can do. Words move nothing, and soap sinks even when
