@@ -1,4 +1,7 @@
-import ./playing { enter, game_after, last_reply }
+import random { Rng }
+import ./game { Game }
+import ./moves { Reading }
+import ./playing { enter, game_after, last_reply, one_of, random_game, under_way }
 
 const after_a_slip: [Str] = ["put the ship in the sea", "it's just a sponge"]
 
@@ -17,4 +20,81 @@ test "nor does a taunt, and making him wave makes no wave" {
   }
 
   expect last_reply(after_a_slip + ["take the ship"]).starts_with("The sponge sits dripping")
+}
+
+fn random_figure(edit luck: Rng) -> Text {
+  opening = one_of(edit luck, ["", "", "ok ", "now ", "please ", "OK now finally "])
+  figure = one_of(edit luck, [
+    "I get it",
+    "I really get it",
+    "I take it back",
+    "I take that back",
+    "take that",
+    "TAKE THAT",
+    "make him wave",
+    "make her wave",
+    "let's make it wave",
+    "make him wave at the ship",
+  ])
+  ending = one_of(edit luck, [
+    "",
+    "",
+    " now",
+    " ok",
+    " completely",
+    " again please",
+    " now because I love the ship",
+  ])
+  opening + figure + ending
+}
+
+// What the line asks for, or none if it's speech.
+fn request_in(game: Game, line: Str) -> Reading? {
+  reading = game.understand(line)
+  if reading.move is :speak(_, _) { none } else { reading }
+}
+
+test "wherever a figure of speech is in a line, the hands do as they would for any talk" (
+  seed: Int,
+) {
+  var luck = random.new(seed)
+  game = random_game(edit luck)
+  for _ in 0..20 {
+    frame = one_of(edit luck, [
+      "$",
+      "$!",
+      "sorry, $",
+      "oh, $, Admiral",
+      "$, push the sponge",
+      "$ and splash",
+      "push the sponge, $",
+      "splash and $",
+      "put the soap, $, on the sponge",
+      "look, $",
+    ])
+    line = frame.replace("$", random_figure(edit luck))
+    expect (line, request_in(game, line)) == (line, request_in(game, frame.replace("$", "hooray")))
+  }
+}
+
+test "no line with a figure of speech names the friend, or closes her question" (seed: Int) {
+  var luck = random.new(seed), game = game_after(under_way)
+  before = copy game
+  for _ in 0..20 {
+    frame = one_of(edit luck, ["$", "um, $", "maybe $ please", "no, $", "$, you bully"])
+    line = frame.replace("$", random_figure(edit luck))
+    _ = enter(edit game, line)
+    expect (line, game.stage.roles, game.bath) == (line, before.stage.roles, before.bath)
+  }
+
+  expect enter(edit game, "giraffe").starts_with("YES. The bottle is the giraffe.")
+}
+
+test "the same words are a command when they aren't the whole of a part" {
+  game = game_after(["launch the ship", "tickle the ship"])
+  for line in ["get it", "I get it out of the sea", "I take it", "take that out", "take it back"] {
+    expect (line, game.understand(line).move) is (_, :act(:put(:sponge, :edge)))
+  }
+
+  expect game.understand(each("make it a wave", "make her a big wave")).move == :act(:splash)
 }
