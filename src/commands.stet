@@ -198,6 +198,9 @@ fn says_only_nearby(object: [Text], whole: [Text]) -> Bool {
 
 pub fn only_leads_in(typed: [Text]) -> Bool { typed.all(word => lead_ins.has(word)) }
 
+// Unlike "out" and "back", these words never help to say what's to be done.
+pub fn is_ignored(word: Str) -> Bool { lead_ins.has(word) or word == "again" }
+
 pub fn has_known_verb(typed: [Text]) -> Bool {
   (read_act(Stage(), typed, _ => :sponge) is not none) catch _ { true }
 }

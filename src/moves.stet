@@ -85,7 +85,7 @@ fn has_unknown_verb(typed: [Text]) -> Bool {
 // Whether a phrase that follows a command is another, even one that the hands can't do.
 fn is_command(phrase: Phrase) -> Bool {
   first = phrase.words.first() else return false
-  if not commands.can_begin_a_command(first) { return false }
+  if phrase.mood is :figure or not commands.can_begin_a_command(first) { return false }
   commands.has_known_verb(phrase.words)
     or game_command(phrase.words) is not none
     or speech.is_marked(first)
@@ -107,6 +107,11 @@ fn Reader.first_command(self) -> Reading? {
   for at, phrase in all {
     if phrase.is_after_comma and phrase.conjunction is none | some("then") { is_in_talk = false }
     if is_in_talk or commands.only_leads_in(phrase.words) { continue }
+    if phrase.mood is :figure {
+      is_in_talk = true
+      continue
+    }
+
     has_more_commands = last_command is some(last) and last > at
     if @hand_command(phrase.words, all[at + 1..]) is some(move) {
       // "Wash your hair" looks like a command, but it's addressed to Nell.
@@ -147,7 +152,7 @@ fn Reader.hand_command(self, typed: [Text], later: [Phrase]) -> Move? {
   // "Put the princess in the tower" needs its destination, even if that's all one role's name.
   if own is [.., "put", "the", _] and late_destination(own, later) is none { own = typed }
 
-  end = later.find_where(phrase => phrase.is_after_comma or is_command(phrase)) else later.size
+  end = later.find_where(phrase => not may_be_attached(phrase)) else later.size
   attached = later[..end]
   var command: List<Text> = own, move = @act(own)
   if attached.first() is some(next) {
@@ -166,6 +171,10 @@ fn Reader.hand_command(self, typed: [Text], later: [Phrase]) -> Move? {
   phrase = late_destination(command, later) else return move
   completed = @act(command + phrase.words)
   if completed is some(:act(_)) or not phrase.is_after_comma { completed } else { move }
+}
+
+fn may_be_attached(phrase: Phrase) -> Bool {
+  phrase.mood is :plain and not phrase.is_after_comma and not is_command(phrase)
 }
 
 fn late_destination(command: [Text], later: [Phrase]) -> read Phrase? {

@@ -3,8 +3,11 @@ import ./commands
 import ./stage { Stage }
 import ./words
 
-// The words have no adverbs at their ends. The other fields say what came before them.
-pub data Phrase { words: List<Text>, is_after_comma: Bool, conjunction: Text? }
+// A figure of speech, such as "I get it", only looks like a command.
+pub type Mood = plain | figure
+
+// The words have no adverbs at their ends. The last two fields say what came before them.
+pub data Phrase { words: List<Text>, mood: Mood, is_after_comma: Bool, conjunction: Text? }
 
 // A role's name isn't cut, even if it's "the search and rescue boat".
 pub fn cut(stage: Stage, line: Str) -> List<Phrase> {
@@ -21,8 +24,10 @@ pub fn cut(stage: Stage, line: Str) -> List<Phrase> {
 
     before = if first == 0 { "" } else { line[pieces[first - 1].end..pieces[first].start] }
     text = words.text_of(pieces[first..=at], line)
+    typed = commands.plain_words(stage, text)
     found.push(Phrase {
-      words: commands.plain_words(stage, text),
+      words: typed,
+      mood: mood_of(stage, typed),
       is_after_comma: before.has(','),
       conjunction: words.split(before).first(),
     })
@@ -31,6 +36,21 @@ pub fn cut(stage: Stage, line: Str) -> List<Phrase> {
   }
 
   found
+}
+
+fn mood_of(stage: Stage, typed: [Text]) -> Mood {
+  part: [Text] = if typed.find("because") is some(end) {
+    commands.plain_words(stage, typed[..end].join(" "))
+  } else {
+    typed
+  }
+
+  start = part.find_where(word => not commands.is_ignored(word)) else return :plain
+  match part.filter(word => not commands.is_ignored(word)) {
+    ["get", "it"] | ["take", "it" | "that", "back"] if part[..start].has("i") => :figure
+    ["take", "that"] | ["make", "him" | "her" | "it", "wave", ..] => :figure
+    else => :plain
+  }
 }
 
 // Old names count too, so that Nell can object to them.

@@ -4,6 +4,7 @@ import ./company { Company }
 import ./hedges
 import ./names { key_words }
 import ./objections { Objection }
+import ./phrases
 import ./reports { Act }
 import ./roles { Role }
 import ./speech { Form, Speech }
@@ -134,6 +135,7 @@ pub fn Plot.implied_casting(self, stage: Stage, said: Speech) -> Form? {
   if scene.goal is not :invent or said.form is not :remark(_) { return none }
   lead = @actor(scene.lead, stage)
   role = try said.as_role
+  if phrases.cut(stage, said.line).any(phrase => phrase.mood is :figure) { return none }
   if leaves_it_to_her(said.words) { return :statement(lead, Role(scene.lead.role)) }
   if is_sentence(said.words) or hedges.is_small_talk(said.words) { return none }
   :statement(lead, role)
