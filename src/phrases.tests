@@ -98,3 +98,15 @@ test "the same words are a command when they aren't the whole of a part" {
 
   expect game.understand(each("make it a wave", "make her a big wave")).move == :act(:splash)
 }
+
+test "a warning isn't carried out" {
+  var game = game_after(["put the ship in the sea"], 3)
+  before = copy game.bath
+  expect enter(edit game, "don't sink the ship, pull the plug, or splash")
+    .starts_with("The ship says toot.")
+  expect enter(edit game, "if the captain shouts, pull the plug")
+    == "The captain says how do you do."
+  expect game.bath == before
+  expect game.understand(each("don't worry, push the ship", "push the ship if you like"))
+    == Reading { move: :act(:handle(:sponge, :push)) }
+}
