@@ -110,3 +110,96 @@ test "a warning isn't carried out" {
   expect game.understand(each("don't worry, push the ship", "push the ship if you like"))
     == Reading { move: :act(:handle(:sponge, :push)) }
 }
+
+const deeds: [Str] = [
+  "pull the plug",
+  "sink the ship",
+  "splash",
+  "wait",
+  "make it a big storm",
+  "put the soap on the floor",
+  "wear the bottle as a hat",
+  "scoop a beard",
+  "unplug it",
+  "replace the plug",
+  "quit",
+  "shout",
+]
+
+const joints: [Str] = [", ", ", or ", " and ", ", then ", " then ", ". ", "! ", "; ", " but "]
+
+// It has one or more commands in it, and asks for none of them.
+fn random_warning(edit luck: Rng) -> Text {
+  var line = one_of(edit luck, ["", "", "please ", "now ", "ok, ", "we ", "only "])
+  if luck.below(2) == 0 {
+    line += one_of(edit luck, ["don't ", "Don’t ", "dont ", "do not ", "NEVER ", "never ever "])
+    line += one_of(edit luck, ["", "", "suddenly "]) + one_of(edit luck, deeds)
+  } else {
+    line += one_of(edit luck, ["if ", "If ", "when "])
+    line += one_of(edit luck, [
+      "the captain shouts", "anyone shouts", "you like", "the bottle tips",
+    ])
+  }
+
+  for _ in 0..=luck.below(3) { line += one_of(edit luck, joints) + one_of(edit luck, deeds) }
+  line
+}
+
+test "at any point in the bath, a line that only warns is speech" (seed: Int) {
+  var luck = random.new(seed)
+  game = random_game(edit luck)
+  for _ in 0..20 {
+    talk = one_of(edit luck, ["", "", "Admiral, ", "oh no! ", "hold on because ", "I get it, "])
+    line = talk + random_warning(edit luck)
+    expect (line, request_in(game, line)) is (_, none)
+  }
+}
+
+test "a command before a warning is done as if it were alone" (seed: Int) {
+  var luck = random.new(seed)
+  game = random_game(edit luck)
+  for _ in 0..20 {
+    command = one_of(edit luck, ["push the sponge", "drop the soap", "splash", "sink", "take it"])
+    joint = one_of(edit luck, [", ", " but ", " and ", ". ", " now because "])
+    line = command + joint + random_warning(edit luck)
+    expect (line, game.understand(line)) == (line, game.understand(command))
+  }
+}
+
+test "a command that I only warn of casts nothing, not even the friend" (seed: Int) {
+  var luck = random.new(seed)
+  start = game_after(each(under_way, ["launch the ship", "tickle the ship"]))
+  for _ in 0..20 {
+    var game = copy start
+    var line = one_of(edit luck, ["", "", "no, ", "um, maybe "]) + random_warning(edit luck)
+    line += ", splash"
+    _ = enter(edit game, line)
+    expect (line, game.stage.roles) == (line, start.stage.roles)
+  }
+}
+
+test "nor does a bare warning name the friend" {
+  line = each("don't splash", "when whales jump", "if the bottle sinks, you lose")
+  expect not game_after(under_way + [line]).stage.roles.has(:bottle)
+}
+
+test "a place that I warn of isn't where the thing goes" {
+  line = "drop the soap, don't put it on the ship, on the cup, or on the floor"
+  expect game_after([]).understand(line) == Reading { move: :act(:put(:soap, :water)) }
+}
+
+test "what isn't warned of still counts" {
+  game = game_after(["launch the ship"])
+  expect game.understand("put the duck, {each("if you like", "don't drop it")}, on the ship").move
+    == :act(:put(:duck, :on(:sponge)))
+  expect game.understand("never mind, push the ship").move == :act(:handle(:sponge, :push))
+  expect game.understand("lick the soap, if you like").move == :muddled(:unknown_verb)
+  for line in [
+    "don't splash, pretend the ship is a whale",
+    "let the sponge be a whale, if you like",
+  ] {
+    expect game_after([line]).stage.title(:sponge) == "the whale"
+  }
+
+  expect game_after(under_way + ["you pick, if you like"]).stage.title(:bottle) == "the dentist"
+}
