@@ -221,6 +221,12 @@ pub fn is_destination_for(command: [Text], phrase: [Text]) -> Bool {
   articles.has(first) and phrase.size == 2
 }
 
+pub fn is_a_verb(word: Str) -> Bool {
+  verb_of(word) is not none
+    or act_without_a_thing(Stage(), word, []) is not none
+    or word is "make" | "summon" | "grow" | "replace"
+}
+
 // `following` is all that comes after the verb.
 fn act_without_a_thing(stage: Stage, verb: Str, following: [Text]) -> Act? {
   last = without(following, particles).last()

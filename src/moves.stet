@@ -41,7 +41,8 @@ pub fn read(stage: Stage, last_named: Thing?, line: Str) -> Reading {
   typed = words.split(line)
   if typed.is_empty() { return Reading { move: :hint } }
   is_sentence = words.has_any(typed, ["is", "am", "are"])
-  if not is_sentence and reader.first_command() is some(reading) { return reading }
+  all: List<Phrase> = if is_sentence { [] } else { phrases.cut(stage, line) }
+  if reader.first_command(all) is some(reading) { return reading }
 
   plain = commands.plain_words(stage, line)
   if game_command(plain) is some(move) { return Reading { move } }
@@ -49,7 +50,15 @@ pub fn read(stage: Stage, last_named: Thing?, line: Str) -> Reading {
   is_failed_command = not is_sentence
     and said.form is :remark(_)
     and (has_unknown_verb(typed) or has_unknown_verb(plain))
-  Reading { move: if is_failed_command { :muddled(:unknown_verb) } else { :speak(said, false) } }
+
+  // "If the sponge sinks" only has the shape of "lick the sponge".
+  opens_with_a_warning = all.first_where(phrase => not phrase.words.is_empty())?.mood == :warning
+  if is_failed_command and not opens_with_a_warning {
+    return Reading { move: :muddled(:unknown_verb) }
+  }
+
+  is_mere_talk = is_failed_command or reader.only_mentions_a_command(all)
+  Reading { move: :speak(if is_mere_talk { said.as_mere_talk() } else { said }, false) }
 }
 
 // Reads a line while Nell is waiting for the player to make something up. It's speech if it would
@@ -58,11 +67,12 @@ pub fn read_answer(stage: Stage, last_named: Thing?, line: Str) -> Reading {
   whole = read(stage, last_named, line)
   plain = hedges.dropped_from(line)
   if plain == line { return whole }
-  if whole.move is not :speak(_, _) and read(stage, last_named, plain).move is not :speak(_, _) {
-    return whole
+  is_marked = speech.is_marked(line) or speech.is_marked(plain)
+  if read(stage, last_named, plain).move is :speak(said, _) {
+    return Reading { move: :speak(said, is_marked) }
   }
 
-  is_marked = speech.is_marked(line) or speech.is_marked(plain)
+  if whole.move is not :speak(_, _) { return whole }
   Reading { move: :speak(speech.read(stage, last_named, plain), is_marked) }
 }
 
@@ -99,12 +109,12 @@ fn Reader.speech(self) -> Speech { speech.read(@stage, @last_named, @line) }
 
 // A command may follow a comma, as in "aye aye, push the ship", but "whales swim and splash" is
 // talk.
-fn Reader.first_command(self) -> Reading? {
-  all = phrases.cut(@stage, @line)
-  opening = try all.find_where(phrase => not commands.only_leads_in(phrase.words))
-  last_command = all.find_last_where(is_command)
+fn Reader.first_command(self, all: [Phrase]) -> Reading? {
+  before_a_warning = all[..all.find_where(phrase => phrase.mood is :warning) else all.size]
+  opening = try before_a_warning.find_where(phrase => not commands.only_leads_in(phrase.words))
+  last_command = before_a_warning.find_last_where(is_command)
   var is_in_talk = false
-  for at, phrase in all {
+  for at, phrase in before_a_warning {
     if phrase.is_after_comma and phrase.conjunction is none | some("then") { is_in_talk = false }
     if is_in_talk or commands.only_leads_in(phrase.words) { continue }
     if phrase.mood is :figure {
@@ -133,6 +143,13 @@ fn Reader.first_command(self) -> Reading? {
   }
 
   none
+}
+
+// Of a line that's speech, whether a figure or a warning may be what kept a command from being
+// done.
+fn Reader.only_mentions_a_command(self, all: [Phrase]) -> Bool {
+  all.any(phrase => phrase.mood is not :plain)
+    and all.any(phrase => phrase.mood is :plain and @act(phrase.words) is not none)
 }
 
 fn Reader.other_command(self, typed: [Text]) -> Move? {
@@ -177,8 +194,14 @@ fn may_be_attached(phrase: Phrase) -> Bool {
   phrase.mood is :plain and not phrase.is_after_comma and not is_command(phrase)
 }
 
+// After "don't put it on the ship", any more places belong to the warning.
 fn late_destination(command: [Text], later: [Phrase]) -> read Phrase? {
-  end = later.find_where(is_command) else later.size
+  end = later.find_where(phrase => if phrase.mood is :warning {
+    commands.names_a_destination(phrase.words)
+  } else {
+    is_command(phrase)
+  }) else later.size
+
   later[..end].first_where(phrase => commands.is_destination_for(command, phrase.words))
 }
 

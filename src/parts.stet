@@ -10,6 +10,7 @@ import ./words { Piece, articles, has_any }
 
 // A line that says nothing about who is who stays whole.
 pub fn divide(said: Speech, stage: Stage, has_beard: Bool, last_named: Thing?) -> List<Speech> {
+  if said.is_mere_talk { return [said] }
   var pieces = spoken_pieces(said.line)
   for _, role in stage.roles { pieces = with_name_joined(pieces, said.line, role.name) }
   if pieces.size < 2 { return [said] }

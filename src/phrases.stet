@@ -1,10 +1,12 @@
 // Cuts a line where one command may end and another begin.
 import ./commands
+import ./speech
 import ./stage { Stage }
 import ./words
 
-// A figure of speech, such as "I get it", only looks like a command.
-pub type Mood = plain | figure
+// A figure of speech, such as "I get it", only looks like a command. From a warning on, such as
+// "don't splash" or "if it sinks", nothing in the line is one.
+pub type Mood = plain | figure | warning
 
 // The words have no adverbs at their ends. The last two fields say what came before them.
 pub data Phrase { words: List<Text>, mood: Mood, is_after_comma: Bool, conjunction: Text? }
@@ -24,13 +26,14 @@ pub fn cut(stage: Stage, line: Str) -> List<Phrase> {
 
     before = if first == 0 { "" } else { line[pieces[first - 1].end..pieces[first].start] }
     text = words.text_of(pieces[first..=at], line)
-    typed = commands.plain_words(stage, text)
-    found.push(Phrase {
-      words: typed,
-      mood: mood_of(stage, typed),
-      is_after_comma: before.has(','),
-      conjunction: words.split(before).first(),
-    })
+    for typed in cut_before_a_warning(stage, commands.plain_words(stage, text)) {
+      found.push(Phrase {
+        words: typed,
+        mood: mood_of(stage, typed),
+        is_after_comma: before.has(','),
+        conjunction: words.split(before).first(),
+      })
+    }
 
     first = at + 1
   }
@@ -38,7 +41,35 @@ pub fn cut(stage: Stage, line: Str) -> List<Phrase> {
   found
 }
 
+// "Because" doesn't end a command, but a warning may begin after it.
+fn cut_before_a_warning(stage: Stage, typed: [Text]) -> List<List<Text>> {
+  parts = typed.split_where(word => word == "because")
+  if parts.find_where(is_warning) is some(at) and at > 0 {
+    command = parts[..at].map(part => part.join(" ")).join(" because ")
+    return [commands.plain_words(stage, command), parts[at..].flat_map(part => copy part)]
+  }
+
+  [typed]
+}
+
+fn is_warning(part: [Text]) -> Bool {
+  match part.filter(word => not may_pad_a_warning(word)) {
+    ["if" | "when", ..] => true
+    ["don't" | "dont" | "never", verb, ..] | ["do", "not", verb, ..] => commands.is_a_verb(verb)
+      or speech.is_marked(verb)
+      or verb is "look" | "examine" | "help" | "quit" | "exit"
+    else => false
+  }
+}
+
+fn may_pad_a_warning(word: Str) -> Bool {
+  commands.is_ignored(word)
+    or word == "ever"
+    or (word.ends_with("ly") and not commands.is_a_verb(word))
+}
+
 fn mood_of(stage: Stage, typed: [Text]) -> Mood {
+  if is_warning(typed) { return :warning }
   part: [Text] = if typed.find("because") is some(end) {
     commands.plain_words(stage, typed[..end].join(" "))
   } else {

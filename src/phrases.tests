@@ -130,7 +130,7 @@ const joints: [Str] = [", ", ", or ", " and ", ", then ", " then ", ". ", "! ", 
 
 // It has one or more commands in it, and asks for none of them.
 fn random_warning(edit luck: Rng) -> Text {
-  var line = one_of(edit luck, ["", "", "please ", "now ", "ok, ", "we ", "only "])
+  var line = one_of(edit luck, ["", "", "please ", "now ", "ok ", "we ", "only "])
   if luck.below(2) == 0 {
     line += one_of(edit luck, ["don't ", "Don’t ", "dont ", "do not ", "NEVER ", "never ever "])
     line += one_of(edit luck, ["", "", "suddenly "]) + one_of(edit luck, deeds)
@@ -149,7 +149,7 @@ test "at any point in the bath, a line that only warns is speech" (seed: Int) {
   var luck = random.new(seed)
   game = random_game(edit luck)
   for _ in 0..20 {
-    talk = one_of(edit luck, ["", "", "Admiral, ", "oh no! ", "hold on because ", "I get it, "])
+    talk = one_of(edit luck, ["", "ok, ", "Admiral, ", "oh no! ", "hold on because ", "I get it, "])
     line = talk + random_warning(edit luck)
     expect (line, request_in(game, line)) is (_, none)
   }

@@ -31,7 +31,19 @@ pub fn Form.topic(self) -> Thing? {
 }
 
 // `as_role` reads all of the words as a role, in case Nell has just asked for one.
-pub data Speech { line: Text, words: List<Text>, form: Form, as_role: Role? }
+pub data Speech {
+  line: Text,
+  words: List<Text>,
+  form: Form,
+  as_role: Role?,
+  is_mere_talk: Bool = false,
+}
+
+// Read as a sentence, "if it roars, make it a big storm" would give "it" a new role.
+pub fn Speech.as_mere_talk(self) -> Speech {
+  form: Form = if @form.says_who_is_who() { :remark(@form.topic()) } else { @form }
+  Speech { ..self, form, as_role: none, is_mere_talk: true }
+}
 
 pub const titles: [Str] = ["shrimp", "admiral", "king"]
 
