@@ -1,6 +1,6 @@
 import random
 import ./game { Game }
-import ./playing { game_after, tricky_game }
+import ./playing { enter, game_after, tricky_game }
 import ./roles { Role }
 
 fn meant(line: Str) -> Thing {
@@ -122,4 +122,11 @@ test "a command is objected to just when it has an old name, whatever shares its
   for line in ["set sail", "sail home", "put the captain aboard", "put the captain on board"] {
     expect (line, game.understand(line)) == (line, game_after(["launch the ship"]).understand(line))
   }
+}
+
+test "the royal barge isn't my beard, nor the big piano a wolf" {
+  var game = game_after(["the comb is a big bad wolf"], 3)
+  expect enter(edit game, each("push the royal barge", "sink the big piano"))
+    == "(Nothing here goes by that name. Try look, or story.)"
+  expect enter(edit game, "pat the big one").starts_with("The comb jiggles under your finger.")
 }
