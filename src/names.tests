@@ -1,6 +1,6 @@
 import random
 import ./game { Game }
-import ./playing { enter, game_after, tricky_game }
+import ./playing { enter, game_after, last_reply, tricky_game }
 import ./roles { Role }
 
 fn meant(line: Str) -> Thing {
@@ -129,4 +129,50 @@ test "the royal barge isn't my beard, nor the big piano a wolf" {
   expect enter(edit game, each("push the royal barge", "sink the big piano"))
     == "(Nothing here goes by that name. Try look, or story.)"
   expect enter(edit game, "pat the big one").starts_with("The comb jiggles under your finger.")
+}
+
+// Each role, a word of it that names nothing, and a part that's enough whatever is added.
+const long_roles: [(Str, Str, Str)] = [
+  ("a big bad wolf", "big", "wolf"),
+  ("a tall blue giraffe", "blue", "giraffe"),
+  ("Captain Mighty Quack", "mighty", "captain"),
+  ("a queen of red hearts", "red", "hearts"),
+]
+
+test "a stray word of a role's name never makes another name mean that thing" {
+  (role, stray, _) = each(long_roles)
+  game = game_after(["the bottle is {role}"])
+  word = each(stray, "royal")
+  for name in [
+    "$ piano", "$ whale", "old $ piano", "$ green one", "$, old piano", "$ and old piano",
+  ] {
+    for command in commands {
+      line = command.replace("$", "the " + name.replace("$", word))
+      expect (line, game.understand(line).move) is (_, :muddled(:unknown_name))
+    }
+  }
+
+  expect game_after(["the bottle is {role}", "pretend the {stray} piano is a zebra"]).stage.roles
+    == game.stage.roles
+}
+
+test "part of a name is enough with its last word, a known noun, or nothing but \"one\"" {
+  (role, stray, enough) = each(long_roles)
+  game = game_after(["the bottle is {role}"])
+  name = each("the {enough}", "the poor old {enough}", "the {stray}", "the {stray} one")
+  for command in commands + ["pick $ up off the cup"] {
+    line = command.replace("$", name)
+    expect (line, game.understand(line))
+      == (line, game.understand(command.replace("$", "the bottle")))
+  }
+
+  for request in ["pretend", "ok, let's pretend that"] {
+    expect game_after(["the bottle is {role}", "{request} {name} is a zebra"]).stage.title(:bottle)
+      == "the zebra"
+  }
+}
+
+test "the big one may be talked about, too" {
+  expect last_reply(["the comb is a big bad wolf", "the big one is hungry"])
+    .starts_with("The big bad wolf says RAAAR.")
 }
