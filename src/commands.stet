@@ -4,7 +4,7 @@ import ./reports { Act, Handling, Spot }
 import ./stage { Stage }
 import ./things { Thing }
 import ./wording
-import ./words { articles, has_any, without }
+import ./words { articles, has_any, particles, without }
 
 type Verb = put | lift | wear | pour | handle(Handling)
 
@@ -37,7 +37,6 @@ pub table spot_of(word: Str) -> Spot? {
 
 pub const prepositions: [Str] = ["in", "into", "inside", "on", "onto", "aboard", "to", "over"]
 const lead_ins: [Str] = ["i", "we", "let's", "lets", "now", "then", "ok", "please"]
-const particles: [Str] = ["up", "down", "back", "out", "off", "again", "around", "away", "please"]
 
 const nearby_words: [Str] = ["near", "next", "close", "beside", "by", "behind"]
 const afterthoughts: [Str] = ["with", "so", "because", "while", "before", "after", "or"]
@@ -213,6 +212,15 @@ pub fn can_begin_a_command(word: Str) -> Bool {
 }
 
 pub fn names_a_destination(typed: [Text]) -> Bool { not clause(typed).target.is_empty() }
+
+// As "sink the big" does in "sink the big, black piano".
+pub fn ends_inside_a_name(stage: Stage, typed: [Text]) -> Bool {
+  at = typed.find_last_where(
+    word => articles.has(word) or prepositions.has(word) or verb_of(word) is not none
+  ) else return false
+  ends_at_a_spot = spot_of(clause(typed).target.last() else "") is not none
+  not ends_at_a_spot and names.lacks_its_noun(stage, typed[at + 1..])
+}
 
 // As in "put the duck, gently, on the ship", or "put the duck in... the cup".
 pub fn is_destination_for(command: [Text], phrase: [Text]) -> Bool {

@@ -123,7 +123,8 @@ fn Reader.first_command(self, all: [Phrase]) -> Reading? {
     }
 
     has_more_commands = last_command is some(last) and last > at
-    if @hand_command(phrase.words, all[at + 1..]) is some(move) {
+    end = at + 1 + @rest_of_a_name(phrase.words, all[at + 1..])
+    if @hand_command(all[at..end].flat_map(each => each.words), all[end..]) is some(move) {
       // "Wash your hair" looks like a command, but it's addressed to Nell.
       heard = if has_more_commands { phrase.words } else { words.split(@line) }
       if move is :muddled(:unknown_name)
@@ -160,6 +161,18 @@ fn Reader.other_command(self, typed: [Text]) -> Move? {
   } else {
     none
   }
+}
+
+// How many of the later phrases it takes to finish the name in "sink the big, old, black piano".
+fn Reader.rest_of_a_name(self, typed: [Text], later: [Phrase]) -> Int {
+  if not commands.ends_inside_a_name(@stage, typed) { return 0 }
+  for at, phrase in later {
+    may_go_on = phrase.words is [first, ..] and commands.can_begin_a_command(first)
+    if not may_go_on or phrase.mood is not :plain or is_command(phrase) { return at }
+    if phrase.words.size > 1 { return at + 1 }
+  }
+
+  later.size
 }
 
 // The phrases after a command may supply what it lacks, but never replace what it has.

@@ -1,4 +1,5 @@
 // Works out which thing the player means.
+import ./roles { Role }
 import ./stage { Stage }
 import ./things { Thing }
 import ./words { articles, without }
@@ -24,7 +25,7 @@ pub table real_thing(word: Str) -> Thing? {
   else                                => none
 }
 
-// A role's whole name or a real name is best. Failing that, part of a role's name will do.
+// A role's whole name or a real name is best. Failing that, part of a role's name may do.
 pub fn find(stage: Stage, last_named: Thing?, phrase: [Text]) -> Thing {
   if phrase.is_empty() { fail Muddle.no_name }
   if phrase is [only] and pronouns.has(only) { return last_named else fail Muddle.no_name }
@@ -34,7 +35,7 @@ pub fn find(stage: Stage, last_named: Thing?, phrase: [Text]) -> Thing {
   said = Set.of(phrase)
   if called_by_a_long_old_name(stage, said) is some(thing) { fail Muddle.outdated(thing) }
 
-  cast = stage.roles.map((thing, role) => Named { thing, key_words: key_words(role.name) })
+  cast = stage.roles.map((thing, role) => Named { thing, role, key_words: key_words(role.name) })
   whole = cast.filter(named => not named.key_words.is_empty() and said.has_all(named.key_words))
 
   // "Baby whale" doesn't also name the whale, nor "duck king" the duck.
@@ -44,7 +45,11 @@ pub fn find(stage: Stage, last_named: Thing?, phrase: [Text]) -> Thing {
     .filter_map(word => real_thing(word))
   if only_one(longest.map(named => named.thing) + real) is some(thing) { return thing }
 
-  partial = cast.filter(named => said.has_any(named.key_words))
+  // "The big one" may be the big bad wolf, but "the big piano" isn't.
+  in_name = key_words(without(phrase, words.particles + ["one"]).join(" "))
+  partial = cast
+    .filter(named => said.has_any(named.key_words))
+    .filter(named => named.key_words.has_all(in_name) or said.has_any(named.role.main_words()))
   if only_one(partial.map(named => named.thing)) is some(thing) { return thing }
 
   former = phrase.filter_map(word => stage.former_player_of(word))
@@ -93,6 +98,15 @@ pub fn is_in_a_role(stage: Stage, word: Str) -> Bool {
     or stage.former_player_of(word) is not none
 }
 
+// Whether the words are from a role's name, but might begin another, as "big" might.
+pub fn lacks_its_noun(stage: Stage, phrase: [Text]) -> Bool {
+  if phrase.is_empty() or phrase.any(word => real_thing(word) is not none) { return false }
+  said = Set.of(phrase)
+  stage.roles.any(
+    (_, role) => key_words(role.name).has_all(said) and not said.has_any(role.main_words())
+  )
+}
+
 // Whether the word is a thing's real name, or the noun in a role's.
 pub fn is_a_things_noun(stage: Stage, word: Str) -> Bool {
   real_thing(word) is not none or stage.roles.any((_, role) => role.noun() == word)
@@ -115,7 +129,7 @@ pub fn is_real_name(stage: Stage, thing: Thing, phrase: [Text]) -> Bool {
   not (role_words.has(word) and Set.of(phrase).has_all(role_words))
 }
 
-data Named { thing: Thing, key_words: Set<Text> }
+data Named { thing: Thing, role: Role, key_words: Set<Text> }
 
 fn Named.includes(self, other: Named) -> Bool {
   @key_words.size > other.key_words.size and @key_words.has_all(other.key_words)

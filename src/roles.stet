@@ -23,6 +23,12 @@ pub fn Role.new(name: Str) -> Role { Role { name, title: "the {name}", kind: kin
 
 pub fn Role.noun(self) -> Str { before_of(@name).words().last() else @name }
 
+// The last word of the name, and each noun in it that Nell knows.
+pub fn Role.main_words(self) -> Set<Text> {
+  all = @name.words().map(word => "{word}")
+  Set.of(all.filter(word => kind_of_noun(word) is not none) + all.last_items(1))
+}
+
 fn before_of(name: Str) -> Str { name.cut_text(" of ").0 }
 
 // The last word that Nell knows decides, so a pirate ship is a ship.

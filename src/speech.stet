@@ -94,7 +94,16 @@ data Listener { stage: read Stage, last_named: Thing?, line: Str }
 
 fn Listener.thing(self, phrase: [Text]) -> Thing? {
   if names.exact_player(@stage, phrase) is some(thing) { return thing }
-  some(names.find(@stage, @last_named, without(phrase, articles))) catch _ { none }
+  some(names.find(@stage, @last_named, without(phrase, articles))) catch muddle {
+    if muddle is :unknown_name { @thing_by_part_of_its_name(phrase) } else { none }
+  }
+}
+
+// The words around "the big one" aren't added to its name, in "ok, the big one is hungry".
+fn Listener.thing_by_part_of_its_name(self, phrase: [Text]) -> Thing? {
+  end = phrase.find("one").map(at => at + 1) else phrase.size
+  start = try phrase[..end].find_last_where(word => articles.has(word))
+  some(names.find(@stage, none, phrase[start + 1..end])) catch _ { none }
 }
 
 fn Listener.is_a_title(self, phrase: [Text]) -> Bool {

@@ -2,6 +2,11 @@
 import unicode
 
 pub const articles: [Str] = ["the", "a", "an", "my", "our", "your", "some"]
+
+pub const particles: [Str] = [
+  "up", "down", "back", "out", "off", "again", "around", "away", "please",
+]
+
 const conjunctions: [Str] = ["and", "then", "but"]
 const abbreviations: [Str] = ["mr", "mrs", "ms", "dr", "st"]
 
