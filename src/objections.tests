@@ -225,3 +225,10 @@ test "saying that anything was made up, or doesn't exist, breaks the fiction" {
     expect objection(line) == none
   }
 }
+
+test "compliments aren't scolded" {
+  compliment = each("you're the boss", "I am a hero", "you are a genius", "I am your loyal servant")
+  expect objection(compliment) == none
+  expect objection("I am your father") == :wrong_player(true)
+  expect objection("you are the captain", earlier: "put the ship in the sea") == :wrong_nell
+}
