@@ -1,6 +1,6 @@
 import random
 import ./game { Game }
-import ./playing { game_after, one_of, random_game }
+import ./playing { enter, game_after, hint, one_of, random_game }
 
 // What Nell objects to in the line. The sponge is the ship, and the comb is the shark.
 fn objection(line: Str, earlier: Str = "look") -> Objection? {
@@ -231,4 +231,69 @@ test "compliments aren't scolded" {
   expect objection(compliment) == none
   expect objection("I am your father") == :wrong_player(true)
   expect objection("you are the captain", earlier: "put the ship in the sea") == :wrong_nell
+}
+
+fn reply_to(take game: Game, line: Str) -> Text { enter(edit game, line) }
+
+test "at any point in the bath, a noun that she doesn't know is heard as \"clever\" is" (
+  seed: Int,
+) {
+  var luck = random.new(seed)
+  game = random_game(edit luck)
+  if hint(game) == "say king shrimp" { return }  // She'd repeat the line, as the new password.
+  for _ in 0..20 {
+    subject = one_of(edit luck, ["I am", "I'm not", "you're", "you aren't", "oh, you are really"])
+    article = one_of(edit luck, ["a", "the", "my", "your", "a big", "the royal", "a brave, bold"])
+    noun = one_of(edit luck, ["hero", "boss", "genius", "servant", "STAR"])
+    ending = one_of(edit luck, [
+      "",
+      "!",
+      " today",
+      ", Admiral",
+      " of the ship",
+      " who saved the captain",
+      ", time for bed",
+      " and I am a shrimp",
+    ])
+    line = "{subject} {article} {noun}{ending}"
+    expect (line, reply_to(game, line)) == (line, reply_to(game, "{subject} clever{ending}"))
+  }
+}
+
+test "she still judges what she knows, a role in use, a title, a name and the family" {
+  claimed = each(
+    "a pirate",
+    "a brave and noble pirate",
+    "a big, bad wolf",
+    "the captain of the guard",
+    "a pirate forever",
+    "the giraffe",
+    "a tall giraffe",
+    "the blue giraffe today",
+    "a shrimp",
+    "Bob",
+    "the Great Gonzo",
+    "your father",
+    "your dear, old mother",
+    "a daddy",
+    "the mommy",
+    "a mummy",
+    "a parent",
+    "a grown-up",
+    "an adult",
+    "a child",
+    "a silly kid",
+    "my daughter",
+    "a person",
+    "only a human",
+  )
+  for opening in ["", "oh, ", "the sponge is the ship and "] {
+    earlier = "the cup is a blue giraffe"
+    expect objection("{opening}I am {claimed}", earlier) == :wrong_player(true)
+    expect objection("{opening}you are {claimed}", earlier) == :wrong_nell
+    expect objection("{opening}I am not {claimed}", earlier) == none
+  }
+
+  expect objection(each("I am the Admiral", "I am not the king")) == :wrong_player(true)
+  expect objection(each("you are the Sea King", "you aren't a real admiral")) == :wrong_nell
 }
