@@ -39,12 +39,6 @@ const grown_up_words: [Str] = [
   "hair", "homework",
 ]
 
-// Words that may follow a role's name, as in "the ship today" or "the captain who steers".
-const afterwords: [Str] = [
-  "who", "which", "that", "so", "when", "while", "since", "for", "in", "on", "at", "with", "too",
-  "today", "any", "anymore", "admiral", "nell",
-]
-
 pub fn objection_to(said: Speech, stage: Stage, has_beard: Bool) -> Objection? {
   // Naming a role that's being played is fine for the thing that plays it, and for no other.
   claim if said.form is :statement(thing, role) {
@@ -108,8 +102,7 @@ fn to_comparison(
 ) -> Objection? {
   spoken = words.split(said.name)
   start = if spoken is ["real" | "actual" | "proper", _, ..] { 1 } else { 0 }
-  end = spoken[start + 1..].find_where(word => afterwords.has(word)).map(at => start + 1 + at)
-    else spoken.size
+  end = start + speech.before_afterwords(spoken[start..]).size
   named = Role(spoken[start..end].join(" "))
 
   // "Not a bad captain" leaves him a captain.

@@ -1,6 +1,6 @@
 import random
 import ./game { Game }
-import ./playing { enter, game_after, hint, one_of, random_game }
+import ./playing { enter, game_after, one_of, random_game }
 
 // What Nell objects to in the line. The sponge is the ship, and the comb is the shark.
 fn objection(line: Str, earlier: Str = "look") -> Objection? {
@@ -240,7 +240,6 @@ test "at any point in the bath, a noun that she doesn't know is heard as \"cleve
 ) {
   var luck = random.new(seed)
   game = random_game(edit luck)
-  if hint(game) == "say king shrimp" { return }  // She'd repeat the line, as the new password.
   for _ in 0..20 {
     subject = one_of(edit luck, ["I am", "I'm not", "you're", "you aren't", "oh, you are really"])
     article = one_of(edit luck, ["a", "the", "my", "your", "a big", "the royal", "a brave, bold"])
@@ -256,7 +255,11 @@ test "at any point in the bath, a noun that she doesn't know is heard as \"cleve
       " and I am a shrimp",
     ])
     line = "{subject} {article} {noun}{ending}"
-    expect (line, reply_to(game, line)) == (line, reply_to(game, "{subject} clever{ending}"))
+
+    // If the line becomes the password, she repeats it.
+    repeated = "{article} {noun}".replace(",", "").upper_ascii()
+    reply = reply_to(game, line).replace(repeated, "CLEVER")
+    expect (line, reply) == (line, reply_to(game, "{subject} clever{ending}"))
   }
 }
 

@@ -130,7 +130,13 @@ fn Divider.end_of_part(self, start: Int, verb_at: Int) -> Int {
   }
 
   after_noun = @find(earliest, latest, phrase => @can_finish_a_role(phrase)).map(at => at + 1)
-  if after_noun is some(end) and @is_right(@read(start, end)) { return end }
+  if after_noun is some(end) {
+    // "I am a big" is only talk until it has its "bad wolf".
+    longer = @read(start, end)
+    is_identity = longer.form is :identity(_, _, _) and not shortest.form.says_who_is_who()
+    if is_identity or @is_right(longer) { return end }
+  }
+
   match shortest.form {
     :statement(_, role) | :proposal(_, role) if objection is none or after_noun is not none =>
       @end_of_role(role, earliest, latest)
@@ -175,8 +181,6 @@ fn Divider.find(self, start: Int, end: Int, is_wanted: fn([Text]) -> Bool) -> In
 // "Bad wolf" can, but "Admiral" and "not the captain" stand by themselves.
 fn Divider.can_finish_a_role(self, phrase: [Text]) -> Bool {
   [_, .., noun] = phrase else return false
-  is_known = Role(noun).kind is not :mystery
-    or speech.titles.has(noun)
-    or @stage.roles.any((_, role) => role.noun() == noun)
+  is_known = speech.is_a_known_noun(@stage, noun) or phrase is [.., "grown", "up"]
   is_known and not has_any(phrase, articles)
 }

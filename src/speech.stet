@@ -45,7 +45,7 @@ pub fn Speech.as_mere_talk(self) -> Speech {
   Speech { ..self, form, as_role: none, is_mere_talk: true }
 }
 
-pub const titles: [Str] = ["shrimp", "admiral", "king"]
+const titles: [Str] = ["shrimp", "admiral", "king"]
 
 const speaking_verbs: [Str] = ["say", "shout", "whisper", "sing", "ask", "answer"]
 
@@ -69,6 +69,18 @@ const describing_words: [Str] = [
   "in", "on", "at", "under", "so", "very", "too", "wet", "dry", "soggy", "slippery", "gone", "sunk",
   "yellow", "nice", "real", "fake", "pretend", "here", "there", "empty", "full", "half", "heavy",
   "upside", "worn", "melted", "next", "near", "beside", "behind", "no", "never",
+]
+
+// Words that may follow a role's name, as in "the ship today" or "the captain who steers".
+const afterwords: [Str] = [
+  "who", "which", "that", "so", "when", "while", "since", "for", "in", "on", "at", "with", "too",
+  "today", "any", "anymore", "admiral", "nell",
+]
+
+// What the player and Nell are outside the story.
+const real_people: [Str] = [
+  "father", "mother", "daddy", "mommy", "mummy", "parent", "grownup", "adult", "child", "kid",
+  "daughter", "person", "human",
 ]
 
 // Whether the player marked the line as speech.
@@ -146,7 +158,8 @@ fn Listener.sentence(self, said: [Text]) -> Form? {
   noun_phrase = without(before_instead_of(predicate), fillers)
   if subject.last() is some("i" | "you") {
     is_title = has_any(without(noun_phrase, ["sea"]).first_items(1), titles)
-    if not is_title and not @is_plainly_a_role(noun_phrase) { return none }
+    is_judged = is_title or (@is_plainly_a_role(noun_phrase) and @names_somebody(noun_phrase))
+    if not is_judged { return none }
     person: Person = if subject.has("i") { :player } else { :nell }
     return :identity(person, try role_from(noun_phrase, @line), not is_denial)
   }
@@ -313,6 +326,35 @@ fn Listener.is_plainly_a_role(self, phrase: [Text]) -> Bool {
   (articles.has(first) and not says_how_much(phrase))
     or Role(first).kind is not :mystery
     or as_proper_name(phrase, @line) is not none
+}
+
+// "A brave pirate" and "the Great Gonzo" do, but "the hero of the ship" is only a compliment.
+fn Listener.names_somebody(self, phrase: [Text]) -> Bool {
+  start = phrase.find_where(word => not articles.has(word)) else return false
+  name = phrase[start..]
+  named = before_afterwords(name)
+  nouns = words.replaced(named[..named.find("of") else named.size], "grown up", "grownup")
+  nouns.any(word => is_a_known_noun(@stage, word))
+    or name.get(named.size) == "admiral"
+    or @begins_with_a_role(name)
+    or (phrase is not ["a" | "an", ..] and as_proper_name(name, @line) is not none)
+}
+
+// Whether the words begin with the whole name of a role that's in use.
+fn Listener.begins_with_a_role(self, phrase: [Text]) -> Bool {
+  said = "{phrase.join(" ")} "
+  @stage.roles.any((_, role) => said.starts_with("{role.name} "))
+}
+
+pub fn is_a_known_noun(stage: Stage, word: Str) -> Bool {
+  Role(word).kind is not :mystery
+    or titles.has(word)
+    or real_people.has(word)
+    or stage.roles.any((_, role) => role.noun() == word)
+}
+
+pub fn before_afterwords(name: [Text]) -> [Text] {
+  name[..name[1..].find_where(word => afterwords.has(word)).map(at => at + 1) else name.size]
 }
 
 fn before_instead_of(phrase: [Text]) -> [Text] {
