@@ -300,3 +300,10 @@ test "she still judges what she knows, a role in use, a title, a name and the fa
   expect objection(each("I am the Admiral", "I am not the king")) == :wrong_player(true)
   expect objection(each("you are the Sea King", "you aren't a real admiral")) == :wrong_nell
 }
+
+test "\"there is no ship\" denies the story" {
+  earlier = "put the ship in the sea"
+  expect objection(each("there is no ship", "there's no such thing as a kraken"), earlier)
+    == :only_pretend
+  expect objection("there is no captain on the ship", earlier) == none
+}
