@@ -1,6 +1,6 @@
 import random
 import ./game { Game }
-import ./playing { enter, game_after, one_of, random_game }
+import ./playing { enter, game_after, one_of, random_game, tricky_game }
 
 // What Nell objects to in the line. The sponge is the ship, and the comb is the shark.
 fn objection(line: Str, earlier: Str = "look") -> Objection? {
@@ -306,4 +306,59 @@ test "\"there is no ship\" denies the story" {
   expect objection(each("there is no ship", "there's no such thing as a kraken"), earlier)
     == :only_pretend
   expect objection("there is no captain on the ship", earlier) == none
+}
+
+test "at any point in the bath, denying any role is like saying that it doesn't exist" (seed: Int) {
+  var luck = random.new(seed)
+  game = tricky_game(edit luck)
+  for _, role in game.stage.roles {
+    opening = one_of(edit luck, [
+      "there is no",
+      "There's no",
+      "there isn't any",
+      "there's no such thing as a",
+      "no such thing as a",
+    ])
+    frame = one_of(edit luck, [
+      "$",
+      "say $",
+      "\"$!\"",
+      "oh, $",
+      "$, Admiral",
+      "you are the Admiral and $",
+      "$ and you are the Admiral",
+      "hooray because $",
+    ])
+    line = frame.replace("$", "{opening} {role.name}")
+    expect (line, reply_to(game, line)) == (line, reply_to(game, "say it doesn't exist"))
+  }
+}
+
+test "nothing else in the line hides a denial" {
+  line = each(
+    "there is no beard",
+    "there's no such thing as a sponge",
+    "pretend there is no such thing",
+    "the cup is a whale and there's no ship",
+    "there's no ship and the sponge is the ship",
+    "there's no shark, it is the ship",
+    "there is no ship, time for bed",
+    "sorry, but there is no ship",
+  )
+  expect objection(line, earlier: "bedtime") == :only_pretend
+  expect objection("time for bed, there is no ship") == :grown_up_talk
+}
+
+test "saying what isn't somewhere, or isn't in the story, denies nothing" {
+  line = each(
+    "there is no shark on the ship",
+    "there's no ship like ours",
+    "there is no kraken",
+    "there isn't any wind",
+    "there is no royal",
+    "there is no",
+    "I hope there is no shark",
+    "sorry, I shouldn't have said there's no such thing",
+  )
+  expect objection(line, earlier: "bedtime") == none
 }
