@@ -55,8 +55,10 @@ pub fn without_apologies(line: Str) -> Text {
 }
 
 // Beside an apology, only a statement can be a slip. "I said it's a sponge" is just owning up.
-pub fn is_asserted(said: Speech) -> Bool {
+pub fn is_asserted(stage: Stage, said: Speech) -> Bool {
   said.form.says_who_is_who()
+    or (objections.first_disbelief(stage, said) is some(part)
+      and part.words[0].starts_with("there"))
     or (said.words is ["it" | "this" | "that", "is", ..] and not said.words.has("not"))
 }
 

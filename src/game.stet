@@ -186,7 +186,8 @@ fn Game.hear_beside_an_apology(edit self, line: Str) {
   claim @stage.only_talked_since(old @stage)
 
   rest = speech.read(@stage, none, conversation.without_apologies(line))
-  asserted = parts.divide(rest, @stage, @bath.has_beard(), none).filter(conversation.is_asserted)
+  asserted = parts.divide(rest, @stage, @bath.has_beard(), none)
+    .filter(part => conversation.is_asserted(@stage, part))
   if @first_slip(asserted) is some(objection) { @object(objection) }
 }
 

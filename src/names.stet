@@ -98,6 +98,15 @@ pub fn is_in_a_role(stage: Stage, word: Str) -> Bool {
     or stage.former_player_of(word) is not none
 }
 
+// Whether the words are the name of a role in use, or a main part of one, and no more.
+pub fn is_a_role(stage: Stage, phrase: [Text]) -> Bool {
+  said = key_words(phrase.join(" "))
+  exact_player(stage, phrase) is not none
+    or stage.roles.any(
+      (_, role) => key_words(role.name).has_all(said) and said.has_any(role.main_words())
+    )
+}
+
 // Whether the words are from a role's name, but might begin another, as "big" might.
 pub fn lacks_its_noun(stage: Stage, phrase: [Text]) -> Bool {
   if phrase.is_empty() or phrase.any(word => real_thing(word) is not none) { return false }

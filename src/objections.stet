@@ -1,10 +1,11 @@
 // When Nell objects to what the player says.
 import ./names { key_words, real_thing }
+import ./parts
 import ./roles { Role }
 import ./speech { Speech }
 import ./stage { Stage }
 import ./things { Thing }
-import ./words { has_any }
+import ./words { Piece, has_any }
 
 // Each role here is the one that the thing really has, so that Nell can set the player right.
 pub type Objection =
@@ -65,9 +66,9 @@ pub fn objection_to(said: Speech, stage: Stage, has_beard: Bool) -> Objection? {
     :identity(:nell, role, is_affirmed) =>
       to_comparison(stage, role, Role("admiral"), is_affirmed, if_wrong: :wrong_nell)
     :question(thing) => :forgotten(thing, try stage.roles.get(thing))
-    :supposition => none
+    :supposition => to_disbelief(stage, said)
     :decree(_) if not has_beard => :wrong_player(has_beard)
-    :decree(_) | :remark(_) => to_words(stage, said.words)
+    :decree(_) | :remark(_) => to_disbelief(stage, said) else to_words(stage, said.words)
   }
 }
 
@@ -132,6 +133,30 @@ fn means(said: Role, played: Role) -> Bool {
 
 fn is_part_of(said: Role, played: Role) -> Bool {
   key_words(played.name).has_all(key_words(said.name))
+}
+
+// An earlier slip in the line comes first.
+fn to_disbelief(stage: Stage, said: Speech) -> Objection? {
+  part = try first_disbelief(stage, said)
+  to_words(stage, words.split(said.line[..part.start])) else :only_pretend
+}
+
+// The first part of the line that denies the story.
+pub fn first_disbelief(stage: Stage, said: Speech) -> Piece? {
+  if not has_any(said.words, ["no", "any"]) { return none }
+  parts.pieces_of(stage, said.line).first_where(piece => denies_the_story(stage, piece.words))
+}
+
+// "There is no captain" does, but "there is no captain on the ship" is news.
+pub fn denies_the_story(stage: Stage, part: [Text]) -> Bool {
+  said = if part is [first, ..] and speech.is_marked(first) { part[1..] } else { part }
+  match said {
+    _ if speech.says_no_such_thing(said) => true
+    ["there's" | "theres", "no", ..] => names.is_a_role(stage, said[2..])
+    ["there", "is", "no", ..] => names.is_a_role(stage, said[3..])
+    ["there", "is", "not", "any", ..] => names.is_a_role(stage, said[4..])
+    else => false
+  }
 }
 
 fn to_words(stage: Stage, said: [Text]) -> Objection? {

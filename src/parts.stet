@@ -1,7 +1,7 @@
 // Divides a spoken line into the parts that Nell judges by themselves.
 import ./hedges
 import ./names
-import ./objections { Objection, objection_to }
+import ./objections { Objection, denies_the_story, objection_to }
 import ./roles { Role }
 import ./speech { Speech }
 import ./stage { Stage }
@@ -11,8 +11,7 @@ import ./words { Piece, articles, has_any }
 // A line that says nothing about who is who stays whole.
 pub fn divide(said: Speech, stage: Stage, has_beard: Bool, last_named: Thing?) -> List<Speech> {
   if said.is_mere_talk { return [said] }
-  var pieces = spoken_pieces(said.line)
-  for _, role in stage.roles { pieces = with_name_joined(pieces, said.line, role.name) }
+  pieces = pieces_of(stage, said.line)
   if pieces.size < 2 { return [said] }
   verb_at = pieces.find_where(piece => speech.has_verb(piece.words)) else return [said]
 
@@ -38,6 +37,13 @@ pub fn divide(said: Speech, stage: Stage, has_beard: Bool, last_named: Thing?) -
 
   if has_statement { return parts }
   [if said.form.says_who_is_who() { Speech { ..said, form: parts[0].form } } else { said }]
+}
+
+// The line, cut wherever a part may end.
+pub fn pieces_of(stage: Stage, line: Str) -> List<Piece> {
+  var pieces = spoken_pieces(line)
+  for _, role in stage.roles { pieces = with_name_joined(pieces, line, role.name) }
+  pieces
 }
 
 fn spoken_pieces(text: Str) -> List<Piece> { words.pieces(text, ["because"]) }
@@ -92,6 +98,7 @@ fn Divider.is_right(self, said: Speech) -> Bool {
 // Where the sentence with the line's first verb begins. What comes before it is talk, as in "ahoy
 // captain, the sponge is the ship".
 fn Divider.start_of_sentence(self, verb_at: Int) -> Int {
+  if @pieces[..verb_at].any(piece => denies_the_story(@stage, piece.words)) { return verb_at }
   if verb_at == 0 or not @has_its_whole_subject(verb_at) { return 0 }
   if @pieces[..verb_at].any(piece => has_any(piece.words, ["pretend", "suppose"])) { return 0 }
   if @pieces[verb_at - 1].words is [.., "now" | "instead" | "say"] { verb_at - 1 } else { verb_at }
@@ -182,5 +189,5 @@ fn Divider.find(self, start: Int, end: Int, is_wanted: fn([Text]) -> Bool) -> In
 fn Divider.can_finish_a_role(self, phrase: [Text]) -> Bool {
   [_, .., noun] = phrase else return false
   is_known = speech.is_a_known_noun(@stage, noun) or phrase is [.., "grown", "up"]
-  is_known and not has_any(phrase, articles)
+  is_known and not has_any(phrase, articles) and not denies_the_story(@stage, phrase)
 }

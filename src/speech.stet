@@ -123,6 +123,9 @@ fn Listener.is_a_title(self, phrase: [Text]) -> Bool {
 }
 
 fn Listener.form(self, said: [Text]) -> Form? {
+  // The "as" in "no such thing as a shark" gives nothing a role.
+  if says_no_such_thing(said) { return none }
+
   match said {
     ["command" | "order", ..] | ["i", "command" | "order", ..] => return :decree(@thing(said))
     ["who" | "what", "is" | "was", ..] if has_real_name(said) => return @question(said[2..])
@@ -298,6 +301,8 @@ pub fn word_for_made_up(said: [Text]) -> Str? {
 
   none
 }
+
+pub fn says_no_such_thing(said: [Text]) -> Bool { " {said.join(" ")} ".contains(" no such thing ") }
 
 fn has_real_name(phrase: [Text]) -> Bool { phrase.any(word => names.real_thing(word) is not none) }
 
