@@ -362,3 +362,9 @@ test "saying what isn't somewhere, or isn't in the story, denies nothing" {
   )
   expect objection(line, earlier: "bedtime") == none
 }
+
+test "\"the sponge is not wet\" still says sponge" {
+  earlier = "put the ship in the sea"
+  expect objection("the sponge is not wet", earlier) == :real_name(:sponge, Role("ship"))
+  expect objection(each("the sponge is not the captain", "the ship is not wet"), earlier) == none
+}
