@@ -368,3 +368,23 @@ test "\"the sponge is not wet\" still says sponge" {
   expect objection("the sponge is not wet", earlier) == :real_name(:sponge, Role("ship"))
   expect objection(each("the sponge is not the captain", "the ship is not wet"), earlier) == none
 }
+
+test "a \"not\" before a description makes no difference to her objection" {
+  subject = each("the sponge", "the comb", "the soap", "the ship", "the duck", "Captain Duck")
+  earlier = "the duck is Captain Duck"
+  for description in [
+    "wet", "a bit wet", "sinking", "very nice", "on the ship", "chasing the shark", "on the sponge",
+    "wet like sponges",
+  ] {
+    line = "{subject} is not {description}"
+    expect (line, objection(line, earlier))
+      == (line, objection("{subject} is {description}", earlier))
+  }
+}
+
+test "denying a plain role, or one in use, still excuses a real name" {
+  role = each("a zebra", "the shark", "treasure", "Bob", "cheese", "smelly cheese")
+  line = "the sponge is not {role}{each("", " today", ", Admiral")}"
+  expect objection(line, earlier: "the soap is smelly cheese") == none
+  expect objection("the sponge isn't real") == :only_pretend
+}
