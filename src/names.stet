@@ -25,6 +25,11 @@ pub table real_thing(word: Str) -> Thing? {
   else                                => none
 }
 
+// As in "sponges" and "sponge's".
+pub fn real_thing_in_any_form(word: Str) -> Thing? {
+  real_thing(word) else real_thing(word.trim_suffix("s").trim_suffix("'"))
+}
+
 // A role's whole name or a real name is best. Failing that, part of a role's name may do.
 pub fn find(stage: Stage, last_named: Thing?, phrase: [Text]) -> Thing {
   if phrase.is_empty() { fail Muddle.no_name }

@@ -166,8 +166,7 @@ fn to_words(stage: Stage, said: [Text]) -> Objection? {
   others = said.filter(word => not fair.has(word))
 
   for word in others {
-    named = real_thing(word) else real_thing(word.trim_suffix("s").trim_suffix("'"))
-    if named is some(thing) and stage.roles.get(thing) is some(role) {
+    if names.real_thing_in_any_form(word) is some(thing) and stage.roles.get(thing) is some(role) {
       return :real_name(thing, role)
     }
 

@@ -182,7 +182,12 @@ fn Listener.sentence(self, said: [Text]) -> Form? {
     and not @is_asking(opening, predicate, name)
   thing = try @thing(if is_pointing { noun_phrase } else { name })
   role = try role_from(if is_reversed { topic } else { noun_phrase }, @line)
-  if is_denial { return :denial(thing, role) }
+  if is_denial {
+    // "The sponge is not wet" is a remark, as "the sponge is wet" is.
+    is_remark = @gives_away_a_real_name(said) and not @can_be_denied(noun_phrase)
+    return if is_remark { none } else { :denial(thing, role) }
+  }
+
   if word_for_made_up(said) is not none and @stage.player_of(role.name) is none { return none }
 
   current = @stage.roles.get(thing)
@@ -222,6 +227,24 @@ fn Listener.sentence(self, said: [Text]) -> Form? {
   }
 
   :statement(thing, role)
+}
+
+fn Listener.gives_away_a_real_name(self, said: [Text]) -> Bool {
+  real_names = Set.of(
+    said.filter(
+      word => names.real_thing_in_any_form(word) is some(thing) and @stage.roles.has(thing)
+    )
+  )
+  real_names.any(word => not @stage.roles.any((_, role) => role.name.words().has(word)))
+}
+
+// A plain role can be, or one in use. "Not real" has an objection of its own.
+fn Listener.can_be_denied(self, phrase: [Text]) -> Bool {
+  named = before_afterwords(phrase)
+  @is_plainly_a_role(named)
+    or names.is_a_role(@stage, named)
+    or @begins_with_a_role(phrase)
+    or phrase.has("real")
 }
 
 // Those in a role's name are kept, since "the pretend shark" needn't be the shark.
