@@ -35,7 +35,7 @@ pub const help: List<Text> = [
 // Only a line's first command is carried out.
 pub data Reading { move: Move, has_more_commands: Bool = false }
 
-pub fn read(stage: Stage, last_named: Thing?, line: Str) -> Reading {
+pub fn read(stage: Stage, last_named: Thing?, line: Str, is_an_answer: Bool = false) -> Reading {
   reader = Reader { stage, last_named, line }
   if speech.is_marked(line) { return Reading { move: :speak(reader.speech(), true) } }
   typed = words.split(line)
@@ -57,22 +57,25 @@ pub fn read(stage: Stage, last_named: Thing?, line: Str) -> Reading {
     return Reading { move: :muddled(:unknown_verb) }
   }
 
-  is_mere_talk = is_failed_command or reader.only_mentions_a_command(all)
+  is_mere_talk = is_failed_command
+    or (is_an_answer and all.any(phrase => phrase.mood is :figure))
+    or reader.only_mentions_a_command(all)
   Reading { move: :speak(if is_mere_talk { said.as_mere_talk() } else { said }, false) }
 }
 
 // Reads a line while Nell is waiting for the player to make something up. It's speech if it would
 // be with its hedges, as "maybe splash" is, or without them, as "maybe the sponge" is.
 pub fn read_answer(stage: Stage, last_named: Thing?, line: Str) -> Reading {
-  whole = read(stage, last_named, line)
+  whole = read(stage, last_named, line, is_an_answer: true)
   plain = hedges.dropped_from(line)
   if plain == line { return whole }
   is_marked = speech.is_marked(line) or speech.is_marked(plain)
-  if read(stage, last_named, plain).move is :speak(said, _) {
+  if read(stage, last_named, plain, is_an_answer: true).move is :speak(said, _) {
     return Reading { move: :speak(said, is_marked) }
   }
 
-  if whole.move is not :speak(_, _) { return whole }
+  :speak(hedged, _) = whole.move else return whole
+  if hedged.is_mere_talk { return whole }
   Reading { move: :speak(speech.read(stage, last_named, plain), is_marked) }
 }
 

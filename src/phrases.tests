@@ -81,7 +81,15 @@ test "no line with a figure of speech names the friend, or closes her question" 
   var luck = random.new(seed), game = game_after(under_way)
   before = copy game
   for _ in 0..20 {
-    frame = one_of(edit luck, ["$", "um, $", "maybe $ please", "no, $", "$, you bully"])
+    frame = one_of(edit luck, [
+      "$",
+      "um, $",
+      "maybe $ please",
+      "no, $",
+      "$, you bully",
+      "$! make it a big storm",
+      "maybe splash, $",
+    ])
     line = frame.replace("$", random_figure(edit luck))
     _ = enter(edit game, line)
     expect (line, game.stage.roles, game.bath) == (line, before.stage.roles, before.bath)

@@ -135,13 +135,9 @@ pub fn Plot.implied_casting(self, stage: Stage, said: Speech) -> Form? {
   if scene.goal is not :invent or said.form is not :remark(_) { return none }
   lead = @actor(scene.lead, stage)
   role = try said.as_role
-  moods = phrases.cut(stage, said.line).map(phrase => phrase.mood)
-  if moods.has(:figure) { return none }
   if leaves_it_to_her(said.words) { return :statement(lead, Role(scene.lead.role)) }
-  if is_sentence(said.words) or hedges.is_small_talk(said.words) or moods.has(:warning) {
-    return none
-  }
-
+  if is_sentence(said.words) or hedges.is_small_talk(said.words) { return none }
+  if phrases.cut(stage, said.line).any(phrase => phrase.mood is :warning) { return none }
   :statement(lead, role)
 }
 
