@@ -54,7 +54,7 @@ pub fn find(stage: Stage, last_named: Thing?, phrase: [Text]) -> Thing {
   in_name = key_words(without(phrase, words.particles + ["one"]).join(" "))
   partial = cast
     .filter(named => said.has_any(named.key_words))
-    .filter(named => named.key_words.has_all(in_name) or said.has_any(named.role.main_words()))
+    .filter(named => named.key_words.has_all(in_name) or named.role.is_known_by(said))
   if only_one(partial.map(named => named.thing)) is some(thing) { return thing }
 
   former = phrase.filter_map(word => stage.former_player_of(word))
@@ -107,18 +107,14 @@ pub fn is_in_a_role(stage: Stage, word: Str) -> Bool {
 pub fn is_a_role(stage: Stage, phrase: [Text]) -> Bool {
   said = key_words(phrase.join(" "))
   exact_player(stage, phrase) is not none
-    or stage.roles.any(
-      (_, role) => key_words(role.name).has_all(said) and said.has_any(role.main_words())
-    )
+    or stage.roles.any((_, role) => role.is_known_by(said) and key_words(role.name).has_all(said))
 }
 
 // Whether the words are from a role's name, but might begin another, as "big" might.
 pub fn lacks_its_noun(stage: Stage, phrase: [Text]) -> Bool {
   if phrase.is_empty() or phrase.any(word => real_thing(word) is not none) { return false }
   said = Set.of(phrase)
-  stage.roles.any(
-    (_, role) => key_words(role.name).has_all(said) and not said.has_any(role.main_words())
-  )
+  stage.roles.any((_, role) => key_words(role.name).has_all(said) and not role.is_known_by(said))
 }
 
 // Whether the word is a thing's real name, or the noun in a role's.

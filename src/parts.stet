@@ -187,7 +187,8 @@ fn Divider.find(self, start: Int, end: Int, is_wanted: fn([Text]) -> Bool) -> In
 
 // "Bad wolf" can, but "Admiral" and "not the captain" stand by themselves.
 fn Divider.can_finish_a_role(self, phrase: [Text]) -> Bool {
-  [_, .., noun] = phrase else return false
-  is_known = speech.is_a_known_noun(@stage, noun) or phrase is [.., "grown", "up"]
+  if phrase.size < 2 { return false }
+  noun = phrase.last_items(if phrase is [.., "grown", "up"] { 2 } else { 1 })
+  is_known = speech.has_a_known_noun(@stage, noun)
   is_known and not has_any(phrase, articles) and not denies_the_story(@stage, phrase)
 }

@@ -23,10 +23,11 @@ pub fn Role.new(name: Str) -> Role { Role { name, title: "the {name}", kind: kin
 
 pub fn Role.noun(self) -> Str { before_of(@name).words().last() else @name }
 
-// The last word of the name, and each noun in it that Nell knows.
-pub fn Role.main_words(self) -> Set<Text> {
-  all = @name.words().map(word => "{word}")
-  Set.of(all.filter(word => kind_of_noun(word) is not none) + all.last_items(1))
+// Whether the words include the last in the name, or a noun in it that Nell knows.
+pub fn Role.is_known_by(self, said: Set<Text>) -> Bool {
+  said.has(@name.words().last() else @name)
+    or (@kind is not :mystery
+      and @name.words().any(word => said.has(word) and kind_of_noun(word) is not none))
 }
 
 fn before_of(name: Str) -> Str { name.cut_text(" of ").0 }

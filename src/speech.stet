@@ -361,8 +361,7 @@ fn Listener.names_somebody(self, phrase: [Text]) -> Bool {
   start = phrase.find_where(word => not articles.has(word)) else return false
   name = phrase[start..]
   named = before_afterwords(name)
-  nouns = words.replaced(named[..named.find("of") else named.size], "grown up", "grownup")
-  nouns.any(word => is_a_known_noun(@stage, word))
+  has_a_known_noun(@stage, named[..named.find("of") else named.size])
     or name.get(named.size) == "admiral"
     or @begins_with_a_role(name)
     or (phrase is not ["a" | "an", ..] and as_proper_name(name, @line) is not none)
@@ -374,11 +373,10 @@ fn Listener.begins_with_a_role(self, phrase: [Text]) -> Bool {
   @stage.roles.any((_, role) => said.starts_with("{role.name} "))
 }
 
-pub fn is_a_known_noun(stage: Stage, word: Str) -> Bool {
-  Role(word).kind is not :mystery
-    or titles.has(word)
-    or real_people.has(word)
-    or stage.roles.any((_, role) => role.noun() == word)
+pub fn has_a_known_noun(stage: Stage, phrase: [Text]) -> Bool {
+  said = words.replaced(phrase, "grown up", "grownup")
+  said.any(word => Role(word).kind is not :mystery or titles.has(word) or real_people.has(word))
+    or stage.roles.any((_, role) => has_any(said, [role.noun()]))
 }
 
 pub fn before_afterwords(name: [Text]) -> [Text] {

@@ -56,3 +56,15 @@ printf '%s\n' "the cup is $name" "dunk $name" "you are the Admiral, $name is the
 "$PROGRAM" --seed 3 < in > out
 expect_text 'The cup fills right up and sinks.'
 expect_text 'dog in the hat. Good remembering.'
+
+# A warning, a name and a denial, each with 20,000 parts.
+{
+  echo 'the comb is a big bad wolf'
+  printf "don't splash"; repeat ', pull the plug'; echo
+  printf 'sink the big, '; repeat 'old, '; echo 'grey piano'
+  repeat 'there is no wind, '; echo 'there is no ship'
+} > in
+"$PROGRAM" --seed 3 < in > out
+expect_text 'you say aloud.'
+expect_text 'Nothing here goes by that name.'
+expect_text 'It is NOT pretend.'
