@@ -1,28 +1,9 @@
 # Notes
 
-## Open questions
-- Should `make it a storm cloud` recast a thing that has a role? It makes a wave, which falls short of
-  rule 12. But it has the shape of `make it a big storm`, which has to splash, and mustn't break rule 7.
-- Should `that's a good question` and `the bottle is fine` name the friend? They do, which falls short
-  of rule 10. But they have the shapes of `it's a whale` and `the soap is cheese`, which have to cast.
-- Should talk alone make Nell give up on a rescue? It used to, and she recast the thing, which broke
-  rule 7. Now she waits for a deed, so a player who only talks holds up the tale.
-- Should `thanks`, `let me think` and `well, Bob` become the friend's name? They do, since the small talk
-  and the hedges are just those that you listed. The lists could grow. And `a whale, thank you` leaves
-  the choice to her, because it has `you` in it.
-- Should `make the captain a sandwich` and `the captain is a hero instead of a coward` recast him? They
-  do, which falls short of rule 7. The alternative is that only `pretend` asks, for a thing called by
-  its role.
-- Should `I am a hero`, `you are a genius` and `the ship is a treasure` count as forgetting who is who?
-  They do. If they passed, so would `I am your father` and `the ship is a whale`.
-- Should `the sponge is a rocket ship` be a slip when it's a pirate ship? It passes, as `a fine ship`
-  has to. Should `the sponge is not wet` break the fiction? It passes, as `the sponge is not the captain`
-  has to.
-- Should `I get it`, and `sink the big piano` when there's a big bad wolf, move anything? They do, as does
-  the `pull the plug` in `don't sink the ship, pull the plug, or splash`. That falls short of rule 9. A
-  stricter reading would refuse `I push it`, `push the big one` and `don't worry, push the ship`.
-
 ## Rules that must always hold
+Rules 5 and 7 to 14 hold as far as Nell's simple rules of hearing go. The owner has accepted the limits
+that are named here, and README.md's others, under "Where it stops".
+
 1. Pretending never changes what a real thing can do. Words move nothing, and soap sinks even when
    it's a ship.
 2. Each thing plays one role at a time, and no two things play the same one.
@@ -30,15 +11,29 @@
    story or announces a new role for it.
 4. Nobody's role changes behind my back: a thing is whatever Nell last said it was.
 5. Nell objects when I break the fiction or forget who is who, and never when I get it right.
+   Limits: `the ship is a treasure` counts as forgetting, and `the sponge is a rocket ship` passes when
+   it's a pirate ship.
 6. The story never gets stuck: whatever Nell asks for, I can really do.
+   Limit: talk never ends a rescue, so a player who only talks holds up the tale.
 7. Talking inside the story never takes a thing's role away.
+   Limits: `make the captain a sandwich` and `the captain is a hero instead of a coward` recast him.
 8. Nell never objects to a right statement because harmless words follow it, and a right statement
    never hides a wrong one.
+   Limit: a comma after a noun that she knows ends a new role, so `a gold, shiny crown` is the gold.
 9. My hands never do something that I didn't ask for.
+   Limit: talk that's worded as a command is one, apart from the figures of speech in README.md.
 10. Small talk or a whole sentence never becomes the friend's name.
+    Limits: `thanks`, `let me think`, `that's a good question` and `the bottle is fine` all name it.
 11. When Nell asks for the friend or a new password, a hedged answer gets just the reply that the
     plain answer would.
+    Limits: only README.md's hedges count, so `well, Bob` is all one name, and `a whale, thank you`
+    leaves the choice to her.
 12. Naming something, as in `a storm` or `a dive boat`, never moves anything in the tub.
+    Limit: `make it a storm cloud` makes a wave, if "it" has a role already.
+13. My hands never do what I only warned of, or move a thing that I didn't name.
+    Limit: a warning has to begin a part of the line, so `pull the plug if he shouts` pulls it.
+14. Nell objects when I deny her story, and not when I call myself a hero.
+    Limits: she knows only README.md's ways to deny it, and judges any noun that she knows.
 
 ## Other rules
 - Real names are fine in commands. Only saying "sponge" aloud breaks the fiction.
@@ -66,8 +61,8 @@
 - After three objections with no apology, the plot and your castings stop until you say sorry. She
   still explains what happens meanwhile.
 - An apology that she's owed wipes out the old objections. She then objects to a wrong statement beside
-  it, as in `sorry, but it's just a sponge`, and ignores the rest of the line. `I'm not sorry` is no
-  apology.
+  it, as in `sorry, but it's just a sponge` or `sorry, but there is no ship`, and ignores the rest of
+  the line. `I'm not sorry` is no apology.
 - A wreck, a person in the sea, a role that's upside down or on the floor, or a lost beard holds up
   the tale. After four moves with no rescue she recasts the thing, or puts up with a shrimp. Talk
   counts toward the four, but she gives up only after you next do something.
