@@ -34,6 +34,9 @@ that are named here, and README.md's others, under "Where it stops".
     Limit: a warning has to begin a part of the line, so `pull the plug if he shouts` pulls it.
 14. Nell objects when I deny her story, and not when I call myself a hero.
     Limits: she knows only README.md's ways to deny it, and judges any noun that she knows.
+15. Nell gives my reason only for the thing and kind of mishap that I gave it for, and only if that
+    really happened.
+16. A reason never moves a thing or changes a role.
 
 ## Other rules
 - Real names are fine in commands. Only saying "sponge" aloud breaks the fiction.
@@ -66,6 +69,13 @@ that are named here, and README.md's others, under "Where it stops".
 - A wreck, a person in the sea, a role that's upside down or on the floor, or a lost beard holds up
   the tale. After four moves with no rescue she recasts the thing, or puts up with a shrimp. Talk
   counts toward the four, but she gives up only after you next do something.
+- A culprit holds up the tale in the same way, after every other rescue, and is then let off. Any word
+  for tickling will do, such as `pat` or `poke`. If she's sulking, her thanks wait for your apology.
+- A reason that ends a culprit's errand lets the tale go on, and she may cast a spare thing for the next
+  scene. If that scene would take a role away, it waits until you do something (rules 7 and 16).
+- A reason is never an apology, so `sorry` in one neither ends a sulk nor excuses a slip.
+- A reason that replaces another is the newest in `story`. The same one given twice is retold once.
+- You're told that you can say why at the end of the first reply that leaves a mishap counting.
 - The tub drains in three turns, unless the plug goes back. That, `quit` or the end of input ends
   the bath. Nothing is saved.
 - An empty line gives a hint. Lines that don't come from a terminal are echoed.
