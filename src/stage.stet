@@ -1,7 +1,8 @@
 // Who plays what, and the beats that are waiting to be told. They share a type so that a role
-// can't change without a beat that announces it.
+// can't change without a beat that announces it, or leave its mishaps behind.
 import ./audience { announced, names_roles_rightly, narrated, unexplained }
 import ./beats { Beat, Casting, Reason }
+import ./reasons { Reasons }
 import ./roles { Role }
 import ./things { Thing }
 
@@ -10,6 +11,7 @@ data FormerRole { name: Text, player: Thing }
 pub type Stage {
   pub readonly roles: Map<Thing, Role> = Map(),
   pub readonly pending: List<Beat> = [],
+  pub readonly reasons: Reasons = Reasons(),
   former_roles: Map<Text, FormerRole> = Map(),  // The latest to be given up, for each noun.
   pub readonly history: ProofOnly<List<Beat>> = proof_only([]),  // Every beat so far.
   // All that `take_beats` has returned.
@@ -80,6 +82,7 @@ fn Stage.assign(edit self, thing: Thing, now: Role?, reason: Reason) {
   was: Role? = @roles.get(thing)
   if was is some(role) {
     @former_roles[role.noun()] = FormerRole { name: role.name, player: thing }
+    @reasons.forget(thing)
   }
 
   if now is some(role) { @roles[thing] = role } else { _ = @roles.swap_remove(thing) }
@@ -93,6 +96,7 @@ pub fn Stage.add(edit self, take beat: Beat) {
   proved require if beat is :event(event) { @roles.get(event.happening.thing) == event.role }
   claim if beat is not :real(_) { @only_talked_since(old self) }
 
+  if beat is :event(event) { @reasons.note(event.happening) }
   @history = proof_only(@history + [beat])
   @pending.push(beat)
 }
