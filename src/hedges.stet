@@ -38,7 +38,7 @@ fn opening_run(spans: [Span]) -> Int {
 }
 
 // How many words the hedge has, if these begin with one that can open an answer.
-fn opening_size(said: [Text]) -> Int? {
+pub fn opening_size(said: [Text]) -> Int? {
   match said {
     ["um" | "hmm" | "yes" | "ok" | "okay" | "maybe" | "perhaps", ..] => 1
     ["how" | "what", "about", ..] | ["i", "think", ..] => 2

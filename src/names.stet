@@ -88,6 +88,13 @@ pub fn exact_player(stage: Stage, phrase: [Text]) -> Thing? {
   stage.player_of(phrase[start..].join(" "))
 }
 
+// Whether the phrase is the whole name of a role that has been given up.
+pub fn is_an_old_name(stage: Stage, phrase: [Text]) -> Bool {
+  start = phrase.find_where(word => not articles.has(word)) else return false
+  role = Role(phrase[start..].join(" "))
+  stage.former_name_with(role.noun()) == role.name
+}
+
 pub const pronouns: [Str] = ["it", "that", "this", "he", "she", "him", "her"]
 
 // Whether the word could be part of a name for the thing.

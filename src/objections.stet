@@ -159,7 +159,7 @@ pub fn denies_the_story(stage: Stage, part: [Text]) -> Bool {
   }
 }
 
-fn to_words(stage: Stage, said: [Text]) -> Objection? {
+pub fn to_words(stage: Stage, said: [Text]) -> Objection? {
   // A word that's part of somebody's role is always fair.
   var fair = Set.of<Text>(["king", "shrimp", "admiral"])
   for _, role in stage.roles { fair.add_all(key_words(role.name)) }
