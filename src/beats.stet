@@ -1,5 +1,6 @@
 // Everything that the game has to tell the player, before it's put into words.
 import ./objections { Objection }
+import ./reasons { Explanation }
 import ./reports { Happening, Obstacle, Report }
 import ./roles { Role }
 import ./things { State, Thing }
@@ -18,9 +19,11 @@ pub type Beat =
   | casting(Casting)
   | excuse(Role, Obstacle)
   | objection(Objection)
+  | adopted(Explanation)  // Nell takes a reason of the player's.
   | crowned
   | dethroned
   | nell(Text)
+  | retelling(List<Text>)
   | breath  // Nell starts a new paragraph.
   | narration(Text)
   | aside(Text)

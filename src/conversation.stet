@@ -124,6 +124,15 @@ pub fn reply(edit stage: Stage, said: Speech) {
   }
 }
 
+// Whether `reply` would give or change a role.
+pub fn would_cast(stage: Stage, said: Speech) -> Bool {
+  match said.form {
+    :statement(thing, role) => not stage.roles.has(thing) and demur(thing, role) is none
+    :proposal(thing, role) => stage.player_of(role.name) != thing and demur(thing, role) is none
+    else => false
+  }
+}
+
 table small_talk(first_word: Str) -> Str {
   "hello" or "hi"                  => "You have to say AHOY."
   "ahoy" or "arr"                  => "Ahoy yourself!"

@@ -18,6 +18,15 @@ pub type Subject =
   | misnamed(Objection)  // The sponge sank because...
   | unknown              // The piano sank because...
 
+pub fn Subject.among(self, mishaps: [Mishap]) -> Mishap? {
+  match self {
+    :last => mishaps.last()
+    :last_of(kind) => mishaps.last_where(each => each.kind == kind)
+    :named(mishap) => mishaps.last_where(each => each == mishap)
+    :misnamed(_) | :unknown => none
+  }
+}
+
 pub data Offer { subject: Subject, reason: Text }
 
 // Returns none unless the line is `because REASON` or `NAME KIND because REASON`.

@@ -3,6 +3,7 @@ import ./audience { announced, names_roles_rightly, narrated, unexplained }
 import ./beats { Beat, is_explained }
 import ./conversation { Temper }
 import ./counterparts
+import ./explaining { Offer }
 import ./imagination
 import ./moves { Reading }
 import ./names { Muddle }
@@ -17,6 +18,7 @@ import ./stage { Stage }
 import ./things { Thing }
 import ./troubles { Troubles }
 import ./tub { Outcome, Tub, reports_every_change }
+import ./verdicts
 
 const moves_between_reminders = 3
 
@@ -48,6 +50,12 @@ pub fn Game.begin(edit self) -> List<Beat> {
 }
 
 pub fn Game.understand(self, line: Str) -> Reading {
+  if explaining.read(@stage, line) is some(offer) {
+    said = speech.read(@stage, @last_named, line)
+    is_an_answer = @plot.is_exact_answer(@stage, said)
+    return Reading { move: if is_an_answer { :speak(said, true) } else { :explain(offer) } }
+  }
+
   if @plot.wants_an_idea() { return moves.read_answer(@stage, @last_named, line) }
   moves.read(@stage, @last_named, line)
 }
@@ -71,6 +79,10 @@ pub fn Game.play(edit self, reading: Reading) -> List<Beat> {
     :act(act) => deeds = @act(act)
     :speak(said, is_marked) => {
       @hear(said, is_marked)
+      @carry_on()
+    }
+    :explain(offer) => {
+      @hear_reason(offer)
       @carry_on()
     }
     :muddled(muddle) => @query(muddle)
@@ -221,6 +233,21 @@ fn Game.first_slip(self, heard: [Speech]) -> Objection? {
   none
 }
 
+fn Game.hear_reason(edit self, offer: Offer) {
+  claim @stage.only_talked_since(old @stage)
+
+  match verdicts.judge(offer, @stage, @bath.has_beard(), @last_named) {
+    :wrong(objection) => @object(objection)
+    _ if @temper.is_sulking() => {}
+    :never_happened => @stage.add(:nell("But that hasn't HAPPENED."))
+    :improper => @stage.add(:nell("That's not a proper reason."))
+    :taken(explanation) => {
+      @stage.add(:adopted(explanation))
+      @plot.remember([explanation.memory()])
+    }
+  }
+}
+
 fn Game.object(edit self, objection: Objection) {
   claim @stage.only_talked_since(old @stage)
 
@@ -251,10 +278,7 @@ fn Game.end(edit self) {
 
   @is_over = true
   @stage.add(:narration("You lift Nell out and wrap her in a towel. She is still talking."))
-  retelling = @plot.memories.keys().join(", and then ")
-  @stage.add(
-    :nell(if retelling.is_empty() { "But we hadn't even STARTED." } else { "First {retelling}." })
-  )
+  @stage.add(:retelling(@plot.memories.keys()))
   @stage.add(:nell("The end. Tomorrow I'M having the beard."))
 }
 
@@ -280,6 +304,7 @@ fn Game.show_story(edit self) {
   player = if @bath.has_beard() { "the Sea King" } else { "a shrimp, until you scoop a beard" }
   @stage.add(:aside("You are {player}. Nell is the Admiral."))
   @show(counterparts.survey(@stage, @bath))
+  @show(@stage.reasons.kept.map(each => each.sentence()))
 }
 
 fn Game.show(edit self, lines: [Text]) {

@@ -1,5 +1,6 @@
 // Reads one line of the player's.
 import ./commands
+import ./explaining { Offer }
 import ./hedges
 import ./names { Muddle }
 import ./objections
@@ -13,6 +14,7 @@ import ./words
 pub type Move =
   | act(Act)
   | speak(Speech, is_marked: Bool)
+  | explain(Offer)
   | muddled(Muddle)
   | look
   | story

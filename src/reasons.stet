@@ -1,6 +1,9 @@
-// The mishaps that the player may explain.
+// The mishaps that the player may explain, and the reasons that Nell has taken for them.
 import ./reports { Effect, Happening }
+import ./roles { Role }
 import ./things { Thing }
+import ./wording { capitalize_sentences }
+import ./words
 
 pub table MishapKind | words: Str {
   sank               | "sank"
@@ -27,9 +30,25 @@ pub fn mishap_in(happening: Happening) -> Mishap? {
   Mishap { thing: happening.thing, kind: try kind_of(happening.effect) }
 }
 
+// `title` is what Nell calls the thing.
+pub data Explanation { mishap: Mishap, title: Text, reason: Text }
+
+pub fn Explanation.sentence(self) -> Text {
+  "{capitalize_sentences(@title)} {@mishap.kind.words} because {@reason}."
+}
+
+pub fn Explanation.memory(self) -> Text { "{@title} {@mishap.kind.words} because {@reason}" }
+
+// How early the reason has the role's whole name, as "the captain's hat" has.
+fn Explanation.find(self, role: Role) -> Int? {
+  said = " {words.split(@reason).join(" ")} "
+  [" {role.name} ", " {role.name}'s "].filter_map(name => said.find_bytes(name)).min()
+}
+
 pub type Reasons {
   // Those that still count, with the last told at the end.
   pub readonly mishaps: List<Mishap> = [],
+  pub readonly kept: List<Explanation> = [],  // The oldest is first.
 }
 
 pub fn Reasons.new() -> Reasons { Reasons {} }
@@ -41,5 +60,13 @@ pub fn Reasons.note(edit self, happening: Happening) {
   @mishaps.push(mishap)
 }
 
+pub fn Reasons.keep(edit self, explanation: Explanation) {
+  @kept.retain(each => each.mishap != explanation.mishap)
+  @kept.push(explanation)
+}
+
 // Call this when the thing gives up its role.
-pub fn Reasons.forget(edit self, thing: Thing) { @mishaps.retain(mishap => mishap.thing != thing) }
+pub fn Reasons.forget(edit self, thing: Thing, role: Role) {
+  @mishaps.retain(mishap => mishap.thing != thing)
+  @kept.retain(each => each.mishap.thing != thing and each.find(role) is none)
+}

@@ -1,4 +1,4 @@
-import ./playing { game_after, under_way }
+import ./playing { game_after, last_reply, under_way }
 
 fn mishaps_after(lines: [Str]) -> Text {
   game = game_after(lines)
@@ -36,4 +36,50 @@ test "a mishap counts if the thing had a role then, until that role changes" {
 test "a mishap that comes again is the last" {
   expect mishaps_after(["sink the ship", "squeeze the beard", "fix the ship", "sink the ship"])
     == "foam melted, sponge sank"
+}
+
+const wreck: [Str] = ["launch the ship", "sink the ship"]
+
+const many_reasons: List<Str> = wreck + [
+  "because of a rock",
+  "squeeze the beard",
+  "because of the sun",
+  "it sank because of the moon",
+  "it sank because of a rock!",
+]
+
+test "the story ends with the newest reason for each mishap, oldest first" {
+  expect last_reply(many_reasons + ["story"]).ends_with(
+    "harbor.\nThe royal beard melted because of the sun.\nThe ship sank because of a rock."
+  )
+}
+
+test "she retells every reason that she ever took, once" {
+  expect last_reply(many_reasons + ["pretend the ship is a whale", "quit"]).contains(
+    "to sea, and then the ship sank because of a rock, and then the royal beard melted because of the sun, and then the ship sank because of the moon. The end."
+  )
+}
+
+fn is_kept(reason: Str, later: [Str]) -> Bool {
+  last_reply(wreck + [reason] + later + ["story"]).ends_with("{reason}.")
+}
+
+test "she forgets a reason when its thing, or one that it names, changes or loses its role" {
+  reason = each("because the CAPTAIN sneezed", "because of the captain's boots")
+  expect is_kept(reason, ["the cup is a crab", "pretend the crab is an eel"])
+  change = each(
+    "pretend the ship is a whale",
+    "pretend the cup is the ship",
+    "pretend the captain is a pirate",
+    "pretend the cup is the captain",
+  )
+  expect not is_kept(reason, [change])
+}
+
+test "only a whole name counts, even if it's given after the reason" {
+  recasting = "pretend the cup is an eel"
+  expect is_kept("because a whale sat on it", ["the cup is a whale"])
+  expect not is_kept("because a whale sat on it", ["the cup is a whale", recasting])
+  expect is_kept("because a whale sat on it", ["the cup is a baby whale", recasting])
+  expect is_kept("because whales sat on it", ["the cup is a whale", recasting])
 }

@@ -1,5 +1,5 @@
 // Who plays what, and the beats that are waiting to be told. They share a type so that a role
-// can't change without a beat that announces it, or leave its mishaps behind.
+// can't change without a beat that announces it, or leave its mishaps and reasons behind.
 import ./audience { announced, names_roles_rightly, narrated, unexplained }
 import ./beats { Beat, Casting, Reason }
 import ./reasons { Reasons }
@@ -82,7 +82,7 @@ fn Stage.assign(edit self, thing: Thing, now: Role?, reason: Reason) {
   was: Role? = @roles.get(thing)
   if was is some(role) {
     @former_roles[role.noun()] = FormerRole { name: role.name, player: thing }
-    @reasons.forget(thing)
+    @reasons.forget(thing, role)
   }
 
   if now is some(role) { @roles[thing] = role } else { _ = @roles.swap_remove(thing) }
@@ -97,6 +97,7 @@ pub fn Stage.add(edit self, take beat: Beat) {
   claim if beat is not :real(_) { @only_talked_since(old self) }
 
   if beat is :event(event) { @reasons.note(event.happening) }
+  if beat is :adopted(explanation) { @reasons.keep(explanation) }
   @history = proof_only(@history + [beat])
   @pending.push(beat)
 }

@@ -64,6 +64,7 @@ fn Voice.word(edit self, beat: Beat) -> Paragraph? {
     ])
     :excuse(role, obstacle) => @nell(counterparts.for_obstacle(obstacle), [("$it", role.title)])
     :objection(objection) => @nell(conversation.rebuke(objection), [])
+    :adopted(explanation) => verbatim("YES. {explanation.sentence()}")
     :crowned => @nell(
       "You're the Sea King again! Everybody bow. / The Sea King is back! There was a shrimp here, you just missed it.",
       [],
@@ -73,6 +74,8 @@ fn Voice.word(edit self, beat: Beat) -> Paragraph? {
       [],
     )
     :nell(text) => @nell(text, [])
+    :retelling([]) => verbatim("But we hadn't even STARTED.")
+    :retelling(memories) => verbatim("First {memories.join(", and then ")}.")
     :breath => none
     :narration(text) => Paragraph { speaker: :narrator, text }
     :aside(text) => Paragraph { speaker: :aside, text }
@@ -82,3 +85,6 @@ fn Voice.word(edit self, beat: Beat) -> Paragraph? {
 fn Voice.nell(edit self, template: Str, blanks: [(Str, Str)]) -> Paragraph {
   Paragraph { speaker: :nell, text: capitalize_sentences(fill(@variety.pick(template), blanks)) }
 }
+
+// The player's own words are no template, even if they have a " / " or a "$it" in them.
+fn verbatim(take text: Text) -> Paragraph { Paragraph { speaker: :nell, text } }
