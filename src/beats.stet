@@ -11,7 +11,8 @@ pub type Reason = nells_idea | players_idea | forced_by(Happening)
 pub data Casting { thing: Thing, was: Role?, now: Role?, reason: Reason }
 
 // What a happening means in the story. `other` is who carries the role, or who gets the blame.
-pub data Event { happening: Happening, role: Role, other: Role? }
+// `recalled` is the player's reason, which Nell gives in place of her own.
+pub data Event { happening: Happening, role: Role, other: Role?, recalled: Explanation? = none }
 
 pub type Beat =
   | real(Report)

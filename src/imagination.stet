@@ -79,7 +79,9 @@ fn explain(edit stage: Stage, bath: Tub, happening: Happening) {
   if twist is some(name) and stage.player_of(name) is none {
     stage.cast(happening.thing, Role(name), :forced_by(happening))
   } else {
-    stage.add(:event(Event { happening, role, other: other_party(stage, bath, happening) }))
+    other = other_party(stage, bath, happening)
+    recalled = stage.reasons.for_happening(happening)
+    stage.add(:event(Event { happening, role, other, recalled }))
   }
 
   prove stage.pending.last() is some(beat) and explained_by(beat) == happening

@@ -33,10 +33,8 @@ pub fn mishap_in(happening: Happening) -> Mishap? {
 // `title` is what Nell calls the thing.
 pub data Explanation { mishap: Mishap, title: Text, reason: Text }
 
-pub fn Explanation.sentence(self) -> Text {
-  "{capitalize_sentences(@title)} {@mishap.kind.words} because {@reason}."
-}
-
+pub fn Explanation.headline(self) -> Text { "{capitalize_sentences(@title)} {@mishap.kind.words}" }
+pub fn Explanation.sentence(self) -> Text { "{@headline()} because {@reason}." }
 pub fn Explanation.memory(self) -> Text { "{@title} {@mishap.kind.words} because {@reason}" }
 
 // How early the reason has the role's whole name, as "the captain's hat" has.
@@ -58,6 +56,11 @@ pub fn Reasons.note(edit self, happening: Happening) {
   mishap = mishap_in(happening) else return
   @mishaps.retain(each => each != mishap)
   @mishaps.push(mishap)
+}
+
+pub fn Reasons.for_happening(self, happening: Happening) -> Explanation? {
+  mishap = try mishap_in(happening)
+  @kept.first_where(each => each.mishap == mishap)
 }
 
 pub fn Reasons.keep(edit self, explanation: Explanation) {

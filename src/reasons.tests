@@ -83,3 +83,33 @@ test "only a whole name counts, even if it's given after the reason" {
   expect is_kept("because a whale sat on it", ["the cup is a baby whale", recasting])
   expect is_kept("because whales sat on it", ["the cup is a whale", recasting])
 }
+
+test "when a mishap comes again, my reason replaces her event, and the rest goes on" {
+  expect last_reply(wreck + ["because of a rock", "fix the ship", "sink the ship"]).ends_with(
+    "\nThe ship sank AGAIN, because of a rock! We can't go anywhere until you fix the ship!"
+  )
+  expect last_reply(many_reasons + ["scoop a beard", "squeeze the beard"])
+    .contains("\nThe royal beard melted AGAIN, because of the sun! No beard, no king.")
+}
+
+test "a reason isn't given for another thing, another kind of mishap or another role" {
+  later = each<List<Str>>(
+    ["the cup is a raft", "sink the raft"],
+    ["pour water on the ship"],
+    ["pretend the ship is a raft", "pretend the raft is a ship", "sink the ship"],
+  )
+  expect not last_reply(wreck + ["because of Granny", "fix the ship"] + later).contains("Granny")
+}
+
+test "a recasting that the mishap forces still wins" {
+  lines: List<Str> = [
+    "the cup is a sea serpent",
+    "the comb is a dragon",
+    "drop the dragon",
+    "because of Granny",
+    "take the dragon",
+  ]
+  expect last_reply(lines + ["drop the dragon"]).contains("The dragon sank AGAIN")
+  reply = last_reply(lines + ["pretend the cup is a crab", "drop the dragon"])
+  expect reply.contains("It MEANT to go down.") and not reply.contains("Granny")
+}

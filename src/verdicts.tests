@@ -95,4 +95,5 @@ test "she says a reason just as it was typed" {
   line = "because it cost $it / $9. or more? who knows"
   expect last_reply(["sink the ship", line]) == "YES. The ship sank {line}."
   expect last_reply(["sink the ship", line, each("story", "quit")]).contains("ship sank {line}.")
+  expect last_reply(["sink the ship", line, "fix it", "sink the ship"]).contains("AGAIN, {line}!")
 }

@@ -53,6 +53,8 @@ fn append(edit paragraphs: List<Paragraph>, next: Paragraph) {
 fn Voice.word(edit self, beat: Beat) -> Paragraph? {
   match beat {
     :real(report) => Paragraph { speaker: :narrator, text: try narrator.tell(report) }
+    :event(event) if event.recalled is some(given) =>
+      verbatim("{given.headline()} AGAIN, because {given.reason}!")
     :event(event) => @nell(counterparts.for_event(event), [
       ("$it", event.role.title),
       ("$other", event.other?.title else ""),
