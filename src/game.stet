@@ -124,6 +124,7 @@ fn Game.act(edit self, act: Act) -> List<Beat> {
   if act is :put(thing, _) | :handle(thing, _) { @last_named = thing }
   deeds = @undergo(@bath.after_act(act))
   if not @temper.is_sulking() { @plot.see(edit @stage, @bath, act) }
+  @troubles.see(act)
   mishaps = @undergo(@bath.after_mishaps())
   if @bath.is_empty() { @end() } else { @carry_on(has_acted: true) }
   deeds + mishaps + @stage.take_beats()
@@ -244,6 +245,7 @@ fn Game.hear_reason(edit self, offer: Offer) {
     :taken(explanation) => {
       @stage.add(:adopted(explanation))
       @plot.remember([explanation.memory()])
+      @troubles.blame(@stage, explanation)
     }
   }
 }

@@ -43,6 +43,16 @@ fn Explanation.find(self, role: Role) -> Int? {
   [" {role.name} ", " {role.name}'s "].filter_map(name => said.find_bytes(name)).min()
 }
 
+// Of "the pirate" and "the pirate ship", which begin at the same word, it's the longer.
+pub fn Explanation.culprit(self, cast: Map<Thing, Role>) -> Thing? {
+  suspects = cast.filter_map((thing, role) => {
+    if thing == @mishap.thing or role.kind is :beard { return none }
+    some((thing, try @find(role), role.name.size))
+  })
+
+  (try suspects.min_by(((_, at, size)) => (at, -size))).0
+}
+
 pub type Reasons {
   // Those that still count, with the last told at the end.
   pub readonly mishaps: List<Mishap> = [],

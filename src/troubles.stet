@@ -1,5 +1,7 @@
 // Mishaps that turn the plot. Nell calls for a rescue, and if none comes, she changes the story to
 // fit the facts.
+import ./reasons { Explanation }
+import ./reports { Act }
 import ./roles { Kind, Role }
 import ./stage { Stage }
 import ./things { Condition, Place, State, Thing }
@@ -7,7 +9,7 @@ import ./tub { Tub }
 import ./wording
 
 // Earlier ones are more urgent.
-type Peril = wrecked | unseaworthy | adrift | upside_down | lost | beardless
+type Peril = wrecked | unseaworthy | adrift | upside_down | lost | beardless | blamed
 
 table peril_of(kind: Kind, place: Place, condition: Condition) -> Peril? {
   :beard  | :chin            | _       => none
@@ -72,6 +74,14 @@ table script(peril: Peril) -> Script {
     resignation: "Fine. A shrimp can be in charge. But only of small things.",
     new_role: none,
   }
+  :blamed      => Script {
+    plea: "Tickle $it until it says sorry!",
+    remedy: "tickle the $thing",
+    thanks: "$it says sorry.",
+    memory: "$it said sorry",
+    resignation: "I'll let $it off.",
+    new_role: none,
+  }
 }
 
 // How many moves Nell waits for a rescue.
@@ -80,10 +90,26 @@ const patience = 4
 // `state` is the thing's when the trouble began, and tells a real rescue from a recasting.
 data Trouble { peril: Peril, state: State, moves_waited: Int = 0 }
 
+// A culprit is to be tickled. It may be in another trouble as well.
+data Errand { culprit: Thing, cause: Explanation, moves_waited: Int = 0, is_done: Bool = false }
+
 // A trouble that she has given up on stays here while it lasts, so that she doesn't raise it again.
-pub type Troubles { by_thing: Map<Thing, Trouble> = Map() }
+pub type Troubles { by_thing: Map<Thing, Trouble> = Map(), errand: Errand? = none }
 
 pub fn Troubles.new() -> Troubles { Troubles {} }
+
+// Call this when Nell has taken a reason.
+pub fn Troubles.blame(edit self, stage: Stage, cause: Explanation) {
+  if cause.culprit(stage.roles) is some(culprit) { @errand = Errand { culprit, cause } }
+}
+
+pub fn Troubles.see(edit self, act: Act) {
+  if edit @errand is some(errand) and act == :handle(errand.culprit, :pat) { errand.is_done = true }
+}
+
+fn Troubles.drop_baseless_errand(edit self, stage: Stage) {
+  if @errand is some(errand) and not stage.reasons.kept.has(errand.cause) { @errand = none }
+}
 
 // Notes the troubles that have begun or ended. Returns a memory for each rescue.
 pub fn Troubles.review(edit self, edit stage: Stage, bath: Tub) -> List<Text> {
@@ -106,24 +132,56 @@ pub fn Troubles.review(edit self, edit stage: Stage, bath: Tub) -> List<Text> {
     } else if ended is some(trouble)
         and trouble.state != bath.state(thing)
         and trouble.is_pressing() {
-      stage.add(:nell(words(script(trouble.peril).thanks, thing, stage)))
-      memories.push(words(script(trouble.peril).memory, thing, stage))
+      memories.push(thank(edit stage, thing, trouble.peril))
     }
+  }
+
+  @drop_baseless_errand(stage)
+  if @errand is some(errand) and errand.is_done {
+    memories.push(thank(edit stage, errand.culprit, :blamed))
+    @errand = none
   }
 
   memories
 }
 
+// Returns her memory of the rescue.
+fn thank(edit stage: Stage, thing: Thing, peril: Peril) -> Text {
+  stage.add(:nell(words(script(peril).thanks, thing, stage)))
+  words(script(peril).memory, thing, stage)
+}
+
 fn Trouble.is_pressing(self) -> Bool { @moves_waited <= patience }
 
-fn Troubles.most_urgent(self) -> (Thing, Trouble)? {
-  pressing = @by_thing.filter_map((thing, trouble) => if trouble.is_pressing() {
-    some((thing, trouble))
+data Rescue { thing: Thing, peril: Peril, moves_waited: Int }
+
+fn Troubles.most_urgent(self) -> Rescue? {
+  var pressing = @by_thing.filter_map((thing, trouble) => if trouble.is_pressing() {
+    some(Rescue { thing, peril: trouble.peril, moves_waited: trouble.moves_waited })
   } else {
     none
   })
 
-  pressing.min_by(((_, trouble)) => Int(trouble.peril))
+  if @errand is some(errand) {
+    pressing.push(Rescue {
+      thing: errand.culprit,
+      peril: :blamed,
+      moves_waited: errand.moves_waited,
+    })
+  }
+
+  pressing.min_by(rescue => Int(rescue.peril))
+}
+
+fn Troubles.count_a_move(edit self, rescue: Rescue) {
+  if rescue.peril is not :blamed {
+    edit trouble = @by_thing.get(rescue.thing) else panic("any other rescue is from a trouble")
+    trouble.moves_waited += 1
+  } else if rescue.moves_waited < patience and edit @errand is some(errand) {
+    errand.moves_waited += 1
+  } else {
+    @errand = none
+  }
 }
 
 pub fn Troubles.hold_up_the_tale(self) -> Bool { @most_urgent() is not none }
@@ -133,12 +191,14 @@ pub fn Troubles.press(edit self, edit stage: Stage, may_give_up: Bool) -> Thing?
   claim stage.only_talked_since(old stage)
   claim may_give_up or stage.roles == old stage.roles
 
-  (thing, trouble) = try @most_urgent()
-  if trouble.moves_waited >= patience and not may_give_up { return none }
-  @by_thing[thing] = Trouble { ..trouble, moves_waited: trouble.moves_waited + 1 }
-  lines = script(trouble.peril)
-  if trouble.moves_waited < patience {
-    if trouble.moves_waited % 2 == 1 { return none }  // She doesn't nag at every move.
+  @drop_baseless_errand(stage)  // Giving up on another rescue may have changed a role.
+  rescue = try @most_urgent()
+  Rescue { thing, peril, moves_waited } = rescue
+  if moves_waited >= patience and not may_give_up { return none }
+  @count_a_move(rescue)
+  lines = script(peril)
+  if moves_waited < patience {
+    if moves_waited % 2 == 1 { return none }  // She doesn't nag at every move.
     stage.add(:nell(words(lines.plea, thing, stage)))
     return thing
   }
@@ -150,8 +210,8 @@ pub fn Troubles.press(edit self, edit stage: Stage, may_give_up: Bool) -> Thing?
 
 // A line that the player could type to end the most urgent trouble.
 pub fn Troubles.hint(self, stage: Stage) -> Text? {
-  (thing, trouble) = try @most_urgent()
-  words(script(trouble.peril).remedy, thing, stage)
+  rescue = try @most_urgent()
+  words(script(rescue.peril).remedy, rescue.thing, stage)
 }
 
 fn words(template: Str, thing: Thing, stage: Stage) -> Text {

@@ -44,3 +44,63 @@ test "she gives up on a rescue after something is done, and never after mere wor
   expect game.stage.roles == before
   expect enter(edit game, "wait").contains("Now it's the submarine.")
 }
+
+const mended: [Str] = ["launch the ship", "sink the ship", "fix the ship"]
+const blamed: List<Str> = mended + ["because the captain sneezed"]
+
+test "the culprit is the first other thing that the reason names, but never the beard" {
+  cast: [Str] = ["the cup is a pirate", "the comb is a pirate queen"]
+  (reason, hint) = each(
+    ("the ship hit the royal beard, the pirate and the captain", "tickle the cup"),
+    ("of the captain's pirate", "tickle the duck"),
+    ("the pirate queen sneezed", "tickle the comb"),
+    ("the queen and some pirates pulled the royal beard", "put the duck on the sponge"),
+  )
+  expect last_reply(mended + cast + ["because {reason}", "hint"]) == "(Try: {hint})"
+}
+
+test "only tickling the culprit makes it say sorry, wherever it is" {
+  expect last_reply(blamed).ends_with("sneezed. Tickle the captain until it says sorry!")
+  first = each("tickle the ship", "fix the captain", "put the captain on the floor")
+  expect not last_reply(blamed + [first]).contains("The captain says sorry.")
+  tickling = blamed + [first, each("poke the duck", "Tickle the captain until it says sorry!")]
+  expect last_reply(tickling).contains("The captain says sorry.")
+  expect last_reply(tickling + ["quit"]).contains("and then the captain said sorry.")
+  expect not last_reply(tickling + ["tickle the captain"]).contains("sorry")
+}
+
+test "if she's sulking, her thanks wait for the apology" {
+  sulking = blamed + ["bedtime", "bedtime", "bedtime", "tickle the captain"]
+  expect not last_reply(sulking).contains("says sorry")
+  expect last_reply(sulking + ["sorry"]).contains("The captain says sorry.")
+}
+
+test "a culprit who's let off keeps its role, and isn't blamed when the mishap comes again" {
+  var game = game_after(blamed + ["wait", "wait", "wait"])
+  before = copy game.stage.roles
+  expect enter(edit game, "wait")
+    .ends_with("I'll let the captain off. Put the captain on the ship, quick.")
+  expect game.stage.roles == before
+  expect enter(edit game, "sink the ship").contains("AGAIN, because the captain sneezed!")
+  for line in ["fix the ship", "tickle the captain"] {
+    expect not enter(edit game, line).contains("sorry")
+  }
+}
+
+test "a new culprit replaces the last, and a reason for another mishap with none doesn't" {
+  lines = blamed + ["the cup is Bob", "pour water on the ship"]
+  expect last_reply(lines + ["because of the rain", "hint"]) == "(Try: tickle the duck)"
+  expect last_reply(lines + ["because of Bob", "tickle it"])
+    .ends_with("Bob says sorry. Put the captain on the ship, quick.")
+}
+
+test "the errand ends silently if its reason is replaced or forgotten" {
+  ending = each("because of a rock", "pretend the ship is a raft", "pretend the duck is a cook")
+  expect not last_reply(blamed + [ending]).contains(each("sorry", "off."))
+  expect last_reply(blamed + [ending, "hint"]) == "(Try: put the duck on the sponge)"
+}
+
+test "giving up on a wreck ends the errand that was waiting behind it" {
+  lines = mended[..2] + ["because the captain sneezed", "wait", "wait", "wait"]
+  expect last_reply(lines).ends_with("the submarine. Put the captain on the submarine, quick.")
+}
