@@ -19,6 +19,7 @@ import ./things { Thing }
 import ./troubles { Troubles }
 import ./tub { Outcome, Tub, reports_every_change }
 import ./verdicts
+import ./reasons { Explanation }
 
 const moves_between_reminders = 3
 
@@ -150,7 +151,7 @@ fn Game.carry_on(edit self, has_acted: Bool = false) {
 
   // Giving up on a rescue takes a role away, which talk must never do.
   @last_named = @troubles.press(edit @stage, may_give_up: has_acted) else @last_named
-  if @troubles.hold_up_the_tale() {
+  if @troubles.hold_up_the_tale() or @plot.is_paused {
     // The player will need reminding as soon as the trouble is over.
     @moves_since_asking = moves_between_reminders
     return
@@ -242,11 +243,19 @@ fn Game.hear_reason(edit self, offer: Offer) {
     _ if @temper.is_sulking() => {}
     :never_happened => @stage.add(:nell("But that hasn't HAPPENED."))
     :improper => @stage.add(:nell("That's not a proper reason."))
-    :taken(explanation) => {
-      @stage.add(:adopted(explanation))
-      @plot.remember([explanation.memory()])
-      @troubles.blame(@stage, explanation)
-    }
+    :taken(explanation) => @adopt(explanation)
+  }
+}
+
+fn Game.adopt(edit self, explanation: Explanation) {
+  was_held_up = @troubles.hold_up_the_tale()
+  @stage.add(:adopted(explanation))
+  @plot.remember([explanation.memory()])
+  @troubles.blame(@stage, explanation)
+
+  // Ending an errand lets the tale go on, but a reason must never change a role.
+  if was_held_up and not @troubles.hold_up_the_tale() {
+    @plot.pause_before_a_recasting(@stage, @bath)
   }
 }
 

@@ -18,7 +18,8 @@ import ./words { articles, has_any }
 pub type Plot {
   tales_left: List<List<Scene>>,
   scene_index: Int = 0,
-  has_asked: Bool = false,  // Whether Nell has set up the current scene.
+  has_asked: Bool = false,               // Whether Nell has set up the current scene.
+  pub readonly is_paused: Bool = false,  // The next scene waits for the player to do something.
   company: Company = Company(),
   password: Text = "",
   pub readonly memories: Set<Text> = Set(),
@@ -73,6 +74,14 @@ pub fn Plot.carry_on(edit self, edit stage: Stage, bath: Tub) -> Bool {
   false
 }
 
+// Rehearses what comes next, to see whether it would take a role away.
+pub fn Plot.pause_before_a_recasting(edit self, stage: Stage, bath: Tub) {
+  if @open_scene() is some(scene) and not @is_already_so(scene, stage, bath) { return }
+  var rehearsal = copy self, later = copy stage
+  _ = rehearsal.carry_on(edit later, bath)
+  @is_paused = stage.roles.any((thing, role) => later.roles.get(thing) != role)
+}
+
 // Call this after the player has recast something, which may have left a part empty.
 pub fn Plot.keep_scene_cast(edit self, edit stage: Stage) {
   claim stage.only_talked_since(old stage)
@@ -118,6 +127,7 @@ pub fn Plot.remind(self, edit stage: Stage, bath: Tub) {
 pub fn Plot.see(edit self, edit stage: Stage, bath: Tub, act: Act) {
   claim stage.only_talked_since(old stage)
 
+  @is_paused = false
   scene = @open_scene() else return
   is_done = match scene.goal {
     :handle(handling) => act == :handle(@actor(scene.lead, stage), handling)
@@ -236,6 +246,7 @@ pub fn Plot.remember(edit self, memories: [Text]) { @memories.extend(memories) }
 
 // A line that the player could type to move the story on.
 pub fn Plot.hint(self, stage: Stage, bath: Tub) -> Text {
+  if @is_paused { return "wait" }
   scene = @open_scene() else return if bath.is_unplugged() { "wait" } else { "pull the plug" }
   lead = @actor(scene.lead, stage)
   other = @actor(scene.other, stage)

@@ -1,4 +1,8 @@
-import ./playing { game_after, last_reply, under_way }
+import random { Rng }
+import ./game { Game }
+import ./playing {
+  enter, follow_hints, game_after, last_reply, one_of, random_line, tricky_game, under_way,
+}
 
 fn mishaps_after(lines: [Str]) -> Text {
   game = game_after(lines)
@@ -112,4 +116,50 @@ test "a recasting that the mishap forces still wins" {
   expect last_reply(lines + ["drop the dragon"]).contains("The dragon sank AGAIN")
   reply = last_reply(lines + ["pretend the cup is a crab", "drop the dragon"])
   expect reply.contains("It MEANT to go down.") and not reply.contains("Granny")
+}
+
+test "a reason that ends an errand lets the next scene begin, unless that would change a role" {
+  held_up = under_way + ["a whale", "pour water on the ship", "because of the captain", "bananas"]
+  expect last_reply(held_up + ["because of the rain"]).contains("The soap is the treasure.")
+
+  no_spares: [Str] = ["the soap is Al", "the comb is Bo", "the cup is Cy", "the washcloth is Di"]
+  var game = game_after(held_up + no_spares)
+  before = copy game.stage.roles
+  expect enter(edit game, "because of the rain") == "YES. The ship got soaked because of the rain."
+  for line in ["because of the wind", "ahoy", "the ship is fine"] { _ = enter(edit game, line) }
+  expect game.stage.roles == before
+  expect enter(edit game, "hint") == "(Try: wait)"
+  expect enter(edit game, "wait").contains("Now it's the treasure.")
+}
+
+fn random_reason(edit luck: Rng, game: Game) -> Text {
+  titles = game.stage.roles.map((_, role) => role.title[..])
+  kind = one_of(edit luck, MishapKind.all.map(each => each.words))
+  opening = one_of(edit luck, ["", "no,", "it $kind", "$role $kind"]).replace("$kind", kind)
+  reason = one_of(edit luck, [
+    "of the moon",
+    "$role sneezed",
+    "of $role",
+    "we said, splash",
+    "I said sink $role",
+    "the comb is a shark",
+    "pretend $role is a crab",
+  ])
+  [opening, reason].map(part => part.replace("$role", one_of(edit luck, titles))).join(" because ")
+}
+
+test "no reason moves a thing, changes a role or leaves the story stuck" (seed: Int) {
+  var luck = random.new(seed), game = tricky_game(edit luck)
+  for _ in 0..60 {
+    _ = enter(edit game, random_line(edit luck, game))
+    before = copy game
+    line = random_reason(edit luck, game)
+    _ = enter(edit game, line)
+    expect (line, game.bath) == (line, before.bath)
+    for thing, role in before.stage.roles {
+      expect (line, game.stage.title(thing)) == (line, role.title)
+    }
+  }
+
+  expect follow_hints(edit game, until: "The end.").contains("got a medal")
 }

@@ -100,6 +100,7 @@ pub fn Troubles.new() -> Troubles { Troubles {} }
 
 // Call this when Nell has taken a reason.
 pub fn Troubles.blame(edit self, stage: Stage, cause: Explanation) {
+  @drop_baseless_errand(stage)
   if cause.culprit(stage.roles) is some(culprit) { @errand = Errand { culprit, cause } }
 }
 
