@@ -31,6 +31,7 @@ pub type Game {
   temper: Temper = Temper(),
   last_named: Thing? = none,  // What "it" means.
   knows_about_speech: Bool = false,
+  knows_about_reasons: Bool = false,
   moves_since_asking: Int = 0,
   pub readonly is_over: Bool = false,
 }
@@ -94,6 +95,7 @@ pub fn Game.play(edit self, reading: Reading) -> List<Beat> {
     :quit => @end()
   }
 
+  @invite_a_reason()
   if reading.has_more_commands { @stage.add(:aside("(One thing at a time.)")) }
   deeds + @stage.take_beats()
 }
@@ -233,6 +235,12 @@ fn Game.first_slip(self, heard: [Speech]) -> Objection? {
   }
 
   none
+}
+
+fn Game.invite_a_reason(edit self) {
+  if @knows_about_reasons or @is_over or @stage.reasons.mishaps.is_empty() { return }
+  @knows_about_reasons = true
+  @stage.add(:aside("(You can tell Nell why. Begin with: because)"))
 }
 
 fn Game.hear_reason(edit self, offer: Offer) {

@@ -163,3 +163,35 @@ test "no reason moves a thing, changes a role or leaves the story stuck" (seed: 
 
   expect follow_hints(edit game, until: "The end.").contains("got a medal")
 }
+
+const invitation = "(You can tell Nell why. Begin with: because)"
+
+test "I'm told that I can say why after the first mishap that counts, and only then" {
+  var game = game_after(["the comb is a dragon"])
+  for line in ["drop the soap", "drop the dragon"] {
+    expect not enter(edit game, line).contains(invitation)
+  }
+
+  expect enter(edit game, "sink the ship and splash")
+    .ends_with("{invitation}\n(One thing at a time.)")
+  expect not enter(edit game, "squeeze the beard").contains(invitation)
+}
+
+test "that goes for a mishap that I didn't mean, or that she asked for" {
+  lines = each<List<Str>>(
+    ["the comb is Sally", "slowly fly Sally"],
+    under_way + ["a whale", "bananas", "put the soap in the water"],
+    ["make a storm", "dive the boat"],
+  )
+  expect last_reply(lines).ends_with(invitation)
+}
+
+test "I'm not told once the bath is over" {
+  reply = last_reply(["pull the plug", "wait", "squeeze the beard"])
+  expect reply.contains("fizzes away") and reply.ends_with("Tomorrow I'M having the beard.")
+}
+
+test "help shows how to say why" {
+  expect last_reply(["help"])
+    .contains("\n- because a whale sat on it (explains a mishap)\n- say ahoy")
+}

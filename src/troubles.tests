@@ -2,7 +2,9 @@ import ./playing { enter, game_after, last_reply }
 
 test "a wreck interrupts the tale, which goes on after the rescue" {
   wreck: List<Str> = ["launch the ship", "sink the ship"]
-  expect last_reply(wreck).ends_with("We can't go anywhere until you fix the ship!")
+  expect last_reply(wreck).ends_with(
+    "We can't go anywhere until you fix the ship!\n(You can tell Nell why. Begin with: because)"
+  )
   expect last_reply(wreck + ["hint"]) == "(Try: fix the sponge)"
   expect last_reply(wreck + ["squeeze it"])
     .ends_with("You saved the ship! Put the captain on the ship, quick.")
