@@ -1,6 +1,7 @@
 // What somebody would know who had heard every beat of a bath, and seen nothing else. Claims use
 // these terms to tie the game to what the player is told.
 import ./beats { Beat, explained_by }
+import ./reasons { Mishap }
 import ./reports { Happening, Report }
 import ./roles { Role }
 import ./things { Thing }
@@ -41,4 +42,33 @@ pub spec fn unexplained(heard: [Beat]) -> [Happening] {
   }
 
   if owed.size > 0 and explained_by(last) == owed[0] { owed[1..] } else { owed }
+}
+
+// Whether Nell took each reason for a mishap that had really happened, and gave it again only when
+// the same thing really had the same kind of mishap.
+pub spec fn gives_reasons_rightly(heard: [Beat]) -> Bool {
+  last = heard.last() else return true
+  earlier = heard[..heard.size - 1]
+  gives_reasons_rightly(earlier) and match last {
+    :adopted(given) => has_happened(narrated(earlier), given.mishap)
+    :event(event) if event.recalled is some(given) => earlier.has(:adopted(given))
+      and narrated(earlier).has(:happened(event.happening))
+      and is_a_case_of(event.happening, given.mishap)
+    else => true
+  }
+}
+
+pub spec fn has_happened(seen: [Report], mishap: Mishap) -> Bool {
+  any report in seen { report is :happened(each) and is_a_case_of(each, mishap) }
+}
+
+spec fn is_a_case_of(happening: Happening, mishap: Mishap) -> Bool {
+  happening.thing == mishap.thing and match mishap.kind {
+    :sank => happening.effect is :sank
+    :got_soaked => happening.effect is :soaked
+    :tipped_over => happening.effect is :tipped
+    :got_lost => happening.effect is :fell
+    :fell_off => happening.effect is :overboard | :slid
+    :melted => happening.effect is :vanished | :thinned
+  }
 }

@@ -246,6 +246,9 @@ fn Game.invite_a_reason(edit self) {
 fn Game.hear_reason(edit self, offer: Offer) {
   claim @stage.only_talked_since(old @stage)
 
+  // No reason changes a role, whatever it says.
+  claim @stage.roles == old @stage.roles
+
   match verdicts.judge(offer, @stage, @bath.has_beard(), @last_named) {
     :wrong(objection) => @object(objection)
     _ if @temper.is_sulking() => {}
@@ -256,6 +259,8 @@ fn Game.hear_reason(edit self, offer: Offer) {
 }
 
 fn Game.adopt(edit self, explanation: Explanation) {
+  proved require @stage.reasons.mishaps.has(explanation.mishap)
+
   was_held_up = @troubles.hold_up_the_tale()
   @stage.add(:adopted(explanation))
   @plot.remember([explanation.memory()])

@@ -55,6 +55,7 @@ spec fn to_explain(seen: [Report], stage: Stage) -> [Happening] {
 }
 
 fn explain(edit stage: Stage, bath: Tub, happening: Happening) {
+  proved require narrated(stage.history).has(:happened(happening))
   proved require if stage.roles.has(happening.thing) {
     unexplained(stage.history).first() == happening
   }

@@ -195,3 +195,24 @@ test "help shows how to say why" {
   expect last_reply(["help"])
     .contains("\n- because a whale sat on it (explains a mishap)\n- say ahoy")
 }
+
+// This goes by her words alone, which the claims don't cover.
+test "whatever she says AGAIN is the newest reason that she took for that mishap" {
+  var luck = random.new(1), times_heard = 0
+  for seed in 0..30 {
+    var game = game_after([], seed), taken = Map<Text, Text>()
+    for turn in 0..100 {
+      reply = enter(edit game, random_line(edit luck, game))
+      repeats = taken.count((mishap, reason) => reply.contains("{mishap} AGAIN, because {reason}!"))
+      expect (reply, repeats) == (reply, reply.count(" AGAIN, because "))
+      times_heard += repeats
+
+      reason = "of wave {turn}"
+      if enter(edit game, "because {reason}").strip_prefix("YES. ") is some(rest) {
+        taken[rest.cut_text(" because ").0] = reason
+      }
+    }
+  }
+
+  expect times_heard > 50
+}

@@ -1,6 +1,8 @@
 // Who plays what, and the beats that are waiting to be told. They share a type so that a role
 // can't change without a beat that announces it, or leave its mishaps and reasons behind.
-import ./audience { announced, names_roles_rightly, narrated, unexplained }
+import ./audience {
+  announced, gives_reasons_rightly, has_happened, names_roles_rightly, narrated, unexplained,
+}
 import ./beats { Beat, Casting, Reason }
 import ./reasons { Reasons }
 import ./roles { Role }
@@ -25,6 +27,11 @@ pub type Stage {
   // A thing is whatever Nell last said it was.
   claim every thing: Thing { @roles.get(thing) == announced(@history, thing) }
   claim names_roles_rightly(@history)
+
+  // Nell gives a reason only for the mishap that it was given for, and only if that happened.
+  claim gives_reasons_rightly(@history)
+  claim every mishap in @reasons.mishaps { has_happened(narrated(@history), mishap) }
+  claim every given in @reasons.kept { @history.has(:adopted(given)) }
 
   // No beat is lost.
   claim @history == @taken + @pending
@@ -94,6 +101,12 @@ fn Stage.assign(edit self, thing: Thing, now: Role?, reason: Reason) {
 pub fn Stage.add(edit self, take beat: Beat) {
   proved require beat is not :casting(_)
   proved require if beat is :event(event) { @roles.get(event.happening.thing) == event.role }
+  proved require if beat is :event(event) {
+    narrated(@history).has(:happened(event.happening))
+      and event.recalled == @reasons.for_happening(event.happening)
+  }
+
+  proved require if beat is :adopted(given) { @reasons.mishaps.has(given.mishap) }
   claim if beat is not :real(_) { @only_talked_since(old self) }
 
   if beat is :event(event) { @reasons.note(event.happening) }

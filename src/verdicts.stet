@@ -14,6 +14,18 @@ const max_reason_words = 20
 pub type Verdict = wrong(Objection) | never_happened | improper | taken(Explanation)
 
 pub fn judge(offer: Offer, stage: Stage, has_beard: Bool, last_named: Thing?) -> Verdict {
+  // She takes just the reason that was given, for a mishap that counts and that the player meant.
+  claim if result is :taken(given) {
+    given.reason == offer.reason
+      and stage.reasons.mishaps.has(given.mishap)
+      and match offer.subject {
+        :last => stage.reasons.mishaps.last() == given.mishap
+        :last_of(kind) => given.mishap.kind == kind
+        :named(mishap) => given.mishap == mishap
+        :misnamed(_) | :unknown => false
+      }
+  }
+
   if offer.subject is :misnamed(objection) { return :wrong(objection) }
   said = speech.read(stage, last_named, "say {offer.reason}")
   heard = parts.divide(said, stage, has_beard, last_named)
