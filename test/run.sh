@@ -68,3 +68,19 @@ expect_text 'dog in the hat. Good remembering.'
 expect_text 'you say aloud.'
 expect_text 'Nothing here goes by that name.'
 expect_text 'It is NOT pretend.'
+
+# Reasons with 20,000 parts, before and after "because", and then 20,000 reasons.
+{
+  printf 'launch the ship\nsink the ship\nfix the ship\n'
+  repeat 'no, I think '; printf 'it sank because of the moon'; repeat '!"'; echo
+  printf 'because '; repeat 'the sponge is the ship, because '; echo 'I say so'
+  printf 'the '; repeat 'big because '; echo 'old piano sank because of the moon'
+  awk 'BEGIN { for (i = 0; i < 10000; i++) print "because of captain " i "\nbecause of wave " i }'
+  echo 'sink the ship'
+} > in
+"$PROGRAM" --seed 3 < in > out
+expect_text 'YES. The ship sank because of the moon."'
+expect_text "That's not a proper reason."
+expect_text "But that hasn't HAPPENED."
+expect_text 'The ship sank AGAIN, because of wave 9999!'
+expect_text 'captain 9999, and then the ship sank because of wave 9999. The end.'
