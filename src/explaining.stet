@@ -84,8 +84,11 @@ fn subject_of(stage: Stage, opening: [Text], kind: MishapKind) -> Subject? {
 
   has_article = articles.has(name[0])
   thing = names.find(stage, none, words.without(name, articles)) catch muddle {
-    if not has_article and not is_old { return none }
-    if muddle is :outdated(player) { return :misnamed(:outdated(player, stage.roles.get(player))) }
+    if muddle is :outdated(player) and (has_article or is_old or name.size == 1) {
+      return :misnamed(:outdated(player, stage.roles.get(player)))
+    }
+
+    if not has_article { return none }
     return if objections.to_words(stage, name) is some(slip) { :misnamed(slip) } else { :unknown }
   }
 
@@ -128,6 +131,7 @@ fn reason_in(text: Str) -> Text? {
     '.' | ',' | ';' | ':' | '!' | '?' | '…' | '-' | '–' | '—' => true
     '"' => not worded.contains("\"")
     '”' => not worded.contains("“")
+    '\'' | '’' => not worded.contains(" '") and not worded.contains("‘")
     ')' => not worded.contains("(")
     else => char.is_space()
   })

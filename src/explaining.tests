@@ -27,6 +27,8 @@ test "a reason is as typed, less the punctuation at its ends" {
     ("because pirates shouted, pull the plug!", "pirates shouted, pull the plug"),
     ("because... Zoë's NOT here?! ", "Zoë's NOT here"),
     ("say \"because of the moon.\"", "of the moon"),
+    ("say 'because it's late!'", "it's late"),
+    ("because it said 'boo'", "it said 'boo'"),
     ("because it said \"boo\".", "it said \"boo\""),
     ("because it was 100% tired (very)…", "it was 100% tired (very)"),
     ("because it sank because it did", "it sank because it did"),
@@ -49,6 +51,7 @@ test "a name may be wrong, or be nobody's" {
   expect subject("the sponge sank") == :misnamed(:real_name(:sponge, Role("ship")))
   expect subject("soap melted") == :misnamed(:real_name(:soap, Role("treasure")))
   expect subject("the cat in the hat sank") is some(:misnamed(:outdated(:cup, _)))
+  expect subject("Hat sank") is some(:misnamed(:outdated(:cup, _)))
   expect subject("the toy ship sank") == :misnamed(:only_pretend)
   expect subject("my hair got soaked") == :misnamed(:grown_up_talk)
   expect subject("the big piano sank") == :unknown
