@@ -1,5 +1,9 @@
 # Notes
 
+## Open questions
+- When a reason ends a culprit's errand, may the next scene give a spare thing its first role in the same
+  reply? It does now, since I took "changes a role" in rule 16 to mean one that a thing already has.
+
 ## Rules that must always hold
 Rules 5 and 7 to 14 hold as far as Nell's simple rules of hearing go. The owner has accepted the limits
 that are named here, and README.md's others, under "Where it stops".
@@ -37,6 +41,7 @@ that are named here, and README.md's others, under "Where it stops".
 15. Nell gives my reason only for the thing and kind of mishap that I gave it for, and only if that
     really happened.
 16. A reason never moves a thing or changes a role.
+    Limit: only README.md's two forms of line are reasons.
 
 ## Other rules
 - Real names are fine in commands. Only saying "sponge" aloud breaks the fiction.
