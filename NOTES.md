@@ -1,8 +1,10 @@
 # Notes
 
 ## Open questions
-- When a reason ends a culprit's errand, may the next scene give a spare thing its first role in the same
-  reply? It does now, since I took "changes a role" in rule 16 to mean one that a thing already has.
+- If you skipped making up the password, what should the captain do at the party door? Nell can't pick
+  one for you, and one `skip` drops just one request. So she still asks, and takes whatever you say.
+- If you skipped naming the friend, may Nell cast one when a later scene needs it? She does, as for any
+  empty part. I took "doesn't answer a skipped question" to be about her reply to `skip`.
 
 ## Rules that must always hold
 Rules 5 and 7 to 14 hold as far as Nell's simple rules of hearing go. The owner has accepted the limits
@@ -41,7 +43,10 @@ that are named here, and README.md's others, under "Where it stops".
 15. Nell gives my reason only for the thing and kind of mishap that I gave it for, and only if that
     really happened.
 16. A reason never moves a thing or changes a role.
-    Limit: only README.md's two forms of line are reasons.
+    Limits: only README.md's two forms of line are reasons. When one ends a culprit's errand, the next
+    scene may give a spare thing its first role.
+17. Skipping never moves or changes anything in the tub.
+18. Nell never retells a bit that I skipped.
 
 ## Other rules
 - Real names are fine in commands. Only saying "sponge" aloud breaks the fiction.
@@ -52,10 +57,10 @@ that are named here, and README.md's others, under "Where it stops".
 - Only the sponge and the cup carry things. Nell skips a request to board that can't be done.
 - The foam is always the royal beard. You're the Sea King while it's on your chin, and otherwise a
   shrimp. Nell is always the Admiral.
-- Answering her question, or saying sorry, may begin a scene for which she recasts something.
+- Answering her question, saying sorry or skipping may begin a scene for which she recasts something.
 - A role that you pass to another thing leaves its old player with none.
-- `look`, `story`, `hint`, `help` and `quit` count among joined commands, and so does a later `say`.
-  If the first command can't be understood, none is done, and the aside still follows.
+- `look`, `story`, `hint`, `skip`, `help` and `quit` count among joined commands, and so does a later
+  `say`. If the first command can't be understood, none is done, and the aside still follows.
 - A command that uses a role's old name is objected to, and isn't carried out. Nell remembers the
   latest old name for each noun.
 - `set sail`, `sail home` and `aboard` mean the only vessel, and ask which if there are two.
@@ -78,6 +83,11 @@ that are named here, and README.md's others, under "Where it stops".
   for tickling will do, such as `pat` or `poke`. If she's sulking, her thanks wait for your apology.
 - A reason that ends a culprit's errand lets the tale go on, and she may cast a spare thing for the next
   scene. If that scene would take a role away, it waits until you do something (rules 7 and 16).
+- While a scene waits like that, she's asking for nothing, so there's nothing to skip.
+- `skip` drops her request, unless she's sulking, a rescue or a culprit holds up the tale, or she's asking
+  for the plug or for nothing. Then it changes nothing, not even her patience.
+- If she has just cast a thing that needs a rescue, such as a sunk comb as the princess, `skip` still
+  drops her request. She then calls for the rescue, as after any move, and her next request waits for it.
 - A reason is never an apology, so `sorry` in one neither ends a sulk nor excuses a slip.
 - A reason that replaces another is the newest in `story`. The same one given twice is retold once.
 - You're told that you can say why at the end of the first reply that leaves a mishap counting.
