@@ -91,6 +91,7 @@ pub fn Game.play(edit self, reading: Reading) -> List<Beat> {
     :look => @show(narrator.survey(@bath))
     :story => @show_story()
     :hint => @stage.add(:aside("(Try: {@hint()})"))
+    :skip => @skip()
     :help => @show(moves.help)
     :quit => @end()
   }
@@ -295,6 +296,17 @@ fn Game.reply(edit self, said: Speech) {
 fn Game.hint(self) -> Text {
   if @temper.is_sulking() { return "say sorry" }
   @troubles.hint(@stage) else @plot.hint(@stage, @bath)
+}
+
+// A refusal doesn't carry on, since that would use up Nell's patience or repeat her request.
+fn Game.skip(edit self) {
+  claim @stage.only_talked_since(old @stage)
+
+  if @temper.is_sulking() { return @stage.add(:nell(conversation.sulk)) }
+  if @troubles.hold_up_the_tale() { return @stage.add(:nell("Not NOW. This is an EMERGENCY.")) }
+  if not @plot.skip() { return @stage.add(:nell("We can't skip THAT.")) }
+  @stage.add(:nell("All right. That bit was boring anyway."))
+  @carry_on()
 }
 
 fn Game.end(edit self) {

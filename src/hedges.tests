@@ -113,7 +113,7 @@ test "dropping a hedge never turns speech into a command, or a command into spee
   not_asking = game_after(["launch the ship"])
   for _ in 0..20 {
     command = one_of(edit luck, [
-      "splash", "sink the ship", "pull the plug", "lick the soap", "look", "help", "quit",
+      "splash", "sink the ship", "pull the plug", "lick the soap", "look", "help", "quit", "skip",
     ])
     line = hedged(edit luck, command)
     usual = not_asking.understand(line)

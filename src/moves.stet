@@ -19,6 +19,7 @@ pub type Move =
   | look
   | story
   | hint
+  | skip
   | help
   | quit
 
@@ -87,6 +88,7 @@ fn game_command(typed: [Text]) -> Move? {
     ["look" | "l" | "examine"] | ["look", "at" | "around", ..] | ["examine", ..] => :look
     ["story" | "who" | "cast"] | ["who", "is", "who"] | ["who", "am", "i"] | ["where", ..] => :story
     ["hint"] => :hint
+    ["skip"] | ["skip", "it"] => :skip
     ["help"] => :help
     ["quit" | "exit" | "q"] => :quit
     else => none

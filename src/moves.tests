@@ -66,6 +66,7 @@ fn random_command(edit luck: Rng) -> Text {
     "put $1 in the sea", "put $1 on $2", "put $1 in", "drop $1", "take $1 off $2", "pick $1 up",
     "fly $1", "push $1", "sail $1 home", "turn $1 over", "pour water on $1", "lick the soap",
     "put the beard on", "set sail", "splash", "wait", "pull the plug", "look", "story", "hint",
+    "skip", "skip it",
   ])
   template.replace("$1", one_of(edit luck, things)).replace("$2", one_of(edit luck, things))
 }
@@ -205,6 +206,7 @@ const names_with_verbs: [Str] = [
   "look",
   "story",
   "hint",
+  "skip",
   "shout",
 ]
 
@@ -396,4 +398,36 @@ test "plain commands survive the words that make others doubtful" {
     == :act(:put(:foam, :chin))
   expect move("pour water over the duck in the sea") is :muddled(_)
   expect move("dive in") == :muddled(:no_name)
+}
+
+test "`skip` and `skip it` are read as `hint` is, wherever they come in a line" (seed: Int) {
+  var luck = random.new(seed)
+  game = random_game(edit luck)
+  frames: [Str] = [
+    "$",
+    "$!",
+    "now $",
+    "$ quickly",
+    "say $",
+    "um, $",
+    "$ please",
+    "$, Admiral",
+    "don't $",
+    "$, then splash",
+    "$ and $",
+    "splash and $",
+    "look, $",
+    "$. Say ahoy",
+    "if it sinks, $",
+    "$, the duck is a shark",
+  ]
+  for frame in frames {
+    line = frame.replace("$", one_of(edit luck, ["skip", "SKIP", "skip it", "Skip it"]))
+    usual = game.understand(frame.replace("$", "hint"))
+    match usual.move {
+      :speak(_, _) => expect (line, game.understand(line).move) is (_, :speak(_, _))
+      :hint => expect (line, game.understand(line)) == (line, Reading { ..usual, move: :skip })
+      else => expect (line, game.understand(line)) == (line, usual)
+    }
+  }
 }

@@ -223,6 +223,19 @@ pub fn Plot.accept(edit self, edit stage: Stage, bath: Tub, said: Speech) {
 fn Plot.finish(edit self, edit stage: Stage, scene: Scene, bath: Tub) {
   stage.add(:nell(@words(scene.payoff, scene, stage, bath)))
   if scene.memory is some(memory) { _ = @memories.add(@words(memory, scene, stage, bath)) }
+  @leave_scene()
+}
+
+// Drops the scene with no payoff and no memory. Returns false if there's no request to drop, or if
+// it's the one that ends the bath.
+pub fn Plot.skip(edit self) -> Bool {
+  scene = @open_scene() else return false
+  if @is_paused or scene.goal is :whirlpool { return false }
+  @leave_scene()
+  true
+}
+
+fn Plot.leave_scene(edit self) {
   @has_asked = false
   @scene_index += 1
   if @scene_index == @tales_left[0].size {

@@ -1,4 +1,4 @@
-import ./playing { enter, game_after, last_reply }
+import ./playing { enter, follow_hints, game_after, last_reply }
 
 test "a wreck interrupts the tale, which goes on after the rescue" {
   wreck: List<Str> = ["launch the ship", "sink the ship"]
@@ -105,4 +105,31 @@ test "the errand ends silently if its reason is replaced or forgotten" {
 test "giving up on a wreck ends the errand that was waiting behind it" {
   lines = mended[..2] + ["because the captain sneezed", "wait", "wait", "wait"]
   expect last_reply(lines).ends_with("the submarine. Put the captain on the submarine, quick.")
+}
+
+test "neither a rescue nor a culprit can be skipped, and asking doesn't use up her patience" {
+  lines = each(["launch the ship", "sink the ship"], blamed)
+  var game = game_after(lines), patient = game_after(lines)
+  for _ in 0..8 {
+    expect enter(edit game, "skip") == "Not NOW. This is an EMERGENCY."
+  }
+
+  for _ in 0..5 {
+    expect enter(edit game, "wait") == enter(edit patient, "wait")
+  }
+
+  expect enter(edit game, "skip").starts_with("All right.")
+}
+
+test "a sulk comes before an emergency" {
+  expect last_reply(["sink the ship", "bedtime", "bedtime", "bedtime", "skip"])
+    == "There's no more story until you say sorry."
+}
+
+test "a rescue that her own casting calls for comes after the skip, and before the next request" {
+  var game = game_after(["drop the comb"])
+  _ = follow_hints(edit game, until: "Put the princess in the tower.")
+  expect enter(edit game, "skip")
+    == "All right. That bit was boring anyway. Rescue the princess, before the eels come!"
+  expect enter(edit game, "rescue the princess").ends_with("Say who it is!")
 }
