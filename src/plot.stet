@@ -21,7 +21,7 @@ pub type Plot {
   has_asked: Bool = false,               // Whether Nell has set up the current scene.
   pub readonly is_paused: Bool = false,  // The next scene waits for the player to do something.
   company: Company = Company(),
-  password: Text = "",
+  password: Text = "",  // Empty until the player has made one up.
   pub readonly memories: Set<Text> = Set(),
 }
 
@@ -35,7 +35,16 @@ pub fn Plot.new(seed: Int?) -> Plot {
   Plot { tales_left: [tales.opening] + adventures + [tales.homecoming] }
 }
 
-fn Plot.scene(self) -> Scene? { (try @tales_left.first())[@scene_index] }
+fn Plot.scene(self) -> Scene? {
+  scene = (try @tales_left.first())[@scene_index]
+
+  // If the player skipped making up the password, there's none to give, so any will do.
+  if scene.goal is :give_password and @password.is_empty() {
+    return Scene { ..scene, goal: :coin_password }
+  }
+
+  scene
+}
 
 fn Plot.open_scene(self) -> Scene? {
   if @has_asked { @scene() } else { none }

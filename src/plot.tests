@@ -1,4 +1,5 @@
-import ./playing { enter, follow_hints, game_after, last_reply, under_way }
+import ./game { Game }
+import ./playing { enter, follow_hints, game_after, hint, last_reply, under_way }
 
 test "doing what Nell asks brings the next scene" {
   expect last_reply(["launch the ship"]).ends_with("Put the captain on the ship, quick.")
@@ -141,4 +142,34 @@ test "nor can a request that has been met, while the next scene waits" {
   expect enter(edit game, "because of the rain") == "YES. The ship got soaked because of the rain."
   expect enter(edit game, "skip") == "We can't skip THAT."
   expect enter(edit game, "wait").contains("The pirates cried and cried.")
+}
+
+fn at_the_door_with_no_password() -> Game {
+  var game = game_after(under_way + ["a whale", "skip"])
+  _ = follow_hints(edit game, until: "What's the secret password?")
+  game
+}
+
+test "if the password was skipped, it's made up at the door" {
+  var game = at_the_door_with_no_password()
+  (line, password) = each(
+    ("onions", "ONIONS"),
+    ("um, maybe onions, please", "ONIONS"),
+    ("say the password is onions", "ONIONS"),
+    (hint(game), "KING SHRIMP"),
+  )
+  expect enter(edit game, line).starts_with("{password}! You may come in.")
+}
+
+test "at the door with no password, a slip is still a slip, and a skip is still a skip" {
+  var game = at_the_door_with_no_password()
+  expect enter(edit game, "a sponge").starts_with("NO. We don't say sponge.")
+  expect enter(edit game, "skip").starts_with("{dropped}\nEverybody hide.")
+}
+
+test "a password that's \"skip\" has to be said" {
+  var game = game_after(under_way + ["a whale", "say skip"])
+  _ = follow_hints(edit game, until: "What's the secret password?")
+  (line, reply) = each((hint(game), "SKIP! You may come in."), ("skip", "All right."))
+  expect enter(edit game, line).starts_with(reply)
 }
