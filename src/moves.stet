@@ -32,6 +32,7 @@ pub const help: List<Text> = [
   "- the comb is a shark (gives a spare thing a role)",
   "- pretend the shark is a dentist (changes a role)",
   "- because a whale sat on it (explains a mishap)",
+  "- skip (asks Nell for the next bit)",
   "- say ahoy there, I command the ship to fly, sorry",
   "ALSO: look (the real tub), story (who is who), hint, help, quit",
 ]

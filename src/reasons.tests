@@ -192,8 +192,7 @@ test "I'm not told once the bath is over" {
 }
 
 test "help shows how to say why" {
-  expect last_reply(["help"])
-    .contains("\n- because a whale sat on it (explains a mishap)\n- say ahoy")
+  expect last_reply(["help"]).contains("\n- because a whale sat on it (explains a mishap)\n- skip")
 }
 
 // This goes by her words alone, which the claims don't cover.
