@@ -472,3 +472,90 @@ test "I'm the Sea King just when Nell last said so" (seed: Int) {
     expect is_king == game.bath.has_beard()
   }
 }
+
+fn is_dropped(reply: Str) -> Bool { reply.starts_with("All right. That bit was boring anyway.") }
+
+test "at any point in the bath, a skip moves nothing, and a refused one changes nothing" (
+  seed: Int,
+) {
+  var luck = random.new(seed), game = tricky_game(edit luck)
+  for _ in 0..40 {
+    before = copy game
+    reply = enter(edit game, "skip")
+    expect game.bath == before.bath and game.temper == before.temper
+    match hint(before) {
+      _ if before.temper.is_sulking() =>
+        expect reply == "There's no more story until you say sorry."
+      _ if before.troubles.hold_up_the_tale() => expect reply == "Not NOW. This is an EMERGENCY."
+      "pull the plug" | "wait" => expect reply == "We can't skip THAT."
+      else => expect is_dropped(reply)
+    }
+
+    if not is_dropped(reply) {
+      expect game.plot == before.plot and game.troubles == before.troubles
+      expect game.stage.roles == before.stage.roles and game.last_named == before.last_named
+      expect game.moves_since_asking == before.moves_since_asking
+    }
+
+    _ = enter(edit game, random_line(edit luck, game))
+  }
+}
+
+test "whatever was skipped, Nell's requests can be met and lead to the end" (seed: Int) {
+  var luck = random.new(seed), game = game_after([], seed)
+  for _ in 0..luck.below(80) {
+    _ = enter(edit game, if luck.below(4) == 0 { "skip" } else { random_line(edit luck, game) })
+  }
+
+  for _ in 0..150 {
+    expect_to_be_taken(edit game, hint(game))
+    if game.is_over { break }
+  }
+
+  expect game.is_over and request(game) is none
+}
+
+test "a player who skips some of her orders, and types the rest back, gets to the end" (seed: Int) {
+  var luck = random.new(seed), game = tricky_game(edit luck)
+  for _ in 0..150 {
+    if luck.below(3) == 0 { _ = enter(edit game, "skip") }
+    expect_to_be_taken(edit game, order(game) else hint(game))
+    if game.is_over { break }
+  }
+
+  expect game.is_over and request(game) is none
+}
+
+fn expect_to_be_taken(edit game: Game, line: Str) {
+  reading = game.understand(line)
+  expect (line, reading.move) is (_, :act(_) | :speak(_, _))
+  expect not game.play(reading).any(beat => beat is :objection(_) | :real(:refused(_, _)))
+}
+
+// For each bit that she may retell, some words of her request, and some of the retelling.
+const retold_bits: [(Str, Str)] = [
+  ("in the sea, S", "went to sea"),
+  ("You can pick", "made friends"),
+  ("Make a storm", "with a storm"),
+  ("on the ship!", "were rich"),
+  ("Pour water on", "melted on the inside"),
+  ("Faster than a lobster", "escaped from the lobsters"),
+  ("That's the signal", "had a birthday"),
+  ("home, S", "we came home"),
+  ("call out who", "got a medal"),
+]
+
+test "she retells just the bits that weren't skipped" (seed: Int) {
+  var luck = random.new(seed), game = game_after([], seed), skipped = "", reply = ""
+  for _ in 0..200 {
+    asked = request(game) else ""
+    reply = enter(edit game, if luck.below(3) == 0 { "skip" } else { hint(game) })
+    if is_dropped(reply) { skipped += asked }
+    if game.is_over { break }
+  }
+
+  expect game.is_over
+  for (asking, memory) in retold_bits {
+    expect (memory, reply.contains(memory)) == (memory, not skipped.contains(asking))
+  }
+}

@@ -87,7 +87,12 @@ fn mood_of(stage: Stage, typed: [Text]) -> Mood {
 // Old names count too, so that Nell can object to them.
 fn neighbors_in_names(stage: Stage, line: Str) -> Set<Text> {
   var pairs = Set<Text>()
-  for _, role in stage.roles { pairs.extend(neighbors(words.split(role.name))) }
+  for _, role in stage.roles {
+    name = words.split(role.name)
+    pairs.extend(neighbors(name))
+    if name is [first, ..] and words.conjunctions.has(first) { _ = pairs.add("the {first}") }
+  }
+
   for word in Set.of(words.split(line)) {
     if stage.former_name_with(word) is some(name) { pairs.extend(neighbors(words.split(name))) }
   }

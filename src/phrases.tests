@@ -211,3 +211,9 @@ test "what isn't warned of still counts" {
 
   expect game_after(under_way + ["you pick, if you like"]).stage.title(:bottle) == "the dentist"
 }
+
+test "a name that begins with a conjunction isn't cut there" {
+  name = each("and of foam Bob", "but duck", "then whale")
+  expect last_reply(["pretend the bottle is a {name}", "squeeze the {name}"])
+    .starts_with("You squeeze the bottle.")
+}

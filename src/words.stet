@@ -7,7 +7,7 @@ pub const particles: [Str] = [
   "up", "down", "back", "out", "off", "again", "around", "away", "please",
 ]
 
-const conjunctions: [Str] = ["and", "then", "but"]
+pub const conjunctions: [Str] = ["and", "then", "but"]
 const abbreviations: [Str] = ["mr", "mrs", "ms", "dr", "st"]
 
 pub fn split(line: Str) -> List<Text> {
