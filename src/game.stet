@@ -302,6 +302,13 @@ fn Game.hint(self) -> Text {
 fn Game.skip(edit self) {
   claim @stage.only_talked_since(old @stage)
 
+  // In a sulk or an emergency, she says one thing, and nothing changes.
+  claim if (old @temper).is_sulking() or (old @troubles).hold_up_the_tale() {
+    identical(self, Game { ..old self, stage: @stage })
+      and @stage.roles == old @stage.roles
+      and @stage.pending.size == (old @stage.pending).size + 1
+  }
+
   if @temper.is_sulking() { return @stage.add(:nell(conversation.sulk)) }
   if @troubles.hold_up_the_tale() { return @stage.add(:nell("Not NOW. This is an EMERGENCY.")) }
   if not @plot.skip() { return @stage.add(:nell("We can't skip THAT.")) }

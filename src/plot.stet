@@ -238,11 +238,18 @@ fn Plot.finish(edit self, edit stage: Stage, scene: Scene, bath: Tub) {
 // Drops the scene with no payoff and no memory. Returns false if there's no request to drop, or if
 // it's the one that ends the bath.
 pub fn Plot.skip(edit self) -> Bool {
+  // Just the one scene goes. It leaves nothing to retell, and no password is picked for the player.
+  claim if result { @scenes_left() == (old self).scenes_left()[1..] }
+  claim @memories == old @memories and @password == old @password
+  claim result or identical(self, old self)
+
   scene = @open_scene() else return false
   if @is_paused or scene.goal is :whirlpool { return false }
   @leave_scene()
   true
 }
+
+spec fn Plot.scenes_left(self) -> [Scene] { @tales_left.flat_map(tale => tale)[@scene_index..] }
 
 fn Plot.leave_scene(edit self) {
   @has_asked = false
