@@ -84,3 +84,14 @@ expect_text "That's not a proper reason."
 expect_text "But that hasn't HAPPENED."
 expect_text 'The ship sank AGAIN, because of wave 9999!'
 expect_text 'captain 9999, and then the ship sank because of wave 9999. The end.'
+
+# A line of 20,000 skips drops one bit. 20,000 lines of them stop at the plug.
+{
+  repeat 'skip it and '; echo 'skip'
+  awk 'BEGIN { for (i = 0; i < 20000; i++) print "skip" }'
+} > in
+"$PROGRAM" --seed 3 < in > out
+expect_text 'Put the captain on the ship, quick." (One thing at a time.)'
+expect_text "Pull the plug, Sea King. I'm ready.\" > skip Nell: \"We can't skip THAT."
+# The ship never left the edge, so she didn't ask for that bit, and it wasn't skipped.
+expect_text 'First we came home, a hundred years old. The end.'
