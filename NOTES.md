@@ -84,8 +84,6 @@ that are named here, and README.md's others, under "Where it stops".
 - A reason that ends a culprit's errand lets the tale go on, and she may cast a spare thing for the next
   scene. If that scene would take a role away, it waits until you do something (rules 7 and 16).
 - While a scene waits like that, she's asking for nothing, so there's nothing to skip.
-- `skip` drops her request, unless she's sulking, a rescue or a culprit holds up the tale, or she's asking
-  for the plug or for nothing. Then it changes nothing, not even her patience.
 - If she has just cast a thing that needs a rescue, such as a sunk comb as the princess, `skip` still
   drops her request. She then calls for the rescue, as after any move, and her next request waits for it.
 - A reason is never an apology, so `sorry` in one neither ends a sulk nor excuses a slip.
