@@ -61,3 +61,85 @@ README.md or NOTES.md names each of these, and I saw each happen.
   it, and nothing says that it wasn't kept.
 - **"Whatever you say" doesn't always open the door after a skipped password.** After 16 of `skip`,
   `I am the Sea King` gets "That's right. Now do the voice.", and she goes on waiting. `it's me` will do.
+
+## 2027-01-08, of 99adf29
+
+The code is the same as for the review above, so its bugs stand and aren't repeated. I looked at what it
+didn't: what "it" means after Nell speaks, apologies, passing a role on, rescues that she has given up on,
+her requests typed back in her own words, and the tub's physics and `look`. That was some 350 lines by hand.
+I also tried 3,000 baths of about 200 lines of jumbled words and odd Unicode, a real terminal with Ctrl-D,
+bad arguments, bad bytes, and closed or unreadable input. None of those panicked, and every line got a reply.
+
+### Bugs, worst first
+Each is from a new bath with `--seed 3`. OPENING is `put the ship in the sea`, `put the captain on the ship`.
+Rules are numbered as in NOTES.md.
+
+1. **Changing my mind about the friend takes the ship's role away.**
+   - Input: OPENING, `a whale`, then `no, make it a shark` or `pretend it is a shark`.
+   - Right: the whale becomes a shark, or I'm asked which thing. Neither my last line nor her reply has
+     the ship in it (rules 7 and 13).
+   - Got: "OK. The sponge isn't the ship any more, it's the shark." In the same place, `sink it` wrecks the
+     ship. And after her "Pull the plug, Sea King", `pull it` lifts the ship out.
+2. **An apology isn't heard if a comma and a command's verb follow it.**
+   - Input: 3 of `it's just a sponge`, then `sorry, let's sail the ship`. Or `sorry, get on with the story`
+     or `sorry Admiral, please turn around`.
+   - Right: she forgives me and ignores the rest, as NOTES.md says, and as she does for `sorry. put the
+     ship in the sea`.
+   - Got: the ship is launched, and "There's no more story until you say sorry." The others get "(Nothing
+     here goes by that name...)" and "(Say which thing...)", and she goes on sulking.
+3. **Taking a thing out to somewhere puts it on the edge.**
+   - Input: `take the ship out to sea`. Or `put the ship in the sea`, `put the captain in the sea`,
+     `lift the captain out of the sea onto the ship`.
+   - Right: it goes where I said, as with `take the ship to sea` and `put the ship out to sea` (rule 9).
+   - Got: "The sponge is there already", while it's on the edge. If it's afloat, it's docked. And "The duck
+     sits dripping on the edge of the tub."
+4. **Nell scolds me for saying that the story is real.**
+   - Input: OPENING, `a whale`, `bananas`, then `do not worry, it's a real ship`. Or `it's real, not
+     pretend` or `the captain does not want a real fight`.
+   - Right: talk, since none of them denies anything of hers (rules 5 and 14).
+   - Got: "It is NOT pretend. It's HAPPENING." Each counts toward a sulk.
+5. **A friend whose role I pass to another thing stops being the friend.**
+   - Input: OPENING, `a shark`, `pretend the comb is the shark`, `bananas`, 5 of `skip`.
+   - Right: the shark is still the captain's best friend, and gets the forgetting spell. README.md says that
+     the adventures "carry on with whoever you cast in them", as they do when the ship is passed on.
+   - Got: the shark is used as the kraken, and then "has finished being the shark". The friend's scenes go
+     to a newcomer: "The bottle is the dentist."
+6. **A name with `the` in it can't name the friend.**
+   - Input: OPENING, then `Wally the Whale`, `Kermit the Frog` or `the cat in the hat`.
+   - Right: that's the friend, as it is after `it's Wally the Whale`. README.md says that bare words name
+     it, and these aren't sentences or small talk by its rules.
+   - Got: "I'll write that in the log." Putting `say` in front doesn't help.
+7. **What a character wants or wears is scolded as forgetting who it is.**
+   - Input: OPENING, `a whale`, `bananas`, then `the captain wants to be a mermaid` or `the whale dressed up
+     as a pirate`. Or `sink the ship`, `because the whale was dressed as a pirate`.
+   - Right: talk, and a reason that she takes. None says that the thing has another role (rule 5).
+   - Got: "NO. The duck is the captain. If you want to change it, you have to say PRETEND first.", and the
+     same of the whale. This is like bug 2 above, but has no `is` or `of`.
+8. **A wreck doesn't hold up the tale if I undo her recasting at once.**
+   - Input: `sink the ship`, 4 of `wait`, `pretend the submarine is a ship`.
+   - Right: "We can't go anywhere until you fix the ship!", as NOTES.md says, and as she does if I say `ahoy`
+     before the last line.
+   - Got: no plea. She goes on asking for the captain to be put on the sunken ship, which the tub refuses,
+     and `skip` is allowed. A mermaid who's made the captain again gets no rescue either.
+9. **A real name gets past her after one opening word.**
+   - Input: `sink the ship`, `oh, the sponge sank`.
+   - Right: "We don't say sponge", as for `the sponge sank` and `oh no, the sponge sank` (rule 5).
+   - Got: "(Your hands can't do that. Type help for what they can.)"
+10. **`look` says that melted foam is sagging.**
+    - Input: 20 of `wait`, `look`.
+    - Right: the foam is just melted.
+    - Got: "The foam is melted, though there's more to scoop, sagging."
+
+### Known gaps that could hurt, for the owner to decide
+README.md or NOTES.md allows each of these, and I saw each happen.
+- **`put it back` doesn't put the plug back.** After `put the ship in the sea`, `pull the plug`, it drops the
+  captain in the sea, and the next move ends the bath.
+- **Ordinary play that's worded as a command causes a mishap.** `turn the ship around` flips it and throws the
+  captain overboard, `blow bubbles` costs me my beard, and `put on the crown` drops the crown in the sea.
+- **Nell can break the fiction herself.** After `sink the ship`, `because the comb hit it`, `the comb is a
+  shark`, `fix the ship` and `sink the ship`, she says "The ship sank AGAIN, because the comb hit it!" I'd be
+  scolded for saying that.
+- **The roll call takes a wrong answer that has the name in it,** such as `not the whale` or `a whale, no, a
+  shark`.
+- **She tells a bit that's already done as if it weren't.** After `put the duck on the sponge`, `put the ship
+  in the sea`, she says "The ship went without the captain!", though he's aboard.
