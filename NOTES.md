@@ -1,10 +1,7 @@
 # Notes
 
 ## Open questions
-- If you skipped making up the password, what should the captain do at the party door? Nell can't pick
-  one for you, and one `skip` drops just one request. So she still asks, and takes whatever you say.
-- If you skipped naming the friend, may Nell cast one when a later scene needs it? She does, as for any
-  empty part. I took "doesn't answer a skipped question" to be about her reply to `skip`.
+None.
 
 ## Rules that must always hold
 Rules 5 and 7 to 14 hold as far as Nell's simple rules of hearing go. The owner has accepted the limits
