@@ -1,6 +1,6 @@
 import random
 import ./game { Game }
-import ./playing { enter, game_after, one_of, random_game, tricky_game }
+import ./playing { enter, game_after, one_of, random_game, tricky_game, under_way }
 
 // What Nell objects to in the line. The sponge is the ship, and the comb is the shark.
 fn objection(line: Str, earlier: Str = "look") -> Objection? {
@@ -387,4 +387,14 @@ test "denying a plain role, or one in use, still excuses a real name" {
   line = "the sponge is not {role}{each("", " today", ", Admiral")}"
   expect objection(line, earlier: "the soap is smelly cheese") == none
   expect objection("the sponge isn't real") == :only_pretend
+}
+
+const with_a_whale: List<Str> = under_way + ["a whale", "bananas"]
+
+test "the whale may be a friend of the captain, but not the captain of the ship" {
+  game = game_after(with_a_whale)
+  expect reply_to(game, "the whale is a friend of the captain")
+    == reply_to(game, "the whale is fond of the captain")
+  expect reply_to(game, "the whale is the captain of the ship")
+    .starts_with("NO. The bottle is the whale.")
 }
