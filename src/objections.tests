@@ -1,4 +1,4 @@
-import random
+import random { Rng }
 import ./game { Game }
 import ./playing { enter, game_after, one_of, random_game, tricky_game, under_way }
 
@@ -397,4 +397,64 @@ test "the whale may be a friend of the captain, but not the captain of the ship"
     == reply_to(game, "the whale is fond of the captain")
   expect reply_to(game, "the whale is the captain of the ship")
     .starts_with("NO. The bottle is the whale.")
+}
+
+// As in "a friend of the captain". Nell doesn't know the first noun.
+fn random_relation(edit luck: Rng, other: Str) -> Text {
+  noun = one_of(edit luck, ["a friend", "the boss", "our hero", "a big help", "a brave, bold ally"])
+  "{noun} {one_of(edit luck, ["of", "to", "for", "with", "in", "on"])} {other}"
+}
+
+test "at any point in the bath, what one character is to another is heard as any talk is" (
+  seed: Int,
+) {
+  var luck = random.new(seed)
+  game = random_game(edit luck)
+  titles = game.stage.roles.map((_, role) => role.title[..])
+  for _ in 0..20 {
+    subject = one_of(edit luck, titles + ["I", "you"])
+    verb = if subject == "I" { "am" } else if subject == "you" { "are" } else { "is" }
+    other = one_of(edit luck, titles + ["the Admiral", "the Sea King", "a pirate", "every fish"])
+    relation = random_relation(edit luck, other)
+    frame = one_of(edit luck, ["$", "say $!", "oh, $", "$, Admiral", "you are the Admiral and $"])
+    line = frame.replace("$", "{subject} {verb} {relation}")
+    usual = frame.replace("$", "{subject} {verb} fond of {other}")
+
+    // If the line becomes the password, she repeats it.
+    repeated = relation.replace(",", "").upper_ascii()
+    reply = reply_to(game, line).replace(repeated, "fond of {other}".upper_ascii())
+    expect (line, reply) == (line, reply_to(game, usual))
+  }
+}
+
+test "it isn't scolded the other way around either" (seed: Int) {
+  var luck = random.new(seed)
+  game = game_after(with_a_whale)
+  titles = game.stage.roles.map((_, role) => role.title[..])
+  for title in titles {
+    relation = random_relation(edit luck, one_of(edit luck, titles))
+    line = "{one_of(edit luck, ["", "I think ", "of course "])}{relation} is {title}"
+    expect (line, objects_to(game, line)) == (line, false)
+  }
+}
+
+test "the role before the link is still judged, whoever comes after it" {
+  game = game_after(with_a_whale)
+  (statement, is_a_slip) = each(
+    ("the whale is the whale", false),
+    ("the whale is a dolphin", false),
+    ("the duck is the captain", false),
+    ("I am the Sea King", false),
+    ("you are the Admiral", false),
+    ("the whale is the captain", true),
+    ("the whale is a shark", true),
+    ("of course the captain is a shark", true),
+    ("I am a pirate", true),
+  )
+  for link in ["of", "to", "for", "with", "in", "on"] {
+    for other in ["the ship", "the treasure", "a crab", "Bob"] {
+      line = "{statement} {link} {other}"
+      expect (line, objects_to(game, line)) == (line, is_a_slip)
+    }
+  }
 }
