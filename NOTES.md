@@ -4,7 +4,7 @@
 None.
 
 ## Rules that must always hold
-Rules 5 and 7 to 14 hold as far as Nell's simple rules of hearing go. The owner has accepted the limits
+Rules 5, 7 to 14 and 19 hold as far as Nell's simple rules of hearing go. The owner has accepted the limits
 that are named here, and README.md's others, under "Where it stops".
 
 1. Pretending never changes what a real thing can do. Words move nothing, and soap sinks even when
@@ -44,6 +44,9 @@ that are named here, and README.md's others, under "Where it stops".
     scene may give a spare thing its first role.
 17. Skipping never moves or changes anything in the tub.
 18. Nell never retells a bit that I skipped.
+19. Nell never scolds me just for saying what a character is to another.
+    Limits: only `of`, `to`, `for`, `with`, `in` and `on` link the two, and she judges a noun that she
+    knows before the link, so `the whale is a teacher to the captain` is scolded.
 
 ## Other rules
 - Real names are fine in commands. Only saying "sponge" aloud breaks the fiction.

@@ -103,7 +103,10 @@ fn to_comparison(
 ) -> Objection? {
   spoken = words.split(said.name)
   start = if spoken is ["real" | "actual" | "proper", _, ..] { 1 } else { 0 }
-  end = start + speech.before_afterwords(spoken[start..]).size
+  name = speech.before_afterwords(spoken[start..])
+
+  // "The captain to the whale" is still the captain.
+  end = start + if is_affirmed { speech.before_any(name, ["to"]).size } else { name.size }
   named = Role(spoken[start..end].join(" "))
 
   // "Not a bad captain" leaves him a captain.

@@ -23,6 +23,9 @@ pub fn Role.new(name: Str) -> Role { Role { name, title: "the {name}", kind: kin
 
 pub fn Role.noun(self) -> Str { before_of(@name).words().last() else @name }
 
+// Whether somebody who plays that role could be called this too, as a captain could a sailor.
+pub fn Role.could_describe(self, played: Role) -> Bool { @kind is :mystery or @kind == played.kind }
+
 // Whether the words include the last in the name, or a noun in it that Nell knows.
 pub fn Role.is_known_by(self, said: Set<Text>) -> Bool {
   said.has(@name.words().last() else @name)

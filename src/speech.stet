@@ -77,6 +77,9 @@ const afterwords: [Str] = [
   "today", "any", "anymore", "admiral", "nell",
 ]
 
+// In "a friend of the captain", the role after one of these words is somebody else's.
+const links: [Str] = ["of", "to", "for", "with", "in", "on"]
+
 // What the player and Nell are outside the story.
 const real_people: [Str] = [
   "father", "mother", "daddy", "mommy", "mummy", "parent", "grownup", "adult", "child", "kid",
@@ -173,6 +176,11 @@ fn Listener.sentence(self, said: [Text]) -> Form? {
     and has_real_name(noun_phrase)
     and (@is_a_title(topic) or (topic is ["the", ..] and not has_real_name(topic)))
   name: [Text] = if is_reversed { noun_phrase } else { topic }
+  if @names_only_a_relation(topic)
+      and not has_real_name(said)
+      and not @is_asking(opening, predicate, name) {
+    return none
+  }
 
   // "It's just a sponge" is about the sponge, whatever was touched last.
   is_pointing = topic is [word]
@@ -220,13 +228,24 @@ fn Listener.sentence(self, said: [Text]) -> Form? {
   is_in_story = not is_reversed
     and not names.is_real_name(@stage, thing, topic)
     and @stage.player_of(role.name) is none
-  if is_in_story
-      and current is some(played)
-      and (role.kind is :mystery or role.kind == played.kind) {
-    return none
-  }
+  if is_in_story and current is some(played) and @only_describes(role, played) { return none }
 
   :statement(thing, role)
+}
+
+// "The friend of the captain" isn't the captain.
+fn Listener.names_only_a_relation(self, subject: [Text]) -> Bool {
+  name = subject[(subject.find_where(word => articles.has(word)) else return false)..]
+  head = before_a_link(name)
+  head.size < name.size and not @is_a_title(name) and @thing(head) is none
+}
+
+// The captain may be called "a sailor" or "a friend of the whale", but not "the giraffe on the
+// ship" if there's a giraffe.
+fn Listener.only_describes(self, said: Role, played: Role) -> Bool {
+  given = Role(before_a_link(words.split(said.name)).join(" "))
+  given.could_describe(played)
+    and (@stage.player_of(given.name) is none or said.could_describe(played))
 }
 
 fn Listener.gives_away_a_real_name(self, said: [Text]) -> Bool {
@@ -360,8 +379,8 @@ fn Listener.is_plainly_a_role(self, phrase: [Text]) -> Bool {
 fn Listener.names_somebody(self, phrase: [Text]) -> Bool {
   start = phrase.find_where(word => not articles.has(word)) else return false
   name = phrase[start..]
-  named = before_afterwords(name)
-  has_a_known_noun(@stage, named[..named.find("of") else named.size])
+  named = before_a_link(before_afterwords(name))
+  has_a_known_noun(@stage, named)
     or name.get(named.size) == "admiral"
     or @begins_with_a_role(name)
     or (phrase is not ["a" | "an", ..] and as_proper_name(name, @line) is not none)
@@ -379,8 +398,12 @@ pub fn has_a_known_noun(stage: Stage, phrase: [Text]) -> Bool {
     or stage.roles.any((_, role) => has_any(said, [role.noun()]))
 }
 
-pub fn before_afterwords(name: [Text]) -> [Text] {
-  name[..name[1..].find_where(word => afterwords.has(word)).map(at => at + 1) else name.size]
+pub fn before_afterwords(name: [Text]) -> [Text] { before_any(name, afterwords) }
+fn before_a_link(name: [Text]) -> [Text] { before_any(name, links) }
+
+// A name keeps its first word, whatever that is.
+pub fn before_any(name: [Text], endings: [Str]) -> [Text] {
+  name[..name[1..].find_where(word => endings.has(word)).map(at => at + 1) else name.size]
 }
 
 fn before_instead_of(phrase: [Text]) -> [Text] {
