@@ -173,3 +173,14 @@ test "a password that's \"skip\" has to be said" {
   (line, reply) = each((hint(game), "SKIP! You may come in."), ("skip", "All right."))
   expect enter(edit game, line).starts_with(reply)
 }
+
+test "\"it\" is still the friend when she asks for a password" {
+  expect last_reply(under_way + ["a whale", "no, make it a shark"])
+    .starts_with("OK. The bottle isn't the whale any more, it's the shark.")
+}
+
+test "after she asks for the plug, \"it\" is no thing" {
+  var game = game_after([])
+  _ = follow_hints(edit game, until: "Pull the plug")
+  expect enter(edit game, "pull it") == "(Say which thing, as in: squeeze the duck.)"
+}
