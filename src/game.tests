@@ -6,6 +6,7 @@ import ./playing {
 import ./roles { Role }
 import ./voice { Voice }
 import ./wording
+import ./words
 
 test "when the sponge sinks, the ship is wrecked" {
   reply = last_reply(["sink the ship"])
@@ -557,5 +558,53 @@ test "she retells just the bits that weren't skipped" (seed: Int) {
   expect game.is_over
   for (asking, memory) in retold_bits {
     expect (memory, reply.contains(memory)) == (memory, not skipped.contains(asking))
+  }
+}
+
+// Whether the text has the thing's real name, or a word of its role.
+fn mentions(text: Str, game: Game, thing: Thing) -> Bool {
+  said = Set.of(words.split(text))
+  said.has(thing.name) or said.has_any(names.key_words(game.stage.title(thing)))
+}
+
+test "\"it\" only comes to mean a thing that's in my line or in the reply" (seed: Int) {
+  var luck = random.new(seed), game = game_after([], seed)
+  for _ in 0..120 {
+    before = copy game
+    line: Text = match luck.below(6) {
+      0 => "skip"
+      1 => "tickle the {Thing.all[luck.below(Thing.all.size)]}"
+      2 => "wait"
+      else => random_line(edit luck, game)
+    }
+
+    // An answer is about the thing in her question.
+    question = if before.plot.is_asking_about_a_thing() { request(before) else "" } else { "" }
+    heard = "{question} {line} {enter(edit game, line)}"
+    if game.last_named is some(thing) and before.last_named != thing {
+      is_named = mentions(heard, before, thing) or mentions(heard, game, thing)
+      expect (heard, thing, is_named) is (_, _, true)
+    }
+  }
+}
+
+test "a reminder takes \"it\" away from what I touched just if it names something" {
+  var game = game_after([])
+  while not game.is_over {
+    asked = request(game)
+    var idle = copy game
+    for _ in 0..moves_between_reminders {
+      reply = enter(edit idle, "tickle the comb")
+      if asked is some(text) and reply.ends_with(wording.capitalize_sentences(text)) {
+        first = words.split(text).first_where(word => Thing.all.any(it => mentions(word, idle, it)))
+        match idle.last_named {
+          _ if text.contains("plug") => expect idle.last_named is none
+          some(thing) if first is some(word) => expect mentions(word, idle, thing)
+          else => expect (text, idle.last_named) is (_, some(:comb))
+        }
+      }
+    }
+
+    _ = enter(edit game, hint(game))
   }
 }
