@@ -47,6 +47,7 @@ that are named here, and README.md's others, under "Where it stops".
 19. Nell never scolds me just for saying what a character is to another.
     Limits: only `of`, `to`, `for`, `with`, `in` and `on` link the two, and she judges a noun that she
     knows before the link, so `the whale is a teacher to the captain` is scolded.
+20. "It" never comes to mean a thing that neither of us named.
 
 ## Other rules
 - Real names are fine in commands. Only saying "sponge" aloud breaks the fiction.
@@ -69,8 +70,8 @@ that are named here, and README.md's others, under "Where it stops".
   the password in it.
 - The parts of a line are judged by the roles as they were before it, and "it" means what the part
   before was about. A part that clashes with a role from the same line is turned down, unscolded.
-- After an objection, "it" is the thing that she named, unless she went on to ask for something, or
-  is still waiting to hear who another thing is.
+- After an objection, "it" is the thing that she named, unless she went on to ask for the plug or
+  about another thing, or is still waiting to hear who another thing is.
 - After three objections with no apology, the plot and your castings stop until you say sorry. She
   still explains what happens meanwhile.
 - An apology that she's owed wipes out the old objections. She then objects to a wrong statement beside

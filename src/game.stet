@@ -161,13 +161,14 @@ fn Game.carry_on(edit self, has_acted: Bool = false) {
   }
 
   @moves_since_asking += 1
-  if not @plot.carry_on(edit @stage, @bath) {
+  is_new = @plot.carry_on(edit @stage, @bath)
+  if not is_new {
     if @moves_since_asking < moves_between_reminders { return }
     @plot.remind(edit @stage, @bath)
   }
 
   @moves_since_asking = 0
-  @last_named = @plot.lead(@stage) else @last_named
+  @last_named = @plot.topic(@stage, is_new, earlier: @last_named)
 }
 
 fn Game.hear(edit self, take said: Speech, is_marked: Bool) {

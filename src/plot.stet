@@ -113,7 +113,17 @@ fn Plot.actor(self, part: Part, stage: Stage) -> Thing {
   @company.actor(part) else @company.audition(stage, part, @tales_left[0])
 }
 
-pub fn Plot.lead(self, stage: Stage) -> Thing? { @actor((try @open_scene()).lead, stage) }
+// What "it" means once Nell has made her request, which follows the setup if the scene is new.
+pub fn Plot.topic(self, stage: Stage, is_new: Bool, earlier: Thing?) -> Thing? {
+  scene = @open_scene() else return earlier
+  if scene.goal is :whirlpool { return none }  // "It" is the plug, which is no Thing.
+  said: Text = if is_new { scene.setup + scene.request } else { scene.request }
+  if said.contains("$lead") or said.contains("$thing") {
+    @actor(scene.lead, stage)
+  } else {
+    earlier
+  }
+}
 
 fn Plot.is_already_so(self, scene: Scene, stage: Stage, bath: Tub) -> Bool {
   place = bath.place(@actor(scene.lead, stage))
