@@ -184,3 +184,9 @@ test "after she asks for the plug, \"it\" is no thing" {
   _ = follow_hints(edit game, until: "Pull the plug")
   expect enter(edit game, "pull it") == "(Say which thing, as in: squeeze the duck.)"
 }
+
+test "\"the secret password is bananas\" makes it bananas" {
+  var game = game_after(under_way + ["a whale", "the secret password is bananas"])
+  _ = follow_hints(edit game, until: "What's the secret password?")
+  expect enter(edit game, "bananas").starts_with("BANANAS! You may come in.")
+}
