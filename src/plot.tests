@@ -1,5 +1,5 @@
 import ./game { Game }
-import ./playing { enter, follow_hints, game_after, hint, last_reply, under_way }
+import ./playing { enter, follow_hints, game_after, hint, last_reply, one_of, under_way }
 
 test "doing what Nell asks brings the next scene" {
   expect last_reply(["launch the ship"]).ends_with("Put the captain on the ship, quick.")
@@ -189,4 +189,46 @@ test "\"the secret password is bananas\" makes it bananas" {
   var game = game_after(under_way + ["a whale", "the secret password is bananas"])
   _ = follow_hints(edit game, until: "What's the secret password?")
   expect enter(edit game, "bananas").starts_with("BANANAS! You may come in.")
+}
+
+test "however I introduce a password, she keeps just that, and it opens the door" (seed: Int) {
+  var luck = random.new(seed)
+  password = one_of(edit luck, ["bananas", "open sesame", "a big secret", "Zoë is tall", "42"])
+  frames: [Str] = [
+    "$",
+    "password is $",
+    "My password is $!",
+    "our new, secret PASSWORD IS: $",
+    "listen, the password is \"$\"",
+    "it's a secret, but the password is $",
+    "it's $",
+    "It is $.",
+    "um, I think it’s $, Admiral",
+    "say it's $ please",
+  ]
+  shouted = password.lower_ascii().upper_ascii()
+  var game = game_after(under_way + ["a whale"])
+  for frame in frames {
+    line = frame.replace("$", password)
+    var told = copy game
+    expect (line, enter(edit told, line).cut_text(". Don't FORGET it.").0) == (line, shouted)
+  }
+
+  _ = enter(edit game, one_of(edit luck, frames).replace("$", password))
+  _ = follow_hints(edit game, until: "What's the secret password?")
+  line = one_of(edit luck, frames).replace("$", password)
+  expect (line, enter(edit game, line).cut_text("! You may come in.").0) == (line, shouted)
+}
+
+test "she drops one introduction from a password, and only if a word is left" {
+  (line, password) = each(
+    ("the password is", "THE PASSWORD IS"),
+    ("it's", "IT IS"),
+    ("it is the password is", "THE PASSWORD IS"),
+    ("my password is your password is mine", "YOUR PASSWORD IS MINE"),
+    ("the password is it's raining", "IT IS RAINING"),
+    ("so it is said", "SO IT IS SAID"),
+    ("password island", "PASSWORD ISLAND"),
+  )
+  expect last_reply(under_way + ["a whale", line]).starts_with("{password}. Don't FORGET it.")
 }
