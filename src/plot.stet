@@ -232,11 +232,14 @@ pub fn Plot.wants_the_password(self) -> Bool { @open_scene()?.goal == :give_pass
 // Finishes the scene, given an answer that was judged right.
 pub fn Plot.accept(edit self, edit stage: Stage, bath: Tub, said: Speech) {
   scene = @open_scene() else panic("only an open scene has a right answer")
-  if scene.goal is :coin_password {
-    @password = said.words.join(" ").trim_prefix("the password is ")
-  }
-
+  if scene.goal is :coin_password { @password = password_in(said.words) }
   @finish(edit stage, scene, bath)
+}
+
+// Each introduction ends in a space, so it's only dropped if a word follows.
+fn password_in(said: [Text]) -> Text {
+  line = said.join(" ")
+  " {line}".cut_text(" password is ").1 else line.trim_prefix("it is ")
 }
 
 fn Plot.finish(edit self, edit stage: Stage, scene: Scene, bath: Tub) {
