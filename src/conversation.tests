@@ -291,3 +291,11 @@ test "a request may ramble" {
   )
   expect game_after([line]).stage.title(:sponge).ends_with("giraffe")
 }
+
+test "an apology before a command ends a sulk, and moves nothing" {
+  var game = game_after(into_a_sulk)
+  before = copy game.bath
+  line = each("sorry, let's sail the ship", "sorry, get on with the story")
+  expect enter(edit game, line).starts_with("That's all right.")
+  expect game.bath == before
+}
