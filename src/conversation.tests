@@ -299,3 +299,60 @@ test "an apology before a command ends a sulk, and moves nothing" {
   expect enter(edit game, line).starts_with("That's all right.")
   expect game.bath == before
 }
+
+// Some can't be done, or can't be understood.
+const orders: [Str] = [
+  "let's sail the ship",
+  "splash",
+  "pull the plug",
+  "put the soap, gently, on the floor",
+  "get on with the story",
+  "please turn around",
+  "dunk the duck and the cup",
+  "lick the soap",
+  "tickle the duck until it says sorry",
+  "skip",
+  "quit please",
+]
+
+test "at any point in the bath, an apology that she's owed is heard whatever command follows" (
+  seed: Int,
+) {
+  var luck = random.new(seed), start = random_game(edit luck)
+  _ = enter(edit start, "bedtime")
+  for _ in 0..20 {
+    apology = one_of(edit luck, [
+      "sorry",
+      "SORRY Admiral",
+      "oh, so sorry",
+      "ok sorry",
+      "um, I apologize",
+      "look sorry",
+      "sorry the sponge got in",
+      "whales swim and splash, sorry",
+    ])
+    var line = copy apology
+    for _ in 0..=luck.below(2) {
+      line += one_of(edit luck, [", ", ", ", ", then ", " and ", ". ", "! ", " - ", " "])
+      line += one_of(edit luck, orders)
+    }
+
+    var game = copy start, plainly = copy start
+    expect (line, enter(edit game, line)) == (line, enter(edit plainly, "sorry"))
+    expect game.bath == start.bath and game.temper == Temper()
+  }
+}
+
+test "a command is still done if it comes first, or if no apology is owed or given" {
+  (earlier, frame) = each<([Str], Str)>(
+    (into_a_sulk, "$, sorry"),
+    (into_a_sulk, "$, sorry, splash"),
+    (into_a_sulk, "not sorry, $"),
+    (["launch the ship"], "sorry, $"),
+  )
+  game = game_after(earlier)
+  for order in orders[..5] {
+    line = frame.replace("$", order)
+    expect (line, game.understand(line).move) == (line, game.understand(order).move)
+  }
+}
