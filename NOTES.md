@@ -4,7 +4,7 @@
 None.
 
 ## Rules that must always hold
-Rules 5, 7 to 14 and 19 hold as far as Nell's simple rules of hearing go. The owner has accepted the limits
+Rules 5, 7 to 14, 19 and 21 hold as far as Nell's simple rules of hearing go. The owner has accepted the limits
 that are named here, and README.md's others, under "Where it stops".
 
 1. Pretending never changes what a real thing can do. Words move nothing, and soap sinks even when
@@ -48,6 +48,7 @@ that are named here, and README.md's others, under "Where it stops".
     Limits: only `of`, `to`, `for`, `with`, `in` and `on` link the two, and she judges a noun that she
     knows before the link, so `the whale is a teacher to the captain` is scolded.
 20. "It" never comes to mean a thing that neither of us named.
+21. An apology that she's owed is heard, whatever command follows it.
 
 ## Other rules
 - Real names are fine in commands. Only saying "sponge" aloud breaks the fiction.

@@ -25,11 +25,17 @@ pub const sulk = "There's no more story until you say sorry."
 
 const apologies: [Str] = ["sorry", "apologize", "apologise"]
 
+// If the line is an apology that she's owed, returns it as far as its first "sorry".
+pub fn Temper.owed_apology_in(self, line: Str) -> Str? {
+  if @strikes == 0 { return none }
+  first = try words.spans(line).first_where(span => apologies.has(span.word))
+  if words.pieces(line).any(piece => refuses_to_apologize(piece.words)) { return none }
+  line[..first.end]
+}
+
 // Returns true if the words were an apology that she was owed.
 pub fn Temper.accept_apology(edit self, edit stage: Stage, said: Speech) -> Bool {
-  is_apology = has_any(said.words, apologies)
-    and not words.pieces(said.line).any(piece => refuses_to_apologize(piece.words))
-  if @strikes == 0 or not is_apology { return false }
+  if @owed_apology_in(said.line) is none { return false }
   @strikes = 0
   stage.add(:nell("That's all right. You're only learning. / I forgive you. But CONCENTRATE."))
   true

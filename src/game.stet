@@ -58,8 +58,23 @@ pub fn Game.understand(self, line: Str) -> Reading {
     return Reading { move: if is_an_answer { :speak(said, true) } else { :explain(offer) } }
   }
 
-  if @plot.wants_an_idea() { return moves.read_answer(@stage, @last_named, line) }
-  moves.read(@stage, @last_named, line)
+  reading = if @plot.wants_an_idea() {
+    moves.read_answer(@stage, @last_named, line)
+  } else {
+    moves.read(@stage, @last_named, line)
+  }
+
+  if reading.move is :act(_) | :muddled(_) and @apologizes_first(line) {
+    return Reading { move: :speak(speech.read(@stage, @last_named, line), false) }
+  }
+
+  reading
+}
+
+// Whether the line has an apology that she's owed, with no command before it.
+fn Game.apologizes_first(self, line: Str) -> Bool {
+  opening = @temper.owed_apology_in(line) else return false
+  moves.read(@stage, @last_named, opening).move is :speak(_, _)
 }
 
 pub fn Game.play(edit self, reading: Reading) -> List<Beat> {
