@@ -431,3 +431,9 @@ test "`skip` and `skip it` are read as `hint` is, wherever they come in a line" 
     }
   }
 }
+
+test "a thing that's taken out to somewhere goes there" {
+  expect move("take the ship out to sea") == :act(:put(:sponge, :water))
+  expect move("lift the captain out of the sea onto the ship") == :act(:put(:duck, :on(:sponge)))
+  expect move("take the ship out") == :act(:put(:sponge, :edge))
+}
