@@ -437,3 +437,67 @@ test "a thing that's taken out to somewhere goes there" {
   expect move("lift the captain out of the sea onto the ship") == :act(:put(:duck, :on(:sponge)))
   expect move("take the ship out") == :act(:put(:sponge, :edge))
 }
+
+const lifting_verbs: [Str] = ["take", "lift", "get", "pull", "fetch", "rescue"]
+
+const sources: [Str] = [
+  "out",
+  "back out",
+  "off",
+  "out of the sea",
+  "off the cup",
+  "from the floor",
+  "away from the ship",
+  "out from inside the cup",
+  "from on top of the ship",
+  "from the eels in the sea",
+]
+
+test "wherever a thing is taken from, it goes where `put` would send it" {
+  game = game_after(["launch the ship"])
+  place = each(
+    "to sea",
+    "into the deep water",
+    "onto the ship",
+    "on to the floor",
+    "over to the cup",
+    "onto my head",
+    "aboard",
+    "home",
+    "to the moon",
+    "into the sea next to the ship",
+  )
+  expected = game.understand("put the captain {place}")
+  for verb in lifting_verbs {
+    for source in sources {
+      line = "{verb} the captain {source} {place}"
+      expect (line, game.understand(line)) == (line, expected)
+    }
+
+    for ending in ["", " from the cup", " out of the sea"] {
+      line = "{verb} the captain {place}{ending}"
+      expect (line, game.understand(line)) == (line, expected)
+    }
+  }
+}
+
+test "\"in\" and \"on\" say where to as well, even after a comma" {
+  (place, spot) = each<(Str, Spot)>(
+    ("in the sea", :water),
+    ("on the ship", :on(:sponge)),
+    ("on board", :on(:sponge)),
+  )
+  source = each("out", "off the cup back", "out of the cup,")
+  expect move("take the captain {source} {place}") == :act(:put(:duck, spot))
+}
+
+test "if I don't say where to, it goes on the edge" {
+  game = game_after(["launch the ship"])
+  more = each("", "to dry", "in time", "next to the ship", "before he falls in the sea")
+  for verb in lifting_verbs {
+    for source in sources {
+      line = "{verb} the captain {source} {more}"
+      expect (line, game.understand(line).move) is (_, :act(:put(:duck, :edge)))
+    }
+  }
+}
