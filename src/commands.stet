@@ -139,10 +139,8 @@ pub fn read_act(stage: Stage, typed: [Text], find: fn([Text]) -> Thing fails Mud
     fail Muddle.no_name
   }
 
-  if verb is :lift
-      and words.find_last_where(word => word is "from" | "off" | "out") is some(at)
-      and at > 1 {
-    return :put(find(without(words[1..at], articles)), :edge)
+  if verb is :lift and words.find_last_where(says_where_from) is some(at) and at > 1 {
+    return lift_to_a_place(words, find) else :put(find(without(words[1..at], articles)), :edge)
   }
 
   Clause { object, preposition, target } = clause(up_to_the_spot(rest))
@@ -163,7 +161,7 @@ pub fn read_act(stage: Stage, typed: [Text], find: fn([Text]) -> Thing fails Mud
   }
 
   match verb {
-    :put if target is ["board"] or (preposition == "aboard" and not has_destination) =>
+    :put | :lift if target is ["board"] or (preposition == "aboard" and not has_destination) =>
       :put(thing, :on(find(["vessel"])))
     :handle(:push) if spot_of(target.last() else "") == :edge => :put(thing, :edge)
     :put | :lift | :wear if has_destination => :put(thing, read_spot(target, find))
@@ -175,6 +173,47 @@ pub fn read_act(stage: Stage, typed: [Text], find: fn([Text]) -> Thing fails Mud
     :pour => :handle(thing, :flip)
     :handle(handling) => :handle(thing, handling)
   }
+}
+
+fn says_where_from(word: Str) -> Bool { word is "from" | "off" | "out" }
+
+// "In" and "on" may only say where something is.
+fn says_where_to(word: Str) -> Bool { word is "to" | "into" | "onto" | "aboard" }
+
+// Returns none unless the command says where to, as "take the ship out to sea" does.
+fn lift_to_a_place(command: [Text], find: fn([Text]) -> Thing fails Muddle) -> Act? {
+  end = 2 + (try command[2..].find_where(word => says_where_from(word) or says_where_to(word)))
+  way = try way_to_a_place(command[end..])
+  Clause { preposition, target, .. } = clause(up_to_the_spot(without(way, articles + particles)))
+  spot: Spot = match target {
+    ["board"] => :on(find(["vessel"]))
+    [] if preposition == "aboard" => :on(find(["vessel"]))
+    [] => return none
+    // "To the moon" is meant as a place, but "to dry" isn't.
+    else => read_spot(target, find) catch muddle {
+      if muddle is :unknown_name and not has_any(way, articles) { return none }
+      fail muddle
+    }
+  }
+
+  :put(find(without(command[1..end], articles)), spot)
+}
+
+// The "onto the ship" in "out of the sea onto the ship", or in "onto the ship from the sea".
+fn way_to_a_place(said: [Text]) -> [Text]? {
+  var is_after_from = false
+  for at, word in said {
+    if afterthoughts.has(word) { return none }
+    before = said.get(at - 1) else ""
+    is_after_from = is_after_from or word == "from"
+    if before == "from" or nearby_words.has(before) { continue }
+    if says_where_to(word) or (prepositions.has(word) and not is_after_from) {
+      way = said[at..]
+      return way[..way.find_where(says_where_from) else way.size]
+    }
+  }
+
+  none
 }
 
 // In "dive off the ship" and "get on it", the ship is a place, and nothing is to be moved.

@@ -493,7 +493,14 @@ test "\"in\" and \"on\" say where to as well, even after a comma" {
 
 test "if I don't say where to, it goes on the edge" {
   game = game_after(["launch the ship"])
-  more = each("", "to dry", "in time", "next to the ship", "before he falls in the sea")
+  more = each(
+    "",
+    "to dry",
+    "in time",
+    "next to the ship",
+    "before he falls in the sea",
+    "with the comb aboard",
+  )
   for verb in lifting_verbs {
     for source in sources {
       line = "{verb} the captain {source} {more}"
