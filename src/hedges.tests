@@ -135,3 +135,9 @@ test "at any other time, hedges are part of what's said" {
 
   expect times_dropped == 2
 }
+
+test "\"please skip\" skips her question, and doesn't answer it" {
+  expect last_reply(under_way + ["please skip"]).starts_with("All right. That bit was boring")
+  expect last_reply(under_way + ["say skip please"]).starts_with("YES. The bottle is the skip.")
+  expect last_reply(under_way + ["maybe splash"]).starts_with("YES. The bottle is the splash.")
+}
