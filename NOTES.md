@@ -61,8 +61,8 @@ that are named here, and README.md's others, under "Where it stops".
   shrimp. Nell is always the Admiral.
 - Answering her question, saying sorry or skipping may begin a scene for which she recasts something.
 - A role that you pass to another thing leaves its old player with none.
-- `look`, `story`, `hint`, `skip`, `help` and `quit` count among joined commands, and so does a later
-  `say`. If the first command can't be understood, none is done, and the aside still follows.
+- `look`, `story`, `hint`, `skip`, `help` and `quit` count among joined commands, hedged or not, and so
+  does a later `say`. If the first command can't be understood, none is done, and the aside still follows.
 - A command that uses a role's old name is objected to, and isn't carried out. Nell remembers the
   latest old name for each noun.
 - `set sail`, `sail home` and `aboard` mean the only vessel, and ask which if there are two.

@@ -46,6 +46,18 @@ pub fn opening_size(said: [Text]) -> Int? {
   }
 }
 
+// The words of a command without the hedges before it, or a "please" at either end.
+pub fn dropped_from_a_command(said: [Text]) -> [Text] {
+  var start = 0, end = said.size
+  while start < end {
+    size = if said[start] is "please" | "now" { some(1) } else { opening_size(said[start..]) }
+    start += size else break
+  }
+
+  while start < end and said[end - 1] == "please" { end -= 1 }
+  said[start..end]
+}
+
 const pleasantries: [Str] = [
   "aye", "hello", "hi", "ahoy", "sorry", "what", "why", "admiral", "please",
 ]

@@ -51,6 +51,7 @@ pub fn read(stage: Stage, last_named: Thing?, line: Str, is_an_answer: Bool = fa
 
   plain = commands.plain_words(stage, line)
   if game_command(plain) is some(move) { return Reading { move } }
+  if reader.as_a_hedged_command() is some(move) { return Reading { move } }
   said = reader.speech()
   is_failed_command = not is_sentence
     and said.form is :remark(_)
@@ -96,6 +97,13 @@ fn game_command(typed: [Text]) -> Move? {
   }
 }
 
+// The short forms take no hedges, since "maybe Q" could name the friend.
+fn hedged_command(typed: [Text]) -> Move? {
+  bare = hedges.dropped_from_a_command(typed)
+  is_full = bare is ["skip" | "hint" | "help" | "look" | "story" | "quit"] | ["skip", "it"]
+  if is_full { game_command(bare) } else { none }
+}
+
 // "Lick the soap" was meant as a command, so Nell mustn't hear "soap" in it.
 fn has_unknown_verb(typed: [Text]) -> Bool {
   typed is [_, "the", name, ..] and names.real_thing(name) is not none
@@ -107,6 +115,7 @@ fn is_command(phrase: Phrase) -> Bool {
   if phrase.mood is :figure or not commands.can_begin_a_command(first) { return false }
   commands.has_known_verb(phrase.words)
     or game_command(phrase.words) is not none
+    or hedged_command(phrase.words) is not none
     or speech.is_marked(first)
     or has_unknown_verb(phrase.words)
     or (phrase.conjunction is not none and phrase.words is [_, "the" | "it", ..])
@@ -116,12 +125,22 @@ data Reader { stage: read Stage, last_named: Thing?, line: Str }
 
 fn Reader.speech(self) -> Speech { speech.read(@stage, @last_named, @line) }
 
+// Only the line's own punctuation shows that "Admiral" is a hedge, or that the rest is quoted.
+fn Reader.as_a_hedged_command(self) -> Move? {
+  if @line.has('"') { return none }
+  hedged_command(commands.plain_words(@stage, hedges.dropped_from(@line)))
+}
+
 // A command may follow a comma, as in "aye aye, push the ship", but "whales swim and splash" is
 // talk.
 fn Reader.first_command(self, all: [Phrase]) -> Reading? {
   before_a_warning = all[..all.find_where(phrase => phrase.mood is :warning) else all.size]
   opening = try before_a_warning.find_where(phrase => not commands.only_leads_in(phrase.words))
   last_command = before_a_warning.find_last_where(is_command)
+  if last_command is some(last) and @opening_game_command(all[..last]) is some(move) {
+    return Reading { move, has_more_commands: true }
+  }
+
   var is_in_talk = false
   for at, phrase in before_a_warning {
     if phrase.is_after_comma and phrase.conjunction is none | some("then") { is_in_talk = false }
@@ -162,8 +181,19 @@ fn Reader.only_mentions_a_command(self, all: [Phrase]) -> Bool {
     and all.any(phrase => phrase.mood is :plain and @act(phrase.words) is not none)
 }
 
+// Its hedges may be phrases of their own, as in "um, skip, then splash".
+fn Reader.opening_game_command(self, all: [Phrase]) -> Move? {
+  first = try all.first_where(
+    phrase => not commands.only_leads_in(hedges.dropped_from_a_command(phrase.words))
+  )
+  if @is_a_cry_for_help() { none } else { hedged_command(first.words) }
+}
+
+// That's part of the story.
+fn Reader.is_a_cry_for_help(self) -> Bool { @line.lower_ascii().contains("help!") }
+
 fn Reader.other_command(self, typed: [Text]) -> Move? {
-  if @line.lower_ascii().contains("help!") { return none }  // That's a cry in the story.
+  if @is_a_cry_for_help() { return none }
   if game_command(typed) is some(move) { return move }
   if has_unknown_verb(typed) and @speech().form is :remark(_) {
     :muddled(:unknown_verb)
