@@ -132,6 +132,16 @@ test "a reason that ends an errand lets the next scene begin, unless that would 
   expect enter(edit game, "wait").contains("Now it's the treasure.")
 }
 
+test "the next scene waits too if the open one has become impossible" {
+  asked: [Str] = ["a penguin", "bananas", "drop the soap", "drop the washcloth", "splash"]
+  blamed: [Str] = ["rescue the captain", "the captain fell off because the penguin sneezed"]
+  var game = game_after(under_way + asked + blamed + ["pretend the cup is the treasure"])
+  expect enter(edit game, "the captain fell off because of the moon")
+    == "YES. The captain fell off because of the moon."
+  expect game.stage.title(:cup) == "the treasure"
+  expect enter(edit game, "wait").contains("tied together with invisible rope")
+}
+
 fn random_reason(edit luck: Rng, game: Game) -> Text {
   titles = game.stage.roles.map((_, role) => role.title[..])
   kind = one_of(edit luck, MishapKind.all.map(each => each.words))
