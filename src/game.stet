@@ -91,6 +91,9 @@ pub fn Game.play(edit self, reading: Reading) -> List<Beat> {
 
   claim tells_all(old @stage, @stage, result)
 
+  // A reason takes no role away, and nor does any scene that it lets begin.
+  claim if reading.move is :explain(_) { @stage.keeps_the_roles_of(old @stage) }
+
   var deeds = List<Beat>()
   match reading.move {
     :act(act) => deeds = @act(act)

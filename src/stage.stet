@@ -43,6 +43,11 @@ pub spec fn Stage.only_talked_since(self, earlier: Stage) -> Bool {
     and unexplained(@history).size <= unexplained(earlier.history).size
 }
 
+// A spare thing may have been cast since then, but nobody has lost or changed a role.
+pub spec fn Stage.keeps_the_roles_of(self, earlier: Stage) -> Bool {
+  every thing, role in earlier.roles { @roles.get(thing) == role }
+}
+
 pub fn Stage.new() -> Stage { Stage {} }
 
 pub fn Stage.player_of(self, name: Str) -> Thing? {
