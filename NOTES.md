@@ -84,7 +84,7 @@ that are named here, and README.md's others, under "Where it stops".
 - A culprit holds up the tale in the same way, after every other rescue, and is then let off. Any word
   for tickling will do, such as `pat` or `poke`. If she's sulking, her thanks wait for your apology.
 - A reason that ends a culprit's errand lets the tale go on, and she may cast a spare thing for the next
-  scene. If that scene would take a role away, it waits until you do something (rules 7 and 16).
+  scene. If going on would take a role away, all of it waits until you do something (rules 7 and 16).
 - While a scene waits like that, she's asking for nothing, so there's nothing to skip.
 - If she has just cast a thing that needs a rescue, such as a sunk comb as the princess, `skip` still
   drops her request. She then calls for the rescue, as after any move, and her next request waits for it.

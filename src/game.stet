@@ -103,7 +103,7 @@ pub fn Game.play(edit self, reading: Reading) -> List<Beat> {
     }
     :explain(offer) => {
       @hear_reason(offer)
-      @carry_on()
+      @carry_on(after: :reason)
     }
     :muddled(muddle) => @query(muddle)
     :look => @show(narrator.survey(@bath))
@@ -148,7 +148,7 @@ fn Game.act(edit self, act: Act) -> List<Beat> {
   if not @temper.is_sulking() { @plot.see(edit @stage, @bath, act) }
   @troubles.see(act)
   mishaps = @undergo(@bath.after_mishaps())
-  if @bath.is_empty() { @end() } else { @carry_on(has_acted: true) }
+  if @bath.is_empty() { @end() } else { @carry_on(after: :deed) }
   deeds + mishaps + @stage.take_beats()
 }
 
@@ -164,14 +164,18 @@ fn Game.undergo(edit self, outcome: Outcome) -> List<Beat> {
   @stage.take_beats()
 }
 
-fn Game.carry_on(edit self, has_acted: Bool = false) {
+// What the player has just done. It decides which roles Nell may take away.
+type Cue = deed | talk | reason
+
+fn Game.carry_on(edit self, after: Cue = :talk) {
   claim @stage.only_talked_since(old @stage)
+  claim if after is :reason { @stage.keeps_the_roles_of(old @stage) }
 
   if @temper.is_sulking() { return @stage.add(:nell(conversation.sulk)) }
   @plot.remember(@troubles.review(edit @stage, @bath))
 
   // Giving up on a rescue takes a role away, which talk must never do.
-  @last_named = @troubles.press(edit @stage, may_give_up: has_acted) else @last_named
+  @last_named = @troubles.press(edit @stage, may_give_up: after is :deed) else @last_named
   if @troubles.hold_up_the_tale() or @plot.is_paused {
     // The player will need reminding as soon as the trouble is over.
     @moves_since_asking = moves_between_reminders
@@ -179,9 +183,14 @@ fn Game.carry_on(edit self, has_acted: Bool = false) {
   }
 
   @moves_since_asking += 1
-  is_new = @plot.carry_on(edit @stage, @bath)
+  is_new = if after is :reason {
+    @plot.carry_on_or_pause(edit @stage, @bath)
+  } else {
+    @plot.carry_on(edit @stage, @bath)
+  }
+
   if not is_new {
-    if @moves_since_asking < moves_between_reminders { return }
+    if @plot.is_paused or @moves_since_asking < moves_between_reminders { return }
     @plot.remind(edit @stage, @bath)
   }
 
@@ -281,15 +290,9 @@ fn Game.hear_reason(edit self, offer: Offer) {
 fn Game.adopt(edit self, explanation: Explanation) {
   proved require @stage.reasons.mishaps.has(explanation.mishap)
 
-  was_held_up = @troubles.hold_up_the_tale()
   @stage.add(:adopted(explanation))
   @plot.remember([explanation.memory()])
   @troubles.blame(@stage, explanation)
-
-  // Ending an errand lets the tale go on, but a reason must never change a role.
-  if was_held_up and not @troubles.hold_up_the_tale() {
-    @plot.pause_before_a_recasting(@stage, @bath)
-  }
 }
 
 fn Game.object(edit self, objection: Objection) {

@@ -60,8 +60,7 @@ pub fn Plot.carry_on(edit self, edit stage: Stage, bath: Tub) -> Bool {
     @keep_scene_cast(edit stage)
     if is_new { stage.add(:nell(@words(scene.setup, scene, stage, bath))) }
 
-    if scene.goal is :board
-        and not @actor(scene.other, stage).can_carry(@actor(scene.lead, stage)) {
+    if @cannot_be_done(scene, stage) {
       stage.add(
         :nell(
           @words(
@@ -83,12 +82,27 @@ pub fn Plot.carry_on(edit self, edit stage: Stage, bath: Tub) -> Bool {
   false
 }
 
-// Rehearses what comes next, to see whether it would take a role away.
-pub fn Plot.pause_before_a_recasting(edit self, stage: Stage, bath: Tub) {
-  if @open_scene() is some(scene) and not @is_already_so(scene, stage, bath) { return }
+// Rehearses `carry_on`. If that would take a role away, none of it happens yet.
+pub fn Plot.carry_on_or_pause(edit self, edit stage: Stage, bath: Tub) -> Bool {
+  claim stage.only_talked_since(old stage)
+  claim stage.keeps_the_roles_of(old stage)
+
+  // There's usually nothing to rehearse, and a long bath is costly to copy.
+  scene = @scene() else return false
+  if @has_asked and not @cannot_be_done(scene, stage) and not @is_already_so(scene, stage, bath) {
+    return false
+  }
+
   var rehearsal = copy self, later = copy stage
-  _ = rehearsal.carry_on(edit later, bath)
-  @is_paused = stage.roles.any((thing, role) => later.roles.get(thing) != role)
+  is_new = rehearsal.carry_on(edit later, bath)
+  if stage.roles.any((thing, role) => later.roles.get(thing) != role) {
+    @is_paused = true
+    return false
+  }
+
+  self = rehearsal
+  stage = later
+  is_new
 }
 
 // Call this after the player has recast something, which may have left a part empty.
@@ -123,6 +137,10 @@ pub fn Plot.topic(self, stage: Stage, is_new: Bool, earlier: Thing?) -> Thing? {
   } else {
     earlier
   }
+}
+
+fn Plot.cannot_be_done(self, scene: Scene, stage: Stage) -> Bool {
+  scene.goal is :board and not @actor(scene.other, stage).can_carry(@actor(scene.lead, stage))
 }
 
 fn Plot.is_already_so(self, scene: Scene, stage: Stage, bath: Tub) -> Bool {
