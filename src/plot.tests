@@ -232,3 +232,15 @@ test "she drops one introduction from a password, and only if a word is left" {
   )
   expect last_reply(under_way + ["a whale", line]).starts_with("{password}. Don't FORGET it.")
 }
+
+fn at_the_roll_call(friend: Str) -> Game {
+  var game = game_after(under_way + ["it's {friend}"])
+  _ = follow_hints(edit game, until: "Say who it is!")
+  game
+}
+
+test "\"not the whale\" is a wrong answer at the roll call" {
+  var game = at_the_roll_call("a whale")
+  expect enter(edit game, "not the whale") == "You FORGOT? The bottle is the whale!"
+  expect enter(edit game, "not the shark, the whale").starts_with("Yes, the whale!")
+}
