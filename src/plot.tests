@@ -244,3 +244,33 @@ test "\"not the whale\" is a wrong answer at the roll call" {
   expect enter(edit game, "not the whale") == "You FORGOT? The bottle is the whale!"
   expect enter(edit game, "not the shark, the whale").starts_with("Yes, the whale!")
 }
+
+test "at the roll call, a name after \"not\" counts for no more than a stranger's" {
+  (friend, name) = each(
+    ("a whale", "whale"),
+    ("Bob", "Bob"),
+    ("a big, bad wolf", "big, bad wolf"),
+    ("a big, bad wolf", "wolf"),
+    ("a big, bad wolf", "big one"),
+    ("the king of the crabs", "king of the crabs"),
+    ("a search and rescue boat", "search and rescue boat"),
+  )
+  start = at_the_roll_call(friend)
+  frames: [(Str, Str)] = [
+    ("not $", "You FORGOT?"),
+    ("say NOT $!", "You FORGOT?"),
+    ("um, definitely not $, Admiral", "You FORGOT?"),
+    ("a zebra, not $", "You FORGOT?"),
+    ("not $ and not $", "You FORGOT?"),
+    ("$, not a zebra", "Yes,"),
+    ("not a zebra but $", "Yes,"),
+    ("not $? Oh, $", "Yes,"),
+  ]
+  for (frame, verdict) in frames {
+    for article in ["", "the ", "a ", "my "] {
+      var game = copy start
+      line = frame.replace("$", article + name)
+      expect (line, enter(edit game, line).first_bytes(verdict.size)) == (line, verdict)
+    }
+  }
+}
