@@ -227,7 +227,7 @@ pub fn Plot.judge(self, stage: Stage, said: Speech, objection: Objection?) -> An
     :give_password if objection is none and " {heard} ".contains(" {@password} ") => :right
     :give_password if is_remark => :wrong(:wrong_password(@password))
     :roll_call if stage.roles.get(lead) is some(role) => {
-      names_it = said.words.any(word => key_words(role.name).has(word))
+      names_it = gives_the_name(said.words, role)
         and said.form is :remark(_) | :statement(_, _) | :identity(_, _, true)
 
       // The player may be telling the thing itself: "You are the captain!"
@@ -237,6 +237,20 @@ pub fn Plot.judge(self, stage: Stage, said: Speech, objection: Objection?) -> An
     }
     else => otherwise
   }
+}
+
+// Any word of the name will do, unless the name comes straight after "not".
+fn gives_the_name(said: [Text], role: Role) -> Bool {
+  keys = key_words(role.name)
+  name = Set.of(words.split(role.name))
+  var is_denied = false
+  for at, word in said {
+    if keys.has(word) and not is_denied { return true }
+    is_its_article = articles.has(word) and said.get(at - 1) == "not"
+    is_denied = word == "not" or is_its_article or (is_denied and name.has(word))
+  }
+
+  false
 }
 
 pub fn Plot.wants_an_idea(self) -> Bool { @open_scene()?.goal is some(:invent | :coin_password) }
