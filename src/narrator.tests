@@ -12,3 +12,15 @@ test "foam that has melted doesn't sag" {
   for _ in 0..20 { tub = tub.after(:wait).tub }
   expect survey(tub).has(melted)
 }
+
+test "however the foam melts, and however old it is, that's all there is to see" (
+  seed: Int,
+  acts: List<Act>,
+) {
+  var tub = Tub(seed)
+  for _ in 0..each(0, 11, 12, 13) { tub = tub.after(:wait).tub }
+  for act in acts + [:handle(:foam, each(:dunk, :squeeze, :shower))] {
+    tub = tub.after(act).tub
+    expect survey(tub).has(melted) == (tub.place(:foam) is :gone)
+  }
+}
