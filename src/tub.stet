@@ -155,12 +155,13 @@ fn Tub.set(edit self, thing: Thing, state: State) {
   @states[Int(thing)] = state
 }
 
-// Whatever is moved lands the right way up.
+// Whatever is moved lands the right way up, and what has melted has no shape left to lose.
 fn Tub.move(edit self, thing: Thing, place: Place) {
   proved require can_be(thing.build, place)
 
   condition = @condition(thing)
-  @set(thing, State { place, condition: if condition is :tipped { :sound } else { condition } })
+  is_reset = condition is :tipped or place is :gone
+  @set(thing, State { place, condition: if is_reset { :sound } else { condition } })
 }
 
 fn Tub.alter(edit self, thing: Thing, condition: Condition) {
