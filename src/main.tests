@@ -1010,3 +1010,314 @@ test "an apology before a command is heard" with scenarios {
       Nell: "But we hadn't even STARTED. The end. Tomorrow I'M having the beard."
     """)
 }
+
+test "a thing that's taken out goes where I say" with scenarios {
+  expect_transcript("""
+    > take the ship out to sea
+    The sponge settles on the water and floats.
+      Nell: "The ship is putting out to sea! Toot toot! Everybody wave."
+      Nell: "The duck can be the captain. Oh no. The ship went without the
+            captain! Put the captain on the ship, quick."
+
+    > put the captain in the sea
+    The duck settles on the water and floats.
+      Nell: "The captain is going for a swim. Rescue the captain, before the eels
+            come!"
+
+    > lift the captain out of the sea onto the ship
+    The duck now sits on the sponge.
+      Nell: "The captain is riding on the ship! Hold on tight! Now there's
+            somebody steering. Just in time. The eels are furious."
+      Nell: "The captain needs a best friend. What's the bottle? You can pick this
+            one."
+
+    > take the ship out
+    The sponge sits dripping on the edge of the tub. The duck rides along.
+      Nell: "The ship is tied up in the harbor. The captain is coming too."
+
+    > look
+      The sponge is on the edge of the tub.
+      The duck is on the sponge.
+      The cup is on the edge of the tub.
+      The soap is on the edge of the tub.
+      The washcloth is on the edge of the tub.
+      The comb is on the edge of the tub.
+      The bottle is on the edge of the tub.
+      The foam is on your chin.
+
+    > quit
+    You lift Nell out and wrap her in a towel. She is still talking.
+      Nell: "First the ship went to sea, and then the eels nearly got the captain.
+            The end. Tomorrow I'M having the beard."
+    """)
+}
+
+test "the game's commands take hedges" with scenarios {
+  expect_transcript("""
+    > put the ship in the sea
+    The sponge settles on the water and floats.
+      Nell: "The ship is putting out to sea! Toot toot! Everybody wave."
+      Nell: "The duck can be the captain. Oh no. The ship went without the
+            captain! Put the captain on the ship, quick."
+
+    > put the captain on the ship
+    The duck now sits on the sponge.
+      Nell: "The captain is riding on the ship! Hold on tight! Now there's
+            somebody steering."
+      Nell: "The captain needs a best friend. What's the bottle? You can pick this
+            one."
+
+    > hint please
+      (Try: the bottle is the penguin)
+
+    > please skip
+      Nell: "All right. That bit was boring anyway."
+      Nell: "Now we need a secret password, in case of spies. Say a really good
+            one."
+
+    > ok, skip it
+      Nell: "All right. That bit was boring anyway."
+      Nell: "The soap is the treasure. In the olden days, some pirates had the
+            treasure, and they had butter on their fingers. Drop the treasure in
+            the sea, like the pirates did."
+
+    > story please
+      You are the Sea King. Nell is the Admiral.
+      The royal beard (the foam) is on the Sea King.
+      The ship (the sponge) is out at sea.
+      The captain (the duck) is aboard the ship.
+      The treasure (the soap) is at the harbor.
+
+    > say skip please
+      Nell: "I'll write that in the log."
+
+    > quit
+    You lift Nell out and wrap her in a towel. She is still talking.
+      Nell: "First the ship went to sea. The end. Tomorrow I'M having the beard."
+    """)
+}
+
+test "a second reason gets just her YES" with scenarios {
+  expect_transcript("""
+    > put the sponge in the water
+    The sponge settles on the water and floats.
+      Nell: "The ship is putting out to sea! Toot toot! Everybody wave."
+      Nell: "The duck can be the captain. Oh no. The ship went without the
+            captain! Put the captain on the ship, quick."
+
+    > put the duck on the sponge
+    The duck now sits on the sponge.
+      Nell: "The captain is riding on the ship! Hold on tight! Now there's
+            somebody steering."
+      Nell: "The captain needs a best friend. What's the bottle? You can pick this
+            one."
+
+    > a penguin
+      Nell: "YES. The bottle is the penguin. I was just going to say that. So the
+            penguin and the captain are best friends. They met at a party."
+      Nell: "Now we need a secret password, in case of spies. Say a really good
+            one."
+
+    > bananas
+      Nell: "BANANAS. Don't FORGET it."
+      Nell: "The soap is the treasure. In the olden days, some pirates had the
+            treasure, and they had butter on their fingers. Drop the treasure in
+            the sea, like the pirates did."
+
+    > drop the soap
+    The soap goes straight to the bottom.
+      Nell: "The treasure is lost in the Deep, for a hundred years! The pirates
+            cried and cried."
+      Nell: "And the washcloth is the kraken. The kraken can smell the treasure
+            from a mile away. Put the kraken in the sea. Do it sneakily."
+      (You can tell Nell why. Begin with: because)
+
+    > put the washcloth in the water
+    The washcloth settles on the water and floats.
+      Nell: "Shh. The kraken is in the sea. Keep your toes in. The kraken is after
+            the treasure, and does NOT share."
+      Nell: "There's only one thing that the kraken is scared of. Make a storm,
+            Sea King! SPLASH!"
+
+    > splash
+    You slap the water, and a wave runs the length of the tub. The sponge rocks,
+    and stays up. The washcloth rocks, and stays up. The duck tumbles off into the
+    water.
+      Nell: "You made a STORM! The ship isn't even scared. The kraken is going up
+            and down and up and down. The captain is overboard, and the kraken is
+            licking its lips! The storm worked! The kraken wants its mommy. Rescue
+            the captain, before the eels come!"
+
+    > rescue the duck
+    The duck sits dripping on the edge of the tub.
+      Nell: "The captain is safe in the harbor, having cocoa. Just in time. The
+            eels are furious."
+      Nell: "Nobody's watching the treasure. Now's our chance. Put the treasure on
+            the ship!"
+
+    > the captain fell off because the penguin sneezed
+      Nell: "YES. The captain fell off because the penguin sneezed. Tickle the
+            penguin until it says sorry!"
+
+    > pretend the cup is the treasure
+      Nell: "The soap isn't the treasure any more. It's having a rest. Hmm. All
+            right, the cup is the treasure."
+
+    > the captain fell off because of the moon
+      Nell: "YES. The captain fell off because of the moon."
+
+    > story
+      You are the Sea King. Nell is the Admiral.
+      The royal beard (the foam) is on the Sea King.
+      The ship (the sponge) is out at sea.
+      The captain (the duck) is at the harbor.
+      The penguin (the bottle) is at the harbor.
+      The kraken (the washcloth) is out at sea.
+      The treasure (the cup) is at the harbor.
+      The captain fell off because of the moon.
+
+    > quit
+    You lift Nell out and wrap her in a towel. She is still talking.
+      Nell: "First the ship went to sea, and then the captain made friends with
+            the penguin, and then you frightened the kraken with a storm, and then
+            the eels nearly got the captain, and then the captain fell off because
+            the penguin sneezed, and then the captain fell off because of the
+            moon. The end. Tomorrow I'M having the beard."
+    """)
+}
+
+test "\"not the whale\" is wrong, and melted foam doesn't sag" with scenarios {
+  expect_transcript("""
+    > put the ship in the sea
+    The sponge settles on the water and floats.
+      Nell: "The ship is putting out to sea! Toot toot! Everybody wave."
+      Nell: "The duck can be the captain. Oh no. The ship went without the
+            captain! Put the captain on the ship, quick."
+
+    > put the captain on the ship
+    The duck now sits on the sponge.
+      Nell: "The captain is riding on the ship! Hold on tight! Now there's
+            somebody steering."
+      Nell: "The captain needs a best friend. What's the bottle? You can pick this
+            one."
+
+    > a whale
+      Nell: "YES. The bottle is the whale. I was just going to say that. So the
+            whale and the captain are best friends. They met at a party."
+      Nell: "Now we need a secret password, in case of spies. Say a really good
+            one."
+
+    > bananas
+      Nell: "BANANAS. Don't FORGET it."
+      Nell: "The soap is the treasure. In the olden days, some pirates had the
+            treasure, and they had butter on their fingers. Drop the treasure in
+            the sea, like the pirates did."
+
+    > skip
+      Nell: "All right. That bit was boring anyway."
+      Nell: "And the washcloth is the kraken. The kraken can smell the treasure
+            from a mile away. Put the kraken in the sea. Do it sneakily."
+
+    > skip
+      Nell: "All right. That bit was boring anyway."
+      Nell: "There's only one thing that the kraken is scared of. Make a storm,
+            Sea King! SPLASH!"
+
+    > skip
+      Nell: "All right. That bit was boring anyway."
+      Nell: "Nobody's watching the treasure. Now's our chance. Put the treasure on
+            the ship!"
+
+    > skip
+      Nell: "All right. That bit was boring anyway."
+      Nell: "The cup can be the tower. The comb is the princess. One day the
+            princess got captured, for being too good at karate. Put the princess
+            in the tower."
+
+    > skip
+      Nell: "All right. That bit was boring anyway."
+      Nell: "The washcloth has finished being the kraken. Now it's the witch. It
+            was the witch who did it! And now there's a forgetting spell on the
+            bottle! The bottle can't remember who it is. Say who it is!"
+
+    > not the whale
+      Nell: "You FORGOT? The bottle is the whale!"
+
+    > not the shark, the whale
+      Nell: "Yes, the whale! It remembers! And it knows a secret about the witch."
+      Nell: "The secret is that the witch MELTS. Pour water on the witch!"
+
+    > wait
+    You wait. The tap drips.
+
+    > wait
+    You wait. The tap drips.
+
+    > wait
+    You wait. The tap drips.
+      Nell: "Pour water on the witch!"
+
+    > wait
+    You wait. The tap drips.
+
+    > wait
+    You wait. The tap drips.
+
+    > wait
+    You wait. The tap drips. The sponge has gone dark and heavy with water.
+      Nell: "The ship has a LEAK! A swordfish did it! Pour water on the witch!"
+      (You can tell Nell why. Begin with: because)
+
+    > wait
+    You wait. The tap drips. Nell's elbow catches the soap. The soap shoots out of
+    the tub and skates across the floor.
+      Nell: "ROBBERS! They've taken the treasure to the Desert! I can't go, I'm
+            too wet. YOU have to fetch the treasure."
+
+    > wait
+    You wait. The tap drips.
+
+    > wait
+    You wait. The tap drips. Nell's elbow catches the comb. The comb lands on the
+    bathroom floor. The sponge fills right up and sinks. The duck tumbles off into
+    the water.
+      Nell: "The princess is lost in the Desert, with no sun hat! SHIPWRECK! The
+            ship hit a rock and went down to the Deep! OVERBOARD! The captain fell
+            in the sea! We can't go anywhere until you fix the ship!"
+
+    > wait
+    You wait. The tap drips. The foam is starting to slip down your chin.
+      Nell: "The royal beard is wilting! Your powers are running out!"
+
+    > wait
+    You wait. The tap drips.
+      Nell: "Fix the ship! The fish are moving in!"
+
+    > wait
+    You wait. The tap drips. The foam slides off you and plops into the water.
+      Nell: "A CURSE! A sea witch has magicked off the royal beard! No beard, no
+            king. You're a shrimp now."
+
+    > dunk the foam
+    You push the foam under. The foam fizzes away to nothing.
+      Nell: "The royal beard has turned into a hundred baby jellyfish. Bye,
+            babies. Actually, the ship LIKES it down there. The sponge isn't the
+            ship any more, it's the submarine. Rescue the captain, before the eels
+            come!"
+
+    > look
+      The sponge is on the bottom, full of water.
+      The duck is floating.
+      The cup is on the edge of the tub.
+      The soap is on the floor.
+      The washcloth is on the edge of the tub.
+      The comb is on the floor.
+      The bottle is on the edge of the tub.
+      The foam is melted, though there's more to scoop.
+
+    > quit
+    You lift Nell out and wrap her in a towel. She is still talking.
+      Nell: "First the ship went to sea, and then the captain made friends with
+            the whale. The end. Tomorrow I'M having the beard."
+    """)
+}
