@@ -203,17 +203,34 @@ fn lift_to_a_place(command: [Text], find: fn([Text]) -> Thing fails Muddle) -> A
 fn way_to_a_place(said: [Text]) -> [Text]? {
   var is_after_from = false
   for at, word in said {
-    if afterthoughts.has(word) { return none }
+    if begins_an_afterthought(said[at..]) { return none }
     before = said.get(at - 1) else ""
     is_after_from = is_after_from or word == "from"
     if before == "from" or nearby_words.has(before) { continue }
     if says_where_to(word) or (prepositions.has(word) and not is_after_from) {
-      way = said[at..]
-      return way[..way.find_where(says_where_from) else way.size]
+      return first_place(said[at..])
     }
   }
 
   none
+}
+
+// "To meet the whale" and "from falling into the sea" say why, and not where.
+fn begins_an_afterthought(said: [Text]) -> Bool {
+  match said {
+    ["to", verb, next, ..] => not articles.has(verb) and articles.has(next)
+    ["from", verb, ..] => verb.ends_with("ing") and verb != "king"
+    else => has_any(said.first_items(1), afterthoughts)
+  }
+}
+
+// The "over to sea" in "over to sea to dry".
+fn first_place(way: [Text]) -> [Text] {
+  start = way.find_where(word => not prepositions.has(word)) else return way
+  size = way[start..].find_where(
+    word => prepositions.has(word) or says_where_from(word) or afterthoughts.has(word)
+  )
+  if size is some(found) { way[..start + found] } else { way }
 }
 
 // In "dive off the ship" and "get on it", the ship is a place, and nothing is to be moved.

@@ -491,7 +491,14 @@ test "\"in\" and \"on\" say where to as well, even after a comma" {
   expect move("take the captain {source} {place}") == :act(:put(:duck, spot))
 }
 
+test "what follows the place doesn't change it" {
+  (place, spot) = each<(Str, Spot)>(("to sea", :water), ("onto the ship", :on(:sponge)))
+  more = each("to dry", "to meet the cup", "in a hurry", "in the tub", "with the comb aboard")
+  expect move("take the captain out {place} {more}") == :act(:put(:duck, spot))
+}
+
 test "if I don't say where to, it goes on the edge" {
+  expect move("save the captain from falling into the sea") == :act(:put(:duck, :edge))
   game = game_after(["launch the ship"])
   more = each(
     "",
@@ -500,6 +507,7 @@ test "if I don't say where to, it goes on the edge" {
     "next to the ship",
     "before he falls in the sea",
     "with the comb aboard",
+    "to see the ship",
   )
   for verb in lifting_verbs {
     for source in sources {
