@@ -95,3 +95,23 @@ expect_text 'Put the captain on the ship, quick." (One thing at a time.)'
 expect_text "Pull the plug, Sea King. I'm ready.\" > skip Nell: \"We can't skip THAT."
 # The ship never left the edge, so she didn't ask for that bit, and it wasn't skipped.
 expect_text 'First we came home, a hundred years old. The end.'
+
+# A relation, hedges, a password, an apology, a place and a denied name, each with 20,000 parts.
+{
+  printf 'launch the ship\nput the captain aboard\n'
+  repeat 'um, please '; printf 'hint'; repeat ' please, Admiral'; echo
+  echo 'a whale'
+  printf 'my '; repeat 'very '; echo 'secret password is bananas'
+  printf 'the whale is a friend'; repeat ' of a friend'; echo ' of the captain'
+  printf 'skip\nskip\nskip\nskip\nskip\n'
+  repeat 'not the whale, '; echo
+  repeat 'oh, '; printf 'sorry'; repeat ', pull the plug'; echo
+  printf 'take the captain '; repeat 'off the ship '; echo 'onto the floor'
+} > in
+"$PROGRAM" --seed 3 < in > out
+expect_text '(Try: the bottle is the penguin)'
+expect_text '"BANANAS. Don'
+expect_text "of the captain Nell: \"I'll write that in the log."
+expect_text 'You FORGOT? The bottle is the whale!'
+expect_text "That's all right. You're only learning."
+expect_text 'The duck lands on the bathroom floor.'
