@@ -1,7 +1,10 @@
 # Notes
 
 ## Open questions
-None.
+- When she asks for a new password, should `it's pizza` always be one? A line that says who is who isn't a
+  password, so she scolds that one, as she did before. And after a skipped friend "it" is still the spare
+  bottle, so `it's a banana` casts it.
+- Should `not bananas` be wrong at the door, as `not the whale` is at the roll call? It still lets you in.
 
 ## Rules that must always hold
 Rules 5, 7 to 14, 19 and 21 hold as far as Nell's simple rules of hearing go. The owner has accepted the limits
@@ -46,7 +49,8 @@ that are named here, and README.md's others, under "Where it stops".
 18. Nell never retells a bit that I skipped.
 19. Nell never scolds me just for saying what a character is to another.
     Limits: only `of`, `to`, `for`, `with`, `in` and `on` link the two, and she judges a noun that she
-    knows before the link, so `the whale is a teacher to the captain` is scolded.
+    knows before the link, so `the whale is a teacher to the captain` is scolded. Like any talk, it may
+    be a wrong answer at the roll call or the door.
 20. "It" never comes to mean a thing that neither of us named.
 21. An apology that she's owed is heard, whatever command follows it.
 
@@ -71,8 +75,8 @@ that are named here, and README.md's others, under "Where it stops".
   the password in it.
 - The parts of a line are judged by the roles as they were before it, and "it" means what the part
   before was about. A part that clashes with a role from the same line is turned down, unscolded.
-- After an objection, "it" is the thing that she named, unless she went on to ask for the plug or
-  about another thing, or is still waiting to hear who another thing is.
+- After an objection, "it" is the thing that she named, unless she went on to a request that names
+  a thing or the plug, or is still waiting to hear who another thing is.
 - After three objections with no apology, the plot and your castings stop until you say sorry. She
   still explains what happens meanwhile.
 - An apology that she's owed wipes out the old objections. She then objects to a wrong statement beside
