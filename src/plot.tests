@@ -182,7 +182,8 @@ test "\"it\" is still the friend when she asks for a password" {
 test "after she asks for the plug, \"it\" is no thing" {
   var game = game_after([])
   _ = follow_hints(edit game, until: "Pull the plug")
-  expect enter(edit game, "pull it") == "(Say which thing, as in: squeeze the duck.)"
+  line = each("pull it", "sail it home and then good old ship", "pull it. Goodbye ship")
+  expect enter(edit game, line) == "(Say which thing, as in: squeeze the duck.)"
 }
 
 test "\"the secret password is bananas\" makes it bananas" {
