@@ -224,6 +224,9 @@ fn Reader.hand_command(self, typed: [Text], later: [Phrase]) -> Move? {
   end = later.find_where(phrase => not may_be_attached(phrase)) else later.size
   attached = later[..end]
   var command: List<Text> = own, move = @act(own)
+
+  // "Pull it" isn't cut short, even if "it" means nothing.
+  if move is some(:muddled(:no_name)) and words.has_any(own, names.pronouns) { return move }
   if attached.first() is some(next) {
     // "Dunk the duck and the cup" names two things.
     whole = @act(own + attached.flat_map(phrase => phrase.words))
