@@ -32,7 +32,10 @@ test "every word of every reply is printed, from the start of a bath to its end"
 }
 
 test "a seed has to be a number" with scenarios {
-  with_game(() => { expect run_command("--seed soon").exit_code == 2 })
+  with_game(() => {
+    run = run_command("--seed soon")
+    expect run.exit_code == 2 and run.stdout == "" and run.stderr.contains("integer")
+  })
 }
 
 test "the end of input ends the bath" with scenarios {
@@ -56,12 +59,25 @@ test "control characters never reach the terminal" with scenarios {
   })
 }
 
-// Types the lines that the transcript echoes, and expects all of it after the opening.
-pub fn expect_transcript(transcript: Str) {
-  input = transcript.lines().filter_map(line => line.strip_prefix("> ")).join("\n") + "\n"
+const opening = """
+  Bath time. Nell, who is five, is in the tub. You are kneeling beside it, and
+  she has just finished patting a heap of foam onto your chin. Along the edge
+  stand a sponge, a rubber duck, a cup, the soap, a washcloth, a comb and an
+  empty shampoo bottle.
+    Nell: "The foam is the royal beard. So you're the Sea King. I'm the Admiral,
+          which is higher."
+    Nell: "And the sponge is the ship. We're going on a voyage. Put the ship in
+          the sea, Sea King."
+    (Type what you do or say. There's help, and there's always a hint.)
+  """
+
+// Types the lines that the transcript echoes, and expects just the opening and the transcript.
+// `unread` is typed too, after the bath has ended.
+pub fn expect_transcript(transcript: Str, seed: Int = 3, unread: [Str] = []) {
+  typed = transcript.lines().filter_map(line => line.strip_prefix("> ")) + unread
   with_game(() => {
-    run = run_command("--seed 3", input: input)
+    run = run_command("--seed {seed}", input: typed.join("\n") + "\n")
     expect run.exit_code == 0
-    expect run.stdout.cut_text("a hint.)\n\n").1 == "{transcript}\n"
+    expect run.stdout == "{opening}\n\n{transcript}\n"
   })
 }

@@ -87,3 +87,41 @@ test "the game's commands take hedges" with scenarios {
       Nell: "First the ship went to sea. The end. Tomorrow I'M having the beard."
     """)
 }
+
+test "refused roles and muddled commands change nothing" with scenarios {
+  expect_transcript("""
+    > pretend the foam is a cloud
+      Nell: "The foam is the royal beard, and nothing else is. That's the law."
+
+    > the comb is the Sea King
+      Nell: "That one's for a PERSON. Think of another."
+
+    > the comb is a duck
+      Nell: "We've already got one of those. It would be too muddling. Put the
+            ship in the sea, Sea King."
+
+    > lick the soap
+      (Your hands can't do that. Type help for what they can.)
+
+    > push the piano
+      (Nothing here goes by that name. Try look, or story.)
+
+    > put the duck next to the ship
+      (Say where, as in: in the sea, on the edge, or on the sponge.)
+
+    > dunk the duck and the cup
+      (Do you mean the duck or the cup? One at a time.)
+
+    > squeeze
+      (Say which thing, as in: squeeze the duck.)
+
+    > story
+      You are the Sea King. Nell is the Admiral.
+      The royal beard (the foam) is on the Sea King.
+      The ship (the sponge) is at the harbor.
+
+    > quit
+    You lift Nell out and wrap her in a towel. She is still talking.
+      Nell: "But we hadn't even STARTED. The end. Tomorrow I'M having the beard."
+    """)
+}
