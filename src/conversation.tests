@@ -1,6 +1,6 @@
 import random { Rng }
 import ./beats { Casting }
-import ./playing { enter, game_after, hint, is_spoken, last_reply, one_of, random_game }
+import ./playing { beats_for, enter, game_after, hint, is_spoken, last_reply, one_of, random_game }
 
 test "the player casts a spare thing, and may recast one by asking" {
   game = game_after(["the comb is a shark", "pretend the sponge is an island"])
@@ -86,8 +86,7 @@ test "no run of talk takes a role away, at any point in the bath" (seed: Int) {
     titles = game.stage.roles.map((_, role) => role.title)
     for line in random_talk(edit luck, titles.map(title => title[..])) {
       is_asking = is_spoken(hint(game))
-      reading = game.understand(line)
-      told = game.play(reading)
+      told = beats_for(edit game, line)
 
       // Talk may answer a question, and so begin a scene, for which Nell casts as she likes.
       reply = if is_asking and told.find(:breath) is some(at) { told[..at] } else { told[..] }
@@ -272,8 +271,7 @@ test "an apology ends a sulk whatever comes with it, and hides no slip" {
   )
   for line in ["{apology}, {more}", "{apology} but {more}", "{more}. {apology}"] {
     var game = game_after(into_a_sulk)
-    reading = game.understand(line)
-    objected = game.play(reading).any(beat => beat is :objection(_))
+    objected = beats_for(edit game, line).any(beat => beat is :objection(_))
     expect (line, objected, hint(game)) == (line, is_a_slip, "put the duck on the sponge")
   }
 }

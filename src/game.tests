@@ -1,7 +1,7 @@
 import random { Rng }
 import ./playing {
-  enter, follow_hints, game_after, hint, is_spoken, last_reply, maybe_interrupt, one_of,
-  random_game, random_line, tricky_game, under_way,
+  beats_for, opening_hedges, enter, follow_hints, game_after, hint, is_spoken, last_reply,
+  maybe_interrupt, one_of, random_game, random_line, tricky_game, under_way,
 }
 import ./roles { Role }
 import ./voice { Voice }
@@ -62,13 +62,17 @@ test "Nell speaks of each cast thing that changes, and of each change of role" (
   }
 }
 
+fn expect_to_be_taken(edit game: Game, line: Str) {
+  reading = game.understand(line)
+  expect (line, reading.move) is (_, :act(_) | :speak(_, _))
+  expect not game.play(reading).any(beat => beat is :objection(_) | :real(:refused(_, _)))
+}
+
 test "whatever the player has done, Nell's requests can be met and lead to the end" (seed: Int) {
   var luck = random.new(seed), game = game_after([], seed)
   for _ in 0..luck.below(150) { _ = enter(edit game, random_line(edit luck, game)) }
   for _ in 0..150 {
-    reading = game.understand(hint(game))
-    expect reading.move is :act(_) | :speak(_, _)
-    expect not game.play(reading).any(beat => beat is :objection(_) | :real(:refused(_, _)))
+    expect_to_be_taken(edit game, hint(game))
     if game.is_over { break }
   }
 
@@ -99,10 +103,7 @@ fn order(game: Game) -> Text? {
 test "a player who types her orders back, word for word, gets to the end" (seed: Int) {
   var luck = random.new(seed), game = tricky_game(edit luck)
   for _ in 0..150 {
-    line = order(game) else hint(game)
-    reading = game.understand(line)
-    expect (line, reading.move) is (_, :act(_) | :speak(_, _))
-    expect not game.play(reading).any(beat => beat is :objection(_) | :real(:refused(_, _)))
+    expect_to_be_taken(edit game, order(game) else hint(game))
     if game.is_over { break }
   }
 
@@ -125,6 +126,8 @@ test "drawn baths reach every question and the last scene, in a rescue, a sulk, 
 
   expect reached.size == requests.size * 4
 }
+
+const joints: [Str] = [", ", " and ", ", and ", " but ", ". ", "! ", "? ", "; "]
 
 const right_statements: [Str] = [
   "the sponge is the ship",
@@ -186,7 +189,7 @@ test "after a right statement, each part gets the answer that it would alone" (s
         else => one_of(edit luck, harmless_words)
       }
 
-      line += one_of(edit luck, [", ", " and ", ", and ", " but ", ". ", "! ", "? ", "; "]) + part
+      line += one_of(edit luck, joints) + part
       if slips.has(part) and first_slip is none { first_slip = part }
       if not harmless_words.has(part) { answers += answer(game, part) }
     }
@@ -257,7 +260,7 @@ test "at any point in the bath, a right statement neither hides a slip nor makes
     for _ in 0..=luck.below(3) {
       kind = luck.below(3)
       part = about_the_cast(edit luck, game, [always_wrong, always_right, always_harmless][kind])
-      line += one_of(edit luck, [", ", " and ", ", and ", " but ", ". ", "! ", "? ", "; "]) + part
+      line += one_of(edit luck, joints) + part
       if kind == 0 and expected.is_empty() { expected = objections_in(answer(game, part)) }
     }
 
@@ -288,13 +291,10 @@ test "two commands don't become a third" {
 const greetings: [Str] = ["aye", "hello", "Hi", "AHOY", "sorry", "what", "why"]
 
 fn random_small_talk(edit luck: Rng) -> Text {
-  others: [Str] = [
-    "um", "Hmm", "yes", "OK", "okay", "maybe", "perhaps", "how about", "what about", "I think",
-    "please", "Admiral",
-  ]
+  small_talk = greetings + opening_hedges + ["please", "Admiral"]
   var line = ""
   for _ in 0..=luck.below(4) {
-    line += one_of(edit luck, greetings + others) + one_of(edit luck, [" ", ", ", "? ", "... "])
+    line += one_of(edit luck, small_talk) + one_of(edit luck, [" ", ", ", "? ", "... "])
   }
 
   line
@@ -464,8 +464,8 @@ test "at any point in the bath, a right role doesn't excuse calling it pretend" 
 test "I'm the Sea King just when Nell last said so" (seed: Int) {
   var luck = random.new(seed), game = game_after([], seed), is_king = true
   for _ in 0..80 {
-    reading = game.understand(random_line(edit luck, game))
-    for beat in game.play(reading).filter(each => each is :crowned | :dethroned) {
+    line = random_line(edit luck, game)
+    for beat in beats_for(edit game, line).filter(each => each is :crowned | :dethroned) {
       expect is_king == (beat is :dethroned)
       is_king = not is_king
     }
@@ -525,12 +525,6 @@ test "a player who skips some of her orders, and types the rest back, gets to th
   }
 
   expect game.is_over and request(game) is none
-}
-
-fn expect_to_be_taken(edit game: Game, line: Str) {
-  reading = game.understand(line)
-  expect (line, reading.move) is (_, :act(_) | :speak(_, _))
-  expect not game.play(reading).any(beat => beat is :objection(_) | :real(:refused(_, _)))
 }
 
 // For each bit that she may retell, some words of her request, and some of the retelling.

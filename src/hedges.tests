@@ -1,7 +1,7 @@
 import random { Rng }
 import ./playing {
-  enter, follow_hints, game_after, hint, last_reply, maybe_interrupt, one_of, random_game,
-  under_way,
+  enter, follow_hints, game_after, hint, last_reply, maybe_interrupt, one_of, opening_hedges,
+  random_game, under_way,
 }
 
 test "the friend is named without the hedges" {
@@ -43,9 +43,7 @@ fn before_a_question(edit luck: Rng) -> List<Str> {
 fn hedged(edit luck: Rng, answer: Str) -> Text {
   var line = ""
   for _ in 0..luck.below(4) {
-    line += one_of(edit luck, [
-      "um", "Hmm", "yes", "OK", "okay", "Maybe", "perhaps", "how about", "What about", "I think",
-    ])
+    line += one_of(edit luck, opening_hedges)
     line += one_of(edit luck, [" ", ", ", "... ", " - "])
   }
 

@@ -1,13 +1,14 @@
 import random { Rng }
 import ./game { Game }
-import ./playing { enter, game_after, one_of, random_game, tricky_game, under_way }
+import ./playing {
+  beats_for, beats_if, enter, game_after, one_of, random_game, tricky_game, under_way,
+}
 
 // What Nell objects to in the line. The sponge is the ship, and the comb is the shark.
 fn objection(line: Str, earlier: Str = "look") -> Objection? {
   var game = game_after(["the comb is a shark", earlier])
   before = copy game
-  reading = game.understand(line)
-  for beat in game.play(reading) {
+  for beat in beats_for(edit game, line) {
     :objection(found) = beat else continue
     expect game.stage.roles == before.stage.roles and game.bath == before.bath
     return found
@@ -141,9 +142,8 @@ test "playing along isn't forgetting who is who" {
   expect objection(line) == none
 }
 
-fn objects_to(take game: Game, line: Str) -> Bool {
-  reading = game.understand(line)
-  game.play(reading).any(beat => beat is :objection(_))
+fn objects_to(game: Game, line: Str) -> Bool {
+  beats_if(game, line).any(beat => beat is :objection(_))
 }
 
 test "she lets talk about the cast pass, whenever she'd let an \"ahoy\" pass" (seed: Int) {

@@ -1,5 +1,6 @@
 // Helpers for tests that play the game by typing.
 import random { Rng }
+import ./beats { Beat }
 import ./game { Game }
 import ./things { Thing }
 import ./voice { Voice }
@@ -15,11 +16,19 @@ pub fn game_after(lines: [Str], seed: Int? = none) -> Game {
   game
 }
 
+// Types the line, and returns the reply before it's put into words.
+pub fn beats_for(edit game: Game, line: Str) -> List<Beat> {
+  reading = game.understand(line)
+  game.play(reading)
+}
+
+// The same, for a line that's tried on a copy of the game.
+pub fn beats_if(take game: Game, line: Str) -> List<Beat> { beats_for(edit game, line) }
+
 // Returns all that's printed in reply.
 pub fn enter(edit game: Game, line: Str) -> Text {
   var voice = Voice()
-  reading = game.understand(line)
-  voice.tell(game.play(reading)).map(paragraph => paragraph.text).join("\n")
+  voice.tell(beats_for(edit game, line)).map(paragraph => paragraph.text).join("\n")
 }
 
 pub fn last_reply(lines: [Str]) -> Text {
@@ -44,6 +53,12 @@ pub fn hint(take game: Game) -> Text {
 
 // Whether a hint is something to say, and not something to do.
 pub fn is_spoken(hinted: Str) -> Bool { hinted.starts_with("say ") or hinted.contains(" is ") }
+
+// These are from README.md and not from the program, so that a slip in its list shows.
+pub const opening_hedges: [Str] = [
+  "um", "Hmm", "yes", "OK", "okay", "maybe", "Maybe", "perhaps", "how about", "what about",
+  "What about", "I think",
+]
 
 // Every role that Nell uses herself is here, so that the player's castings collide with hers.
 const role_words = "ship captain penguin treasure kraken princess tower witch dragon whale island submarine mermaid crown camel sorry pickles water"

@@ -1,7 +1,7 @@
 import random
-import ./beats { Beat }
-import ./game { Game }
-import ./playing { enter, follow_hints, game_after, last_reply, one_of, random_line, under_way }
+import ./playing {
+  beats_if, enter, follow_hints, game_after, last_reply, one_of, random_line, under_way,
+}
 
 test "she takes a reason for the last mishap, or for the one that's named" {
   lines: List<Str> = ["sink the ship", "fix it", "the soap is Bob", "drop Bob", "flip the duck"]
@@ -39,11 +39,6 @@ test "she objects before all else, and then only sulks" {
   expect enter(edit game, "because the sponge was sorry").starts_with("NO. We don't say sponge.")
 }
 
-fn beats(take game: Game, line: Str) -> List<Beat> {
-  reading = game.understand(line)
-  game.play(reading)
-}
-
 test "a reason is judged by what saying it would do" (seed: Int) {
   var luck = random.new(seed)
   game = game_after(["launch the ship", "sink the ship", "the cup is a crab", "pat the comb"])
@@ -55,8 +50,8 @@ test "a reason is judged by what saying it would do" (seed: Int) {
       })
       .join(", ")
     if words.split(reason).is_empty() { continue }
-    said = beats(game, "say {reason}")
-    answer = beats(game, "because {reason}")[0]
+    said = beats_if(game, "say {reason}")
+    answer = beats_if(game, "because {reason}")[0]
     if said[0] is :objection(_) {
       expect (reason, answer) == (reason, said[0])
     } else if said.any(beat => beat is :casting(_)) {

@@ -1,6 +1,6 @@
 import random
 import ./beats { Casting, Event, Reason }
-import ./playing { game_after, random_line }
+import ./playing { beats_for, game_after, random_line }
 import ./reports { Effect, Happening }
 import ./roles { Kind, Role }
 import ./things { State }
@@ -44,8 +44,8 @@ test "her words tell each effect from every other" {
 test "each event, casting and objection gets its own words in her reply, in order" (seed: Int) {
   var luck = random.new(seed), game = game_after([], seed), voice = Voice()
   for _ in 0..80 {
-    reading = game.understand(random_line(edit luck, game))
-    told = game.play(reading)
+    line = random_line(edit luck, game)
+    told = beats_for(edit game, line)
     var rest =
       voice.tell(told).filter(each => each.speaker is :nell).map(each => each.text).join(" ")
     for beat in told.filter(each => each is :event(_) | :casting(_) | :objection(_)) {
