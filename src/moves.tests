@@ -1,6 +1,8 @@
 import random { Rng }
 import ./game { Game }
-import ./playing { enter, game_after, hint, one_of, random_game, tricky_game, under_way }
+import ./playing {
+  enter, game_after, hint, last_reply, one_of, random_game, tricky_game, under_way,
+}
 import ./reports { Spot }
 import ./speech { Form }
 
@@ -95,6 +97,13 @@ test "adverbs mix with other spare words, and are speech by themselves" {
 const joints: [Str] = [
   " and ", " then ", " AND THEN ", ", ", ", and now ", ". ", "! ", "; ", " - ", " & ",
 ]
+
+test "two commands don't become a third" {
+  expect last_reply(["put the soap in the sea and push the ship"])
+    == "The soap goes straight to the bottom.\n(One thing at a time.)"
+  expect last_reply(["dunk the duck and the cup"])
+    == "(Do you mean the duck or the cup? One at a time.)"
+}
 
 test "of any two commands, just the first is done, as if it were alone" (seed: Int) {
   var luck = random.new(seed)

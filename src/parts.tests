@@ -1,4 +1,10 @@
-import ./playing { enter, follow_hints, game_after, last_reply }
+import random { Rng }
+import ./beats { Beat }
+import ./game { Game, answer }
+import ./playing {
+  enter, follow_hints, game_after, hint, last_reply, one_of, random_game, tricky_game,
+}
+import ./wording
 
 // The line's parts, with a bar between them.
 fn divided(line: Str) -> Text {
@@ -116,4 +122,253 @@ test "a statement keeps the words that lead up to it" {
     "the sea is rough, that's a shame",
   )
   expect divided(line) == line
+}
+
+const joints: [Str] = [", ", " and ", ", and ", " but ", ". ", "! ", "? ", "; "]
+
+const right_statements: [Str] = [
+  "the sponge is the ship",
+  "the captain is the duck",
+  "the sponge is a big, fine ship",
+  "the duck is the captain now",
+  "the soap is Sally",
+  "I am the Sea King",
+  "I am the great and mighty Sea King",
+  "I'm not a shrimp",
+  "you are the Admiral",
+  "the duck isn't the ship",
+]
+
+const new_roles: [Str] = ["the comb is a big, bad wolf", "the cup is a whale", "the bottle is Bob"]
+
+const harmless_words: [Str] = [
+  "Admiral",
+  "hear me roar",
+  "of course",
+  "not the captain",
+  "now let's go",
+  "the captain is safe",
+  "the ship is a beauty",
+  "I am ready",
+]
+
+const slips: [Str] = [
+  "the duck is the ship",
+  "the washcloth is the captain",
+  "the sponge is a castle",
+  "I am a shrimp",
+  "the duck is not the captain",
+  "who is the duck",
+  "it's only pretend",
+  "time for bed",
+  "what a nice sponge",
+  "hello Nell",
+]
+
+test "after a right statement, each part gets the answer that it would alone" (seed: Int) {
+  var luck = random.new(seed)
+  game = game_after(["launch the ship", "the soap is Sally"])
+  for _ in 0..20 {
+    var line = one_of(edit luck, right_statements)
+    var answers = answer(game, line), first_slip: Text? = none
+    for new_role in new_roles[..=luck.below(new_roles.size)] {
+      part: Text = match luck.below(5) {
+        0 => one_of(edit luck, right_statements)
+        1 => new_role
+        2 => one_of(edit luck, slips)
+        else => one_of(edit luck, harmless_words)
+      }
+
+      line += one_of(edit luck, joints) + part
+      if slips.has(part) and first_slip is none { first_slip = part }
+      if not harmless_words.has(part) { answers += answer(game, part) }
+    }
+
+    expected = if first_slip is some(slip) { answer(game, slip) } else { answers }
+    expect (line, answer(game, line)) == (line, expected)
+  }
+}
+
+test "a slip or a new role gets the same answer whatever harmless words follow it" {
+  game = game_after(["launch the ship"])
+  statement = each(
+    new_roles + [
+      "the duck is the ship",
+      "the washcloth is the captain",
+      "the sponge is a zebra",
+      "I am a shrimp",
+      "the duck is not the captain",
+      "pretend the ship is a giraffe",
+      "pretend the cup is the ship",
+      "the comb is a gold and silver crown",
+      "the cup is some fish and chips",
+    ]
+  )
+  alone = answer(game, statement)
+  for words in harmless_words + ["okay?", "please", "if you like", "aye aye Admiral"] {
+    for joint in [", ", " and ", ", and ", " but ", ". "] {
+      line = statement + joint + words
+      expect (line, answer(game, line)) == (line, alone)
+    }
+  }
+
+  for words in ["right?", "hooray", "captain"] {
+    expect (words, answer(game, "{statement}, {words}")) == (words, alone)
+  }
+
+  right = "you are the Admiral"
+  expect answer(game, "{right}, {statement}").last_items(alone.size) == alone
+}
+
+test "harmless words after a right statement aren't an answer to any of Nell's questions" {
+  var game = game_after([])
+  while not game.is_over {
+    for words in harmless_words {
+      expect answer(game, "you are the Admiral, {words}") == answer(game, "you are the Admiral")
+    }
+
+    _ = enter(edit game, hint(game))
+  }
+}
+
+// Fills in $thing and $role for something that's cast, $other with another's role, and $me and
+// $not_me with what the player is and isn't.
+fn about_the_cast(edit luck: Rng, game: Game, templates: [Str]) -> Text {
+  var cast = game.stage.roles.keys()
+  luck.shuffle(edit cast)
+  wording.fill(one_of(edit luck, templates), [
+    ("$thing", cast[0].name),
+    ("$role", game.stage.title(cast[0])),
+    ("$other", game.stage.title(cast[1])),
+    ("$me", if game.bath.has_beard() { "the Sea King" } else { "a shrimp" }),
+    ("$not_me", if game.bath.has_beard() { "a shrimp" } else { "the Sea King" }),
+  ])
+}
+
+const always_right: [Str] = [
+  "the $thing is $role",
+  "$role is the $thing",
+  "the $thing is $role now",
+  "the $thing isn't $other",
+  "I am $me",
+  "I'm not $not_me",
+  "you are the Admiral",
+]
+
+const always_harmless: [Str] = [
+  "Admiral", "hear me roar", "of course", "now let's go", "$role is safe", "$role is a beauty",
+  "I am ready",
+]
+
+const always_wrong: [Str] = [
+  "the $thing is $other",
+  "the $thing is a zebra",
+  "the $thing is not $role",
+  "who is the $thing",
+  "I am $not_me",
+  "it's only pretend",
+  "time for bed",
+  "hello Nell",
+]
+
+fn objections_in(told: [Beat]) -> List<Beat> { told.filter(beat => beat is :objection(_)) }
+
+test "at any point in the bath, she objects to a slip and not to a right statement" (seed: Int) {
+  var luck = random.new(seed)
+  game = tricky_game(edit luck)
+  for _ in 0..20 {
+    right = about_the_cast(edit luck, game, always_right)
+    slip = about_the_cast(edit luck, game, always_wrong)
+    expect (right, objections_in(answer(game, right))) is (_, [])
+    expect (slip, objections_in(answer(game, slip))) is (_, [_])
+  }
+}
+
+test "at any point in the bath, a right statement neither hides a slip nor makes one" (seed: Int) {
+  var luck = random.new(seed)
+  game = tricky_game(edit luck)
+  for _ in 0..20 {
+    var line = about_the_cast(edit luck, game, always_right), expected = List<Beat>()
+    for _ in 0..=luck.below(3) {
+      kind = luck.below(3)
+      part = about_the_cast(edit luck, game, [always_wrong, always_right, always_harmless][kind])
+      line += one_of(edit luck, joints) + part
+      if kind == 0 and expected.is_empty() { expected = objections_in(answer(game, part)) }
+    }
+
+    told = answer(game, line)
+    expect (line, objections_in(told)) == (line, expected)
+    expect (line, told.filter(beat => beat is :casting(_))) is (_, [])
+  }
+}
+
+test "at any point in the bath, talk before a statement is judged apart from it" (seed: Int) {
+  var luck = random.new(seed)
+  game = tricky_game(edit luck)
+  for _ in 0..20 {
+    is_harmless = luck.below(3) > 0
+    talk = about_the_cast(
+      edit luck,
+      game,
+      if is_harmless {
+        always_harmless + ["let me see", "if you ask me"]
+      } else {
+        ["it's only pretend", "time for bed", "hello Nell"]
+      },
+    )
+    statement = about_the_cast(edit luck, game, always_right + always_wrong[..5])
+    line = talk + one_of(edit luck, [", ", " and ", ", and ", " but ", ". ", "! "]) + statement
+    told = answer(game, line)
+    expected = objections_in(answer(game, if is_harmless { statement } else { talk }))
+    expect (line, objections_in(told)) == (line, expected)
+    expect (line, told.filter(beat => beat is :casting(_))) is (_, [])
+  }
+}
+
+test "at any point in the bath, a few more words don't change who a statement says is who" (
+  seed: Int,
+) {
+  var luck = random.new(seed)
+  game = tricky_game(edit luck)
+  for _ in 0..20 {
+    statement = about_the_cast(edit luck, game, [
+      "the $thing is $role",
+      "the $thing is not $role",
+      "the $thing is a zebra",
+      "I am $me",
+      "I'm not $me",
+      "I am $not_me",
+      "I'm not $not_me",
+      "you are the Admiral",
+      "you aren't the Admiral",
+    ])
+    line = statement + " " + one_of(edit luck, [
+      "because you said so",
+      "because I am ready",
+      "today",
+      "too",
+      "at all",
+      "any more",
+      "Admiral",
+      "for ever",
+      "so there",
+    ])
+    expect (line, objections_in(answer(game, line)))
+      == (line, objections_in(answer(game, statement)))
+  }
+}
+
+test "at any point in the bath, a right role doesn't excuse calling it pretend" (seed: Int) {
+  var luck = random.new(seed)
+  game = random_game(edit luck)
+  for _ in 0..10 {
+    statement = about_the_cast(edit luck, game, [
+      "the $thing is only $role",
+      "I am only $me",
+      "you are only the Admiral",
+    ])
+    spoiler = "only a " + one_of(edit luck, ["pretend", "toy", "fake", "plastic"])
+    line = statement.replace("only a", spoiler).replace("only the", spoiler)
+    expect (line, objections_in(answer(game, line))) is (_, [:objection(:only_pretend)])
+  }
 }
