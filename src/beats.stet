@@ -5,10 +5,11 @@ import ./reports { Happening, Obstacle, Report }
 import ./roles { Role }
 import ./things { State, Thing }
 
-pub type Reason = nells_idea | players_idea | forced_by(Happening)
+// Where the idea for a casting came from.
+pub type Origin = nells_idea | players_idea | forced_by(Happening)
 
 // A thing takes on a role, changes it, or gives it up.
-pub data Casting { thing: Thing, was: Role?, now: Role?, reason: Reason }
+pub data Casting { thing: Thing, was: Role?, now: Role?, origin: Origin }
 
 // What a happening means in the story. `other` is who carries the role, or who gets the blame.
 // `recalled` is the player's reason, which Nell gives in place of her own.
@@ -33,7 +34,7 @@ pub type Beat =
 pub fn explained_by(beat: Beat) -> Happening? {
   match beat {
     :event(event) => event.happening
-    :casting(Casting { thing, reason: :forced_by(cause), .. }) if cause.thing == thing => cause
+    :casting(Casting { thing, origin: :forced_by(cause), .. }) if cause.thing == thing => cause
     else => none
   }
 }

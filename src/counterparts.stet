@@ -123,7 +123,7 @@ table alone(effect: Effect, kind: Kind) -> Str {
 
 // The blanks are $thing, and $was and $now where the casting has them.
 pub fn for_casting(casting: Casting) -> Str {
-  match (casting.reason, casting.was, casting.now) {
+  match (casting.origin, casting.was, casting.now) {
     (_, _, none) => "The $thing isn't $was any more. It's having a rest."
     (:forced_by(happening), _, _) => for_twist(happening.effect)
     (:nells_idea, none, _) =>

@@ -1,4 +1,4 @@
-import random { Rng }
+import random
 import ./playing {
   beats_for, enter, game_after, hint, is_spoken, last_reply, random_game, random_line, tricky_game,
 }

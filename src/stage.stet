@@ -3,7 +3,7 @@
 import ./audience {
   announced, gives_reasons_rightly, has_happened, names_roles_rightly, narrated, unexplained,
 }
-import ./beats { Beat, Casting, Reason }
+import ./beats { Beat, Casting, Origin }
 import ./reasons { Reasons }
 import ./roles { Role }
 import ./things { Thing }
@@ -77,16 +77,16 @@ pub fn Stage.former_player_of(self, noun: Str) -> Thing? { @former_roles.get(nou
 pub fn Stage.former_name_with(self, noun: Str) -> Text? { @former_roles.get(noun)?.name }
 
 // Gives the thing this role in place of any that it had. Whatever played the role gives it up.
-pub fn Stage.cast(edit self, thing: Thing, role: Role, reason: Reason) {
+pub fn Stage.cast(edit self, thing: Thing, role: Role, origin: Origin) {
   claim @roles.get(thing) == role
   claim @only_talked_since(old self)
-  claim @pending.last() is some(:casting(told)) and told.thing == thing and told.reason == reason
+  claim @pending.last() is some(:casting(told)) and told.thing == thing and told.origin == origin
 
-  if @player_of(role.name) is some(rival) and rival != thing { @assign(rival, none, reason) }
-  @assign(thing, role, reason)
+  if @player_of(role.name) is some(rival) and rival != thing { @assign(rival, none, origin) }
+  @assign(thing, role, origin)
 }
 
-fn Stage.assign(edit self, thing: Thing, now: Role?, reason: Reason) {
+fn Stage.assign(edit self, thing: Thing, now: Role?, origin: Origin) {
   proved require if now is some(role) {
     every other, taken in @roles { other == thing or taken.name != role.name }
   }
@@ -98,7 +98,7 @@ fn Stage.assign(edit self, thing: Thing, now: Role?, reason: Reason) {
   }
 
   if now is some(role) { @roles[thing] = role } else { _ = @roles.swap_remove(thing) }
-  beat: Beat = :casting(Casting { thing, was, now, reason })
+  beat: Beat = :casting(Casting { thing, was, now, origin })
   @history = proof_only(@history + [beat])
   @pending.push(beat)
 }

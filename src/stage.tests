@@ -13,7 +13,7 @@ test "a role that passes to another thing is announced for both" {
   _ = stage.take_beats()
   stage.cast(:cup, ship, :players_idea)
   expect stage.take_beats() == [
-    :casting(Casting { thing: :sponge, was: ship, now: none, reason: :players_idea }),
-    :casting(Casting { thing: :cup, was: none, now: ship, reason: :players_idea }),
+    :casting(Casting { thing: :sponge, was: ship, now: none, origin: :players_idea }),
+    :casting(Casting { thing: :cup, was: none, now: ship, origin: :players_idea }),
   ]
 }

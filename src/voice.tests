@@ -1,5 +1,5 @@
 import random
-import ./beats { Casting, Event, Reason }
+import ./beats { Casting, Event, Origin }
 import ./playing { beats_for, game_after, random_line }
 import ./reports { Effect, Happening }
 import ./roles { Kind, Role }
@@ -57,13 +57,13 @@ test "each event, casting and objection gets its own words in her reply, in orde
 }
 
 test "a casting ends on the new role, or on a rest" {
-  reason = each(Reason.nells_idea, :players_idea, :forced_by(happening(each(Effect.all))))
+  origin = each(Origin.nells_idea, :players_idea, :forced_by(happening(each(Effect.all))))
   (was, now, last_word) = each<(Role?, Role?, Str)>(
     (none, Role("eel"), "the eel"),
     (Role("tower"), Role("eel"), "the eel"),
     (Role("tower"), none, "a rest"),
   )
-  for text in wordings(:casting(Casting { thing: :cup, was, now, reason })) {
+  for text in wordings(:casting(Casting { thing: :cup, was, now, origin })) {
     expect text.cut_text(last_word) is (before, some(after))
       and before.contains("cup")
       and not after.contains("tower")
@@ -71,12 +71,12 @@ test "a casting ends on the new role, or on a rest" {
 }
 
 test "a recasting names the thing, its old role and its new one" {
-  reason = each(Reason.nells_idea, :players_idea, :forced_by(happening(each(Effect.all))))
+  origin = each(Origin.nells_idea, :players_idea, :forced_by(happening(each(Effect.all))))
   for text in wordings(:casting(Casting {
     thing: :cup,
     was: Role("tower"),
     now: Role("eel"),
-    reason,
+    origin,
   })) {
     expect text.contains("cup") and text.contains("tower") and text.contains("the eel")
   }
