@@ -136,7 +136,7 @@ spec fn explains_every_change(earlier: Game, later: Tub, told: [Beat]) -> Bool {
   }
 }
 
-// The scene pays off before the mishaps come, so that they interrupt the story and not a sentence.
+// The scene pays off before any accident, so that it interrupts the story and not a sentence.
 fn Game.act(edit self, act: Act) -> List<Beat> {
   claim @bath == (old @bath).after(act).tub
   claim narrated(@stage.history) == narrated(old @stage.history) + (old @bath).after(act).reports
@@ -147,9 +147,9 @@ fn Game.act(edit self, act: Act) -> List<Beat> {
   deeds = @undergo(@bath.after_act(act))
   if not @temper.is_sulking() { @plot.see(edit @stage, @bath, act) }
   @troubles.see(act)
-  mishaps = @undergo(@bath.after_mishaps())
+  aftermath = @undergo(@bath.after_chance_and_time())
   if @bath.is_empty() { @end() } else { @carry_on(after: :deed) }
-  deeds + mishaps + @stage.take_beats()
+  deeds + aftermath + @stage.take_beats()
 }
 
 fn Game.undergo(edit self, outcome: Outcome) -> List<Beat> {

@@ -5,7 +5,7 @@ import ./reports {
 }
 import ./things { Condition, Place, State, Thing, can_be }
 
-part mishaps
+part chance_and_time
 
 const thing_count = Thing.all.size
 
@@ -80,10 +80,10 @@ pub proof fn each_step_is_reported(tub: Tub, act: Act, acted: Tub, jostled: Tub,
   claim reports_the_step(turn.reports, jostled, turn.tub)
 }
 
-// One turn: the player acts, and then come the mishaps.
+// One turn: the player acts, and then chance and time do their work.
 pub fn Tub.after(self, act: Act) -> Outcome {
   acted = @after_act(act)
-  later = acted.tub.after_mishaps()
+  later = acted.tub.after_chance_and_time()
   Outcome { tub: later.tub, reports: acted.reports + later.reports }
 }
 
@@ -93,7 +93,7 @@ pub fn Tub.after_act(self, act: Act) -> Outcome {
   @after_phase(:act(act))
 }
 
-pub fn Tub.after_mishaps(self) -> Outcome {
+pub fn Tub.after_chance_and_time(self) -> Outcome {
   claim reports_every_change(self, result)
 
   jostled = @after_phase(:accident)
