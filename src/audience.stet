@@ -1,6 +1,6 @@
 // What somebody would know who had heard every beat of a bath, and seen nothing else. Claims use
 // these terms to tie the game to what the player is told.
-import ./beats { Beat, explained_by }
+import ./beats { Beat, interpreted_by }
 import ./reasons { Mishap }
 import ./reports { Happening, Report }
 import ./roles { Role }
@@ -33,15 +33,15 @@ pub spec fn narrated(heard: [Beat]) -> [Report] {
 
 // What has happened to things that had a role at the time, and has no meaning in the story yet.
 // Each needs an event or a recasting of its own, in order.
-pub spec fn unexplained(heard: [Beat]) -> [Happening] {
+pub spec fn uninterpreted(heard: [Beat]) -> [Happening] {
   last = heard.last() else return []
   earlier = heard[..heard.size - 1]
-  owed = unexplained(earlier)
+  owed = uninterpreted(earlier)
   if last is :real(:happened(happening)) and announced(earlier, happening.thing) is not none {
     return owed + [happening]
   }
 
-  if owed.size > 0 and explained_by(last) == owed[0] { owed[1..] } else { owed }
+  if owed.size > 0 and interpreted_by(last) == owed[0] { owed[1..] } else { owed }
 }
 
 // Whether Nell took each reason for a mishap that had really happened, and gave it again only when

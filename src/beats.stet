@@ -31,7 +31,7 @@ pub type Beat =
   | aside(Text)
 
 // The happening that this beat gives a counterpart, or answers with a new role for the same thing.
-pub fn explained_by(beat: Beat) -> Happening? {
+pub fn interpreted_by(beat: Beat) -> Happening? {
   match beat {
     :event(event) => event.happening
     :casting(Casting { thing, origin: :forced_by(cause), .. }) if cause.thing == thing => cause
@@ -39,9 +39,9 @@ pub fn explained_by(beat: Beat) -> Happening? {
   }
 }
 
-// Whether Nell explains how the thing came to be in this state.
-pub spec fn is_explained(told: [Beat], thing: Thing, state: State) -> Bool {
+// Whether Nell gives a meaning to the thing's coming to be in this state.
+pub spec fn is_interpreted(told: [Beat], thing: Thing, state: State) -> Bool {
   any beat in told {
-    explained_by(beat) is some(each) and each.thing == thing and each.after == state
+    interpreted_by(beat) is some(each) and each.thing == thing and each.after == state
   }
 }

@@ -1,6 +1,6 @@
 // One bath: the real tub and the pretend world, and how a move passes from one to the other.
-import ./audience { announced, names_roles_rightly, narrated, unexplained }
-import ./beats { Beat, is_explained }
+import ./audience { announced, names_roles_rightly, narrated, uninterpreted }
+import ./beats { Beat, is_interpreted }
 import ./conversation { Temper }
 import ./counterparts
 import ./explaining { Offer }
@@ -36,7 +36,7 @@ pub type Game {
   pub readonly is_over: Bool = false,
 }
   // Everything that has happened to a cast thing has had its own event or recasting.
-  claim unexplained(@stage.history).is_empty()
+  claim uninterpreted(@stage.history).is_empty()
 
 pub fn Game.new(seed: Int?) -> Game { Game { bath: Tub(seed), plot: Plot(seed) } }
 
@@ -86,8 +86,8 @@ pub fn Game.play(edit self, reading: Reading) -> List<Beat> {
     == narrated(old @stage.history)
       + if reading.move is :act(act) { (old @bath).after(act).reports } else { [] }
 
-  // No change to a cast thing goes unexplained.
-  claim explains_every_change(old self, @bath, result)
+  // No change to a cast thing goes uninterpreted.
+  claim interprets_every_change(old self, @bath, result)
 
   claim tells_all(old @stage, @stage, result)
 
@@ -128,10 +128,10 @@ spec fn tells_all(earlier: Stage, later: Stage, reply: [Beat]) -> Bool {
     and every thing: Thing { later.roles.get(thing) == announced(heard, thing) }
 }
 
-spec fn explains_every_change(earlier: Game, later: Tub, told: [Beat]) -> Bool {
+spec fn interprets_every_change(earlier: Game, later: Tub, told: [Beat]) -> Bool {
   every thing: Thing {
     if earlier.stage.roles.has(thing) and earlier.bath.state(thing) != later.state(thing) {
-      is_explained(told, thing, later.state(thing))
+      is_interpreted(told, thing, later.state(thing))
     }
   }
 }
@@ -140,7 +140,7 @@ spec fn explains_every_change(earlier: Game, later: Tub, told: [Beat]) -> Bool {
 fn Game.act(edit self, act: Act) -> List<Beat> {
   claim @bath == (old @bath).after(act).tub
   claim narrated(@stage.history) == narrated(old @stage.history) + (old @bath).after(act).reports
-  claim explains_every_change(old self, @bath, result)
+  claim interprets_every_change(old self, @bath, result)
   claim @stage.taken == old @stage.taken + result
 
   if act is :put(thing, _) | :handle(thing, _) { @last_named = thing }
@@ -154,7 +154,7 @@ fn Game.act(edit self, act: Act) -> List<Beat> {
 
 fn Game.undergo(edit self, outcome: Outcome) -> List<Beat> {
   proved require reports_every_change(@bath, outcome)
-  claim @bath == outcome.tub and explains_every_change(old self, @bath, result)
+  claim @bath == outcome.tub and interprets_every_change(old self, @bath, result)
   claim every thing: Thing { @stage.roles.has(thing) == (old @stage.roles).has(thing) }
   claim narrated(@stage.history) == narrated(old @stage.history) + outcome.reports
   claim @stage.taken == old @stage.taken + result

@@ -1,6 +1,6 @@
 // How Nell gives whatever really happens a meaning in the story.
-import ./audience { narrated, unexplained }
-import ./beats { Event, explained_by, is_explained }
+import ./audience { narrated, uninterpreted }
+import ./beats { Event, interpreted_by, is_interpreted }
 import ./reports { Effect, Happening, Report }
 import ./roles { Kind, Role }
 import ./stage { Stage }
@@ -9,12 +9,12 @@ import ./tub { Tub }
 
 // Adds the reports to the stage, and then what Nell makes of them.
 pub fn witness(edit stage: Stage, bath: Tub, seen: [Report]) {
-  proved require unexplained(stage.history).is_empty()
-  claim unexplained(stage.history).is_empty()
+  proved require uninterpreted(stage.history).is_empty()
+  claim uninterpreted(stage.history).is_empty()
   claim narrated(stage.history) == narrated(old stage.history) + seen
   claim every report in seen {
     if report is :happened(each) and (old stage.roles).has(each.thing) {
-      is_explained(stage.pending, each.thing, each.after)
+      is_interpreted(stage.pending, each.thing, each.after)
     }
   }
 
@@ -22,24 +22,24 @@ pub fn witness(edit stage: Stage, bath: Tub, seen: [Report]) {
 
   for at, report in seen {
     invariant narrated(stage.history) == narrated(old stage.history) + seen[..at]
-    invariant unexplained(stage.history) + to_explain(seen[at..], old stage)
-      == to_explain(seen, old stage)
+    invariant uninterpreted(stage.history) + to_interpret(seen[at..], old stage)
+      == to_interpret(seen, old stage)
 
     stage.add(:real(report))
   }
 
   for at, report in seen {
     invariant narrated(stage.history) == narrated(old stage.history) + seen
-    invariant unexplained(stage.history) == to_explain(seen[at..], old stage)
+    invariant uninterpreted(stage.history) == to_interpret(seen[at..], old stage)
     invariant every thing: Thing { stage.roles.has(thing) == (old stage.roles).has(thing) }
     invariant every done in seen[..at] {
       if done is :happened(each) and (old stage.roles).has(each.thing) {
-        is_explained(stage.pending, each.thing, each.after)
+        is_interpreted(stage.pending, each.thing, each.after)
       }
     }
 
     match report {
-      :happened(happening) => explain(edit stage, bath, happening)
+      :happened(happening) => interpret(edit stage, bath, happening)
       :refused(thing, obstacle) if stage.roles.get(thing) is some(role) =>
         stage.add(:excuse(role, obstacle))
       else => {}
@@ -48,28 +48,28 @@ pub fn witness(edit stage: Stage, bath: Tub, seen: [Report]) {
 }
 
 // What the reports say happened to things that have a role.
-spec fn to_explain(seen: [Report], stage: Stage) -> [Happening] {
+spec fn to_interpret(seen: [Report], stage: Stage) -> [Happening] {
   first = seen.first() else return []
-  rest = to_explain(seen[1..], stage)
+  rest = to_interpret(seen[1..], stage)
   if first is :happened(each) and stage.roles.has(each.thing) { [each] + rest } else { rest }
 }
 
-fn explain(edit stage: Stage, bath: Tub, happening: Happening) {
+fn interpret(edit stage: Stage, bath: Tub, happening: Happening) {
   proved require narrated(stage.history).has(:happened(happening))
   proved require if stage.roles.has(happening.thing) {
-    unexplained(stage.history).first() == happening
+    uninterpreted(stage.history).first() == happening
   }
 
   claim stage.only_talked_since(old stage)
-  claim unexplained(stage.history)
+  claim uninterpreted(stage.history)
     == if (old stage.roles).has(happening.thing) {
-      unexplained(old stage.history)[1..]
+      uninterpreted(old stage.history)[1..]
     } else {
-      unexplained(old stage.history)
+      uninterpreted(old stage.history)
     }
 
   claim if (old stage.roles).has(happening.thing) {
-    is_explained(stage.pending, happening.thing, happening.after)
+    is_interpreted(stage.pending, happening.thing, happening.after)
   }
 
   claim every beat in old stage.pending { stage.pending.has(beat) }
@@ -85,7 +85,7 @@ fn explain(edit stage: Stage, bath: Tub, happening: Happening) {
     stage.add(:event(Event { happening, role, other, recalled }))
   }
 
-  prove stage.pending.last() is some(beat) and explained_by(beat) == happening
+  prove stage.pending.last() is some(beat) and interpreted_by(beat) == happening
   match (happening.before.place, happening.after.place) {
     (:chin, :chin) => {}
     (:chin, _) => stage.add(:dethroned)

@@ -1,4 +1,4 @@
-import ./beats { Beat, explained_by }
+import ./beats { Beat, interpreted_by }
 import ./reports { Act }
 import ./roles
 
@@ -51,6 +51,6 @@ test "each happening to a cast thing is explained exactly once" (
   told = beats_after(cast, acts)
   for beat in told {
     :real(:happened(happening)) = beat else continue
-    expect told.count(each => explained_by(each) == happening) == told.count(each => each == beat)
+    expect told.count(each => interpreted_by(each) == happening) == told.count(each => each == beat)
   }
 }

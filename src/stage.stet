@@ -1,7 +1,7 @@
 // Who plays what, and the beats that are waiting to be told. They share a type so that a role
 // can't change without a beat that announces it, or leave its mishaps and reasons behind.
 import ./audience {
-  announced, gives_reasons_rightly, has_happened, names_roles_rightly, narrated, unexplained,
+  announced, gives_reasons_rightly, has_happened, names_roles_rightly, narrated, uninterpreted,
 }
 import ./beats { Beat, Casting, Origin }
 import ./reasons { Reasons }
@@ -40,7 +40,7 @@ pub type Stage {
 pub spec fn Stage.only_talked_since(self, earlier: Stage) -> Bool {
   @taken == earlier.taken
     and narrated(@history) == narrated(earlier.history)
-    and unexplained(@history).size <= unexplained(earlier.history).size
+    and uninterpreted(@history).size <= uninterpreted(earlier.history).size
 }
 
 // A spare thing may have been cast since then, but nobody has lost or changed a role.
