@@ -7,16 +7,17 @@ test "every tale can be cast, whatever the player has done with the things" {
     }
   }
 
-  needed = Part.all.filter(
-    part => part.is_regular or tale.any(scene => part == scene.lead or part == scene.other)
+  needed = Character.all.filter(
+    character => character.is_regular
+      or tale.any(scene => character == scene.lead or character == scene.other)
   )
-  for part in needed { company.fill(edit stage, part, tale) }
-  for part in needed {
-    expect company.actor(part) is some(thing) and stage.roles.has(thing)
+  for character in needed { company.fill(edit stage, character, tale) }
+  for character in needed {
+    expect company.actor(character) is some(thing) and stage.roles.has(thing)
   }
 }
 
-test "the player's own monster gets the kraken's part" {
+test "the player's own monster gets to be the kraken" {
   var stage = Stage(), company = Company()
   stage.cast(:comb, Role("shark"), :players_idea)
   company.fill(edit stage, :kraken, [])
@@ -31,7 +32,7 @@ test "a best friend who is a dragon stays one" {
   expect stage.player_of("dragon") == :bottle and stage.player_of("other dragon") == :washcloth
 }
 
-test "a part follows its role to another thing" {
+test "a character follows its role to another thing" {
   var stage = Stage(), company = Company()
   company.fill(edit stage, :ship, [])
   stage.cast(:cup, Role("ship"), :players_idea)

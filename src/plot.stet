@@ -9,7 +9,7 @@ import ./reports { Act }
 import ./roles { Role }
 import ./speech { Form, Speech }
 import ./stage { Stage }
-import ./tales { Part, Scene }
+import ./tales { Character, Scene }
 import ./things { Thing }
 import ./tub { Tub }
 import ./wording
@@ -105,7 +105,7 @@ pub fn Plot.carry_on_or_pause(edit self, edit stage: Stage, bath: Tub) -> Bool {
   is_new
 }
 
-// Call this after the player has recast something, which may have left a part empty.
+// Call this after the player has recast something, which may have left a character uncast.
 pub fn Plot.keep_scene_cast(edit self, edit stage: Stage) {
   claim stage.only_talked_since(old stage)
 
@@ -123,8 +123,8 @@ fn Plot.has_friend(self, stage: Stage) -> Bool {
 }
 
 // Until the player has invented the friend, its actor is the thing that Nell is holding up.
-fn Plot.actor(self, part: Part, stage: Stage) -> Thing {
-  @company.actor(part) else @company.audition(stage, part, @tales_left[0])
+fn Plot.actor(self, character: Character, stage: Stage) -> Thing {
+  @company.actor(character) else @company.audition(stage, character, @tales_left[0])
 }
 
 // What "it" means once Nell has made her request, which follows the setup if the scene is new.

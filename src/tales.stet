@@ -1,21 +1,21 @@
-// The stories that Nell has in mind. They're written for parts and not for things or roles, so they
-// carry on through any recasting.
+// The stories that Nell has in mind. They're written for characters and not for things or roles, so
+// they carry on through any recasting.
 import ./reports { Handling }
 import ./things { Thing }
 
 // Nell casts `prop` as `role` unless the player has had a better idea. A regular is in every tale.
-pub table Part | role: Str = name | prop: Thing | is_regular: Bool = false {
-  ship         | _                | :sponge     | true
-  captain      | _                | :duck       | true
-  friend       | "dentist"        | :bottle     | true
-  treasure     | _                | :soap
-  kraken       | _                | :washcloth
-  princess     | _                | :comb
-  tower        | _                | :cup
-  witch        | _                | :washcloth
-  dragon       | _                | :washcloth
-  cake         | "birthday cake"  | :soap
-  whale        | _                | :cup
+pub table Character | role: Str = name | prop: Thing | is_regular: Bool = false {
+  ship              | _                | :sponge     | true
+  captain           | _                | :duck       | true
+  friend            | "dentist"        | :bottle     | true
+  treasure          | _                | :soap
+  kraken            | _                | :washcloth
+  princess          | _                | :comb
+  tower             | _                | :cup
+  witch             | _                | :washcloth
+  dragon            | _                | :washcloth
+  cake              | "birthday cake"  | :soap
+  whale             | _                | :cup
 }
 
 // What the player has to do. `board` puts the lead on the other.
@@ -34,8 +34,8 @@ pub type Goal =
 // The blanks are $lead, $other, $thing (the lead's real name), $you and $password.
 pub data Scene {
   goal: Goal,
-  lead: Part,
-  other: Part = :ship,
+  lead: Character,
+  other: Character = :ship,
   setup: Text,
   request: Text,
   payoff: Text,
