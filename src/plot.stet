@@ -220,11 +220,10 @@ pub fn Plot.judge(self, stage: Stage, said: Speech, objection: Objection?) -> An
   otherwise: Answer = if objection is some(found) { :wrong(found) } else { :unrelated }
   scene = @open_scene() else return otherwise
   lead = @actor(scene.lead, stage)
-  heard = said.words.join(" ")
-  is_remark = objection is none and said.form is :remark(_) and not heard.is_empty()
+  is_remark = objection is none and said.form is :remark(_) and not said.words.is_empty()
   match scene.goal {
     :coin_password if is_remark => :right
-    :give_password if objection is none and " {heard} ".contains(" {@password} ") => :right
+    :give_password if objection is none and words.has_phrase(said.words, @password) => :right
     :give_password if is_remark => :wrong(:wrong_password(@password))
     :roll_call if stage.roles.get(lead) is some(role) => {
       names_it = gives_the_name(said.words, role)
@@ -268,10 +267,15 @@ pub fn Plot.accept(edit self, edit stage: Stage, bath: Tub, said: Speech) {
   @finish(edit stage, scene, bath)
 }
 
-// Each introduction ends in a space, so it's only dropped if a word follows.
+// An introduction is only dropped if a word follows it.
 fn password_in(said: [Text]) -> Text {
-  line = said.join(" ")
-  " {line}".cut_text(" password is ").1 else line.trim_prefix("it is ")
+  start = match words.find_phrase(said, "password is") {
+    some(at) if at + 2 < said.size => at + 2
+    _ if said is ["it", "is", _, ..] => 2
+    else => 0
+  }
+
+  said[start..].join(" ")
 }
 
 fn Plot.finish(edit self, edit stage: Stage, scene: Scene, bath: Tub) {

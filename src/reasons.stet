@@ -39,8 +39,8 @@ pub fn Explanation.memory(self) -> Text { "{@title} {@mishap.kind.words} because
 
 // How early the reason has the role's whole name, as "the captain's hat" has.
 fn Explanation.find(self, role: Role) -> Int? {
-  said = " {words.split(@reason).join(" ")} "
-  [" {role.name} ", " {role.name}'s "].filter_map(name => said.find_bytes(name)).min()
+  said = words.split(@reason)
+  [role.name, "{role.name}'s"].filter_map(name => words.find_phrase(said, name)).min()
 }
 
 // Of "the pirate" and "the pirate ship", which begin at the same word, it's the longer.

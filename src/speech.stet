@@ -344,7 +344,7 @@ pub fn word_for_made_up(said: [Text]) -> Str? {
   none
 }
 
-pub fn says_no_such_thing(said: [Text]) -> Bool { " {said.join(" ")} ".contains(" no such thing ") }
+pub fn says_no_such_thing(said: [Text]) -> Bool { words.has_phrase(said, "no such thing") }
 
 fn has_real_name(phrase: [Text]) -> Bool { phrase.any(word => names.real_thing(word) is not none) }
 

@@ -105,9 +105,22 @@ pub fn without(words: [Text], unwanted: [Str]) -> List<Text> {
   words.filter(word => not unwanted.has(word))
 }
 
-// The words, with `stand_in` wherever a run of them spells the phrase.
+// With a space at each end, a phrase can only match whole words. Searching the text is quick even
+// if a role's name runs to thousands of words.
+fn padded(phrase: Str) -> Text { " {phrase} " }
+
+// Where the first run of words that spells the phrase begins.
+pub fn find_phrase(words: [Text], phrase: Str) -> Int? {
+  text = padded(words.join(" "))
+  text[..(try text.find_bytes(padded(phrase)))].count(" ")
+}
+
+pub fn has_phrase(words: [Text], phrase: Str) -> Bool { find_phrase(words, phrase) is not none }
+
+// The words, with `stand_in` wherever a run of them spells the phrase, unless that run comes
+// straight after one that was replaced.
 pub fn replaced(words: [Text], phrase: Str, stand_in: Str) -> List<Text> {
-  " {words.join(" ")} ".replace(" {phrase} ", " {stand_in} ").words().map(word => "{word}")
+  padded(words.join(" ")).replace(padded(phrase), padded(stand_in)).words().map(word => "{word}")
 }
 
 expect split("  It's NOT a sponge!") == ["it", "is", "not", "a", "sponge"]
@@ -117,3 +130,7 @@ expect split("Zoë\u{1b}$$ ''") == ["zoë"]
 
 expect pieces("Zoë, AND then sand-pie - oh…").map(piece => piece.words.join(" "))
   == ["zoë", "sand pie", "oh"]
+
+expect find_phrase(split("the pirate ships and a pirate ship"), "pirate ship") == 5
+expect find_phrase(split("pirate ship"), "pirate ship") == 0
+expect find_phrase([], "ship") == none
