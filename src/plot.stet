@@ -1,19 +1,16 @@
 // How far the story has got, and what Nell wants next.
 import random
+import ./answers
 import ./company { Company }
-import ./hedges
-import ./names { key_words }
 import ./objections { Objection }
-import ./phrases
 import ./reports { Act }
-import ./roles { Role }
 import ./speech { Form, Speech }
 import ./stage { Stage }
 import ./tales { Character, Scene }
 import ./things { Thing }
 import ./tub { Tub }
 import ./wording
-import ./words { articles, has_any }
+import ./words
 
 pub type Plot {
   tales_left: List<List<Scene>>,
@@ -175,29 +172,11 @@ pub fn Plot.see(edit self, edit stage: Stage, bath: Tub, act: Act) {
   if is_done { @finish(edit stage, scene, bath) }
 }
 
-// When Nell has asked what a thing is, a bare "a robot" casts it, and "I don't know" leaves it to
-// her.
+// When Nell has asked what a thing is, a mere remark may cast it.
 pub fn Plot.implied_casting(self, stage: Stage, said: Speech) -> Form? {
   scene = try @open_scene()
   if scene.goal is not :invent or said.form is not :remark(_) { return none }
-  lead = @actor(scene.lead, stage)
-  role = try said.as_role
-  if leaves_it_to_her(said.words) { return :statement(lead, Role(scene.lead.role)) }
-  if is_sentence(said.words) or hedges.is_small_talk(said.words) { return none }
-  if phrases.cut(stage, said.line).any(phrase => phrase.mood is :warning) { return none }
-  :statement(lead, role)
-}
-
-fn leaves_it_to_her(said: [Text]) -> Bool {
-  has_any(said, ["no", "know", "dunno", "you"])
-    or said is ["i", "am", "not", "sure"] | ["not", "sure"]
-}
-
-// An article inside gives away "we need a shark", but not "captain of the guard".
-fn is_sentence(said: [Text]) -> Bool {
-  has_any(said, ["is", "am", "are", "be", "we're", "they're"])
-    or has_any(said, ["it", "its", "this", "that"])
-    or (has_any(said[1..], articles) and not said.has("of"))
+  :statement(@actor(scene.lead, stage), try answers.friend_in(stage, said, scene.lead.role))
 }
 
 // What some words amount to, given the question that Nell has asked.
@@ -226,7 +205,7 @@ pub fn Plot.judge(self, stage: Stage, said: Speech, objection: Objection?) -> An
     :give_password if objection is none and words.has_phrase(said.words, @password) => :right
     :give_password if is_remark => :wrong(:wrong_password(@password))
     :roll_call if stage.roles.get(lead) is some(role) => {
-      names_it = gives_the_name(said.words, role)
+      names_it = answers.gives_the_name(said.words, role)
         and said.form is :remark(_) | :statement(_, _) | :identity(_, _, true)
 
       // The player may be telling the thing itself: "You are the captain!"
@@ -236,20 +215,6 @@ pub fn Plot.judge(self, stage: Stage, said: Speech, objection: Objection?) -> An
     }
     else => otherwise
   }
-}
-
-// Any word of the name will do, unless the name comes straight after "not".
-fn gives_the_name(said: [Text], role: Role) -> Bool {
-  keys = key_words(role.name)
-  name = Set.of(words.split(role.name))
-  var is_denied = false
-  for at, word in said {
-    if keys.has(word) and not is_denied { return true }
-    is_its_article = articles.has(word) and said.get(at - 1) == "not"
-    is_denied = word == "not" or is_its_article or (is_denied and name.has(word))
-  }
-
-  false
 }
 
 pub fn Plot.wants_an_idea(self) -> Bool { @open_scene()?.goal is some(:invent | :coin_password) }
@@ -263,19 +228,8 @@ pub fn Plot.wants_the_password(self) -> Bool { @open_scene()?.goal == :give_pass
 // Finishes the scene, given an answer that was judged right.
 pub fn Plot.accept(edit self, edit stage: Stage, bath: Tub, said: Speech) {
   scene = @open_scene() else panic("only an open scene has a right answer")
-  if scene.goal is :coin_password { @password = password_in(said.words) }
+  if scene.goal is :coin_password { @password = answers.password_in(said.words) }
   @finish(edit stage, scene, bath)
-}
-
-// An introduction is only dropped if a word follows it.
-fn password_in(said: [Text]) -> Text {
-  start = match words.find_phrase(said, "password is") {
-    some(at) if at + 2 < said.size => at + 2
-    _ if said is ["it", "is", _, ..] => 2
-    else => 0
-  }
-
-  said[start..].join(" ")
 }
 
 fn Plot.finish(edit self, edit stage: Stage, scene: Scene, bath: Tub) {
