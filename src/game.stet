@@ -1,6 +1,7 @@
 // One bath: the real tub and the pretend world, and how a move passes from one to the other.
 import ./audience { announced, names_roles_rightly, narrated, uninterpreted }
 import ./beats { Beat, is_interpreted }
+import ./context { Context }
 import ./conversation { Temper }
 import ./counterparts
 import ./explaining { Offer }
@@ -51,21 +52,25 @@ pub fn Game.begin(edit self) -> List<Beat> {
   @stage.take_beats()
 }
 
+fn Game.context(self) -> Context {
+  Context { stage: @stage, last_named: @last_named, has_beard: @bath.has_beard() }
+}
+
 pub fn Game.understand(self, line: Str) -> Reading {
   if explaining.read(@stage, line) is some(offer) {
-    said = speech.read(@stage, @last_named, line)
+    said = speech.read(@context(), line)
     is_an_answer = @plot.is_exact_answer(@stage, said)
     return Reading { move: if is_an_answer { :speak(said, true) } else { :explain(offer) } }
   }
 
   reading = if @plot.wants_an_idea() {
-    moves.read_answer(@stage, @last_named, line)
+    moves.read_answer(@context(), line)
   } else {
-    moves.read(@stage, @last_named, line)
+    moves.read(@context(), line)
   }
 
   if reading.move is :act(_) | :muddled(_) and @apologizes_first(line) {
-    return Reading { move: :speak(speech.read(@stage, @last_named, line), false) }
+    return Reading { move: :speak(speech.read(@context(), line), false) }
   }
 
   reading
@@ -74,7 +79,7 @@ pub fn Game.understand(self, line: Str) -> Reading {
 // Whether the line has an apology that she's owed, with no command before it.
 fn Game.apologizes_first(self, line: Str) -> Bool {
   opening = @temper.owed_apology_in(line) else return false
-  moves.read(@stage, @last_named, opening).move is :speak(_, _)
+  moves.read(@context(), opening).move is :speak(_, _)
 }
 
 pub fn Game.play(edit self, reading: Reading) -> List<Beat> {
@@ -202,14 +207,13 @@ fn Game.hear(edit self, take said: Speech, is_marked: Bool) {
   claim @stage.only_talked_since(old @stage)
 
   if @temper.accept_apology(edit @stage, said) { return @hear_beside_an_apology(said.line) }
-  divided = parts.divide(said, @stage, @bath.has_beard(), @last_named)
+  divided = parts.divide(@context(), said)
   if not @plot.is_exact_answer(@stage, said) {
     [only] = divided else return @hear_parts(divided)
     said.form = only.form
   }
 
-  if objection_to(said, @stage, @bath.has_beard()) is none
-      and @plot.implied_casting(@stage, said) is some(form) {
+  if objection_to(@context(), said) is none and @plot.implied_casting(@stage, said) is some(form) {
     said.form = form
   }
 
@@ -230,9 +234,9 @@ fn Game.hear(edit self, take said: Speech, is_marked: Bool) {
 fn Game.hear_beside_an_apology(edit self, line: Str) {
   claim @stage.only_talked_since(old @stage)
 
-  rest = speech.read(@stage, none, conversation.without_apologies(line))
-  asserted = parts.divide(rest, @stage, @bath.has_beard(), none)
-    .filter(part => conversation.is_asserted(@stage, part))
+  context = @context().about(none)
+  rest = speech.read(context, conversation.without_apologies(line))
+  asserted = parts.divide(context, rest).filter(part => conversation.is_asserted(@stage, part))
   if @first_slip(asserted) is some(objection) { @object(objection) }
 }
 
@@ -244,7 +248,7 @@ fn Game.hear_parts(edit self, heard: [Speech]) {
   if @temper.is_sulking() { return }
   for part in heard {
     // After "the comb is a shark", "it is hungry" is talk, though it would have cast a spare comb.
-    said = speech.read(@stage, part.form.topic(), part.line)
+    said = speech.read(@context().about(part.form.topic()), part.line)
     is_statement = part.form.says_who_is_who() and said.form.says_who_is_who()
     may_answer = is_statement or @plot.is_exact_answer(@stage, said) or @plot.wants_the_password()
     match @judge(said) {
@@ -259,7 +263,7 @@ fn Game.hear_parts(edit self, heard: [Speech]) {
 fn Game.first_slip(self, heard: [Speech]) -> Objection? {
   for said in heard {
     // Harmless words don't count as a wrong answer to a question of Nell's.
-    if objection_to(said, @stage, @bath.has_beard()) is none { continue }
+    if objection_to(@context(), said) is none { continue }
     if @judge(said) is :wrong(objection) { return objection }
   }
 
@@ -278,7 +282,7 @@ fn Game.hear_reason(edit self, offer: Offer) {
   // No reason changes a role, whatever it says.
   claim @stage.roles == old @stage.roles
 
-  match verdicts.judge(offer, @stage, @bath.has_beard(), @last_named) {
+  match verdicts.judge(@context(), offer) {
     :wrong(objection) => @object(objection)
     _ if @temper.is_sulking() => {}
     :never_happened => @stage.add(:nell("But that hasn't HAPPENED."))
@@ -306,7 +310,7 @@ fn Game.object(edit self, objection: Objection) {
 }
 
 fn Game.judge(self, said: Speech) -> Answer {
-  @plot.judge(@stage, said, objection_to(said, @stage, @bath.has_beard()))
+  @plot.judge(@stage, said, objection_to(@context(), said))
 }
 
 fn Game.reply(edit self, said: Speech) {

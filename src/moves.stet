@@ -1,5 +1,6 @@
 // Reads one line of the player's.
 import ./commands
+import ./context { Context }
 import ./explaining { Offer }
 import ./hedges
 import ./names { Muddle }
@@ -7,8 +8,6 @@ import ./objections
 import ./phrases { Phrase }
 import ./reports { Act }
 import ./speech { Speech }
-import ./stage { Stage }
-import ./things { Thing }
 import ./words
 
 pub type Move =
@@ -40,16 +39,16 @@ pub const help: List<Text> = [
 // Only a line's first command is carried out.
 pub data Reading { move: Move, has_more_commands: Bool = false }
 
-pub fn read(stage: Stage, last_named: Thing?, line: Str, is_an_answer: Bool = false) -> Reading {
-  reader = Reader { stage, last_named, line }
+pub fn read(context: Context, line: Str, is_an_answer: Bool = false) -> Reading {
+  reader = Reader { context, line }
   if speech.is_marked(line) { return Reading { move: :speak(reader.speech(), true) } }
   typed = words.split(line)
   if typed.is_empty() { return Reading { move: :hint } }
   is_sentence = words.has_any(typed, ["is", "am", "are"])
-  all: List<Phrase> = if is_sentence { [] } else { phrases.cut(stage, line) }
+  all: List<Phrase> = if is_sentence { [] } else { phrases.cut(context.stage, line) }
   if reader.first_command(all) is some(reading) { return reading }
 
-  plain = commands.plain_words(stage, line)
+  plain = commands.plain_words(context.stage, line)
   if game_command(plain) is some(move) { return Reading { move } }
   if reader.as_a_hedged_command() is some(move) { return Reading { move } }
   said = reader.speech()
@@ -71,18 +70,18 @@ pub fn read(stage: Stage, last_named: Thing?, line: Str, is_an_answer: Bool = fa
 
 // Reads a line while Nell is waiting for the player to make something up. It's speech if it would
 // be with its hedges, as "maybe splash" is, or without them, as "maybe the sponge" is.
-pub fn read_answer(stage: Stage, last_named: Thing?, line: Str) -> Reading {
-  whole = read(stage, last_named, line, is_an_answer: true)
+pub fn read_answer(context: Context, line: Str) -> Reading {
+  whole = read(context, line, is_an_answer: true)
   plain = hedges.dropped_from(line)
   if plain == line { return whole }
   is_marked = speech.is_marked(line) or speech.is_marked(plain)
-  if read(stage, last_named, plain, is_an_answer: true).move is :speak(said, _) {
+  if read(context, plain, is_an_answer: true).move is :speak(said, _) {
     return Reading { move: :speak(said, is_marked) }
   }
 
   :speak(hedged, _) = whole.move else return whole
   if hedged.is_mere_talk { return whole }
-  Reading { move: :speak(speech.read(stage, last_named, plain), is_marked) }
+  Reading { move: :speak(speech.read(context, plain), is_marked) }
 }
 
 fn game_command(typed: [Text]) -> Move? {
@@ -121,14 +120,14 @@ fn is_command(phrase: Phrase) -> Bool {
     or (phrase.conjunction is not none and phrase.words is [_, "the" | "it", ..])
 }
 
-data Reader { stage: read Stage, last_named: Thing?, line: Str }
+data Reader { context: Context, line: Str }
 
-fn Reader.speech(self) -> Speech { speech.read(@stage, @last_named, @line) }
+fn Reader.speech(self) -> Speech { speech.read(@context, @line) }
 
 // Only the line's own punctuation shows that "Admiral" is a hedge, or that the rest is quoted.
 fn Reader.as_a_hedged_command(self) -> Move? {
   if @line.has('"') { return none }
-  hedged_command(commands.plain_words(@stage, hedges.dropped_from(@line)))
+  hedged_command(commands.plain_words(@context.stage, hedges.dropped_from(@line)))
 }
 
 // A command may follow a comma, as in "aye aye, push the ship", but "whales swim and splash" is
@@ -204,7 +203,7 @@ fn Reader.other_command(self, typed: [Text]) -> Move? {
 
 // How many of the later phrases it takes to finish the name in "sink the big, old, black piano".
 fn Reader.rest_of_a_name(self, typed: [Text], later: [Phrase]) -> Int {
-  if not commands.ends_inside_a_name(@stage, typed) { return 0 }
+  if not commands.ends_inside_a_name(@context.stage, typed) { return 0 }
   for at, phrase in later {
     may_go_on = phrase.words is [first, ..] and commands.can_begin_a_command(first)
     if not may_go_on or phrase.mood is not :plain or is_command(phrase) { return at }
@@ -216,7 +215,7 @@ fn Reader.rest_of_a_name(self, typed: [Text], later: [Phrase]) -> Int {
 
 // The phrases after a command may supply what it lacks, but never replace what it has.
 fn Reader.hand_command(self, typed: [Text], later: [Phrase]) -> Move? {
-  var own = commands.with_real_names(@stage, typed)
+  var own = commands.with_real_names(@context.stage, typed)
 
   // "Put the princess in the tower" needs its destination, even if that's all one role's name.
   if own is [.., "put", "the", _] and late_destination(own, later) is none { own = typed }
@@ -264,7 +263,7 @@ fn late_destination(command: [Text], later: [Phrase]) -> read Phrase? {
 fn Reader.finishes_a_name(self, phrase: [Text]) -> Bool {
   name = phrase[..phrase.find_where(word => commands.prepositions.has(word)) else phrase.size]
   if name.size > 2 or words.has_any(name, words.articles) { return false }
-  _ = names.find(@stage, @last_named, name) catch _ { return false }
+  _ = @context.find(name) catch _ { return false }
   true
 }
 
@@ -273,17 +272,13 @@ fn Reader.finishes_a_name(self, phrase: [Text]) -> Bool {
 fn Reader.casts_a_spare_thing(self, typed: [Text]) -> Bool {
   at = typed.find("make") else return false
   commands.only_leads_in(typed[..at])
-    and speech.read(@stage, @last_named, typed[at..].join(" ")).form is :proposal(thing, _)
-    and not @stage.roles.has(thing)
+    and speech.read(@context, typed[at..].join(" ")).form is :proposal(thing, _)
+    and not @context.stage.roles.has(thing)
 }
 
 fn Reader.act(self, typed: [Text]) -> Move? {
   if @casts_a_spare_thing(typed) { return none }
-  act = commands.read_act(
-    @stage,
-    typed,
-    phrase => names.find(@stage, @last_named, phrase),
-  ) catch muddle {
+  act = commands.read_act(@context.stage, typed, phrase => @context.find(phrase)) catch muddle {
     return :muddled(muddle)
   }
 

@@ -5,6 +5,7 @@ import ./playing {
 }
 import ./reports { Spot }
 import ./speech { Form }
+import ./things { Thing }
 
 fn move(line: Str) -> Move { game_after(["launch the ship"]).understand(line).move }
 

@@ -1,4 +1,5 @@
 // When Nell objects to what the player says.
+import ./context { Context }
 import ./names { key_words, real_thing }
 import ./parts
 import ./roles { Role }
@@ -40,21 +41,22 @@ const grown_up_words: [Str] = [
   "hair", "homework",
 ]
 
-pub fn objection_to(said: Speech, stage: Stage, has_beard: Bool) -> Objection? {
+pub fn objection_to(context: Context, said: Speech) -> Objection? {
   // Naming a role that's being played is fine for the thing that plays it, and for no other.
   claim if said.form is :statement(thing, role) {
-    every holder, played in stage.roles {
+    every holder, played in context.stage.roles {
       if played.name == role.name { (result is none) == (holder == thing) }
     }
   }
 
   // Denying it is fine for every other thing, and not for that one.
   claim if said.form is :denial(thing, role) {
-    every holder, played in stage.roles {
+    every holder, played in context.stage.roles {
       if played.name == role.name { (result is none) == (holder != thing) }
     }
   }
 
+  Context { stage, has_beard, .. } = context
   match said.form {
     :statement(thing, role) => to_statement(stage, thing, role)
     :proposal(thing, role) => to_real_name(stage, thing, role)

@@ -1,21 +1,21 @@
 // Divides a spoken line into the parts that Nell judges by themselves.
+import ./context { Context }
 import ./hedges
 import ./names
-import ./objections { Objection, denies_the_story, objection_to }
+import ./objections { denies_the_story, objection_to }
 import ./roles { Role }
 import ./speech { Speech }
 import ./stage { Stage }
-import ./things { Thing }
 import ./words { Piece, articles, has_any }
 
 // A line that says nothing about who is who stays whole.
-pub fn divide(said: Speech, stage: Stage, has_beard: Bool, last_named: Thing?) -> List<Speech> {
+pub fn divide(context: Context, said: Speech) -> List<Speech> {
   if said.is_mere_talk { return [said] }
-  pieces = pieces_of(stage, said.line)
+  pieces = pieces_of(context.stage, said.line)
   if pieces.size < 2 { return [said] }
   verb_at = pieces.find_where(piece => speech.has_verb(piece.words)) else return [said]
 
-  var divider = Divider { line: said.line, pieces, stage, has_beard, last_named }
+  var divider = Divider { context, line: said.line, pieces }
   opening = divider.start_of_sentence(verb_at)
   var parts = List.filled_by(opening, at => divider.read(at, at + 1))
   var start = opening, has_statement = false
@@ -25,8 +25,8 @@ pub fn divide(said: Speech, stage: Stage, has_beard: Bool, last_named: Thing?) -
     has_statement = has_statement or is_about_who_is_who(part)
 
     // After mere talk, "that's a shame" points at nothing.
-    divider.last_named = if has_statement {
-      part.form.topic() else divider.last_named
+    divider.context.last_named = if has_statement {
+      part.form.topic() else divider.context.last_named
     } else {
       none
     }
@@ -78,19 +78,17 @@ fn spells(run: [Piece], name: [Piece]) -> Bool {
     and every at in 1..last { run[at].words == name[at].words }
 }
 
-data Divider { line: Str, pieces: [Piece], stage: read Stage, has_beard: Bool, last_named: Thing? }
+data Divider { context: Context, line: Str, pieces: [Piece] }
 
 fn Divider.read(self, start: Int, end: Int) -> Speech {
-  speech.read(@stage, @last_named, words.text_of(@pieces[start..end], @line))
+  speech.read(@context, words.text_of(@pieces[start..end], @line))
 }
-
-fn Divider.objection(self, said: Speech) -> Objection? { objection_to(said, @stage, @has_beard) }
 
 // A new role isn't right or wrong yet.
 fn Divider.is_right(self, said: Speech) -> Bool {
-  @objection(said) is none and match said.form {
-    :statement(thing, _) => @stage.roles.has(thing)
-    :proposal(thing, role) => @stage.player_of(role.name) == thing
+  objection_to(@context, said) is none and match said.form {
+    :statement(thing, _) => @context.stage.roles.has(thing)
+    :proposal(thing, role) => @context.stage.player_of(role.name) == thing
     else => said.form.says_who_is_who()
   }
 }
@@ -98,7 +96,10 @@ fn Divider.is_right(self, said: Speech) -> Bool {
 // Where the sentence with the line's first verb begins. What comes before it is talk, as in "ahoy
 // captain, the sponge is the ship".
 fn Divider.start_of_sentence(self, verb_at: Int) -> Int {
-  if @pieces[..verb_at].any(piece => denies_the_story(@stage, piece.words)) { return verb_at }
+  if @pieces[..verb_at].any(piece => denies_the_story(@context.stage, piece.words)) {
+    return verb_at
+  }
+
   if verb_at == 0 or not @has_its_whole_subject(verb_at) { return 0 }
   if @pieces[..verb_at].any(piece => has_any(piece.words, ["pretend", "suppose"])) { return 0 }
   if @pieces[verb_at - 1].words is [.., "now" | "instead" | "say"] { verb_at - 1 } else { verb_at }
@@ -116,7 +117,7 @@ fn Divider.has_its_whole_subject(self, verb_at: Int) -> Bool {
   not @is_after_and(verb_at)
     and (articles.has(first)
       or first is "i" | "you" | "pretend"
-      or names.is_in_a_role(@stage, first))
+      or names.is_in_a_role(@context.stage, first))
 }
 
 fn Divider.is_after_and(self, at: Int) -> Bool {
@@ -131,7 +132,7 @@ fn Divider.end_of_part(self, start: Int, verb_at: Int) -> Int {
   latest = @find(verb_at + 1, @pieces.size, speech.has_verb) else @pieces.size
   earliest = 1 + (@find(verb_at, latest, speech.can_end_a_statement) else verb_at)
   shortest = @read(start, earliest)
-  objection = @objection(shortest)
+  objection = objection_to(@context, shortest)
   if earliest == latest or @is_right(shortest) or objection is some(:taken(_, _) | :denied(_, _)) {
     return earliest
   }
@@ -177,8 +178,8 @@ fn Divider.stands_alone(self, at: Int) -> Bool {
   phrase = @pieces[at].words
   hedges.is_small_talk(phrase)
     or has_any(phrase, talking_words)
-    or names.exact_player(@stage, phrase) is not none
-    or (not @can_finish_a_role(phrase) and @objection(@read(at, at + 1)) is not none)
+    or names.exact_player(@context.stage, phrase) is not none
+    or (not @can_finish_a_role(phrase) and objection_to(@context, @read(at, at + 1)) is not none)
 }
 
 fn Divider.find(self, start: Int, end: Int, is_wanted: fn([Text]) -> Bool) -> Int? {
@@ -189,6 +190,6 @@ fn Divider.find(self, start: Int, end: Int, is_wanted: fn([Text]) -> Bool) -> In
 fn Divider.can_finish_a_role(self, phrase: [Text]) -> Bool {
   if phrase.size < 2 { return false }
   noun = phrase.last_items(if phrase is [.., "grown", "up"] { 2 } else { 1 })
-  is_known = speech.has_a_known_noun(@stage, noun)
-  is_known and not has_any(phrase, articles) and not denies_the_story(@stage, phrase)
+  is_known = speech.has_a_known_noun(@context.stage, noun)
+  is_known and not has_any(phrase, articles) and not denies_the_story(@context.stage, phrase)
 }

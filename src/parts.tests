@@ -9,7 +9,8 @@ import ./wording
 // The line's parts, with a bar between them.
 fn divided(line: Str) -> Text {
   stage = game_after(["launch the ship"]).stage
-  parts = divide(speech.read(stage, :duck, line), stage, true, :duck)
+  context = Context { stage, last_named: :duck, has_beard: true }
+  parts = divide(context, speech.read(context, line))
   parts.map(part => part.line).join(" | ")
 }
 

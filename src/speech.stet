@@ -1,5 +1,6 @@
 // Reads the lines that the player says aloud.
 import unicode
+import ./context { Context }
 import ./names
 import ./roles { Role }
 import ./stage { Stage }
@@ -91,10 +92,10 @@ pub fn is_marked(line: Str) -> Bool {
   line.trim().starts_with("\"") or speaking_verbs.has(words.split(line).first() else "")
 }
 
-pub fn read(stage: Stage, last_named: Thing?, line: Str) -> Speech {
+pub fn read(context: Context, line: Str) -> Speech {
   var said = words.split(line)
   if speaking_verbs.has(said.first() else "") { _ = said.remove(0) }
-  listener = Listener { stage, last_named, line }
+  listener = Listener { context, line }
   form = listener.form(said)
     else if said is ["pretend", _, ..] | ["let's" | "lets", "pretend", ..] {
       :supposition
@@ -105,11 +106,11 @@ pub fn read(stage: Stage, last_named: Thing?, line: Str) -> Speech {
   Speech { line, words: said, form, as_role: role_from(said, line) }
 }
 
-data Listener { stage: read Stage, last_named: Thing?, line: Str }
+data Listener { context: Context, line: Str }
 
 fn Listener.thing(self, phrase: [Text]) -> Thing? {
-  if names.exact_player(@stage, phrase) is some(thing) { return thing }
-  some(names.find(@stage, @last_named, without(phrase, articles))) catch muddle {
+  if names.exact_player(@context.stage, phrase) is some(thing) { return thing }
+  some(@context.find(without(phrase, articles))) catch muddle {
     if muddle is :unknown_name { @thing_by_part_of_its_name(phrase) } else { none }
   }
 }
@@ -118,11 +119,11 @@ fn Listener.thing(self, phrase: [Text]) -> Thing? {
 fn Listener.thing_by_part_of_its_name(self, phrase: [Text]) -> Thing? {
   end = phrase.find("one").map(at => at + 1) else phrase.size
   start = try phrase[..end].find_last_where(word => articles.has(word))
-  some(names.find(@stage, none, phrase[start + 1..end])) catch _ { none }
+  some(names.find(@context.stage, none, phrase[start + 1..end])) catch _ { none }
 }
 
 fn Listener.is_a_title(self, phrase: [Text]) -> Bool {
-  names.exact_player(@stage, phrase) is not none
+  names.exact_player(@context.stage, phrase) is not none
 }
 
 fn Listener.form(self, said: [Text]) -> Form? {
@@ -150,7 +151,7 @@ fn Listener.form(self, said: [Text]) -> Form? {
 // The name has to come first, since "who is steering the ship" doesn't ask who the ship is.
 fn Listener.question(self, asked: [Text]) -> Form? {
   thing = try @thing(asked)
-  if articles.has(asked[0]) or names.may_mean(@stage, thing, asked[0]) {
+  if articles.has(asked[0]) or names.may_mean(@context.stage, thing, asked[0]) {
     :question(thing)
   } else {
     none
@@ -196,12 +197,14 @@ fn Listener.sentence(self, said: [Text]) -> Form? {
     return if is_remark { none } else { :denial(thing, role) }
   }
 
-  if word_for_made_up(said) is not none and @stage.player_of(role.name) is none { return none }
+  if word_for_made_up(said) is not none and @context.stage.player_of(role.name) is none {
+    return none
+  }
 
-  current = @stage.roles.get(thing)
+  current = @context.stage.roles.get(thing)
   if not @is_plainly_a_role(noun_phrase) {
     // A name that the thing has already needs no capital, and may have words after it.
-    if has_real_name(name) and words.split(@stage.title(thing))[0] == noun_phrase[0] {
+    if has_real_name(name) and words.split(@context.stage.title(thing))[0] == noun_phrase[0] {
       return if @is_refusing(thing, opening) {
         :denial(thing, role)
       } else {
@@ -226,8 +229,8 @@ fn Listener.sentence(self, said: [Text]) -> Form? {
 
   // "The captain is a hero" is talk inside the story, and doesn't say who plays what.
   is_in_story = not is_reversed
-    and not names.is_real_name(@stage, thing, topic)
-    and @stage.player_of(role.name) is none
+    and not names.is_real_name(@context.stage, thing, topic)
+    and @context.stage.player_of(role.name) is none
   if is_in_story and current is some(played) and @only_describes(role, played) { return none }
 
   :statement(thing, role)
@@ -245,23 +248,23 @@ fn Listener.names_only_a_relation(self, subject: [Text]) -> Bool {
 fn Listener.only_describes(self, said: Role, played: Role) -> Bool {
   given = Role(before_a_link(words.split(said.name)).join(" "))
   given.could_describe(played)
-    and (@stage.player_of(given.name) is none or said.could_describe(played))
+    and (@context.stage.player_of(given.name) is none or said.could_describe(played))
 }
 
 fn Listener.gives_away_a_real_name(self, said: [Text]) -> Bool {
   real_names = Set.of(
     said.filter(
-      word => names.real_thing_in_any_form(word) is some(thing) and @stage.roles.has(thing)
+      word => names.real_thing_in_any_form(word) is some(thing) and @context.stage.roles.has(thing)
     )
   )
-  real_names.any(word => not @stage.roles.any((_, role) => role.name.words().has(word)))
+  real_names.any(word => not @context.stage.roles.any((_, role) => role.name.words().has(word)))
 }
 
 // A plain role can be, or one in use. "Not real" has an objection of its own.
 fn Listener.can_be_denied(self, phrase: [Text]) -> Bool {
   named = before_afterwords(phrase)
   @is_plainly_a_role(named)
-    or names.is_a_role(@stage, named)
+    or names.is_a_role(@context.stage, named)
     or @begins_with_a_role(phrase)
     or phrase.has("real")
 }
@@ -285,7 +288,7 @@ fn Listener.is_refusing(self, thing: Thing, opening: [Text]) -> Bool {
 
 // Nothing is asked by the "make" in "the make-believe whale".
 fn Listener.without_its_name(self, thing: Thing, said: [Text]) -> List<Text> {
-  words.replaced(said, @stage.roles.get(thing)?.name else "it", "it")
+  words.replaced(said, @context.stage.roles.get(thing)?.name else "it", "it")
 }
 
 // Whether a sentence asks for a new role for the thing that it calls `name`. Words such as "now"
@@ -296,7 +299,7 @@ fn Listener.is_asking(self, opening: [Text], predicate: [Text], name: [Text]) ->
   request = @without_its_name(thing, opening)
   said = request + if @is_a_title(predicate) { [] } else { predicate }
   if not has_any(said, proposing_words) { return false }
-  names.is_real_name(@stage, thing, name)
+  names.is_real_name(@context.stage, thing, name)
     or has_any(request, ["pretend", "becomes"])
     or said.has("instead")
     or @is_told_to_cast(thing, request)
@@ -313,9 +316,9 @@ fn Listener.is_told_to_cast(self, thing: Thing, opening: [Text]) -> Bool {
 
   // In "cast off! the show-off is a hero", the name doesn't begin until the article.
   openers = articles + names.pronouns
-  begins_a_name =
-    openers.has(first) or (names.may_mean(@stage, thing, first) and not has_any(object, openers))
-  begins_a_name and names.may_mean(@stage, thing, last)
+  begins_a_name = openers.has(first)
+    or (names.may_mean(@context.stage, thing, first) and not has_any(object, openers))
+  begins_a_name and names.may_mean(@context.stage, thing, last)
 }
 
 // If the words call something made up, returns the one that gives it away. They have to come first
@@ -380,7 +383,7 @@ fn Listener.names_somebody(self, phrase: [Text]) -> Bool {
   start = phrase.find_where(word => not articles.has(word)) else return false
   name = phrase[start..]
   named = before_a_link(before_afterwords(name))
-  has_a_known_noun(@stage, named)
+  has_a_known_noun(@context.stage, named)
     or name.get(named.size) == "admiral"
     or @begins_with_a_role(name)
     or (phrase is not ["a" | "an", ..] and as_proper_name(name, @line) is not none)
@@ -389,7 +392,7 @@ fn Listener.names_somebody(self, phrase: [Text]) -> Bool {
 // Whether the words begin with the whole name of a role that's in use.
 fn Listener.begins_with_a_role(self, phrase: [Text]) -> Bool {
   said = "{phrase.join(" ")} "
-  @stage.roles.any((_, role) => said.starts_with("{role.name} "))
+  @context.stage.roles.any((_, role) => said.starts_with("{role.name} "))
 }
 
 pub fn has_a_known_noun(stage: Stage, phrase: [Text]) -> Bool {

@@ -2,7 +2,7 @@ fn form(line: Str) -> Form {
   var stage = Stage()
   stage.cast(:sponge, Role("ship"), :nells_idea)
   stage.cast(:duck, Role("captain"), :nells_idea)
-  read(stage, :cup, line).form
+  read(Context { stage, last_named: :cup, has_beard: true }, line).form
 }
 
 test "statements of who is who" {
