@@ -5,12 +5,12 @@ import ./context { Context }
 import ./conversation { Temper }
 import ./counterparts
 import ./explaining { Offer }
+import ./hearing { Hearing, Rereading }
 import ./imagination
 import ./moves { Reading }
 import ./names { Muddle }
 import ./narrator
 import ./objections { Objection, objection_to }
-import ./parts
 import ./plot { Answer, Plot }
 import ./reports { Act }
 import ./roles
@@ -203,20 +203,49 @@ fn Game.carry_on(edit self, after: Cue = :talk) {
   @last_named = @plot.topic(@stage, is_new, earlier: @last_named)
 }
 
-fn Game.hear(edit self, take said: Speech, is_marked: Bool) {
+fn Game.hear(edit self, said: Speech, is_marked: Bool) {
   claim @stage.only_talked_since(old @stage)
 
-  if @temper.accept_apology(edit @stage, said) { return @hear_beside_an_apology(said.line) }
-  divided = parts.divide(@context(), said)
-  if not @plot.is_exact_answer(@stage, said) {
-    [only] = divided else return @hear_parts(divided)
-    said.form = only.form
+  if @temper.accept_apology(edit @stage, said) {
+    if @slip_beside_an_apology(said.line) is some(objection) { @object(objection) }
+    return
   }
 
-  if objection_to(@context(), said) is none and @plot.implied_casting(@stage, said) is some(form) {
-    said.form = form
+  heard: Hearing = if @plot.is_exact_answer(@stage, said) {
+    :whole(said)
+  } else {
+    hearing.hear(@context(), said, (part, slip) => @holds_against(part, slip))
   }
 
+  match take heard {
+    :slip(objection) => @object(objection)
+    :whole(only) => @answer_whole(only, is_marked)
+    :in_parts(all) => @answer_parts(all)
+  }
+}
+
+// What would be a slip at another time may be the right answer to a question of hers.
+fn Game.holds_against(self, said: Speech, slip: Objection) -> Bool {
+  @plot.judge(@stage, said, slip) is :wrong(_)
+}
+
+// She has forgiven the old slips, but not a new one. "It" may be anything that she objected to.
+fn Game.slip_beside_an_apology(self, line: Str) -> Objection? {
+  context = @context().about(none)
+  rest = speech.read(context, conversation.without_apologies(line))
+  heard = hearing.hear(
+    context,
+    rest,
+    (part, slip) => conversation.is_asserted(@stage, part) and @holds_against(part, slip),
+  )
+  if heard is :slip(objection) { objection } else { none }
+}
+
+// The words have no slip in them, but may yet be a wrong answer to her question.
+fn Game.answer_whole(edit self, take said: Speech, is_marked: Bool) {
+  claim @stage.only_talked_since(old @stage)
+
+  if @plot.implied_casting(@stage, said) is some(form) { said.form = form }
   match @judge(said) {
     :wrong(objection) => @object(objection)
     _ if @temper.is_sulking() => {}
@@ -230,26 +259,13 @@ fn Game.hear(edit self, take said: Speech, is_marked: Bool) {
   }
 }
 
-// She has forgiven the old slips, but not a new one. "It" may be anything that she objected to.
-fn Game.hear_beside_an_apology(edit self, line: Str) {
+// She answers each statement and lets the rest pass, even if it would be a wrong answer by itself.
+fn Game.answer_parts(edit self, heard: [Speech]) {
   claim @stage.only_talked_since(old @stage)
 
-  context = @context().about(none)
-  rest = speech.read(context, conversation.without_apologies(line))
-  asserted = parts.divide(context, rest).filter(part => conversation.is_asserted(@stage, part))
-  if @first_slip(asserted) is some(objection) { @object(objection) }
-}
-
-// Every part is judged before any is answered, so that a line with a slip in it casts nothing.
-fn Game.hear_parts(edit self, heard: [Speech]) {
-  claim @stage.only_talked_since(old @stage)
-
-  if @first_slip(heard) is some(objection) { return @object(objection) }
   if @temper.is_sulking() { return }
   for part in heard {
-    // After "the comb is a shark", "it is hungry" is talk, though it would have cast a spare comb.
-    said = speech.read(@context().about(part.form.topic()), part.line)
-    is_statement = part.form.says_who_is_who() and said.form.says_who_is_who()
+    Rereading { said, is_statement } = hearing.read_again(@context(), part)
     may_answer = is_statement or @plot.is_exact_answer(@stage, said) or @plot.wants_the_password()
     match @judge(said) {
       :right => if may_answer { @plot.accept(edit @stage, @bath, said) }
@@ -258,16 +274,6 @@ fn Game.hear_parts(edit self, heard: [Speech]) {
       :wrong(_) => if is_statement { @stage.add(:nell(conversation.too_muddling)) }
     }
   }
-}
-
-fn Game.first_slip(self, heard: [Speech]) -> Objection? {
-  for said in heard {
-    // Harmless words don't count as a wrong answer to a question of Nell's.
-    if objection_to(@context(), said) is none { continue }
-    if @judge(said) is :wrong(objection) { return objection }
-  }
-
-  none
 }
 
 fn Game.invite_a_reason(edit self) {

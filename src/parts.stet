@@ -8,7 +8,7 @@ import ./speech { Speech }
 import ./stage { Stage }
 import ./words { Piece, articles, has_any }
 
-// A line that says nothing about who is who stays whole.
+// A line stays whole if it has just one part, or says nothing about who is who.
 pub fn divide(context: Context, said: Speech) -> List<Speech> {
   if said.is_mere_talk { return [said] }
   pieces = pieces_of(context.stage, said.line)
@@ -35,8 +35,9 @@ pub fn divide(context: Context, said: Speech) -> List<Speech> {
     start = end
   }
 
-  if has_statement { return parts }
-  [if said.form.says_who_is_who() { Speech { ..said, form: parts[0].form } } else { said }]
+  if has_statement and parts.size > 1 { return parts }
+  if not has_statement and not said.form.says_who_is_who() { return [said] }
+  [Speech { ..said, form: parts[0].form }]
 }
 
 // The line, cut wherever a part may end.

@@ -2,10 +2,10 @@
 import ./context { Context }
 import ./conversation
 import ./explaining { Offer }
-import ./objections { Objection, objection_to }
-import ./parts
+import ./hearing { Hearing }
+import ./objections { Objection }
 import ./reasons { Explanation }
-import ./speech { Speech }
+import ./speech
 import ./words
 
 const max_reason_words = 20
@@ -27,10 +27,8 @@ pub fn judge(context: Context, offer: Offer) -> Verdict {
 
   if offer.subject is :misnamed(objection) { return :wrong(objection) }
   said = speech.read(context, "say {offer.reason}")
-  heard = parts.divide(context, said)
-  for part in heard {
-    if objection_to(context, part) is some(objection) { return :wrong(objection) }
-  }
+  heard = hearing.hear(context, said, (_, _) => true)
+  if heard is :slip(objection) { return :wrong(objection) }
 
   mishap = offer.subject.among(context.stage.reasons.mishaps) else return :never_happened
   is_too_long = words.spans(offer.reason).size > max_reason_words
@@ -38,14 +36,13 @@ pub fn judge(context: Context, offer: Offer) -> Verdict {
   :taken(Explanation { mishap, title: context.stage.title(mishap.thing), reason: offer.reason })
 }
 
-// As in `Game.hear_parts`, each of several parts is read again before it's answered.
-fn would_cast(context: Context, heard: [Speech]) -> Bool {
-  if heard is [only] { return conversation.would_cast(context.stage, only) }
-  heard.any(
-    part => part.form.says_who_is_who()
-      and conversation.would_cast(
-        context.stage,
-        speech.read(context.about(part.form.topic()), part.line),
-      )
-  )
+fn would_cast(context: Context, heard: Hearing) -> Bool {
+  match heard {
+    :slip(_) => false
+    :whole(said) => conversation.would_cast(context.stage, said)
+    :in_parts(all) => all.any(part => {
+      again = hearing.read_again(context, part)
+      again.is_statement and conversation.would_cast(context.stage, again.said)
+    })
+  }
 }
