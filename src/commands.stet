@@ -1,4 +1,8 @@
 // Reads the lines that ask for something to be done with the hands.
+import ./context { Context }
+import ./destinations {
+  Clause, nearby_words, prepositions, says_where_from, says_where_to, spot_of,
+}
 import ./names { Muddle }
 import ./reports { Act, Handling, Spot }
 import ./stage { Stage }
@@ -6,40 +10,27 @@ import ./things { Thing }
 import ./wording
 import ./words { articles, has_any, particles, without }
 
-type Verb = put | lift | wear | pour | handle(Handling)
+pub type Verb = put | lift | wear | throw | pour | handle(Handling)
 
-table verb_of(word: Str) -> Verb? {
+pub table verb_of(word: Str) -> Verb? {
   "put" or "place" or "set" or "move" or "drop" or "launch" or "float" or "bring" or "hide" => :put
   "take" or "get" or "lift" or "grab" or "pick" or "fetch" or "remove" or "pull" => :lift
   "rescue" or "save" or "raise" or "dock" or "catch" => :lift
   "wear"                                   => :wear
+  "throw" or "toss"                        => :throw
   "pour" or "empty"                        => :pour
   "push" or "sail" or "steer" or "row" or "swim" or "blow" or "drag" => :handle(:push)
   "dunk" or "sink" or "dive" or "submerge" => :handle(:dunk)
   "squeeze" or "wring" or "squash" or "squish" or "squeak" or "hug" => :handle(:squeeze)
   "flip" or "turn" or "tip" or "spin" or "capsize" or "shake" => :handle(:flip)
   "fix" or "mend" or "repair" or "bail" or "drain" => :handle(:mend)
-  "fly" or "throw" or "toss"               => :handle(:fly)
+  "fly"                                    => :handle(:fly)
   "pat" or "touch" or "poke" or "tickle" or "stroke" or "pet" or "tap" or "rub" => :handle(:pat)
   "wash" or "rinse" or "shower" or "fill"  => :handle(:shower)
   else                                     => none
 }
 
-// Real and pretend names for a spot work alike.
-pub table spot_of(word: Str) -> Spot? {
-  "water" or "bath" or "tub" or "bathtub" or "sea" or "ocean" or "deep" => :water
-  "edge" or "rim" or "side" or "harbor" or "harbour" or "shore" or "ashore" or "home" => :edge
-  "floor" or "mat" or "desert" => :floor
-  "chin" or "face"             => :chin
-  "head" or "hair"             => :head
-  else                         => none
-}
-
-pub const prepositions: [Str] = ["in", "into", "inside", "on", "onto", "aboard", "to", "over"]
 const lead_ins: [Str] = ["i", "we", "let's", "lets", "now", "then", "ok", "please"]
-
-const nearby_words: [Str] = ["near", "next", "close", "beside", "by", "behind"]
-const afterthoughts: [Str] = ["with", "so", "because", "while", "before", "after", "or"]
 
 // The words of a command, without "now" and the adverbs at either end.
 pub fn plain_words(stage: Stage, text: Str) -> List<Text> {
@@ -116,121 +107,116 @@ fn borders_a_name(word: Str) -> Bool {
   prepositions.has(word) or particles.has(word) or word is "from" | "home" | "ashore"
 }
 
-// Returns none if the words aren't a command. `find` says which thing a phrase names.
-pub fn read_act(stage: Stage, typed: [Text], find: fn([Text]) -> Thing fails Muddle) -> Act? {
+// The words of what may be a command, after any that only lead in.
+data Command {
+  words: [Text],
+  first: Str,             // The verb, if there is one.
+  following: List<Text>,  // What comes after that, without articles.
+  rest: List<Text>,       // The same, without particles either.
+}
+
+fn command_in(typed: [Text]) -> Command? {
   words = typed[(try typed.find_where(word => not lead_ins.has(word)))..]
+  at = try words.find_where(word => not particles.has(word))
 
   // "A dive boat" only names something.
-  verb_at = try words.find_where(word => not particles.has(word))
-  first = words[verb_at]
-  if articles.has(first) { return none }
+  if articles.has(words[at]) { return none }
+  following = without(words[at + 1..], articles)
+  Command { words, first: words[at], following, rest: without(following, particles) }
+}
 
-  line = without(without(words, articles), particles)
-  rest = line[1..]
-  following = without(words[verb_at + 1..], articles)
-  if act_without_a_thing(stage, first, following) is some(act) { return act }
-  if line is ["sail"] | ["set", "sail"] { return :handle(find(["vessel"]), :push) }
-  if line is ["sail", "home"] { return :put(find(["vessel"]), :edge) }
+// "Turn it into a whale" is done with words.
+fn Command.verb(self) -> Verb? {
+  if @first == "turn" and destinations.clause(@rest).preposition == "into" { return none }
+  verb_of(@first)
+}
 
-  verb = try verb_of(first)
-  if is_going_somewhere(first, following) {
+// Whether the words are worded as a command, whatever they name. This goes by the wording and not
+// by who is who, so it asks of an empty stage. On the real one, "make the captain wave" is talk.
+pub fn has_known_verb(typed: [Text]) -> Bool {
+  command = command_in(typed) else return false
+  command.verb() is not none
+    or act_without_a_thing(Stage(), command.first, command.following) is not none
+}
+
+// Returns none if the words aren't a command, and fails with a Muddle if they're an unclear one.
+pub fn read_act(context: Context, typed: [Text]) -> Act? {
+  command = try command_in(typed)
+  act_without_a_thing(context.stage, command.first, command.following)
+    else command.sailing(context)
+    else command.act_on_a_thing(context, try command.verb())
+}
+
+fn Command.sailing(self, context: Context) -> Act? {
+  match (@first, @rest[..]) {
+    ("sail", []) | ("set", ["sail"]) => :handle(context.vessel(), :push)
+    ("sail", ["home"]) => :put(context.vessel(), :edge)
+    else => none
+  }
+}
+
+fn Command.act_on_a_thing(self, context: Context, verb: Verb) -> Act {
+  if is_going_somewhere(@first, @following) {
     // "Get out of the bath" fails here, as any unknown name does, and so is heard as talk.
-    _ = find(without(rest, prepositions))
+    _ = context.find(without(@rest, prepositions))
     fail Muddle.no_name
   }
 
-  if verb is :lift and words.find_last_where(says_where_from) is some(at) and at > 1 {
-    return lift_to_a_place(words, find) else :put(find(without(words[1..at], articles)), :edge)
+  if verb is :lift and @lifting_out(context) is some(act) { return act }
+  clause = destinations.clause(@rest)
+  if verb is :pour and pours_on_a_thing(clause) {
+    return :handle(context.find(clause.target), :shower)
   }
 
-  Clause { object, preposition, target } = clause(up_to_the_spot(rest))
-  if first == "turn" and preposition == "into" { return none }  // That's done with words.
-  is_emptied = ends_in_the_water(target) and not has_any(object, prepositions)
-  if verb is :pour and not target.is_empty() and not is_emptied {
-    return :handle(find(target), :shower)
-  }
+  thing = context.find(clause.name())
+  if @is_vague_about_where(verb, clause) { fail Muddle.unknown_place }
+  @act_for(verb, thing, clause, context)
+}
 
-  // In "put on the beard", the thing comes after the preposition.
-  thing = find(if object.is_empty() { target } else { object })
-  has_destination = not object.is_empty() and not target.is_empty()
-  is_thrown = verb is :handle(:fly) and first != "fly"
-  is_put_away =
-    first is "put" | "move" | "bring" and has_any(words, ["out", "away"]) and not has_destination
-  if is_put_away or ((verb is :put or is_thrown) and says_only_nearby(object, rest)) {
-    fail Muddle.unknown_place
-  }
-
+// Each verb has its own place for a thing, if the command names none.
+fn Command.act_for(self, verb: Verb, thing: Thing, clause: Clause, context: Context) -> Act {
+  is_put_on = thing is :foam and @first == "put" and clause.preposition != "in"
   match verb {
-    :put | :lift if target is ["board"] or (preposition == "aboard" and not has_destination) =>
-      :put(thing, :on(find(["vessel"])))
-    :handle(:push) if spot_of(target.last() else "") == :edge => :put(thing, :edge)
-    :put | :lift | :wear if has_destination => :put(thing, read_spot(target, find))
-    :handle(:fly) if has_destination and is_thrown => :put(thing, read_spot(target, find))
-    :put if thing is :foam and first == "put" and preposition != "in" => :put(thing, :chin)
-    :put => :put(thing, :water)
-    :lift => :put(thing, :edge)
-    :wear => :put(thing, if thing is :foam { :chin } else { :head })
+    :put => :put(thing, clause.destination(context) else if is_put_on { :chin } else { :water })
+    :lift => :put(thing, clause.destination(context) else :edge)
+    :wear => :put(thing, clause.place(context) else if thing is :foam { :chin } else { :head })
+    :throw => if clause.place(context) is some(spot) {
+      :put(thing, spot)
+    } else {
+      :handle(thing, :fly)
+    }
     :pour => :handle(thing, :flip)
+    :handle(:push) if destinations.ends_at(clause.target, :edge) => :put(thing, :edge)
     :handle(handling) => :handle(thing, handling)
   }
 }
 
-fn says_where_from(word: Str) -> Bool { word is "from" | "off" | "out" }
-
-// "In" and "on" may only say where something is.
-fn says_where_to(word: Str) -> Bool { word is "to" | "into" | "onto" | "aboard" }
-
-// Returns none unless the command says where to, as "take the ship out to sea" does.
-fn lift_to_a_place(command: [Text], find: fn([Text]) -> Thing fails Muddle) -> Act? {
-  end = 2 + (try command[2..].find_where(word => says_where_from(word) or says_where_to(word)))
-  way = try way_to_a_place(command[end..])
-  Clause { preposition, target, .. } = clause(up_to_the_spot(without(way, articles + particles)))
-  spot: Spot = match target {
-    ["board"] => :on(find(["vessel"]))
-    [] if preposition == "aboard" => :on(find(["vessel"]))
-    [] => return none
-    // "To the moon" is meant as a place, but "to dry" isn't.
-    else => read_spot(target, find) catch muddle {
-      if muddle is :unknown_name and not has_any(way, articles) { return none }
-      fail muddle
-    }
+// Returns none unless a source follows the thing, as it doesn't in "take off the beard".
+fn Command.lifting_out(self, context: Context) -> Act? {
+  source_at = try @words.find_last_where(says_where_from)
+  if source_at < 2 { return none }
+  end = 2 + (try @words[2..].find_where(word => says_where_from(word) or says_where_to(word)))
+  (name_end, spot) = match destinations.beside_a_source(context, @words[1..end], @words[end..]) {
+    some(spot) => (end, spot)
+    none => (source_at, Spot.edge)
   }
 
-  :put(find(without(command[1..end], articles)), spot)
+  :put(context.find(without(@words[1..name_end], articles)), spot)
 }
 
-// The "onto the ship" in "out of the sea onto the ship", or in "onto the ship from the sea".
-fn way_to_a_place(said: [Text]) -> [Text]? {
-  var is_after_from = false
-  for at, word in said {
-    if begins_an_afterthought(said[at..]) { return none }
-    before = said.get(at - 1) else ""
-    is_after_from = is_after_from or word == "from"
-    if before == "from" or nearby_words.has(before) { continue }
-    if says_where_to(word) or (prepositions.has(word) and not is_after_from) {
-      return first_place(said[at..])
-    }
-  }
-
-  none
+// "Pour water on the duck" does, but "empty the cup into the sea" tips the cup.
+fn pours_on_a_thing(clause: Clause) -> Bool {
+  is_emptied =
+    destinations.ends_at(clause.target, :water) and not has_any(clause.object, prepositions)
+  not clause.target.is_empty() and not is_emptied
 }
 
-// "To meet the whale" and "from falling into the sea" say why, and not where.
-fn begins_an_afterthought(said: [Text]) -> Bool {
-  match said {
-    ["to", verb, next, ..] => not articles.has(verb) and articles.has(next)
-    ["from", verb, ..] => verb.ends_with("ing") and verb != "king"
-    else => has_any(said.first_items(1), afterthoughts)
-  }
-}
-
-// The "over to sea" in "over to sea to dry".
-fn first_place(way: [Text]) -> [Text] {
-  start = way.find_where(word => not prepositions.has(word)) else return way
-  size = way[start..].find_where(
-    word => prepositions.has(word) or says_where_from(word) or afterthoughts.has(word)
-  )
-  if size is some(found) { way[..start + found] } else { way }
+// As "put it away" and "throw it near the ship" are.
+fn Command.is_vague_about_where(self, verb: Verb, clause: Clause) -> Bool {
+  is_put_away = @first is "put" | "move" | "bring"
+    and has_any(@words, ["out", "away"])
+    and not clause.has_a_place()
+  is_put_away or (verb is :put | :throw and destinations.says_only_nearby(clause.object, @rest))
 }
 
 // In "dive off the ship" and "get on it", the ship is a place, and nothing is to be moved.
@@ -243,22 +229,10 @@ fn is_going_somewhere(verb: Str, following: [Text]) -> Bool {
       or way is "off" | "of" | "from" | "under" | "around" | "past" | "toward" | "towards")
 }
 
-fn ends_in_the_water(phrase: [Text]) -> Bool { spot_of(phrase.last() else "") == :water }
-
-// The tub has no such place as "near the edge" or "next to the ship".
-fn says_only_nearby(object: [Text], whole: [Text]) -> Bool {
-  if whole is [.., "next"] or ends_in_the_water(whole) { return false }
-  has_any(object, nearby_words) or (object.has("at") and object is not [.., "at", "once" | "last"])
-}
-
 pub fn only_leads_in(typed: [Text]) -> Bool { typed.all(word => lead_ins.has(word)) }
 
 // Unlike "out" and "back", these words never help to say what's to be done.
 pub fn is_ignored(word: Str) -> Bool { lead_ins.has(word) or word == "again" }
-
-pub fn has_known_verb(typed: [Text]) -> Bool {
-  (read_act(Stage(), typed, _ => :sponge) is not none) catch _ { true }
-}
 
 // In "and the rescue boat" or "but not the cup", the command before goes on.
 pub fn can_begin_a_command(word: Str) -> Bool {
@@ -267,22 +241,12 @@ pub fn can_begin_a_command(word: Str) -> Bool {
     and word is not "not" | "also" | "for" | "off"
 }
 
-pub fn names_a_destination(typed: [Text]) -> Bool { not clause(typed).target.is_empty() }
-
 // As "sink the big" does in "sink the big, black piano".
 pub fn ends_inside_a_name(stage: Stage, typed: [Text]) -> Bool {
   at = typed.find_last_where(
     word => articles.has(word) or prepositions.has(word) or verb_of(word) is not none
   ) else return false
-  ends_at_a_spot = spot_of(clause(typed).target.last() else "") is not none
-  not ends_at_a_spot and names.lacks_its_noun(stage, typed[at + 1..])
-}
-
-// As in "put the duck, gently, on the ship", or "put the duck in... the cup".
-pub fn is_destination_for(command: [Text], phrase: [Text]) -> Bool {
-  [first, _, ..] = phrase else return false
-  if not has_any(command.last_items(1), prepositions) { return prepositions.has(first) }
-  articles.has(first) and phrase.size == 2
+  not destinations.ends_with_a_spot(typed) and names.lacks_its_noun(stage, typed[at + 1..])
 }
 
 pub fn is_a_verb(word: Str) -> Bool {
@@ -329,47 +293,4 @@ fn is_the_bath(stage: Stage, phrase: [Text]) -> Bool {
   (spot_of(noun) == :water or noun is "plug" | "bathwater")
     and not phrase.any(word => word != noun and names.is_a_things_noun(stage, word))
     and not names.has_a_long_name(stage, phrase, noun)
-}
-
-// Neither "in the sea next to the ship" nor "in the sea push the ship" means on the ship.
-fn up_to_the_spot(words: [Text]) -> [Text] {
-  for at in 2..words.size {
-    if prepositions.has(words[at - 2])
-        and spot_of(words[at - 1]) is not none
-        and (nearby_words.has(words[at])
-          or afterthoughts.has(words[at])
-          or (verb_of(words[at]) is not none and at + 1 < words.size)) {
-      return words[..at]
-    }
-  }
-
-  words
-}
-
-data Clause { object: [Text], preposition: Str, target: [Text] }
-
-fn clause(words: [Text]) -> Clause {
-  if words.find_last_where(word => prepositions.has(word)) is some(at) {
-    return Clause { object: words[..at], preposition: words[at], target: words[at + 1..] }
-  }
-
-  end = if words.last() is some("home" | "ashore") { words.size - 1 } else { words.size }
-  Clause { object: words[..end], preposition: "", target: words[end..] }
-}
-
-fn read_spot(phrase: [Text], find: fn([Text]) -> Thing fails Muddle) -> Spot {
-  // The noun in "edge of the tub" is "edge".
-  noun = phrase[..phrase.find("of") else phrase.size].last() else ""
-  if has_any(phrase, ["nell's", "her"]) { fail Muddle.unknown_name }
-  spot = spot_of(noun) else return :on(find(phrase))
-
-  // The Sea King's head is the player's, and the captain's isn't.
-  owner = owner_in(phrase) else return spot
-  if owner == "king" or spot_of(owner) is not none { return spot }
-  :on(find([owner]) catch _ { return spot })
-}
-
-fn owner_in(phrase: [Text]) -> Text? {
-  if phrase.has("of") { return phrase.last() }
-  phrase.last_where(word => word.ends_with("'s")).map(word => "{word.trim_suffix("'s")}")
 }

@@ -2,7 +2,8 @@ import ./names
 import ./stage { Stage }
 
 fn act(line: Str) -> Act? {
-  read_act(Stage(), words.split(line), phrase => names.find(Stage(), none, phrase))
+  stage = Stage()
+  read_act(Context { stage, last_named: none, has_beard: true }, words.split(line))
 }
 
 test "moving things" {

@@ -14,3 +14,6 @@ pub fn Context.about(self, thing: Thing?) -> Context { Context { ..self, last_na
 
 // Which thing the phrase names. It fails with a Muddle if that isn't one thing.
 pub fn Context.find(self, phrase: [Text]) -> Thing { names.find(@stage, @last_named, phrase) }
+
+// The only vessel. It fails with a Muddle if there are two, or none.
+pub fn Context.vessel(self) -> Thing { @find(["vessel"]) }

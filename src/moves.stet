@@ -1,6 +1,7 @@
 // Reads one line of the player's.
 import ./commands
 import ./context { Context }
+import ./destinations
 import ./explaining { Offer }
 import ./hedges
 import ./names { Muddle }
@@ -231,14 +232,14 @@ fn Reader.hand_command(self, typed: [Text], later: [Phrase]) -> Move? {
     whole = @act(own + attached.flat_map(phrase => phrase.words))
     if whole is some(:muddled(:ambiguous(_, _))) { return whole }
 
-    may_go_on = move is some(:muddled(:unknown_name)) or not commands.names_a_destination(own)
+    may_go_on = move is some(:muddled(:unknown_name)) or not destinations.names_a_destination(own)
     if move is none | some(:muddled(:no_name)) or (may_go_on and @finishes_a_name(next.words)) {
       command += next.words
       move = @act(command)
     }
   }
 
-  if move is not some(:act(_)) or commands.names_a_destination(command) { return move }
+  if move is not some(:act(_)) or destinations.names_a_destination(command) { return move }
   phrase = late_destination(command, later) else return move
   completed = @act(command + phrase.words)
   if completed is some(:act(_)) or not phrase.is_after_comma { completed } else { move }
@@ -251,17 +252,17 @@ fn may_be_attached(phrase: Phrase) -> Bool {
 // After "don't put it on the ship", any more places belong to the warning.
 fn late_destination(command: [Text], later: [Phrase]) -> read Phrase? {
   end = later.find_where(phrase => if phrase.mood is :warning {
-    commands.names_a_destination(phrase.words)
+    destinations.names_a_destination(phrase.words)
   } else {
     is_command(phrase)
   }) else later.size
 
-  later[..end].first_where(phrase => commands.is_destination_for(command, phrase.words))
+  later[..end].first_where(phrase => destinations.is_destination_for(command, phrase.words))
 }
 
 // As "fluffy sponge" does in "put the big and fluffy sponge on the floor".
 fn Reader.finishes_a_name(self, phrase: [Text]) -> Bool {
-  name = phrase[..phrase.find_where(word => commands.prepositions.has(word)) else phrase.size]
+  name = phrase[..phrase.find_where(word => destinations.prepositions.has(word)) else phrase.size]
   if name.size > 2 or words.has_any(name, words.articles) { return false }
   _ = @context.find(name) catch _ { return false }
   true
@@ -278,9 +279,7 @@ fn Reader.casts_a_spare_thing(self, typed: [Text]) -> Bool {
 
 fn Reader.act(self, typed: [Text]) -> Move? {
   if @casts_a_spare_thing(typed) { return none }
-  act = commands.read_act(@context.stage, typed, phrase => @context.find(phrase)) catch muddle {
-    return :muddled(muddle)
-  }
+  act = commands.read_act(@context, typed) catch muddle { return :muddled(muddle) }
 
   :act(try act)
 }
