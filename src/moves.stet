@@ -3,6 +3,7 @@ import ./commands
 import ./context { Context }
 import ./destinations
 import ./explaining { Offer }
+import ./game_commands
 import ./hedges
 import ./names { Muddle }
 import ./objections
@@ -50,8 +51,7 @@ pub fn read(context: Context, line: Str, is_an_answer: Bool = false) -> Reading 
   if reader.first_command(all) is some(reading) { return reading }
 
   plain = commands.plain_words(context.stage, line)
-  if game_command(plain) is some(move) { return Reading { move } }
-  if reader.as_a_hedged_command() is some(move) { return Reading { move } }
+  if game_commands.whole_line(context.stage, line, plain) is some(move) { return Reading { move } }
   said = reader.speech()
   is_failed_command = not is_sentence
     and said.form is :remark(_)
@@ -85,25 +85,6 @@ pub fn read_answer(context: Context, line: Str) -> Reading {
   Reading { move: :speak(speech.read(context, plain), is_marked) }
 }
 
-fn game_command(typed: [Text]) -> Move? {
-  match typed {
-    ["look" | "l" | "examine"] | ["look", "at" | "around", ..] | ["examine", ..] => :look
-    ["story" | "who" | "cast"] | ["who", "is", "who"] | ["who", "am", "i"] | ["where", ..] => :story
-    ["hint"] => :hint
-    ["skip"] | ["skip", "it"] => :skip
-    ["help"] => :help
-    ["quit" | "exit" | "q"] => :quit
-    else => none
-  }
-}
-
-// The short forms take no hedges, since "maybe Q" could name the friend.
-fn hedged_command(typed: [Text]) -> Move? {
-  bare = hedges.dropped_from_a_command(typed)
-  is_full = bare is ["skip" | "hint" | "help" | "look" | "story" | "quit"] | ["skip", "it"]
-  if is_full { game_command(bare) } else { none }
-}
-
 // "Lick the soap" was meant as a command, so Nell mustn't hear "soap" in it.
 fn has_unknown_verb(typed: [Text]) -> Bool {
   typed is [_, "the", name, ..] and names.real_thing(name) is not none
@@ -114,8 +95,7 @@ fn is_command(phrase: Phrase) -> Bool {
   first = phrase.words.first() else return false
   if phrase.mood is :figure or not commands.can_begin_a_command(first) { return false }
   commands.has_known_verb(phrase.words)
-    or game_command(phrase.words) is not none
-    or hedged_command(phrase.words) is not none
+    or game_commands.in_words(phrase.words) is not none
     or speech.is_marked(first)
     or has_unknown_verb(phrase.words)
     or (phrase.conjunction is not none and phrase.words is [_, "the" | "it", ..])
@@ -125,19 +105,13 @@ data Reader { context: Context, line: Str }
 
 fn Reader.speech(self) -> Speech { speech.read(@context, @line) }
 
-// Only the line's own punctuation shows that "Admiral" is a hedge, or that the rest is quoted.
-fn Reader.as_a_hedged_command(self) -> Move? {
-  if @line.has('"') { return none }
-  hedged_command(commands.plain_words(@context.stage, hedges.dropped_from(@line)))
-}
-
 // A command may follow a comma, as in "aye aye, push the ship", but "whales swim and splash" is
 // talk.
 fn Reader.first_command(self, all: [Phrase]) -> Reading? {
   before_a_warning = all[..all.find_where(phrase => phrase.mood is :warning) else all.size]
   opening = try before_a_warning.find_where(phrase => not commands.only_leads_in(phrase.words))
   last_command = before_a_warning.find_last_where(is_command)
-  if last_command is some(last) and @opening_game_command(all[..last]) is some(move) {
+  if last_command is some(last) and game_commands.opening(@line, all[..last]) is some(move) {
     return Reading { move, has_more_commands: true }
   }
 
@@ -164,8 +138,8 @@ fn Reader.first_command(self, all: [Phrase]) -> Reading? {
       return Reading { move, has_more_commands }
     }
 
-    if at == opening and has_more_commands and @other_command(phrase.words) is some(move) {
-      return Reading { move, has_more_commands }
+    if at == opening and has_more_commands and @is_a_failed_command(phrase) {
+      return Reading { move: :muddled(:unknown_verb), has_more_commands }
     }
 
     is_in_talk = true
@@ -181,25 +155,10 @@ fn Reader.only_mentions_a_command(self, all: [Phrase]) -> Bool {
     and all.any(phrase => phrase.mood is :plain and @act(phrase.words) is not none)
 }
 
-// Its hedges may be phrases of their own, as in "um, skip, then splash".
-fn Reader.opening_game_command(self, all: [Phrase]) -> Move? {
-  first = try all.first_where(
-    phrase => not commands.only_leads_in(hedges.dropped_from_a_command(phrase.words))
-  )
-  if @is_a_cry_for_help() { none } else { hedged_command(first.words) }
-}
-
-// That's part of the story.
-fn Reader.is_a_cry_for_help(self) -> Bool { @line.lower_ascii().contains("help!") }
-
-fn Reader.other_command(self, typed: [Text]) -> Move? {
-  if @is_a_cry_for_help() { return none }
-  if game_command(typed) is some(move) { return move }
-  if has_unknown_verb(typed) and @speech().form is :remark(_) {
-    :muddled(:unknown_verb)
-  } else {
-    none
-  }
+fn Reader.is_a_failed_command(self, phrase: Phrase) -> Bool {
+  has_unknown_verb(phrase.words)
+    and not game_commands.is_a_cry_for_help(@line)
+    and @speech().form is :remark(_)
 }
 
 // How many of the later phrases it takes to finish the name in "sink the big, old, black piano".
