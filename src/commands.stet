@@ -294,3 +294,8 @@ fn is_the_bath(stage: Stage, phrase: [Text]) -> Bool {
     and not phrase.any(word => word != noun and names.is_a_things_noun(stage, word))
     and not names.has_a_long_name(stage, phrase, noun)
 }
+
+// "Lick the soap" was meant as a command, so Nell mustn't hear "soap" in it.
+pub fn has_unknown_verb(typed: [Text]) -> Bool {
+  typed is [_, "the", name, ..] and names.real_thing(name) is not none
+}

@@ -1,9 +1,9 @@
 // Reads one line of the player's.
 import ./commands
 import ./context { Context }
-import ./destinations
 import ./explaining { Offer }
 import ./game_commands
+import ./hands
 import ./hedges
 import ./names { Muddle }
 import ./objections
@@ -11,6 +11,7 @@ import ./phrases { Phrase }
 import ./reports { Act }
 import ./speech { Speech }
 import ./words
+import ./stage { Stage }
 
 pub type Move =
   | act(Act)
@@ -41,42 +42,39 @@ pub const help: List<Text> = [
 // Only a line's first command is carried out.
 pub data Reading { move: Move, has_more_commands: Bool = false }
 
-pub fn read(context: Context, line: Str, is_an_answer: Bool = false) -> Reading {
-  reader = Reader { context, line }
-  if speech.is_marked(line) { return Reading { move: :speak(reader.speech(), true) } }
-  typed = words.split(line)
-  if typed.is_empty() { return Reading { move: :hint } }
-  is_sentence = words.has_any(typed, ["is", "am", "are"])
-  all: List<Phrase> = if is_sentence { [] } else { phrases.cut(context.stage, line) }
-  if reader.first_command(all) is some(reading) { return reading }
-
-  plain = commands.plain_words(context.stage, line)
-  if game_commands.whole_line(context.stage, line, plain) is some(move) { return Reading { move } }
-  said = reader.speech()
-  is_failed_command = not is_sentence
-    and said.form is :remark(_)
-    and (has_unknown_verb(typed) or has_unknown_verb(plain))
-
-  // "If the sponge sinks" only has the shape of "lick the sponge".
-  opens_with_a_warning = all.first_where(phrase => not phrase.words.is_empty())?.mood == :warning
-  if is_failed_command and not opens_with_a_warning {
-    return Reading { move: :muddled(:unknown_verb) }
+// The first of these that fits has the last word:
+// 1. A line that's marked as speech is speech, and one with no words asks for a hint.
+// 2. A game command that opens a run of commands, as in "look, then splash".
+// 3. The first command for the hands.
+// 4. A game command that's the whole line. It comes after 3, since "look at..." takes any ending.
+// 5. A command with an unknown verb, or else talk.
+pub fn read(context: Context, text: Str, wants_an_idea: Bool = false) -> Reading {
+  if speech.is_marked(text) {
+    return Reading { move: :speak(speech.read(context, text), true) }
   }
 
-  is_mere_talk = is_failed_command
-    or (is_an_answer and all.any(phrase => phrase.mood is :figure))
-    or reader.only_mentions_a_command(all)
-  Reading { move: :speak(if is_mere_talk { said.as_mere_talk() } else { said }, false) }
+  typed = words.split(text)
+  if typed.is_empty() { return Reading { move: :hint } }
+
+  line = Line(context.stage, text, typed)
+  if (line.opening_game_command() else line.hand_command(context)) is some(reading) {
+    return reading
+  }
+
+  plain = commands.plain_words(context.stage, text)
+  move = game_commands.whole_line(context.stage, text, plain)
+    else line.talk(context, plain, wants_an_idea)
+  Reading { move }
 }
 
 // Reads a line while Nell is waiting for the player to make something up. It's speech if it would
 // be with its hedges, as "maybe splash" is, or without them, as "maybe the sponge" is.
 pub fn read_answer(context: Context, line: Str) -> Reading {
-  whole = read(context, line, is_an_answer: true)
+  whole = read(context, line, wants_an_idea: true)
   plain = hedges.dropped_from(line)
   if plain == line { return whole }
   is_marked = speech.is_marked(line) or speech.is_marked(plain)
-  if read(context, plain, is_an_answer: true).move is :speak(said, _) {
+  if read(context, plain, wants_an_idea: true).move is :speak(said, _) {
     return Reading { move: :speak(said, is_marked) }
   }
 
@@ -85,160 +83,80 @@ pub fn read_answer(context: Context, line: Str) -> Reading {
   Reading { move: :speak(speech.read(context, plain), is_marked) }
 }
 
-// "Lick the soap" was meant as a command, so Nell mustn't hear "soap" in it.
-fn has_unknown_verb(typed: [Text]) -> Bool {
-  typed is [_, "the", name, ..] and names.real_thing(name) is not none
+// A sentence is never a command for the hands, so it isn't cut into phrases.
+data Line { text: Str, typed: [Text], is_sentence: Bool, phrases: List<Phrase>, last_command: Int? }
+
+fn Line.new(stage: Stage, text: Str, typed: [Text]) -> Line {
+  is_sentence = words.has_any(typed, ["is", "am", "are"])
+  all: List<Phrase> = if is_sentence { [] } else { phrases.cut(stage, text) }
+  last_command = phrases.before_a_warning(all).find_last_where(phrase => phrase.is_command())
+  Line { text, typed, is_sentence, phrases: all, last_command }
 }
 
-// Whether a phrase that follows a command is another, even one that the hands can't do.
-fn is_command(phrase: Phrase) -> Bool {
-  first = phrase.words.first() else return false
-  if phrase.mood is :figure or not commands.can_begin_a_command(first) { return false }
-  commands.has_known_verb(phrase.words)
-    or game_commands.in_words(phrase.words) is not none
-    or speech.is_marked(first)
-    or has_unknown_verb(phrase.words)
-    or (phrase.conjunction is not none and phrase.words is [_, "the" | "it", ..])
+fn Line.opening_game_command(self) -> Reading? {
+  move = try game_commands.opening(@text, @phrases[..(try @last_command)])
+  Reading { move, has_more_commands: true }
 }
 
-data Reader { context: Context, line: Str }
-
-fn Reader.speech(self) -> Speech { speech.read(@context, @line) }
-
-// A command may follow a comma, as in "aye aye, push the ship", but "whales swim and splash" is
-// talk.
-fn Reader.first_command(self, all: [Phrase]) -> Reading? {
-  before_a_warning = all[..all.find_where(phrase => phrase.mood is :warning) else all.size]
-  opening = try before_a_warning.find_where(phrase => not commands.only_leads_in(phrase.words))
-  last_command = before_a_warning.find_last_where(is_command)
-  if last_command is some(last) and game_commands.opening(@line, all[..last]) is some(move) {
-    return Reading { move, has_more_commands: true }
-  }
-
-  var is_in_talk = false
-  for at, phrase in before_a_warning {
-    if phrase.is_after_comma and phrase.conjunction is none | some("then") { is_in_talk = false }
-    if is_in_talk or commands.only_leads_in(phrase.words) { continue }
-    if phrase.mood is :figure {
-      is_in_talk = true
-      continue
+fn Line.hand_command(self, context: Context) -> Reading? {
+  opening = @phrases.find_where(phrase => not commands.only_leads_in(phrase.words))
+  for at in phrases.starts(@phrases) {
+    own = @phrases[at].words
+    has_more_commands = @last_command is some(last) and last > at
+    match hands.read(context, @phrases[at..]) {
+      some(:muddled(:unknown_name))
+        if is_addressed_to_nell(if has_more_commands { own } else { @typed }) => return Reading {
+          move: :speak(speech.read(context, @text), false),
+        }
+      some(move) => return Reading { move, has_more_commands }
+      none
+        if at == opening
+          and has_more_commands
+          and @opens_with_an_unknown_verb(context, own) => return Reading {
+            move: :muddled(:unknown_verb),
+            has_more_commands,
+          }
+      none => {}
     }
-
-    has_more_commands = last_command is some(last) and last > at
-    end = at + 1 + @rest_of_a_name(phrase.words, all[at + 1..])
-    if @hand_command(all[at..end].flat_map(each => each.words), all[end..]) is some(move) {
-      // "Wash your hair" looks like a command, but it's addressed to Nell.
-      heard = if has_more_commands { phrase.words } else { words.split(@line) }
-      if move is :muddled(:unknown_name)
-          and objections.is_grown_up_talk(heard)
-          and not heard.has("put") {
-        return Reading { move: :speak(@speech(), false) }
-      }
-
-      return Reading { move, has_more_commands }
-    }
-
-    if at == opening and has_more_commands and @is_a_failed_command(phrase) {
-      return Reading { move: :muddled(:unknown_verb), has_more_commands }
-    }
-
-    is_in_talk = true
   }
 
   none
 }
 
-// Of a line that's speech, whether a figure or a warning may be what kept a command from being
-// done.
-fn Reader.only_mentions_a_command(self, all: [Phrase]) -> Bool {
-  all.any(phrase => phrase.mood is not :plain)
-    and all.any(phrase => phrase.mood is :plain and @act(phrase.words) is not none)
+// "Wash your hair" only looks like a command.
+fn is_addressed_to_nell(typed: [Text]) -> Bool {
+  objections.is_grown_up_talk(typed) and not typed.has("put")
 }
 
-fn Reader.is_a_failed_command(self, phrase: Phrase) -> Bool {
-  has_unknown_verb(phrase.words)
-    and not game_commands.is_a_cry_for_help(@line)
-    and @speech().form is :remark(_)
+// In "lick the soap, then splash", the splash isn't the first command.
+fn Line.opens_with_an_unknown_verb(self, context: Context, opening: [Text]) -> Bool {
+  commands.has_unknown_verb(opening)
+    and not game_commands.is_a_cry_for_help(@text)
+    and speech.read(context, @text).form is :remark(_)
 }
 
-// How many of the later phrases it takes to finish the name in "sink the big, old, black piano".
-fn Reader.rest_of_a_name(self, typed: [Text], later: [Phrase]) -> Int {
-  if not commands.ends_inside_a_name(@context.stage, typed) { return 0 }
-  for at, phrase in later {
-    may_go_on = phrase.words is [first, ..] and commands.can_begin_a_command(first)
-    if not may_go_on or phrase.mood is not :plain or is_command(phrase) { return at }
-    if phrase.words.size > 1 { return at + 1 }
-  }
+// For a line with no command that can be done. `plain` is its plain words.
+fn Line.talk(self, context: Context, plain: [Text], wants_an_idea: Bool) -> Move {
+  said = speech.read(context, @text)
+  is_failed_command = not @is_sentence
+    and said.form is :remark(_)
+    and (commands.has_unknown_verb(@typed) or commands.has_unknown_verb(plain))
 
-  later.size
+  // "If the sponge sinks" only has the shape of "lick the sponge".
+  opens_with_a_warning =
+    @phrases.first_where(phrase => not phrase.words.is_empty())?.mood == :warning
+  if is_failed_command and not opens_with_a_warning { return :muddled(:unknown_verb) }
+
+  is_mere_talk = is_failed_command
+    or (wants_an_idea and @phrases.any(phrase => phrase.mood is :figure))
+    or @only_mentions_a_command(context)
+  :speak(if is_mere_talk { said.as_mere_talk() } else { said }, false)
 }
 
-// The phrases after a command may supply what it lacks, but never replace what it has.
-fn Reader.hand_command(self, typed: [Text], later: [Phrase]) -> Move? {
-  var own = commands.with_real_names(@context.stage, typed)
-
-  // "Put the princess in the tower" needs its destination, even if that's all one role's name.
-  if own is [.., "put", "the", _] and late_destination(own, later) is none { own = typed }
-
-  end = later.find_where(phrase => not may_be_attached(phrase)) else later.size
-  attached = later[..end]
-  var command: List<Text> = own, move = @act(own)
-
-  // "Pull it" isn't cut short, even if "it" means nothing.
-  if move is some(:muddled(:no_name)) and words.has_any(own, names.pronouns) { return move }
-  if attached.first() is some(next) {
-    // "Dunk the duck and the cup" names two things.
-    whole = @act(own + attached.flat_map(phrase => phrase.words))
-    if whole is some(:muddled(:ambiguous(_, _))) { return whole }
-
-    may_go_on = move is some(:muddled(:unknown_name)) or not destinations.names_a_destination(own)
-    if move is none | some(:muddled(:no_name)) or (may_go_on and @finishes_a_name(next.words)) {
-      command += next.words
-      move = @act(command)
-    }
-  }
-
-  if move is not some(:act(_)) or destinations.names_a_destination(command) { return move }
-  phrase = late_destination(command, later) else return move
-  completed = @act(command + phrase.words)
-  if completed is some(:act(_)) or not phrase.is_after_comma { completed } else { move }
-}
-
-fn may_be_attached(phrase: Phrase) -> Bool {
-  phrase.mood is :plain and not phrase.is_after_comma and not is_command(phrase)
-}
-
-// After "don't put it on the ship", any more places belong to the warning.
-fn late_destination(command: [Text], later: [Phrase]) -> read Phrase? {
-  end = later.find_where(phrase => if phrase.mood is :warning {
-    destinations.names_a_destination(phrase.words)
-  } else {
-    is_command(phrase)
-  }) else later.size
-
-  later[..end].first_where(phrase => destinations.is_destination_for(command, phrase.words))
-}
-
-// As "fluffy sponge" does in "put the big and fluffy sponge on the floor".
-fn Reader.finishes_a_name(self, phrase: [Text]) -> Bool {
-  name = phrase[..phrase.find_where(word => destinations.prepositions.has(word)) else phrase.size]
-  if name.size > 2 or words.has_any(name, words.articles) { return false }
-  _ = @context.find(name) catch _ { return false }
-  true
-}
-
-// "Make it a storm cloud" may cast the bottle, but "make it a big storm" mustn't cost the kraken
-// its role.
-fn Reader.casts_a_spare_thing(self, typed: [Text]) -> Bool {
-  at = typed.find("make") else return false
-  commands.only_leads_in(typed[..at])
-    and speech.read(@context, typed[at..].join(" ")).form is :proposal(thing, _)
-    and not @context.stage.roles.has(thing)
-}
-
-fn Reader.act(self, typed: [Text]) -> Move? {
-  if @casts_a_spare_thing(typed) { return none }
-  act = commands.read_act(@context, typed) catch muddle { return :muddled(muddle) }
-
-  :act(try act)
+// Whether a figure or a warning may be what kept a command from being done.
+fn Line.only_mentions_a_command(self, context: Context) -> Bool {
+  @phrases.any(phrase => phrase.mood is not :plain)
+    and @phrases.any(
+      phrase => phrase.mood is :plain and hands.move_in(context, phrase.words) is not none
+    )
 }

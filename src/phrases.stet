@@ -1,5 +1,6 @@
 // Cuts a line where one command may end and another begin.
 import ./commands
+import ./game_commands
 import ./speech
 import ./stage { Stage }
 import ./words
@@ -10,6 +11,17 @@ pub type Mood = plain | figure | warning
 
 // The words have no adverbs at their ends. The last two fields say what came before them.
 pub data Phrase { words: List<Text>, mood: Mood, is_after_comma: Bool, conjunction: Text? }
+
+// Whether the phrase is a command, even one that the hands can't do.
+pub fn Phrase.is_command(self) -> Bool {
+  first = @words.first() else return false
+  if @mood is :figure or not commands.can_begin_a_command(first) { return false }
+  commands.has_known_verb(@words)
+    or game_commands.in_words(@words) is not none
+    or speech.is_marked(first)
+    or commands.has_unknown_verb(@words)
+    or (@conjunction is not none and @words is [_, "the" | "it", ..])
+}
 
 // A role's name isn't cut, even if it's "the search and rescue boat".
 pub fn cut(stage: Stage, line: Str) -> List<Phrase> {
@@ -105,4 +117,22 @@ fn neighbors(run: [Text]) -> List<Text> {
   var pairs = List<Text>()
   for at in 1..run.size { pairs.push("{run[at - 1]} {run[at]}") }
   pairs
+}
+
+pub fn before_a_warning(all: [Phrase]) -> [Phrase] {
+  all[..all.find_where(phrase => phrase.mood is :warning) else all.size]
+}
+
+// Where a line's first command may begin. It may follow a comma, as in "aye aye, push the ship",
+// but "whales swim and splash" is talk.
+pub fn starts(all: [Phrase]) -> List<Int> {
+  var found = List<Int>(), is_in_talk = false
+  for at, phrase in before_a_warning(all) {
+    if phrase.is_after_comma and phrase.conjunction is none | some("then") { is_in_talk = false }
+    if is_in_talk or commands.only_leads_in(phrase.words) { continue }
+    if phrase.mood is :plain { found.push(at) }
+    is_in_talk = true
+  }
+
+  found
 }
