@@ -7,6 +7,14 @@ import ./speech { Speech }
 import ./stage { Stage }
 import ./words { articles, has_any }
 
+// What Nell is waiting to hear. An idea is the player's to make up: the friend, or a new password.
+pub type Awaited = nothing | idea | very_words(Text)
+
+// The very words that Nell has asked for are right, however else they could be read.
+pub fn Awaited.is_exactly(self, said: Speech) -> Bool {
+  self is :very_words(wanted) and said.words == words.split(wanted)
+}
+
 // The role that a remark gives the friend. A bare "a robot" names one, and "I don't know" leaves it
 // to her.
 pub fn friend_in(stage: Stage, said: Speech, her_choice: Str) -> Role? {

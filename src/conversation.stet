@@ -12,6 +12,7 @@ const strikes_to_sulk = 3
 pub type Temper { strikes: Int = 0 }
 
 pub fn Temper.new() -> Temper { Temper {} }
+pub fn Temper.is_owed_an_apology(self) -> Bool { @strikes > 0 }
 pub fn Temper.is_sulking(self) -> Bool { @strikes >= strikes_to_sulk }
 
 pub fn Temper.object(edit self, edit stage: Stage, objection: Objection) {
@@ -25,9 +26,8 @@ pub const sulk = "There's no more story until you say sorry."
 
 const apologies: [Str] = ["sorry", "apologize", "apologise"]
 
-// If the line is an apology that she's owed, returns it as far as its first "sorry".
-pub fn Temper.owed_apology_in(self, line: Str) -> Str? {
-  if @strikes == 0 { return none }
+// If the line is an apology, returns it as far as its first "sorry".
+pub fn apology_in(line: Str) -> Str? {
   first = try words.spans(line).first_where(span => apologies.has(span.word))
   if words.pieces(line).any(piece => refuses_to_apologize(piece.words)) { return none }
   line[..first.end]
@@ -35,7 +35,7 @@ pub fn Temper.owed_apology_in(self, line: Str) -> Str? {
 
 // Returns true if the words were an apology that she was owed.
 pub fn Temper.accept_apology(edit self, edit stage: Stage, said: Speech) -> Bool {
-  if @owed_apology_in(said.line) is none { return false }
+  if not @is_owed_an_apology() or apology_in(said.line) is none { return false }
   @strikes = 0
   stage.add(:nell("That's all right. You're only learning. / I forgive you. But CONCENTRATE."))
   true

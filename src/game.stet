@@ -57,29 +57,7 @@ fn Game.context(self) -> Context {
 }
 
 pub fn Game.understand(self, line: Str) -> Reading {
-  if explaining.read(@stage, line) is some(offer) {
-    said = speech.read(@context(), line)
-    is_an_answer = @plot.is_exact_answer(@stage, said)
-    return Reading { move: if is_an_answer { :speak(said, true) } else { :explain(offer) } }
-  }
-
-  reading = if @plot.wants_an_idea() {
-    moves.read_answer(@context(), line)
-  } else {
-    moves.read(@context(), line)
-  }
-
-  if reading.move is :act(_) | :muddled(_) and @apologizes_first(line) {
-    return Reading { move: :speak(speech.read(@context(), line), false) }
-  }
-
-  reading
-}
-
-// Whether the line has an apology that she's owed, with no command before it.
-fn Game.apologizes_first(self, line: Str) -> Bool {
-  opening = @temper.owed_apology_in(line) else return false
-  moves.read(@context(), opening).move is :speak(_, _)
+  moves.read(@context(), @plot.awaited(@stage), @temper.is_owed_an_apology(), line)
 }
 
 pub fn Game.play(edit self, reading: Reading) -> List<Beat> {
@@ -211,7 +189,7 @@ fn Game.hear(edit self, said: Speech, is_marked: Bool) {
     return
   }
 
-  heard: Hearing = if @plot.is_exact_answer(@stage, said) {
+  heard: Hearing = if @plot.awaited(@stage).is_exactly(said) {
     :whole(said)
   } else {
     hearing.hear(@context(), said, (part, slip) => @holds_against(part, slip))
@@ -266,7 +244,8 @@ fn Game.answer_parts(edit self, heard: [Speech]) {
   if @temper.is_sulking() { return }
   for part in heard {
     Rereading { said, is_statement } = hearing.read_again(@context(), part)
-    may_answer = is_statement or @plot.is_exact_answer(@stage, said) or @plot.wants_the_password()
+    may_answer =
+      is_statement or @plot.awaited(@stage).is_exactly(said) or @plot.wants_the_password()
     match @judge(said) {
       :right => if may_answer { @plot.accept(edit @stage, @bath, said) }
       :unrelated => if is_statement { @reply(said) }

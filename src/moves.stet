@@ -1,6 +1,8 @@
 // Reads one line of the player's.
+import ./answers { Awaited }
 import ./commands
 import ./context { Context }
+import ./conversation
 import ./explaining { Offer }
 import ./game_commands
 import ./hands
@@ -42,13 +44,56 @@ pub const help: List<Text> = [
 // Only a line's first command is carried out.
 pub data Reading { move: Move, has_more_commands: Bool = false }
 
+// What Nell is waiting for can change how a line is read. A reason comes first, since it's never a
+// command or an apology. An apology that she's owed comes before any command that follows it.
+pub fn read(context: Context, awaited: Awaited, is_owed_an_apology: Bool, line: Str) -> Reading {
+  if read_reason(context, awaited, line) is some(move) { return Reading { move } }
+  reading = if awaited is :idea { read_idea(context, line) } else { read_as_typed(context, line) }
+  if is_owed_an_apology
+      and reading.move is :act(_) | :muddled(_)
+      and apologizes_first(context, line) {
+    return Reading { move: :speak(speech.read(context, line), false) }
+  }
+
+  reading
+}
+
+// The very words that she's waiting for are her answer, even if they have the form of a reason.
+fn read_reason(context: Context, awaited: Awaited, line: Str) -> Move? {
+  offer = try explaining.read(context.stage, line)
+  said = speech.read(context, line)
+  if awaited.is_exactly(said) { :speak(said, true) } else { :explain(offer) }
+}
+
+// Whether the line has an apology, with no command before it.
+fn apologizes_first(context: Context, line: Str) -> Bool {
+  opening = conversation.apology_in(line) else return false
+  read_as_typed(context, opening).move is :speak(_, _)
+}
+
+// Reads a line while Nell is waiting for the player to make something up. It's speech if it would
+// be with its hedges, as "maybe splash" is, or without them, as "maybe the sponge" is.
+fn read_idea(context: Context, line: Str) -> Reading {
+  whole = read_as_typed(context, line, wants_an_idea: true)
+  plain = hedges.dropped_from(line)
+  if plain == line { return whole }
+  is_marked = speech.is_marked(line) or speech.is_marked(plain)
+  if read_as_typed(context, plain, wants_an_idea: true).move is :speak(said, _) {
+    return Reading { move: :speak(said, is_marked) }
+  }
+
+  :speak(hedged, _) = whole.move else return whole
+  if hedged.is_mere_talk { return whole }
+  Reading { move: :speak(speech.read(context, plain), is_marked) }
+}
+
 // The first of these that fits has the last word:
 // 1. A line that's marked as speech is speech, and one with no words asks for a hint.
 // 2. A game command that opens a run of commands, as in "look, then splash".
 // 3. The first command for the hands.
 // 4. A game command that's the whole line. It comes after 3, since "look at..." takes any ending.
 // 5. A command with an unknown verb, or else talk.
-pub fn read(context: Context, text: Str, wants_an_idea: Bool = false) -> Reading {
+fn read_as_typed(context: Context, text: Str, wants_an_idea: Bool = false) -> Reading {
   if speech.is_marked(text) {
     return Reading { move: :speak(speech.read(context, text), true) }
   }
@@ -65,22 +110,6 @@ pub fn read(context: Context, text: Str, wants_an_idea: Bool = false) -> Reading
   move = game_commands.whole_line(context.stage, text, plain)
     else line.talk(context, plain, wants_an_idea)
   Reading { move }
-}
-
-// Reads a line while Nell is waiting for the player to make something up. It's speech if it would
-// be with its hedges, as "maybe splash" is, or without them, as "maybe the sponge" is.
-pub fn read_answer(context: Context, line: Str) -> Reading {
-  whole = read(context, line, wants_an_idea: true)
-  plain = hedges.dropped_from(line)
-  if plain == line { return whole }
-  is_marked = speech.is_marked(line) or speech.is_marked(plain)
-  if read(context, plain, wants_an_idea: true).move is :speak(said, _) {
-    return Reading { move: :speak(said, is_marked) }
-  }
-
-  :speak(hedged, _) = whole.move else return whole
-  if hedged.is_mere_talk { return whole }
-  Reading { move: :speak(speech.read(context, plain), is_marked) }
 }
 
 // A sentence is never a command for the hands, so it isn't cut into phrases.

@@ -1,6 +1,6 @@
 // How far the story has got, and what Nell wants next.
 import random
-import ./answers
+import ./answers { Awaited }
 import ./company { Company }
 import ./objections { Objection }
 import ./reports { Act }
@@ -182,20 +182,19 @@ pub fn Plot.implied_casting(self, stage: Stage, said: Speech) -> Form? {
 // What some words amount to, given the question that Nell has asked.
 pub type Answer = right | wrong(Objection) | unrelated
 
-// The very words that Nell has asked for are right, however else they could be read.
-pub fn Plot.is_exact_answer(self, stage: Stage, said: Speech) -> Bool {
-  scene = @open_scene() else return false
+pub fn Plot.awaited(self, stage: Stage) -> Awaited {
+  scene = @open_scene() else return :nothing
   match scene.goal {
-    :give_password => said.words == words.split(@password)
-    :roll_call if stage.roles.get(@actor(scene.lead, stage)) is some(role) =>
-      said.words == words.split(role.name)
-    else => false
+    :invent | :coin_password => :idea
+    :give_password => :very_words(@password)
+    :roll_call if stage.roles.get(@actor(scene.lead, stage)) is some(role) => :very_words(role.name)
+    else => :nothing
   }
 }
 
 // `objection` is what she'd have against the words if she hadn't asked.
 pub fn Plot.judge(self, stage: Stage, said: Speech, objection: Objection?) -> Answer {
-  if @is_exact_answer(stage, said) { return :right }
+  if @awaited(stage).is_exactly(said) { return :right }
   otherwise: Answer = if objection is some(found) { :wrong(found) } else { :unrelated }
   scene = @open_scene() else return otherwise
   lead = @actor(scene.lead, stage)
@@ -216,8 +215,6 @@ pub fn Plot.judge(self, stage: Stage, said: Speech, objection: Objection?) -> An
     else => otherwise
   }
 }
-
-pub fn Plot.wants_an_idea(self) -> Bool { @open_scene()?.goal is some(:invent | :coin_password) }
 
 pub fn Plot.is_asking_about_a_thing(self) -> Bool {
   @open_scene()?.goal is some(:invent | :roll_call)
