@@ -131,8 +131,8 @@ fn Command.verb(self) -> Verb? {
   verb_of(@first)
 }
 
-// Whether the words are worded as a command, whatever they name. This goes by the wording and not
-// by who is who, so it asks of an empty stage. On the real one, "make the captain wave" is talk.
+// Whether the words have the shape of a command. The stage is empty so that who is who makes no
+// difference: "make the captain wave" has that shape, though by itself it's heard as talk.
 pub fn has_known_verb(typed: [Text]) -> Bool {
   command = command_in(typed) else return false
   command.verb() is not none

@@ -12,8 +12,8 @@ import ./objections
 import ./phrases { Phrase }
 import ./reports { Act }
 import ./speech { Speech }
-import ./words
 import ./stage { Stage }
+import ./words
 
 pub type Move =
   | act(Act)
@@ -52,10 +52,14 @@ pub fn read(context: Context, awaited: Awaited, is_owed_an_apology: Bool, line: 
   if is_owed_an_apology
       and reading.move is :act(_) | :muddled(_)
       and apologizes_first(context, line) {
-    return Reading { move: :speak(speech.read(context, line), false) }
+    return spoken(context, line, is_marked: false)
   }
 
   reading
+}
+
+fn spoken(context: Context, line: Str, is_marked: Bool) -> Reading {
+  Reading { move: :speak(speech.read(context, line), is_marked) }
 }
 
 // The very words that she's waiting for are her answer, even if they have the form of a reason.
@@ -84,7 +88,7 @@ fn read_idea(context: Context, line: Str) -> Reading {
 
   :speak(hedged, _) = whole.move else return whole
   if hedged.is_mere_talk { return whole }
-  Reading { move: :speak(speech.read(context, plain), is_marked) }
+  spoken(context, plain, is_marked)
 }
 
 // The first of these that fits has the last word:
@@ -94,17 +98,13 @@ fn read_idea(context: Context, line: Str) -> Reading {
 // 4. A game command that's the whole line. It comes after 3, since "look at..." takes any ending.
 // 5. A command with an unknown verb, or else talk.
 fn read_as_typed(context: Context, text: Str, wants_an_idea: Bool = false) -> Reading {
-  if speech.is_marked(text) {
-    return Reading { move: :speak(speech.read(context, text), true) }
-  }
-
+  if speech.is_marked(text) { return spoken(context, text, is_marked: true) }
   typed = words.split(text)
   if typed.is_empty() { return Reading { move: :hint } }
 
   line = Line(context.stage, text, typed)
-  if (line.opening_game_command() else line.hand_command(context)) is some(reading) {
-    return reading
-  }
+  if line.opening_game_command() is some(reading) { return reading }
+  if line.hand_command(context) is some(reading) { return reading }
 
   plain = commands.plain_words(context.stage, text)
   move = game_commands.whole_line(context.stage, text, plain)
@@ -132,20 +132,15 @@ fn Line.hand_command(self, context: Context) -> Reading? {
   for at in phrases.starts(@phrases) {
     own = @phrases[at].words
     has_more_commands = @last_command is some(last) and last > at
-    match hands.read(context, @phrases[at..]) {
-      some(:muddled(:unknown_name))
-        if is_addressed_to_nell(if has_more_commands { own } else { @typed }) => return Reading {
-          move: :speak(speech.read(context, @text), false),
-        }
-      some(move) => return Reading { move, has_more_commands }
-      none
-        if at == opening
-          and has_more_commands
-          and @opens_with_an_unknown_verb(context, own) => return Reading {
-            move: :muddled(:unknown_verb),
-            has_more_commands,
-          }
-      none => {}
+    if hands.read(context, @phrases[at..]) is some(move) {
+      heard: [Text] = if has_more_commands { own } else { @typed }
+      is_talk = move is :muddled(:unknown_name) and is_addressed_to_nell(heard)
+      if is_talk { return spoken(context, @text, is_marked: false) }
+      return Reading { move, has_more_commands }
+    }
+
+    if at == opening and has_more_commands and @opens_with_an_unknown_verb(context, own) {
+      return Reading { move: :muddled(:unknown_verb), has_more_commands }
     }
   }
 
