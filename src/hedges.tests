@@ -1,7 +1,7 @@
 import random { Rng }
 import ./playing {
   enter, follow_hints, game_after, hint, last_reply, maybe_interrupt, one_of, opening_hedges,
-  random_game, under_way,
+  under_way,
 }
 
 test "the friend is named without the hedges" {
@@ -40,7 +40,7 @@ fn before_a_question(edit luck: Rng) -> List<Str> {
   if luck.below(2) == 0 { under_way } else { under_way + ["a penguin"] }
 }
 
-fn hedged(edit luck: Rng, answer: Str) -> Text {
+pub fn hedged(edit luck: Rng, answer: Str) -> Text {
   var line = ""
   for _ in 0..luck.below(4) {
     line += one_of(edit luck, opening_hedges)
@@ -133,49 +133,4 @@ test "at any other time, hedges are part of what's said" {
   }
 
   expect times_dropped == 2
-}
-
-test "\"please skip\" skips her question, and doesn't answer it" {
-  expect last_reply(under_way + ["please skip"]).starts_with("All right. That bit was boring")
-  expect last_reply(under_way + ["say skip please"]).starts_with("YES. The bottle is the skip.")
-  expect last_reply(under_way + ["maybe splash"]).starts_with("YES. The bottle is the splash.")
-}
-
-const game_commands: [Str] = ["skip", "Skip it", "hint", "help", "LOOK", "story", "quit"]
-
-// A "please" may come before the hedges, or after them.
-fn asked_nicely(edit luck: Rng, command: Str) -> Text {
-  pleases: [Str] = ["", "", "please ", "Please, "]
-  asked = one_of(edit luck, pleases) + command + one_of(edit luck, ["", "", " now"])
-  one_of(edit luck, pleases) + hedged(edit luck, asked)
-}
-
-test "all through a bath, a hedged game command is that command, unless it's said" (seed: Int) {
-  var luck = random.new(seed), game = game_after([], seed)
-  while not game.is_over {
-    command = one_of(edit luck, game_commands)
-    line = asked_nicely(edit luck, command)
-    expect (line, game.understand(line)) == (line, game.understand(command))
-
-    said = one_of(edit luck, ["say $", "\"$\"", "ok, say $", "ok, \"$\""]).replace("$", line)
-    expect (said, game.understand(said).move) is (_, :speak(_, _))
-    _ = enter(edit game, hint(game))
-  }
-}
-
-test "it counts among joined commands too" (seed: Int) {
-  var luck = random.new(seed)
-  game = random_game(edit luck)
-  for command in game_commands {
-    frame = one_of(edit luck, ["$, then splash", "$ and push the sponge", "splash and $"])
-
-    // "Help!" is a cry in the story.
-    line = frame.replace("$", asked_nicely(edit luck, command).trim_suffix("!"))
-    expect (line, game.understand(line)) == (line, game.understand(frame.replace("$", command)))
-  }
-}
-
-test "the short forms and other words don't take hedges, so they can still be answers" {
-  line = each("maybe Q", "um, exit", "perhaps a story", "maybe skip rope")
-  expect last_reply(under_way + [line]).starts_with("YES. The bottle is")
 }
