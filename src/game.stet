@@ -5,7 +5,7 @@ import ./context { Context }
 import ./conversation { Temper }
 import ./counterparts
 import ./explaining { Offer }
-import ./hearing { Hearing, Rereading }
+import ./hearing { Hearing }
 import ./imagination
 import ./moves { Reading }
 import ./names { Muddle }
@@ -243,7 +243,8 @@ fn Game.answer_parts(edit self, heard: [Speech]) {
 
   if @temper.is_sulking() { return }
   for part in heard {
-    Rereading { said, is_statement } = hearing.read_again(@context(), part)
+    said = hearing.read_again(@context(), part)
+    is_statement = part.form.says_who_is_who() and said.form.says_who_is_who()
     may_answer =
       is_statement or @plot.awaited(@stage).is_exactly(said) or @plot.wants_the_password()
     match @judge(said) {

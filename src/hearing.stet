@@ -18,14 +18,9 @@ pub fn hear(context: Context, said: Speech, counts: fn(Speech, Objection) -> Boo
   if heard.size == 1 { :whole(heard.remove(0)) } else { :in_parts(heard) }
 }
 
-// A statement says who is who both as it was first read, and now.
-pub data Rereading { said: Speech, is_statement: Bool }
-
 // Each of several parts is read again before it's answered, since an earlier one may have given a
 // role. After "the comb is a shark", "it is hungry" is talk, though it would have cast a spare
 // comb.
-pub fn read_again(context: Context, part: Speech) -> Rereading {
-  said = speech.read(context.about(part.form.topic()), part.line)
-  is_statement = part.form.says_who_is_who() and said.form.says_who_is_who()
-  Rereading { said, is_statement }
+pub fn read_again(context: Context, part: Speech) -> Speech {
+  speech.read(context.about(part.form.topic()), part.line)
 }

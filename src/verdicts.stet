@@ -40,9 +40,9 @@ fn would_cast(context: Context, heard: Hearing) -> Bool {
   match heard {
     :slip(_) => false
     :whole(said) => conversation.would_cast(context.stage, said)
-    :in_parts(all) => all.any(part => {
-      again = hearing.read_again(context, part)
-      again.is_statement and conversation.would_cast(context.stage, again.said)
-    })
+    :in_parts(all) => all.any(
+      part => part.form.says_who_is_who()
+        and conversation.would_cast(context.stage, hearing.read_again(context, part))
+    )
   }
 }
