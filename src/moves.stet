@@ -98,8 +98,8 @@ fn read_idea(context: Context, line: Str) -> Reading {
 // 4. A game command that's the whole line. It comes after 3, since "look at..." takes any ending.
 // 5. A command with an unknown verb, or else talk.
 fn read_as_typed(context: Context, text: Str, wants_an_idea: Bool = false) -> Reading {
-  if speech.is_marked(text) { return spoken(context, text, is_marked: true) }
   typed = words.split(text)
+  if speech.is_marked_with(text, typed) { return spoken(context, text, is_marked: true) }
   if typed.is_empty() { return Reading { move: :hint } }
 
   line = Line(context.stage, text, typed)

@@ -238,11 +238,11 @@ fn Sentence.asks_to_cast(self, thing: Thing, name: [Text]) -> Bool {
   if not has_any(@said, proposing_words) or @predicate.has("pretend") { return false }
   stage = @context.stage
   request = without_its_name(stage, thing, @opening())
-  said = request + if is_a_title(stage, @predicate) { [] } else { @predicate }
-  if not has_any(said, proposing_words) { return false }
+  rest: [Text] = if is_a_title(stage, @predicate) { [] } else { @predicate }
+  if not has_any(request, proposing_words) and not has_any(rest, proposing_words) { return false }
   names.is_real_name(stage, thing, name)
-    or has_any(request, ["pretend", "becomes"])
-    or said.has("instead")
+    or has_any(request, ["pretend", "becomes", "instead"])
+    or rest.has("instead")
     or is_told_to_cast(stage, thing, request)
 }
 

@@ -75,8 +75,11 @@ const real_people: [Str] = [
 ]
 
 // Whether the player marked the line as speech.
-pub fn is_marked(line: Str) -> Bool {
-  line.trim().starts_with("\"") or speaking_verbs.has(words.split(line).first() else "")
+pub fn is_marked(line: Str) -> Bool { is_marked_with(line, words.split(line)) }
+
+// The same, for a line that has been split already.
+pub fn is_marked_with(line: Str, typed: [Text]) -> Bool {
+  line.trim().starts_with("\"") or speaking_verbs.has(typed.first() else "")
 }
 
 pub fn read(context: Context, line: Str) -> Speech {
