@@ -29,7 +29,7 @@ rule 6's, under "Where it stops".
 ## Other rules
 
 **The bath**
-- Only doing something takes a turn, even if the tub refuses it. Nothing soaks or slides while you talk.
+- Doing something takes a turn even if the tub refuses it.
 - Only the sponge and the cup carry things. Nell skips a request to board that can't be done.
 - The tub drains in three turns, unless the plug goes back. That, `quit` or the end of input ends
   the bath. Nothing is saved.
@@ -42,7 +42,6 @@ rule 6's, under "Where it stops".
 - Answering her question, saying sorry or skipping may begin a scene for which she recasts something.
 
 **Commands**
-- Real names are fine in commands. Only saying "sponge" aloud breaks the fiction.
 - A command that uses a role's old name is objected to, and isn't carried out. Nell remembers the
   latest old name for each noun.
 - `look`, `story`, `hint`, `skip`, `help` and `quit` count among joined commands, hedged or not, and so
@@ -62,8 +61,7 @@ rule 6's, under "Where it stops".
 **Objections and apologies**
 - After an objection, "it" is the thing that she named, unless she went on to a request that names
   a thing or the plug, or is still waiting to hear who another thing is.
-- After three objections with no apology, the plot and your castings stop until you say sorry. She
-  still explains what happens meanwhile.
+- While she sulks, your castings stop as well as the plot. She still gives a meaning to what happens.
 - An apology that she's owed wipes out the old objections. She then objects to a wrong statement beside
   it, as in `sorry, but it's just a sponge` or `sorry, but there is no ship`, and ignores the rest of
   the line.

@@ -81,3 +81,12 @@ pub fn expect_transcript(transcript: Str, seed: Int = 3, unread: [Str] = []) {
     expect run.stdout == "{opening}\n\n{transcript}\n"
   })
 }
+
+const readme: [u8] = embed "../README.md"
+
+test "README.md's bath runs exactly as shown" with scenarios {
+  text = readme.utf8() else panic("README.md is text")
+  rest = text.cut_text("    $ tmp/main --seed 3\n").1 else panic("README.md has a bath")
+  shown = rest.cut_text("\n\n## ").0.lines().map(line => line.trim_prefix("    ")).join("\n")
+  expect_transcript(shown.strip_prefix("{opening}\n\n") else panic("the bath has the opening"))
+}
